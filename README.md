@@ -1,0 +1,3 @@
+# Phone prompts
+
+Turns a support message into the recorded clips and pauses that say it over the phone.

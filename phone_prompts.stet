@@ -1,0 +1,1 @@
+// Turns a support message into the recorded clips and pauses that say it over the phone.
