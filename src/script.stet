@@ -1,0 +1,33 @@
+// What's to be said, before any recording is chosen. One script gives both versions of a message,
+// so the repeat can add to the first version but can't differ from it.
+
+// The pauses, from shortest to longest, with their milliseconds in each version.
+pub table Pause | first_ms: Int | repeat_ms: Int {
+  character     | 150           | 400
+  group         | 350           | 700
+  clause        | 450           | 900
+  sentence      | 800           | 1500
+}
+
+// An `aside` explains what was just said, as "that is one five" does, and is only in the repeat.
+pub type Line = say(Text) | pause(Pause) | aside(List<Text>)
+
+pub type Version = first | repeat
+
+// One thing that a listener hears.
+pub type Beat = word(Text) | pause(Pause)
+
+pub fn beats(lines: [Line], version: Version) -> List<Beat> {
+  lines.flat_map(line => line_beats(line, version))
+}
+
+fn line_beats(line: Line, version: Version) -> List<Beat> {
+  match line {
+    :say(word) => [:word(word)]
+    :pause(pause) => [:pause(pause)]
+    :aside(words) if version is :repeat => {
+      [Beat.pause(:character)] + words.map(word => Beat.word(word)) + [Beat.pause(:group)]
+    }
+    :aside(_) => []
+  }
+}

@@ -1,0 +1,32 @@
+// Irons out differences in writing that make none in speech, so that a message and the name of a
+// clip agree however each was typed.
+
+import unicode
+
+// Replaces typographic spaces, hyphens and apostrophes by plain ones, and drops what's invisible.
+pub fn plain_typography(text: Str) -> Text {
+  var plain = ""
+  for c in unicode.nfc(text).chars {
+    if not unicode.is_default_ignorable(c) { plain.push_char(plain_character(c)) }
+  }
+
+  plain
+}
+
+fn plain_character(c: Char) -> Char {
+  match c {
+    '\n' | '\u{2028}' | '\u{2029}' => '\n'
+    '‐' | '‑' | '‒' | '–' | '−' => '-'
+    '‘' | '’' => '\''
+    '“' | '”' => '"'
+    else => if c.is_space() or unicode.category(c).label == "Zs" { ' ' } else { c }
+  }
+}
+
+// Returns the words that a clip with this name says.
+pub fn words_of_name(name: Str) -> List<Text> {
+  plain = unicode.lower(plain_typography(name))
+  plain.split_in(between_words).filter(word => not word.is_empty()).map(word => Text(word))
+}
+
+const between_words = ascii_set(" \n-.,;:!?")
