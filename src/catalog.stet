@@ -12,7 +12,7 @@ pub type Catalog {
 // A clip is given by its position in the caller's list.
 pub type Piece = clip(Size) | pause(Pause) | unrecorded(Text)
 
-pub fn Catalog.new(names: [Str]) -> Catalog {
+pub fn Catalog.new(names: [Text]) -> Catalog {
   phrases = names.map(name => spoken_form.words_of_name(name).map(word => Beat.word(word)))
   var by_first_word = Map<Text, List<Size>>()
   for clip, phrase in phrases {

@@ -1,4 +1,4 @@
-fn arranged(words: Str, names: [Str]) -> List<Piece> {
+fn arranged(words: Str, names: [Text]) -> List<Piece> {
   Catalog(names).arrange(words.words()
     .map(word => if word == "," { Beat.pause(:clause) } else { Beat.word(word) }))
 }
@@ -44,7 +44,7 @@ type Few = List<Word> where it.size <= 8
 test "no other way to cover the words is better" (words: Few, drawn: List<List<Word>>) {
   phrases = drawn.map(phrase => phrase.first_items(3).list())
   names = phrases.map(phrase => written(phrase))
-  pieces = arranged(written(words), names.map(name => name[..]))
+  pieces = arranged(written(words), names)
   cost = (pieces.count(piece => piece is :unrecorded(_)), pieces.count(piece => piece is :clip(_)))
   expect cost == least_cost(words, phrases)
 }

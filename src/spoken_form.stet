@@ -6,11 +6,11 @@ import unicode
 // Replaces typographic spaces, hyphens and apostrophes by plain ones, and drops what's invisible.
 pub fn plain_typography(text: Str) -> Text {
   var plain = ""
-  for c in unicode.nfc(text).chars {
+  for c in text.chars {
     if not unicode.is_default_ignorable(c) { plain.push_char(plain_character(c)) }
   }
 
-  plain
+  unicode.nfc(plain)
 }
 
 fn plain_character(c: Char) -> Char {

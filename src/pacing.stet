@@ -1,0 +1,29 @@
+// Turns pieces into the steps that the support line plays, with each pause at its length.
+
+import ./catalog { Piece }
+import ./script { Version }
+
+// Play the clip at this position in your list of clips, or be silent for this many milliseconds.
+pub type Step = clip(Size) | pause_ms(Int)
+
+// A recording can't be slowed down, so the repeat leaves at least this long after each.
+const repeat_gap_ms = 200
+
+// Pauses that meet become one, as long as the longest of them. None comes before the first clip.
+pub fn steps(pieces: [Piece], version: Version) -> List<Step> {
+  require not pieces.any(piece => piece is :unrecorded(_))
+
+  var played = List<Step>(), silence_ms = 0
+  for piece in pieces {
+    if piece is :pause(pause) and not played.is_empty() {
+      silence_ms = max(silence_ms, if version is :first { pause.first_ms } else { pause.repeat_ms })
+    } else if piece is :clip(clip) {
+      if silence_ms > 0 { played.push(:pause_ms(silence_ms)) }
+      played.push(:clip(clip))
+      silence_ms = if version is :first { 0 } else { repeat_gap_ms }
+    }
+  }
+
+  if silence_ms > 0 { played.push(:pause_ms(silence_ms)) }
+  played
+}

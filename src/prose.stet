@@ -1,0 +1,44 @@
+// Reads the words and punctuation between a message's numbers.
+
+import unicode
+import ./item { Item }
+import ./scanner { Scanner, is_alphanumeric }
+
+// Reads a word, or several that are joined by hyphens or dots, as in "follow-up" or "example.com".
+pub fn read_words(edit text: Scanner) -> List<Item>? {
+  var items = List<Item>()
+  loop {
+    word = try text.word()
+    items.push(:word(word))
+    if text.skip_before(".", unicode.is_lower) {
+      items.push(:word("dot"))
+    } else if not text.skip_before("-", unicode.is_letter) {
+      // The dot of "Dr. Lee" doesn't end a sentence.
+      if word is "dr" | "mr" | "mrs" | "ms" | "tel" | "ext" { _ = text.skip(".") }
+      return items
+    }
+  }
+}
+
+// Returns what's heard for a character that's no part of a word or a number. A symbol that isn't
+// known here is a word in itself, so that it's played if it has a recording, and else reported.
+pub fn mark_item(mark: Char) -> Item? {
+  match mark {
+    ' ' | '"' | '\'' => none
+    '.' | '!' | '?' | '…' => :pause(:sentence)
+    ',' | ';' | ':' | '(' | ')' | '[' | ']' | '-' | '—' | '•' | '\n' => :pause(:clause)
+    else => :word(symbol_word(mark) else unicode.lower("{mark}"))
+  }
+}
+
+fn symbol_word(symbol: Char) -> Str? {
+  match symbol {
+    '&' => "and"
+    '%' => "percent"
+    '@' => "at"
+    '+' => "plus"
+    '#' => "number"
+    '/' => "slash"
+    else => none
+  }
+}

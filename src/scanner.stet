@@ -1,0 +1,58 @@
+// Reads a message from left to right.
+
+import unicode
+
+pub type Scanner { pub readonly rest: Str }
+
+pub fn Scanner.new(text: Str) -> Scanner { Scanner { rest: text } }
+
+// Runs a reader, and goes back to where it began if that finds nothing. So a reader can give up
+// halfway.
+pub fn Scanner.attempt<T: Owned>(edit self, reader: fn(edit Scanner) -> T?) -> T? {
+  var ahead = self
+  found = try reader(edit ahead)
+  self = ahead
+  found
+}
+
+pub fn Scanner.peek(self) -> Char? {
+  var ahead = @rest
+  ahead.next_char()
+}
+
+pub fn Scanner.next(edit self) -> Char? { @rest.next_char() }
+
+pub fn Scanner.is_at(self, is_wanted: fn(Char) -> Bool) -> Bool {
+  @peek() is some(c) and is_wanted(c)
+}
+
+// Moves past `prefix` if it's next, and returns whether it was.
+pub fn Scanner.skip(edit self, prefix: Str) -> Bool {
+  @rest = @rest.strip_prefix(prefix) else return false
+  true
+}
+
+// Moves past `joint` if a character that's wanted follows it, and returns whether it did.
+pub fn Scanner.skip_before(edit self, joint: Str, is_wanted: fn(Char) -> Bool) -> Bool {
+  after = @rest.strip_prefix(joint) else return false
+  if not Scanner(after).is_at(is_wanted) { return false }
+  @rest = after
+  true
+}
+
+pub fn Scanner.run(edit self, is_wanted: fn(Char) -> Bool) -> Text {
+  (run, rest) = unicode.split_prefix_where(@rest, is_wanted)
+  text = Text(run)
+  @rest = rest
+  text
+}
+
+// Reads a word such as "we've", in lower case.
+pub fn Scanner.word(edit self) -> Text? {
+  var word = @run(unicode.is_letter)
+  if word.is_empty() { return none }
+  while @skip_before("'", unicode.is_letter) { word.add("'{@run(unicode.is_letter)}") }
+  unicode.lower(word)
+}
+
+pub fn is_alphanumeric(c: Char) -> Bool { c.is_digit() or unicode.is_letter(c) }
