@@ -1,0 +1,10 @@
+Your hearing aid
+is ready
+serial number
+the repair costs
+it ships on
+call us on
+your
+is
+in
+days
