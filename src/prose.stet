@@ -4,7 +4,7 @@ import unicode
 import ./item { Item }
 import ./scanner { Scanner, is_alphanumeric }
 
-// Reads a word, or several that are joined by hyphens or dots, as in "follow-up" or "example.com".
+// Reads a word, or several that are joined up, as in "follow-up", "and/or" or "example.com".
 pub fn read_words(edit text: Scanner) -> List<Item>? {
   var items = List<Item>()
   loop {
@@ -12,6 +12,10 @@ pub fn read_words(edit text: Scanner) -> List<Item>? {
     items.push(:word(word))
     if text.skip_before(".", unicode.is_lower) {
       items.push(:word("dot"))
+    } else if text.skip_before("/", unicode.is_letter) {
+      items.push(:word("slash"))
+    } else if text.skip_before("_", unicode.is_letter) {
+      items.push(:word("underscore"))
     } else if not text.skip_before("-", unicode.is_letter) {
       // The dot of "Dr. Lee" doesn't end a sentence.
       if word is "dr" | "mr" | "mrs" | "ms" | "tel" | "ext" { _ = text.skip(".") }

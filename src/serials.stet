@@ -1,0 +1,78 @@
+// Finds serial numbers, by the words before them or by their look.
+
+import unicode
+import ./context { Context }
+import ./scanner { Scanner, is_alphanumeric }
+
+// Reads a word that belongs to the label of a serial number, and returns it written out. Such a
+// word may touch the number, as in "S/N:0012" or "serial no.0012", and mustn't be spelled with it.
+pub fn read_label(edit text: Scanner, context: Context) -> List<Text>? {
+  var word = try text.word()
+  if word == "s" and text.skip("/") { word.add(try text.word()) }
+  if text.is_at(c => c.is_digit() or c is '-' | '/' | '_') { return none }
+
+  match word {
+    "sn" => ["serial", "number"]
+    "no" | "nr" if context.serial is :next => {
+      _ = text.skip(".")
+      ["number"]
+    }
+    "number" | "numbers" | "is" | "are" if context.serial is :next => [word]
+    else => none
+  }
+}
+
+// Reads what comes straight after "serial number", even if it looks like a date or a phone number.
+pub fn read_announced(edit text: Scanner, context: Context) -> Text? {
+  if context.serial is not :next | :just_given { return none }
+  var serial = try read_joined(edit text)
+  while text.attempt(read_symbols_and_more) is some(more) { serial.add(more) }
+
+  is_capitals = not serial.char_list().any(unicode.is_lower)
+  if has_digit(serial) or (is_capitals and not context.is_shouted) { serial } else { none }
+}
+
+// Reads anything with a digit in it, or a letter by itself. This is the last resort for digits,
+// since spelling them out can be clumsy but is never wrong.
+pub fn read_unannounced(edit text: Scanner) -> Text? {
+  serial = try read_joined(edit text)
+  is_letter =
+    serial.size == 1 and serial is not "a" | "A" | "i" | "I" and not is_at_apostrophe(text)
+  if has_digit(serial) or is_letter { serial } else { none }
+}
+
+// Reads letters and digits, with the dashes and such that join them, as in "HA-0012/B".
+fn read_joined(edit text: Scanner) -> Text? {
+  var joined = text.run(is_alphanumeric)
+  if joined.is_empty() { return none }
+  while text.peek() is some(joint) and joint is '-' | '/' | '_' | '.' {
+    // A dot only joins digits, since a sentence may end with no space after it.
+    is_after_digit = joined.bytes.last() is some('0'..='9')
+    is_joined = if joint == '.' {
+      is_after_digit and text.skip_before(".", c => c.is_digit())
+    } else {
+      text.skip_before("{joint}", is_alphanumeric)
+    }
+
+    if not is_joined { break }
+    joined.add("{joint}{text.run(is_alphanumeric)}")
+  }
+
+  joined
+}
+
+// Symbols with nothing after them, such as a full stop, belong to the sentence.
+fn read_symbols_and_more(edit text: Scanner) -> Text? {
+  symbols = text.run(
+    c => not is_alphanumeric(c) and c is not ' ' | '\n' | '(' | ')' | '[' | ']' | '"' | '—' | '…'
+  )
+  symbols + try read_joined(edit text)
+}
+
+fn has_digit(text: Str) -> Bool { text.bytes.any(byte => byte.is_digit()) }
+
+// The I of "I'll" isn't a letter to be spelled.
+fn is_at_apostrophe(text: Scanner) -> Bool {
+  var ahead = text
+  ahead.skip_before("'", unicode.is_letter)
+}

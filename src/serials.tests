@@ -1,0 +1,61 @@
+import ./listening { heard, repeated }
+import ./message
+
+fn serials_in(text: Str) -> List<Text> {
+  message.read_items(text).filter_map(item => if item is :serial(serial) { serial } else { none })
+}
+
+test "every character is spoken, with the leading zeros and the dash" {
+  expect heard("Serial 00B-7 is ready") == "serial, zero, zero, letter_b, dash, seven, is ready"
+}
+
+test "the repeat gives a word for each letter, and tells O from zero" {
+  expect repeated("m0O") == "letter_m, as in mike, zero, letter_o, as in oscar"
+}
+
+test "a label makes a serial number of anything with a digit" {
+  label = each(
+    "Serial ",
+    "serial number: ",
+    "Serial no. ",
+    "serial No.",
+    "serial #",
+    "S/N:",
+    "SN ",
+    "Serial - ",
+    "serial number:",
+    "Serial number:\n",
+    "SERIAL NUMBER IS ",
+    "The serial number of your aid is ",
+  )
+  serial = each(
+    "15",
+    "1550",
+    "0050",
+    "2027-01-15",
+    "03/04/2027",
+    "555-010-0199",
+    "49.99",
+    "15th",
+    "1,500",
+    "NO15",
+    "a#1*2:b",
+  )
+  expect serials_in("{label}{serial}{each("", ".", ", thanks", " (left)")}") == [serial]
+}
+
+test "a label is said in full" {
+  expect heard(each("S/N: 7", "sn 7", "Serial no. 7")) == "serial number, seven"
+}
+
+expect serials_in("Serial number 12 AB 50 is ready") == ["12", "AB", "50"]
+expect serials_in("Serial numbers 15, 16 and 2027-01-15 are ready") == ["15", "16", "2027-01-15"]
+expect serials_in("Your serial number is QXZ.") == ["QXZ"]
+expect serials_in("SERIAL 15 IS READY. Thank you") == ["15"]
+expect serials_in("Serial 15 I'll check") == ["15"]
+expect serials_in("We fixed HA-0012/B.Then size B") == ["HA-0012/B", "B"]
+expect serials_in("Your serial number is missing, and I need a photo") == []
+
+test "a character with no name is a word of its own, so that it's reported" {
+  expect heard("serial 1§É") == "serial, one, §, letter_é"
+}

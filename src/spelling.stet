@@ -1,0 +1,50 @@
+// Says a serial number one character at a time.
+
+import unicode
+import ./script { Line }
+
+pub const digit_words: [Str; 10] = [
+  "zero", "one", "two", "three", "four", "five", "six", "seven", "eight", "nine",
+]
+
+const alphabet: [Str; 26] = [
+  "alpha", "bravo", "charlie", "delta", "echo", "foxtrot", "golf", "hotel", "india", "juliet",
+  "kilo", "lima", "mike", "november", "oscar", "papa", "quebec", "romeo", "sierra", "tango",
+  "uniform", "victor", "whiskey", "xray", "yankee", "zulu",
+]
+
+pub fn spell(serial: Str) -> List<Line> {
+  [Line.pause(:group)] + serial.char_list().flat_map(spell_character) + [Line.pause(:group)]
+}
+
+fn spell_character(c: Char) -> List<Line> {
+  var lines: List<Line> = [:say(character_word(c))]
+  if c.lower_ascii() is 'a'..='z' {
+    lines.push(:aside(["as", "in", alphabet[Int(c.lower_ascii()) - Int('a')]]))
+  }
+
+  lines.push(:pause(:character))
+  lines
+}
+
+// A letter has a clip of its own, such as letter_a, since the word "a" doesn't sound like it.
+pub fn character_word(c: Char) -> Text {
+  if c.to_digit(10) is some(digit) { return digit_words[digit] }
+  if symbol_word(c) is some(word) { return word }
+  if unicode.is_letter(c) { "letter_{unicode.lower_char(c)}" } else { "{unicode.lower_char(c)}" }
+}
+
+fn symbol_word(symbol: Char) -> Str? {
+  match symbol {
+    '-' => "dash"
+    '/' => "slash"
+    '.' => "dot"
+    ',' => "comma"
+    ':' => "colon"
+    '_' => "underscore"
+    '#' => "hash"
+    '*' => "star"
+    '+' => "plus"
+    else => none
+  }
+}
