@@ -1,7 +1,9 @@
 // Splits a message into items, and decides from the context what its digits are.
 
+import unicode
 import ./context { Context }
 import ./item { Item }
+import ./numbers
 import ./prose
 import ./scanner { Scanner }
 import ./serials
@@ -20,7 +22,8 @@ pub fn read_items(message: Str) -> List<Item> {
   items
 }
 
-// The first reading that fits is taken, so they go from the surest to the most general.
+// The first reading that fits is taken, so they go from the surest to the most general. Any
+// reading takes at least one character.
 fn read_next(edit text: Scanner, context: Context) -> List<Item> {
   if text.attempt(ahead => serials.read_label(edit ahead, context)) is some(words) {
     return words.map(word => Item.word(word))
@@ -30,8 +33,21 @@ fn read_next(edit text: Scanner, context: Context) -> List<Item> {
     return [:serial(serial)]
   }
 
+  if text.attempt(ahead => read_whole_value(edit ahead, context)) is some(items) { return items }
   if text.attempt(serials.read_unannounced) is some(serial) { return [:serial(serial)] }
   if text.attempt(prose.read_words) is some(words) { return words }
   mark = text.next() else return []
   if prose.mark_item(mark) is some(item) { [item] } else { [] }
+}
+
+// Reads a value, unless it's only the start of something longer.
+fn read_whole_value(edit text: Scanner, context: Context) -> List<Item>? {
+  value = try read_value(edit text, context)
+  if not text.is_at_end_of_number() { return none }
+  _ = text.skip_before("-", unicode.is_letter)  // "15-day" has no pause in it.
+  [value]
+}
+
+fn read_value(edit text: Scanner, context: Context) -> Item? {
+  :number(try numbers.read_number(edit text, context.serial is not :absent))
 }

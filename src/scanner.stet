@@ -55,4 +55,32 @@ pub fn Scanner.word(edit self) -> Text? {
   unicode.lower(word)
 }
 
+// Moves past the next word if it's one of these, in any case, and returns whether it was.
+pub fn Scanner.skip_word(edit self, words: [Str]) -> Bool {
+  var ahead = self
+  word = ahead.word() else return false
+  if not words.has(word) { return false }
+  self = ahead
+  true
+}
+
+pub fn Scanner.digits(edit self) -> Text { @run(c => c.is_digit()) }
+
+// Returns whether a number can end here, and so isn't just the start of something like "15-0B" or
+// "1.2.3". A word may be joined to it, as in "15-day" or "$5/month".
+pub fn Scanner.is_at_end_of_number(self) -> Bool {
+  var ahead = self
+  next = ahead.next() else return true
+  match next {
+    '.' | ',' | ':' => not ahead.is_at(c => c.is_digit())
+    '-' | '/' | '_' => {
+      joined = ahead.run(c => is_alphanumeric(c) or c is '-' | '/' | '_').char_list()
+      is_word =
+        joined.size >= 3 and joined.any(unicode.is_lower) and not joined.any(c => c.is_digit())
+      is_word or not joined.any(is_alphanumeric)
+    }
+    else => not @is_at(is_alphanumeric)
+  }
+}
+
 pub fn is_alphanumeric(c: Char) -> Bool { c.is_digit() or unicode.is_letter(c) }

@@ -45,11 +45,11 @@ pub fn read_unannounced(edit text: Scanner) -> Text? {
 fn read_joined(edit text: Scanner) -> Text? {
   var joined = text.run(is_alphanumeric)
   if joined.is_empty() { return none }
-  while text.peek() is some(joint) and joint is '-' | '/' | '_' | '.' {
-    // A dot only joins digits, since a sentence may end with no space after it.
+  while text.peek() is some(joint) and joint is '-' | '/' | '_' | '.' | ',' | ':' {
+    // Punctuation only joins digits, since a writer may leave out the space after it.
     is_after_digit = joined.bytes.last() is some('0'..='9')
-    is_joined = if joint == '.' {
-      is_after_digit and text.skip_before(".", c => c.is_digit())
+    is_joined = if joint is '.' | ',' | ':' {
+      is_after_digit and text.skip_before("{joint}", c => c.is_digit())
     } else {
       text.skip_before("{joint}", is_alphanumeric)
     }

@@ -1,0 +1,57 @@
+// Reads and says the numbers that are just quantities, such as 15, 1,500, 2.5 and 3rd.
+
+import ./numerals { Count }
+import ./scanner { Scanner }
+import ./script { Line }
+import ./spelling
+
+// `places` is the digits after the point, as they were written.
+pub data Quantity { whole: Count, places: Text = "" }
+
+pub type Number = cardinal(Quantity) | ordinal(Count)
+
+// Digits with a leading zero, or too many to write without commas, identify something and don't
+// count it. Near the word "serial", so do shorter ones.
+pub fn read_number(edit text: Scanner, is_near_serial: Bool) -> Number? {
+  var ahead = copy text
+  digits = ahead.digits()
+  quantity = try read_quantity(edit text)
+  is_bare = text.rest.size == ahead.rest.size
+  if is_bare and skip_ordinal_ending(edit text) { return :ordinal(quantity.whole) }
+  if is_bare and digits.size > (if is_near_serial { 2 } else { 4 }) { return none }
+  :cardinal(quantity)
+}
+
+pub fn read_quantity(edit text: Scanner) -> Quantity? {
+  var digits = text.digits()
+  if digits.size > 1 and digits.starts_with("0") { return none }
+  if digits.size <= 3 and digits != "0" and not digits.is_empty() {
+    while text.attempt(read_thousands) is some(group) { digits.add(group) }
+  }
+
+  whole = try Count.of(try digits.to_int())
+  Quantity {
+    whole,
+    places: if text.skip_before(".", c => c.is_digit()) { text.digits() } else { "" },
+  }
+}
+
+fn read_thousands(edit text: Scanner) -> Text? {
+  if not text.skip(",") { return none }
+  group = text.digits()
+  if group.size == 3 { group } else { none }
+}
+
+pub fn skip_ordinal_ending(edit text: Scanner) -> Bool { text.skip_word(["st", "nd", "rd", "th"]) }
+
+pub fn say(number: Number) -> List<Line> {
+  match number {
+    :ordinal(count) => numerals.say_ordinal(count)
+    :cardinal(Quantity { whole, places }) => numerals.say_cardinal(whole) + say_places(places)
+  }
+}
+
+fn say_places(places: Str) -> List<Line> {
+  if places.is_empty() { return [] }
+  [Line.say("point")] + places.char_list().map(digit => Line.say(spelling.character_word(digit)))
+}
