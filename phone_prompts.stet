@@ -1,6 +1,7 @@
 // Turns a support message into the recorded clips and pauses that say it over the phone.
 
 import ./src/catalog { Catalog, Piece }
+import ./src/conventions { Conventions }
 import ./src/message as reader
 import ./src/pacing { Step }
 import ./src/script
@@ -18,8 +19,9 @@ pub data Unrecorded { words: List<Text> }
 
 // Returns the steps that say `message`. Each of `clips` is the name of a recording, which is the
 // word or the phrase that it says. It fails if either version needs a word that no clip supplies.
-export fn prepare(message: Str, clips: [Text]) -> Prompts fails Unrecorded {
-  lines = reader.read_items(message).flat_map(item => item.lines())
+export fn prepare(message: Str, clips: [Text], conventions: Conventions) -> Prompts
+    fails Unrecorded {
+  lines = reader.read_items(message, conventions).flat_map(item => item.lines())
   catalog = Catalog(clips)
   first = catalog.arrange(script.beats(lines, :first))
   repeat = catalog.arrange(script.beats(lines, :repeat))

@@ -1,24 +1,28 @@
+import ./src/listening { america }
+
 test "the repeat has the same clips, with longer pauses" {
-  prompts = prepare("Your hearing aid is ready.", ["ready", "is", "Your hearing aid"])
+  prompts = prepare("Your hearing aid is ready.", ["ready", "is", "Your hearing aid"], america)
   expect prompts.first == [:clip(2), :clip(1), :clip(0), :pause_ms(800)]
   expect prompts.repeat
     == [:clip(2), :pause_ms(200), :clip(1), :pause_ms(200), :clip(0), :pause_ms(1500)]
 }
 
 test "pauses that meet become the longest of them, and none comes first" {
-  expect prepare("(Ready.) Ready", ["ready"]).first == [:clip(0), :pause_ms(800), :clip(0)]
+  expect prepare("(Ready.) Ready", ["ready"], america).first == [:clip(0), :pause_ms(800), :clip(0)]
 }
 
 test "a message with nothing to say has no steps" {
-  expect prepare(each("", " \n", "..."), []) == Prompts { first: [], repeat: [] }
+  expect prepare(each("", " \n", "..."), [], america) == Prompts { first: [], repeat: [] }
 }
 
 test "each word with no recording is reported once, in order" {
-  expect prepare("New dome, new tube ✓", ["tube"]) fails Unrecorded { words: ["new", "dome", "✓"] }
+  expect prepare("New dome, new tube ✓", ["tube"], america) fails Unrecorded {
+    words: ["new", "dome", "✓"],
+  }
 }
 
 fn words_to_record(message: Str, clips: [Text]) -> List<Text> {
-  _ = prepare(message, clips) catch e { return e.words }
+  _ = prepare(message, clips, america) catch e { return e.words }
   []
 }
 

@@ -1,6 +1,7 @@
 // What the sentence so far says about the digits that come next.
 
 import unicode
+import ./conventions { Conventions }
 import ./item { Item }
 
 // How a cue, such as the word "serial", bears on what comes next.
@@ -16,25 +17,31 @@ pub type Cue =
   | mentioned
 
 pub type Context {
+  pub readonly conventions: Conventions,
   // In a message that's written in capitals, they don't mark a word as a serial number.
   pub readonly is_shouted: Bool,
   pub readonly serial: Cue = :absent,
   // After "serial numbers", a comma or an "and" leads to another.
   is_list: Bool = false,
+  is_about_money: Bool = false,
+  previous: Item = :pause(:sentence),
 }
 
-pub fn Context.new(message: Str) -> Context {
+pub fn Context.new(message: Str, conventions: Conventions) -> Context {
   Context {
+    conventions,
     is_shouted: message.contains("SERIAL") or not message.char_list().any(unicode.is_lower),
   }
 }
 
 pub fn Context.hear(edit self, item: Item) {
   if item is :pause(:sentence) {
-    self = Context { is_shouted: @is_shouted }
+    self = Context { conventions: @conventions, is_shouted: @is_shouted }
     return
   }
 
+  @previous = item
+  if is_money_word(item) { @is_about_money = true }
   if item is :word("numbers" | "serials") { @is_list = true }
   @serial = if item is :word("serial" | "serials") {
     :next
@@ -43,6 +50,20 @@ pub fn Context.hear(edit self, item: Item) {
   } else {
     fade(@serial, role(item), @is_list)
   }
+}
+
+// Returns whether an amount here would finish a phrase such as "the fee for the repair is".
+pub fn Context.expects_price(self) -> Bool {
+  leads_to_amount =
+    @previous is :pause(_) | :word("is" | "was" | "be" | "of" | "to" | "you" | "only" | "about")
+  is_money_word(@previous) or (@is_about_money and leads_to_amount)
+}
+
+fn is_money_word(item: Item) -> Bool {
+  item is :word(
+    "cost" | "costs" | "price" | "fee" | "total" | "balance" | "charge" | "charged" | "refund"
+      | "refunded" | "pay" | "paid" | "owe"
+  )
 }
 
 // What an item does between a cue and its number.

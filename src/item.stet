@@ -1,10 +1,11 @@
 // The things that a message is made of, and how each is said.
 
 import ./numbers { Number }
+import ./prices { Price }
 import ./script { Line, Pause }
 import ./spelling
 
-pub type Item = word(Text) | pause(Pause) | serial(Text) | number(Number)
+pub type Item = word(Text) | pause(Pause) | serial(Text) | number(Number) | price(Price)
 
 pub fn Item.lines(self) -> List<Line> {
   match self {
@@ -12,5 +13,6 @@ pub fn Item.lines(self) -> List<Line> {
     :pause(pause) => [:pause(pause)]
     :serial(serial) => spelling.spell(serial)
     :number(number) => numbers.say(number)
+    :price(price) => prices.say(price)
   }
 }

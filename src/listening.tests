@@ -1,5 +1,6 @@
 // Helpers that give what a listener hears as one line, with a comma for each run of pauses.
 
+import ./conventions { Conventions }
 import ./message
 import ./script { Line, Version }
 
@@ -20,7 +21,16 @@ pub fn transcript(lines: [Line], version: Version) -> Text {
   heard
 }
 
-fn lines_of(text: Str) -> List<Line> { message.read_items(text).flat_map(item => item.lines()) }
+pub const america = Conventions { currency: :dollars }
+pub const britain = Conventions { currency: :pounds }
 
-pub fn heard(text: Str) -> Text { transcript(lines_of(text), :first) }
-pub fn repeated(text: Str) -> Text { transcript(lines_of(text), :repeat) }
+fn lines_of(text: Str, conventions: Conventions) -> List<Line> {
+  message.read_items(text, conventions).flat_map(item => item.lines())
+}
+
+pub fn heard_in(conventions: Conventions, text: Str) -> Text {
+  transcript(lines_of(text, conventions), :first)
+}
+
+pub fn heard(text: Str) -> Text { heard_in(america, text) }
+pub fn repeated(text: Str) -> Text { transcript(lines_of(text, america), :repeat) }

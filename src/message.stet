@@ -2,16 +2,18 @@
 
 import unicode
 import ./context { Context }
+import ./conventions { Conventions }
 import ./item { Item }
 import ./numbers
+import ./prices
 import ./prose
 import ./scanner { Scanner }
 import ./serials
 import ./spoken_form
 
-pub fn read_items(message: Str) -> List<Item> {
+pub fn read_items(message: Str, conventions: Conventions) -> List<Item> {
   plain = spoken_form.plain_typography(message)
-  var text = Scanner(plain), context = Context(plain), items = List<Item>()
+  var text = Scanner(plain), context = Context(plain, conventions), items = List<Item>()
   while not text.rest.is_empty() {
     for item in read_next(edit text, context) {
       context.hear(item)
@@ -36,6 +38,8 @@ fn read_next(edit text: Scanner, context: Context) -> List<Item> {
   if text.attempt(ahead => read_whole_value(edit ahead, context)) is some(items) { return items }
   if text.attempt(serials.read_unannounced) is some(serial) { return [:serial(serial)] }
   if text.attempt(prose.read_words) is some(words) { return words }
+  if context.serial is not :next and numbers.skip_minus(edit text) { return [:word("minus")] }
+
   mark = text.next() else return []
   if prose.mark_item(mark) is some(item) { [item] } else { [] }
 }
@@ -49,5 +53,9 @@ fn read_whole_value(edit text: Scanner, context: Context) -> List<Item>? {
 }
 
 fn read_value(edit text: Scanner, context: Context) -> Item? {
+  if text.attempt(ahead => prices.read_price(edit ahead, context)) is some(price) {
+    return :price(price)
+  }
+
   :number(try numbers.read_number(edit text, context.serial is not :absent))
 }

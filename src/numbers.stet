@@ -23,6 +23,10 @@ pub fn read_number(edit text: Scanner, is_near_serial: Bool) -> Number? {
 }
 
 pub fn read_quantity(edit text: Scanner) -> Quantity? {
+  if (is_after_gap(text) or text.previous() == '-') and text.skip_before(".", c => c.is_digit()) {
+    return Quantity { whole: 0, places: text.digits() }
+  }
+
   var digits = text.digits()
   if digits.size > 1 and digits.starts_with("0") { return none }
   if digits.size <= 3 and digits != "0" and not digits.is_empty() {
@@ -40,6 +44,17 @@ fn read_thousands(edit text: Scanner) -> Text? {
   if not text.skip(",") { return none }
   group = text.digits()
   if group.size == 3 { group } else { none }
+}
+
+// Moves past a hyphen that's a minus sign, and returns whether it did.
+pub fn skip_minus(edit text: Scanner) -> Bool {
+  if not is_after_gap(text) or text.rest.starts_with("-..") { return false }
+  text.skip_before("-", c => c.is_digit() or c is '.' | '$' | '£' | '€')
+}
+
+// Straight after a word, a hyphen or a dot is punctuation, and doesn't begin a number.
+fn is_after_gap(text: Scanner) -> Bool {
+  text.previous() is none | some(' ' | '\n' | '(' | '[' | '"' | ':' | '=' | '$' | '£' | '€')
 }
 
 pub fn skip_ordinal_ending(edit text: Scanner) -> Bool { text.skip_word(["st", "nd", "rd", "th"]) }

@@ -43,6 +43,10 @@ fn symbol_word(symbol: Char) -> Str? {
     '+' => "plus"
     '#' => "number"
     '/' => "slash"
+    '$' => "dollars"
+    '£' => "pounds"
+    '€' => "euros"
+    '¢' => "cents"
     else => none
   }
 }

@@ -2,9 +2,9 @@
 
 import unicode
 
-pub type Scanner { pub readonly rest: Str }
+pub type Scanner { whole: Str, pub readonly rest: Str }
 
-pub fn Scanner.new(text: Str) -> Scanner { Scanner { rest: text } }
+pub fn Scanner.new(text: Str) -> Scanner { Scanner { whole: text, rest: text } }
 
 // Runs a reader, and goes back to where it began if that finds nothing. So a reader can give up
 // halfway.
@@ -18,6 +18,11 @@ pub fn Scanner.attempt<T: Owned>(edit self, reader: fn(edit Scanner) -> T?) -> T
 pub fn Scanner.peek(self) -> Char? {
   var ahead = @rest
   ahead.next_char()
+}
+
+pub fn Scanner.previous(self) -> Char? {
+  var before = @whole.first_bytes(@whole.size - @rest.size)
+  before.next_back()
 }
 
 pub fn Scanner.next(edit self) -> Char? { @rest.next_char() }
@@ -53,6 +58,13 @@ pub fn Scanner.word(edit self) -> Text? {
   if word.is_empty() { return none }
   while @skip_before("'", unicode.is_letter) { word.add("'{@run(unicode.is_letter)}") }
   unicode.lower(word)
+}
+
+// Returns the word that comes after any spaces, without moving.
+pub fn Scanner.next_word(self) -> Text? {
+  var ahead = self
+  _ = ahead.run(c => c == ' ')
+  ahead.word()
 }
 
 // Moves past the next word if it's one of these, in any case, and returns whether it was.

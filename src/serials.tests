@@ -1,8 +1,9 @@
-import ./listening { heard, repeated }
+import ./listening { america, heard, repeated }
 import ./message
 
 fn serials_in(text: Str) -> List<Text> {
-  message.read_items(text).filter_map(item => if item is :serial(serial) { serial } else { none })
+  message.read_items(text, america)
+    .filter_map(item => if item is :serial(serial) { serial } else { none })
 }
 
 test "every character is spoken, with the leading zeros and the dash" {

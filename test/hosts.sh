@@ -26,5 +26,10 @@ repeat:'
 check 'Your new earmold is ready.' 1 'no recording: new
 no recording: earmold'
 
+check 'The repair costs 1.01' 1 'no recording: one
+no recording: pound
+no recording: and
+no recording: penny' --pounds
+
 # A pound sign in Latin-1 ends the call, and the caller lives to report it.
 check '\0243' 2 "can't prepare the message: Where at the boundary: the host's value isn't of its type"

@@ -5,7 +5,7 @@
 #include <string.h>
 #include "phone_prompts.h"
 
-static const char usage[] = "usage: say CLIP_LIST < MESSAGE\n";
+static const char usage[] = "usage: say [--pounds | --euros] CLIP_LIST < MESSAGE\n";
 
 static void give_up(const char *what) {
   perror(what);
@@ -50,11 +50,14 @@ static void play(const char *title, phone_prompts_StepList steps, phone_prompts_
   putchar('\n');
 }
 
-static int say(phone_prompts_Str message, phone_prompts_TextSlice clips) {
+static int say(phone_prompts_Str message, phone_prompts_TextSlice clips,
+               phone_prompts_Conventions conventions) {
   // Inside TRY, text that isn't UTF-8 or a lack of memory ends this call, and not the process.
   phone_prompts_Heap heap = {0};
   phone_prompts_PromptsOrUnrecorded result;
-  if (phone_prompts_TRY(&heap, result = phone_prompts_prepare(message, clips)) != phone_prompts_RETURNED) {
+  phone_prompts_TryStatus status =
+      phone_prompts_TRY(&heap, result = phone_prompts_prepare(message, clips, &conventions));
+  if (status != phone_prompts_RETURNED) {
     fprintf(stderr, "can't prepare the message: %s\n", phone_prompts_stopped());
     phone_prompts_free_heap(&heap);
     return 2;
@@ -76,7 +79,14 @@ static int say(phone_prompts_Str message, phone_prompts_TextSlice clips) {
 }
 
 int main(int argc, char **argv) {
-  if (argc != 2) {
+  phone_prompts_Conventions conventions = {.currency = phone_prompts_Currency_dollars};
+  bool is_understood = argc >= 2;
+  for (int i = 1; i < argc - 1; i++) {
+    if (!strcmp(argv[i], "--pounds")) conventions.currency = phone_prompts_Currency_pounds;
+    else if (!strcmp(argv[i], "--euros")) conventions.currency = phone_prompts_Currency_euros;
+    else is_understood = false;
+  }
+  if (!is_understood) {
     fputs(usage, stderr);
     return 2;
   }
@@ -90,7 +100,7 @@ int main(int argc, char **argv) {
   char *message = read_all(stdin, "message", &message_size);
 
   phone_prompts_TextSlice clips = split_lines(list, list_size);
-  int status = say((phone_prompts_Str){message, message_size}, clips);
+  int status = say((phone_prompts_Str){message, message_size}, clips, conventions);
   free((void *)clips.data);
   free(message);
   free(list);

@@ -1,0 +1,13 @@
+// What a message's writer takes for granted, and so what the caller has to tell the library.
+
+// A case's name is the word for several of its units.
+pub table Currency | sign: Str | code: Str | unit: Str | cent: Str | cents: Str {
+  dollars          | "$"       | "usd"     | "dollar"  | "cent"    | "cents"
+  pounds           | "£"       | "gbp"     | "pound"   | "penny"   | "pence"
+  euros            | "€"       | "eur"     | "euro"    | "cent"    | "cents"
+}
+
+pub data Conventions {
+  // The currency of a price that's written without one, as in "it costs 49.99".
+  currency: Currency,
+}

@@ -1,0 +1,78 @@
+// Reads and says prices, such as $1,250.50, 15 EUR and the end of "it costs 49.99".
+
+import ./context { Context }
+import ./conventions { Currency }
+import ./numbers
+import ./numerals { Count }
+import ./scanner { Scanner }
+import ./script { Line }
+
+pub type Cents = Int where 0 <= it <= 99
+pub data Price { currency: Currency, whole: Count, cents: Cents }
+
+pub fn read_price(edit text: Scanner, context: Context) -> Price? {
+  before = text.attempt(read_sign_or_code)
+  if before is not none { _ = text.skip(" ") }
+  (whole, cents) = try read_amount(edit text)
+  if text.next_word() is some("thousand" | "million" | "billion") { return none }
+
+  after = text.attempt(read_currency_after)
+  if before is some(first) and after is some(second) and first != second { return none }
+  if (before else after) is some(currency) { return Price { currency, whole, cents: cents else 0 } }
+
+  if not context.expects_price() or may_have_other_unit(text) { return none }
+  Price { currency: context.conventions.currency, whole, cents: try cents }
+}
+
+// The cents are none if they weren't written. They may follow a comma, as in €12,50.
+fn read_amount(edit text: Scanner) -> (Count, Cents?)? {
+  quantity = try numbers.read_quantity(edit text)
+  has_comma = quantity.places.is_empty() and text.skip_before(",", c => c.is_digit())
+  places = if has_comma { text.digits() } else { quantity.places }
+  if places.is_empty() { return (quantity.whole, none) }
+  if places.size != 2 { return none }
+  (quantity.whole, try Cents.of(try places.to_int()))
+}
+
+fn read_sign_or_code(edit text: Scanner) -> Currency? {
+  for currency in Currency.all {
+    if text.skip(currency.sign) or text.skip_word([currency.code]) { return currency }
+  }
+
+  none
+}
+
+fn read_currency_after(edit text: Scanner) -> Currency? {
+  _ = text.skip(" ")
+  for currency in Currency.all {
+    if text.skip_word([currency.name, currency.unit]) { return currency }
+  }
+
+  // In "2 $20 coupons", the sign belongs to the next number.
+  currency = try read_sign_or_code(edit text)
+  var ahead = copy text
+  _ = ahead.skip(" ")
+  if ahead.is_at(c => c.is_digit()) { none } else { currency }
+}
+
+// "The total is 2.50 hours" isn't a price, and "the total is 2.50 plus tax" is.
+fn may_have_other_unit(text: Scanner) -> Bool {
+  if text.rest.trim_start().starts_with("%") { return true }
+  word = text.next_word() else return false
+  word is not "and" | "or" | "but" | "for" | "plus" | "with" | "including" | "each" | "per" | "if"
+    | "to" | "in" | "on" | "by" | "at" | "is" | "was" | "has" | "will"
+}
+
+pub fn say(price: Price) -> List<Line> {
+  Price { currency, whole, cents } = price
+  units = say_units(whole, currency.unit, currency.name)
+  if cents == 0 { return units }
+  fraction = say_units(cents, currency.cent, currency.cents)
+  if whole == 0 { fraction } else { units + [Line.say("and")] + fraction }
+}
+
+fn say_units(count: Count, singular: Str, plural: Str) -> List<Line> {
+  said = numerals.numerals(count)
+  unit = if count == 1 { singular } else { plural }
+  numerals.say(said) + [Line.say(unit)] + numerals.clarify(said, "{count}")
+}

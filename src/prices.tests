@@ -1,0 +1,54 @@
+import ./listening { heard, heard_in, repeated, britain }
+
+expect heard("$1,250.05") == "one thousand two hundred fifty dollars and five cents"
+expect heard("£1.01, £0.50, €1") == "one pound and one penny, fifty pence, one euro"
+expect heard("$0.00 or $.99") == "zero dollars or ninety nine cents"
+expect heard("$12000") == "twelve thousand dollars"
+expect heard("2 $20 coupons") == "two twenty dollars coupons"
+expect heard("$5/month") == "five dollars slash month"
+
+test "the currency may come before or after, as a sign, a code or a word" {
+  written = each(
+    "€12.40",
+    "€ 12,40",
+    "12.40€",
+    "EUR 12.40",
+    "EUR12.40",
+    "12.40 eur",
+    "12.40 euros",
+    "€12.40 EUR",
+  )
+  expect heard("{written}.") == "twelve euros and forty cents"
+}
+
+test "after a word about money, an amount with cents is in the caller's currency" {
+  expect heard("It costs 9.10") == "it costs nine dollars and ten cents"
+  expect heard_in(britain, "Total: 9.10 plus tax") == "total, nine pounds and ten pence plus tax"
+  expect heard("The fee for it is 9.10") == "the fee for it is nine dollars and ten cents"
+}
+
+test "a currency isn't guessed for what may not be money" {
+  expect heard("It is 9.10") == "it is nine point one zero"
+  expect heard("It costs 9") == "it costs nine"
+  expect heard("The total is 9.10 hours") == "the total is nine point one zero hours"
+  expect heard("Pay by 9.10") == "pay by nine point one zero"
+}
+
+test "an amount that isn't in whole cents is said as written, and never rounded" {
+  expect heard("$1.239") == "dollars one point two three nine"
+  expect heard("$1.5 million") == "dollars one point five million"
+  expect heard("$2 million") == "dollars two million"
+}
+
+test "a minus sign is spoken, and a dash between clauses isn't" {
+  expect heard("Balance: -$5") == "balance, minus five dollars"
+  expect heard("Balance: $-5") == "balance, dollars minus five"
+  expect heard("Balance - $5") == "balance, five dollars"
+  expect heard("Balance--$5") == "balance, five dollars"
+  expect heard("at -.5 or -4") == "at minus zero point five or minus four"
+}
+
+test "the repeat gives the dollars and the cents digit by digit" {
+  expect repeated("$15.50")
+    == "fifteen dollars, that is one five, and fifty cents, that is five zero"
+}
