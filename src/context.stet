@@ -52,6 +52,12 @@ pub fn Context.hear(edit self, item: Item) {
   }
 }
 
+pub fn Context.expects_date(self) -> Bool {
+  @previous
+      is :word("on" | "by" | "due" | "until" | "before" | "after" | "since" | "from" | "dated")
+    or (@previous is :word(word) and word.ends_with("day"))
+}
+
 // Returns whether an amount here would finish a phrase such as "the fee for the repair is".
 pub fn Context.expects_price(self) -> Bool {
   leads_to_amount =

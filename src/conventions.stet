@@ -7,7 +7,11 @@ pub table Currency | sign: Str | code: Str | unit: Str | cent: Str | cents: Str 
   euros            | "€"       | "eur"     | "euro"    | "cent"    | "cents"
 }
 
+pub type DateOrder = month_first | day_first
+
 pub data Conventions {
+  // Whether 03/04/2027 is March 4th or the 3rd of April.
+  date_order: DateOrder,
   // The currency of a price that's written without one, as in "it costs 49.99".
   currency: Currency,
 }

@@ -1,11 +1,18 @@
 // The things that a message is made of, and how each is said.
 
+import ./dates { Date }
 import ./numbers { Number }
 import ./prices { Price }
 import ./script { Line, Pause }
 import ./spelling
 
-pub type Item = word(Text) | pause(Pause) | serial(Text) | number(Number) | price(Price)
+pub type Item =
+  | word(Text)
+  | pause(Pause)
+  | serial(Text)
+  | number(Number)
+  | price(Price)
+  | date(Date)
 
 pub fn Item.lines(self) -> List<Line> {
   match self {
@@ -14,5 +21,6 @@ pub fn Item.lines(self) -> List<Line> {
     :serial(serial) => spelling.spell(serial)
     :number(number) => numbers.say(number)
     :price(price) => prices.say(price)
+    :date(date) => dates.say(date)
   }
 }

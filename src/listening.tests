@@ -21,8 +21,8 @@ pub fn transcript(lines: [Line], version: Version) -> Text {
   heard
 }
 
-pub const america = Conventions { currency: :dollars }
-pub const britain = Conventions { currency: :pounds }
+pub const america = Conventions { date_order: :month_first, currency: :dollars }
+pub const britain = Conventions { date_order: :day_first, currency: :pounds }
 
 fn lines_of(text: Str, conventions: Conventions) -> List<Line> {
   message.read_items(text, conventions).flat_map(item => item.lines())

@@ -3,6 +3,7 @@
 import unicode
 import ./context { Context }
 import ./conventions { Conventions }
+import ./dates
 import ./item { Item }
 import ./numbers
 import ./prices
@@ -53,6 +54,10 @@ fn read_whole_value(edit text: Scanner, context: Context) -> List<Item>? {
 }
 
 fn read_value(edit text: Scanner, context: Context) -> Item? {
+  if text.attempt(ahead => dates.read_date(edit ahead, context)) is some(date) {
+    return :date(date)
+  }
+
   if text.attempt(ahead => prices.read_price(edit ahead, context)) is some(price) {
     return :price(price)
   }

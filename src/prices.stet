@@ -42,6 +42,11 @@ fn read_sign_or_code(edit text: Scanner) -> Currency? {
   none
 }
 
+pub fn is_at_currency(text: Scanner) -> Bool {
+  var ahead = copy text
+  read_currency_after(edit ahead) is not none
+}
+
 fn read_currency_after(edit text: Scanner) -> Currency? {
   _ = text.skip(" ")
   for currency in Currency.all {

@@ -31,5 +31,10 @@ no recording: pound
 no recording: and
 no recording: penny' --pounds
 
+check 'It ships on 3/4' 1 'no recording: the
+no recording: third
+no recording: of
+no recording: april' --day-first
+
 # A pound sign in Latin-1 ends the call, and the caller lives to report it.
 check '\0243' 2 "can't prepare the message: Where at the boundary: the host's value isn't of its type"

@@ -5,7 +5,7 @@
 #include <string.h>
 #include "phone_prompts.h"
 
-static const char usage[] = "usage: say [--pounds | --euros] CLIP_LIST < MESSAGE\n";
+static const char usage[] = "usage: say [--day-first] [--pounds | --euros] CLIP_LIST < MESSAGE\n";
 
 static void give_up(const char *what) {
   perror(what);
@@ -79,10 +79,14 @@ static int say(phone_prompts_Str message, phone_prompts_TextSlice clips,
 }
 
 int main(int argc, char **argv) {
-  phone_prompts_Conventions conventions = {.currency = phone_prompts_Currency_dollars};
+  phone_prompts_Conventions conventions = {
+      .date_order = phone_prompts_DateOrder_month_first,
+      .currency = phone_prompts_Currency_dollars,
+  };
   bool is_understood = argc >= 2;
   for (int i = 1; i < argc - 1; i++) {
-    if (!strcmp(argv[i], "--pounds")) conventions.currency = phone_prompts_Currency_pounds;
+    if (!strcmp(argv[i], "--day-first")) conventions.date_order = phone_prompts_DateOrder_day_first;
+    else if (!strcmp(argv[i], "--pounds")) conventions.currency = phone_prompts_Currency_pounds;
     else if (!strcmp(argv[i], "--euros")) conventions.currency = phone_prompts_Currency_euros;
     else is_understood = false;
   }

@@ -1,0 +1,171 @@
+// Reads and says dates, such as 03/04/2027, 2027-03-04, March 4th and 4 Mar 2027.
+
+import time
+import ./context { Context }
+import ./conventions { DateOrder }
+import ./numbers
+import ./numerals
+import ./prices
+import ./scanner { Scanner }
+import ./script { Line }
+
+pub type Month =
+  | january
+  | february
+  | march
+  | april
+  | may
+  | june
+  | july
+  | august
+  | september
+  | october
+  | november
+  | december
+
+pub type Day = Int where 1 <= it <= 31
+
+// A year of two digits is said as it's written, since a date of birth may be in either century.
+pub type Year = Int where 0 <= it <= 99 or 1900 <= it <= 2099
+
+// `order` is the one that it's said in.
+pub data Date { month: Month, day: Day?, year: Year?, order: DateOrder }
+
+// Finds nothing if the calendar has no such day, so that its digits are said as they were written.
+pub fn read_date(edit text: Scanner, context: Context) -> Date? {
+  date = try (text.attempt(ahead => read_digits(edit ahead, context))
+    else text.attempt(read_month_first)
+    else text.attempt(read_day_first))
+  if is_on_calendar(date) { date } else { none }
+}
+
+fn is_on_calendar(date: Date) -> Bool {
+  day = date.day else return true
+  any_leap_year = 2000
+  day <= time.days_in_month(date.year else any_leap_year, Int(date.month) + 1)
+}
+
+fn read_digits(edit text: Scanner, context: Context) -> Date? {
+  first = text.digits()
+  joint = try text.next()
+  if joint is not '/' | '-' | '.' { return none }
+  second = text.digits()
+  third = if text.skip_before("{joint}", c => c.is_digit()) { text.digits() } else { "" }
+
+  order = context.conventions.date_order
+  if first.size == 4 { return date_of(second, third, try year_of(first), order) }
+
+  // Without its century, it could be a fraction, a range or a version, so it needs more to go on.
+  if third.size != 4 and (joint != '/' or (third.is_empty() and not context.expects_date())) {
+    return none
+  }
+
+  year: Year? = if third.is_empty() { none } else { try year_of(third) }
+  match order {
+    :month_first => date_of(first, second, year, order)
+    :day_first => date_of(second, first, year, order)
+  }
+}
+
+fn date_of(month: Str, day: Str, year: Year?, order: DateOrder) -> Date? {
+  if month.size > 2 { return none }
+  Date { month: try Month.all.get(try month.to_int() - 1), day: try day_of(day), year, order }
+}
+
+fn day_of(digits: Str) -> Day? {
+  if digits.size <= 2 { Day.of(try digits.to_int()) } else { none }
+}
+
+fn year_of(digits: Str) -> Year? {
+  is_written_as_year = digits.size == 2 or (digits.size == 4 and not digits.starts_with("0"))
+  if is_written_as_year { Year.of(try digits.to_int()) } else { none }
+}
+
+// Reads "March 4", "Mar. 4th, 2027" or "March 2027".
+fn read_month_first(edit text: Scanner) -> Date? {
+  month = try read_month(edit text)
+  if month.is_short { _ = text.skip(".") }
+  day = text.attempt(read_day_after_month)
+  year = text.attempt(read_year)
+  if day is none and year is none { return none }
+  Date { month: month.month, day, year, order: :month_first }
+}
+
+fn read_day_after_month(edit text: Scanner) -> Day? {
+  if not text.skip(" ") { return none }
+  day = try read_day(edit text)
+  if prices.is_at_currency(text) { none } else { day }
+}
+
+// Reads "4 March", "the 4th of March, 2027" or "04-Mar-2027".
+fn read_day_first(edit text: Scanner) -> Date? {
+  if text.skip_word(["the"]) and not text.skip(" ") { return none }
+  day = try read_day(edit text)
+  if not (text.skip(" of ") or text.skip(" OF ") or text.skip(" ") or text.skip("-")) {
+    return none
+  }
+
+  may_be_verb = text.next_word() == "may" and not text.rest.starts_with("May")
+  month = try read_month(edit text)
+  year = text.attempt(ahead => {
+    if month.is_short { _ = ahead.skip(".") }
+    read_year(edit ahead)
+  })
+
+  if may_be_verb and year is none { return none }  // "Order 12 may be late."
+  Date { month: month.month, day, year, order: :day_first }
+}
+
+data WrittenMonth { month: Month, is_short: Bool }
+
+fn read_month(edit text: Scanner) -> WrittenMonth? {
+  word = try text.word()
+  if Month.from_name(word) is some(month) { return WrittenMonth { month, is_short: false } }
+  if word.size != 3 and word != "sept" { return none }
+  WrittenMonth {
+    month: try Month.all.first_where(month => month.name.starts_with(word)),
+    is_short: true,
+  }
+}
+
+fn read_day(edit text: Scanner) -> Day? {
+  day = try day_of(text.digits())
+  _ = numbers.skip_ordinal_ending(edit text)
+  day
+}
+
+fn read_year(edit text: Scanner) -> Year? {
+  if not (text.skip(", ") or text.skip(" ") or text.skip("-")) { return none }
+  digits = text.digits()
+  if digits.size != 4 or not text.is_at_end_of_number() or prices.is_at_currency(text) {
+    return none
+  }
+
+  year_of(digits)
+}
+
+pub fn say(date: Date) -> List<Line> {
+  month: List<Line> = [:say(date.month.name)]
+  var lines = match (date.day, date.order) {
+    (none, _) => month
+    (some(day), :month_first) => month + numerals.say_ordinal(day)
+    (some(day), :day_first) =>
+      [Line.say("the")] + numerals.say_ordinal(day) + [Line.say("of")] + month
+  }
+
+  if date.year is some(year) {
+    // Without this pause, "the twentieth, twenty seven" runs together.
+    if date.day is not none { lines.push(:pause(:character)) }
+    lines.append(say_year(year))
+  }
+
+  lines
+}
+
+fn say_year(year: Year) -> List<Line> {
+  if year is 1900 | 2000..=2009 { return numerals.say_cardinal(year) }
+  century = if year >= 100 { numerals.numerals(year / 100) } else { [] }
+  rest = numerals.numerals(year % 100)
+  oh: List<Line> = if year % 100 < 10 { [:say("oh")] } else { [] }
+  numerals.say(century) + oh + numerals.say(rest) + numerals.clarify(century + rest, "{year}")
+}
