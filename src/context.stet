@@ -23,6 +23,7 @@ pub type Context {
   pub readonly serial: Cue = :absent,
   // After "serial numbers", a comma or an "and" leads to another.
   is_list: Bool = false,
+  pub readonly is_about_phoning: Bool = false,
   is_about_money: Bool = false,
   previous: Item = :pause(:sentence),
 }
@@ -41,6 +42,13 @@ pub fn Context.hear(edit self, item: Item) {
   }
 
   @previous = item
+  if item is :word(
+    "call" | "phone" | "telephone" | "tel" | "dial" | "ring" | "text" | "fax" | "mobile"
+  ) {
+    @is_about_phoning = true
+  }
+
+  if item is :word("serial" | "serials") { @is_about_phoning = false }
   if is_money_word(item) { @is_about_money = true }
   if item is :word("numbers" | "serials") { @is_list = true }
   @serial = if item is :word("serial" | "serials") {
@@ -50,6 +58,10 @@ pub fn Context.hear(edit self, item: Item) {
   } else {
     fade(@serial, role(item), @is_list)
   }
+}
+
+pub fn Context.expects_short_phone(self) -> Bool {
+  @previous is :word("call" | "dial" | "extension" | "ext")
 }
 
 pub fn Context.expects_date(self) -> Bool {

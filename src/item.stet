@@ -2,6 +2,7 @@
 
 import ./dates { Date }
 import ./numbers { Number }
+import ./phones { Phone }
 import ./prices { Price }
 import ./script { Line, Pause }
 import ./spelling
@@ -13,6 +14,7 @@ pub type Item =
   | number(Number)
   | price(Price)
   | date(Date)
+  | phone(Phone)
 
 pub fn Item.lines(self) -> List<Line> {
   match self {
@@ -22,5 +24,6 @@ pub fn Item.lines(self) -> List<Line> {
     :number(number) => numbers.say(number)
     :price(price) => prices.say(price)
     :date(date) => dates.say(date)
+    :phone(phone) => phones.say(phone)
   }
 }

@@ -6,6 +6,7 @@ import ./conventions { Conventions }
 import ./dates
 import ./item { Item }
 import ./numbers
+import ./phones
 import ./prices
 import ./prose
 import ./scanner { Scanner }
@@ -60,6 +61,10 @@ fn read_value(edit text: Scanner, context: Context) -> Item? {
 
   if text.attempt(ahead => prices.read_price(edit ahead, context)) is some(price) {
     return :price(price)
+  }
+
+  if text.attempt(ahead => phones.read_phone(edit ahead, context)) is some(phone) {
+    return :phone(phone)
   }
 
   :number(try numbers.read_number(edit text, context.serial is not :absent))

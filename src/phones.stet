@@ -1,0 +1,88 @@
+// Reads and says phone numbers, such as (555) 010-0199 and +44 20 7946 0958.
+
+import ./context { Context }
+import ./prices
+import ./scanner { Scanner }
+import ./script { Line }
+import ./spelling
+
+// `groups` has the digits as they were grouped in writing.
+pub data Phone { has_plus: Bool, groups: List<Text> }
+
+// The shortest local number, a whole national one, and the longest that E.164 allows.
+const local_digits = 7
+const national_digits = 10
+const max_digits = 15
+
+pub fn read_phone(edit text: Scanner, context: Context) -> Phone? {
+  // These digits may be another serial number, whose dashes have to be spoken.
+  if context.serial is not :absent and not context.is_about_phoning { return none }
+
+  has_plus = text.skip("+")
+  start = text.rest
+  groups = try read_groups(edit text)
+  written = start.first_bytes(start.size - text.rest.size)
+
+  digits = groups.sum(group => group.size)
+  if digits > max_digits { return none }
+  is_phone = if digits < local_digits {
+    not has_plus and digits >= 3 and written.size == digits and context.expects_short_phone()
+  } else {
+    has_plus or context.is_about_phoning or looks_like_phone(written, groups)
+  }
+
+  if is_phone { Phone { has_plus, groups } } else { none }
+}
+
+// Other digits with dashes in them are left to be spelled as a serial number, dashes and all.
+fn looks_like_phone(written: Str, groups: [Text]) -> Bool {
+  (written.contains(" ") and not written.contains("."))
+    or written.contains("(")
+    or groups.map(group => group.size) is [3, 3, 4] | [1, 3, 3, 4]
+}
+
+fn read_groups(edit text: Scanner) -> List<Text>? {
+  var groups: List<Text> = [try read_group(edit text)]
+  var digits = groups[0].size, is_after_space = true
+  while digits <= max_digits {
+    is_space = text.peek() == ' '
+
+    // The 24 of "555-0199 24 hours a day" isn't part of the number.
+    if is_space and not is_after_space and digits >= local_digits { break }
+    group = text.attempt(ahead => read_next_group(edit ahead, digits)) else break
+    digits += group.size
+    is_after_space = is_space
+    groups.push(group)
+  }
+
+  groups
+}
+
+fn read_next_group(edit text: Scanner, digits_so_far: Int) -> Text? {
+  if not text.skip(" ") {
+    _ = text.skip("-") or text.skip(".")
+    return read_group(edit text)
+  }
+
+  // After a space, digits may begin something else, such as "9am", "10:30" or "50 dollars".
+  group = try read_group(edit text)
+  goes_on = text.is_at(c => c is '-' | '.') or text.previous() == ')'
+  if not (goes_on or text.is_at_end_of_number()) or prices.is_at_currency(text) { return none }
+  if digits_so_far >= national_digits and group.size < 3 { return none }
+  if digits_so_far + group.size > max_digits { none } else { group }
+}
+
+fn read_group(edit text: Scanner) -> Text? {
+  is_bracketed = text.skip("(")
+  digits = text.digits()
+  if digits.is_empty() or (is_bracketed and not text.skip(")")) { none } else { digits }
+}
+
+pub fn say(phone: Phone) -> List<Line> {
+  start: List<Line> = if phone.has_plus { [:pause(:group), :say("plus")] } else { [:pause(:group)] }
+  start + phone.groups.flat_map(group => say_group(group))
+}
+
+fn say_group(digits: Str) -> List<Line> {
+  digits.char_list().map(digit => Line.say(spelling.character_word(digit))) + [Line.pause(:group)]
+}

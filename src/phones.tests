@@ -1,0 +1,41 @@
+import ./listening { heard, repeated }
+
+const example = "five five five, zero one zero, zero one nine nine"
+
+test "a number that looks like a phone number is said in its groups" {
+  written = each("555-010-0199", "(555) 010-0199", "(555)010-0199", "555.010.0199", "555 010 0199")
+  expect heard("{written}.") == example
+  expect repeated(written) == example
+}
+
+expect heard("1-555-010-0199") == "one, {example}"
+expect heard("+1 (555) 010-0199") == "plus one, {example}"
+
+expect heard("+33 1 23 45 67 80")
+  == "plus three three, one, two three, four five, six seven, eight zero"
+
+expect heard("020 7946 0958") == "zero two zero, seven nine four six, zero nine five eight"
+
+test "the words before them decide what the same digits are" {
+  expect heard("Call 555-0199") == "call, five five five, zero one nine nine"
+  expect heard("Aid 555-0199") == "aid, five, five, five, dash, zero, one, nine, nine"
+  expect heard("Ext. 1550") == "ext, one five five zero"
+  expect heard("We fixed 1550") == "we fixed one thousand five hundred fifty"
+  expect heard("Call in 15 days") == "call in fifteen days"
+  expect heard("Call on 3-4-2027") == "call on march fourth, twenty twenty seven"
+}
+
+test "a number after a phone number isn't taken for more of it" {
+  written = each("555-010-0199", "555 010 0199")
+  expect heard("Call {written} 24 hours a day") == "call, {example}, twenty four hours a day"
+  expect heard("Call {written} 100 dollars") == "call, {example}, one hundred dollars"
+  expect heard("Call 555-0199 7 days a week")
+    == "call, five five five, zero one nine nine, seven days a week"
+}
+
+expect heard("10.25 20.25") == "ten point two five twenty point two five"
+
+test "near the word serial, a dash isn't dropped for a pause" {
+  expect heard("We have serial 7 and 555-010-0199").count("dash") == 2
+  expect heard("For serial 7, call 555-010-0199") == "for serial, seven, call, {example}"
+}
