@@ -9,7 +9,7 @@ pub type Cue =
   | absent
   // "Serial number: _"
   | next
-  // "The serial number of your aid _". An "is" would bring it back to `next`.
+  // "The serial number of your aid _". An "is" or a colon would bring it back to `next`.
   | awaited
   // "Serial number 0012 _", which may go on with another group.
   | just_given
@@ -89,8 +89,8 @@ type Role = filler | verb | divider | other
 
 fn role(item: Item) -> Role {
   match item {
-    :word("number" | "numbers") => :filler
-    :word("is" | "are" | "was" | "were" | "reads") => :verb
+    :word("number" | "numbers") | :pause(:group) => :filler
+    :word("is" | "are" | "was" | "were" | "reads") | :pause(:colon) => :verb
     :word("and" | "or" | "but") | :pause(_) => :divider
     else => :other
   }

@@ -30,7 +30,9 @@ pub fn mark_item(mark: Char) -> Item? {
   match mark {
     ' ' | '"' | '\'' => none
     '.' | '!' | '?' | '…' => :pause(:sentence)
-    ',' | ';' | ':' | '(' | ')' | '[' | ']' | '-' | '—' | '•' | '\n' => :pause(:clause)
+    '(' | ')' | '[' | ']' => :pause(:group)
+    ':' => :pause(:colon)
+    ',' | ';' | '-' | '—' | '•' | '\n' => :pause(:clause)
     else => :word(symbol_word(mark) else unicode.lower("{mark}"))
   }
 }

@@ -23,6 +23,7 @@ test "a label makes a serial number of anything with a digit" {
     "serial #",
     "S/N:",
     "SN ",
+    "Serial number (left aid): ",
     "Serial - ",
     "serial number:",
     "Serial number:\n",
