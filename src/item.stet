@@ -6,6 +6,7 @@ import ./phones { Phone }
 import ./prices { Price }
 import ./script { Line, Pause }
 import ./spelling
+import ./times { Time }
 
 pub type Item =
   | word(Text)
@@ -15,6 +16,7 @@ pub type Item =
   | price(Price)
   | date(Date)
   | phone(Phone)
+  | time(Time)
 
 pub fn Item.lines(self) -> List<Line> {
   match self {
@@ -25,5 +27,6 @@ pub fn Item.lines(self) -> List<Line> {
     :price(price) => prices.say(price)
     :date(date) => dates.say(date)
     :phone(phone) => phones.say(phone)
+    :time(time) => times.say(time)
   }
 }

@@ -12,6 +12,7 @@ import ./prose
 import ./scanner { Scanner }
 import ./serials
 import ./spoken_form
+import ./times
 
 pub fn read_items(message: Str, conventions: Conventions) -> List<Item> {
   plain = spoken_form.plain_typography(message)
@@ -59,6 +60,7 @@ fn read_value(edit text: Scanner, context: Context) -> Item? {
     return :date(date)
   }
 
+  if text.attempt(times.read_time) is some(time) { return :time(time) }
   if text.attempt(ahead => prices.read_price(edit ahead, context)) is some(price) {
     return :price(price)
   }

@@ -1,0 +1,62 @@
+// Reads and says times of day, such as 10:30, 9am and 2.15 p.m.
+
+import unicode
+import ./numerals
+import ./scanner { Scanner }
+import ./script { Line }
+
+pub type Hour = Int where 0 <= it <= 23
+pub type Minute = Int where 0 <= it <= 59
+pub type Half = am | pm
+pub data Time { hour: Hour, minute: Minute, half: Half? }
+
+pub fn read_time(edit text: Scanner) -> Time? {
+  hours = text.digits()
+  has_colon = text.skip_before(":", c => c.is_digit())
+  minutes = if has_colon or text.skip_before(".", c => c.is_digit()) { text.digits() } else { "00" }
+  if hours.size > 2 or minutes.size != 2 { return none }
+
+  time = Time {
+    hour: try Hour.of(try hours.to_int()),
+    minute: try Minute.of(try minutes.to_int()),
+    half: text.attempt(read_half),
+  }
+
+  is_time = if time.half is none { has_colon } else { 1 <= time.hour <= 12 }
+  if is_time { time } else { none }
+}
+
+fn read_half(edit text: Scanner) -> Half? {
+  _ = text.skip(" ")
+  word = try text.word()
+  if Half.from_name(word) is some(half) { return half }
+  if not (text.skip(".") and text.skip_word(["m"])) { return none }
+
+  // The last dot of "a.m." is left if it also ends the sentence.
+  if not Scanner(text.rest.trim_prefix(".").trim_start()).is_at(unicode.is_upper) {
+    _ = text.skip(".")
+  }
+
+  Half.from_name("{word}m")
+}
+
+pub fn say(time: Time) -> List<Line> {
+  hour = numerals.numerals(time.hour)
+  if time.minute == 0 {
+    return numerals.say(hour) + say_ending(time) + numerals.clarify(hour, "{time.hour}")
+  }
+
+  minute = numerals.numerals(time.minute)
+  oh: List<Line> = if time.minute < 10 { [:say("oh")] } else { [] }
+  digits = numerals.clarify(hour + minute, "{time.hour}{time.minute.zero_pad(2)}")
+  numerals.say(hour) + oh + numerals.say(minute) + say_ending(time) + digits
+}
+
+fn say_ending(time: Time) -> List<Line> {
+  match time.half {
+    some(:am) => [:say("letter_a"), :say("letter_m")]
+    some(:pm) => [:say("letter_p"), :say("letter_m")]
+    none if time.minute > 0 => []
+    none => [:say(if 1 <= time.hour <= 12 { "o'clock" } else { "hundred" })]
+  }
+}
