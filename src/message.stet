@@ -9,6 +9,7 @@ import ./numbers
 import ./phones
 import ./prices
 import ./prose
+import ./ranges
 import ./scanner { Scanner }
 import ./serials
 import ./spoken_form
@@ -47,12 +48,19 @@ fn read_next(edit text: Scanner, context: Context) -> List<Item> {
   if prose.mark_item(mark) is some(item) { [item] } else { [] }
 }
 
-// Reads a value, unless it's only the start of something longer.
+// Reads a value or a range of them, unless it's only the start of something longer.
 fn read_whole_value(edit text: Scanner, context: Context) -> List<Item>? {
+  start = text.rest
   value = try read_value(edit text, context)
+  range = text.attempt(ahead => {
+    if not ahead.skip("-") { return none }
+    end = try read_value(edit ahead, context)
+    ranges.range(value, end, ahead.since(start), ahead)
+  })
+
   if not text.is_at_end_of_number() { return none }
   _ = text.skip_before("-", unicode.is_letter)  // "15-day" has no pause in it.
-  [value]
+  range else [value]
 }
 
 fn read_value(edit text: Scanner, context: Context) -> Item? {

@@ -21,7 +21,7 @@ pub fn read_phone(edit text: Scanner, context: Context) -> Phone? {
   has_plus = text.skip("+")
   start = text.rest
   groups = try read_groups(edit text)
-  written = start.first_bytes(start.size - text.rest.size)
+  written = text.since(start)
 
   digits = groups.sum(group => group.size)
   if digits > max_digits { return none }

@@ -16,7 +16,11 @@ pub fn read_words(edit text: Scanner) -> List<Item>? {
       items.push(:word("slash"))
     } else if text.skip_before("_", unicode.is_letter) {
       items.push(:word("underscore"))
-    } else if not text.skip_before("-", unicode.is_letter) {
+    } else if text.skip_before("-", unicode.is_letter) {
+      is_between_days =
+        word.ends_with("day") and text.next_word() is some(next) and next.ends_with("day")
+      if is_between_days { items.push(:word("to")) }
+    } else {
       // The dot of "Dr. Lee" doesn't end a sentence.
       if word is "dr" | "mr" | "mrs" | "ms" | "tel" | "ext" { _ = text.skip(".") }
       return items

@@ -25,6 +25,9 @@ pub fn Scanner.previous(self) -> Char? {
   before.next_back()
 }
 
+// Returns what has been read since `rest` was `start`.
+pub fn Scanner.since(self, start: Str) -> Text { start.first_bytes(start.size - @rest.size) }
+
 pub fn Scanner.next(edit self) -> Char? { @rest.next_char() }
 
 pub fn Scanner.is_at(self, is_wanted: fn(Char) -> Bool) -> Bool {
