@@ -2,6 +2,7 @@
 
 import ./dates { Date }
 import ./numbers { Number }
+import ./numerals { Count, Numeral }
 import ./phones { Phone }
 import ./prices { Price }
 import ./script { Line, Pause }
@@ -17,6 +18,8 @@ pub type Item =
   | date(Date)
   | phone(Phone)
   | time(Time)
+  // Follows a number that's written in words, and adds nothing but the repeat's digits.
+  | digits_of(List<Numeral>, Count)
 
 pub fn Item.lines(self) -> List<Line> {
   match self {
@@ -28,5 +31,6 @@ pub fn Item.lines(self) -> List<Line> {
     :date(date) => dates.say(date)
     :phone(phone) => phones.say(phone)
     :time(time) => times.say(time)
+    :digits_of(said, count) => numerals.clarify(said, "{count}")
   }
 }

@@ -14,6 +14,7 @@ import ./scanner { Scanner }
 import ./serials
 import ./spoken_form
 import ./times
+import ./worded_numbers
 
 pub fn read_items(message: Str, conventions: Conventions) -> List<Item> {
   plain = spoken_form.plain_typography(message)
@@ -25,7 +26,7 @@ pub fn read_items(message: Str, conventions: Conventions) -> List<Item> {
     }
   }
 
-  items
+  worded_numbers.with_digits(items)
 }
 
 // The first reading that fits is taken, so they go from the surest to the most general. Any

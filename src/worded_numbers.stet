@@ -1,0 +1,61 @@
+// Finds the numbers that a message writes in words, since "fifty" is as easy to mishear as 50.
+
+import ./item { Item }
+import ./numerals { Count, Numeral }
+
+// Puts each such number's digits after it. The words themselves are left as they were written.
+pub fn with_digits(items: [Item]) -> List<Item> {
+  var marked = List<Item>(), at = 0
+  while at < items.size {
+    number = longest_number(items[at..])
+    size = number?.size else 1
+    marked.extend(items[at..at + size])
+    if number is some(found) { marked.push(:digits_of(found.said, found.count)) }
+    at += size
+  }
+
+  marked
+}
+
+// `size` is how many items it's written in.
+data Worded { said: List<Numeral>, count: Count, size: Size }
+
+fn longest_number(items: [Item]) -> Worded? {
+  var said = List<Numeral>(), longest: Worded? = none
+  for at, item in items {
+    :word(word) = item else break
+    if word == "and"
+        and at > 0
+        and at == longest?.size
+        and said.last() is some(:hundred | :thousand | :million) {
+      continue
+    }
+
+    ordinal = Numeral.all.first_where(numeral => numeral.ordinal == word)
+    numeral = (Numeral.from_name(word) else ordinal) else break
+    if said.is_empty() and numeral.value >= 100 { said.push(:one) }  // "A hundred and fifteen".
+    said.push(numeral)
+    count = count_of(said) else break
+    longest = Worded { said, count, size: at + 1 }
+    if ordinal is not none { break }
+  }
+
+  longest
+}
+
+// Returns none if the words aren't one number, as "nineteen fifty" isn't.
+fn count_of(said: [Numeral]) -> Count? {
+  var total = 0, group = 0
+  for numeral in said {
+    match numeral {
+      :hundred => group *= 100
+      :thousand | :million => (total, group) = (total + group * numeral.value, 0)
+      else => group += numeral.value
+    }
+  }
+
+  count = try Count.of(total + group)
+  is_in_hundreds =
+    1000 < count < 10_000 and said == numerals.numerals(count / 100) + [Numeral.hundred]
+  if said == numerals.numerals(count) or is_in_hundreds { count } else { none }
+}
