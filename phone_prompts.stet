@@ -5,6 +5,7 @@ import ./src/conventions { Conventions }
 import ./src/message as reader
 import ./src/pacing { Step }
 import ./src/script
+import ./src/vocabulary as own
 
 pub data Prompts {
   // What to play first.
@@ -30,6 +31,10 @@ export fn prepare(message: Str, clips: [Text], conventions: Conventions) -> Prom
   if not words.is_empty() { fail Unrecorded { words } }
   Prompts { first: pacing.steps(first, :first), repeat: pacing.steps(repeat, :repeat) }
 }
+
+// Returns the words that the library may add to a message's own, for numbers, dates, prices and
+// spelling. Record these once, and only a message's own words can be missing.
+export fn vocabulary() -> List<Text> { own.words() }
 
 fn unrecorded_words(pieces: [Piece]) -> List<Text> {
   var words = Set<Text>()

@@ -30,3 +30,12 @@ test "recording the words that were reported is always enough" (message: Text) {
   words = words_to_record(message, [])
   expect words_to_record(message, words) == []
 }
+
+test "a word that only the repeat needs is reported too" {
+  expect words_to_record("50", ["fifty", "that is", "five"]) == ["zero"]
+}
+
+test "the vocabulary says every kind of value" {
+  message = "S/N Az-0/9_1#2*3+4.5,6:7. -$1.01 £2.02 €0.01 5% @ 9:00 1:05pm 3/4/05 1-2 percent +1 555 010 0199"
+  expect words_to_record(message, vocabulary()) == []
+}

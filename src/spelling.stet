@@ -3,11 +3,11 @@
 import unicode
 import ./script { Line }
 
-pub const digit_words: [Str; 10] = [
+const digit_words: [Str; 10] = [
   "zero", "one", "two", "three", "four", "five", "six", "seven", "eight", "nine",
 ]
 
-const alphabet: [Str; 26] = [
+pub const alphabet: [Str; 26] = [
   "alpha", "bravo", "charlie", "delta", "echo", "foxtrot", "golf", "hotel", "india", "juliet",
   "kilo", "lima", "mike", "november", "oscar", "papa", "quebec", "romeo", "sierra", "tango",
   "uniform", "victor", "whiskey", "xray", "yankee", "zulu",

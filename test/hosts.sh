@@ -4,13 +4,14 @@ set -eu
 
 stet build --lib c phone_prompts.stet -o dist/c
 cc -O2 -Wall -Wextra -Werror -iquote dist/c hosts/c/say.c dist/c/libphone_prompts.a -pthread -o dist/say
+dist/say --vocabulary | cat - hosts/c/phrases.txt > dist/clips.txt
 
 # Usage: check MESSAGE STATUS OUTPUT [OPTION...]. The message may have printf's escapes.
 check() {
   message=$1 wanted_status=$2 wanted=$3
   shift 3
   status=0
-  output=$(printf '%b' "$message" | dist/say "$@" hosts/c/clips.txt 2>&1) || status=$?
+  output=$(printf '%b' "$message" | dist/say "$@" dist/clips.txt 2>&1) || status=$?
   if [ "$status" != "$wanted_status" ] || [ "$output" != "$wanted" ]; then
     printf 'FAILED: %s\nwanted %s: %s\ngot %s: %s\n' "$message" "$wanted_status" "$wanted" "$status" "$output"
     exit 1
@@ -26,15 +27,17 @@ repeat:'
 check 'Your new earmold is ready.' 1 'no recording: new
 no recording: earmold'
 
-check 'The repair costs 1.01' 1 'no recording: one
-no recording: pound
-no recording: and
-no recording: penny' --pounds
+check 'Serial number 05B' 0 'first: [serial number] 350 [zero] 150 [five] 150 [letter_b] 350
+repeat: [serial number] 700 [zero] 400 [five] 400 [letter_b] 400 [as] 200 [in] 200 [bravo] 700'
 
-check 'It ships on 3/4' 1 'no recording: the
-no recording: third
-no recording: of
-no recording: april' --day-first
+check 'The repair costs 15.01' 0 'first: [the repair costs] [fifteen] [pounds] [and] [one] [penny]
+repeat: [the repair costs] 200 [fifteen] 200 [pounds] 400 [that] 200 [is] 200 [one] 200 [five] 700 [and] 200 [one] 200 [penny] 200' --pounds
+
+check 'It ships on 3/4' 0 'first: [it ships on] [the] [third] [of] [april]
+repeat: [it ships on] 200 [the] 200 [third] 200 [of] 200 [april] 200' --day-first
+
+check 'Call us on 555-0199' 0 'first: [call us on] 350 [five] [five] [five] 350 [zero] [one] [nine] [nine] 350
+repeat: [call us on] 700 [five] 200 [five] 200 [five] 700 [zero] 200 [one] 200 [nine] 200 [nine] 700'
 
 # A pound sign in Latin-1 ends the call, and the caller lives to report it.
 check '\0243' 2 "can't prepare the message: Where at the boundary: the host's value isn't of its type"

@@ -5,7 +5,9 @@
 #include <string.h>
 #include "phone_prompts.h"
 
-static const char usage[] = "usage: say [--day-first] [--pounds | --euros] CLIP_LIST < MESSAGE\n";
+static const char usage[] =
+    "usage: say [--day-first] [--pounds | --euros] CLIP_LIST < MESSAGE\n"
+    "       say --vocabulary\n";
 
 static void give_up(const char *what) {
   perror(what);
@@ -78,7 +80,18 @@ static int say(phone_prompts_Str message, phone_prompts_TextSlice clips,
   return is_playable ? 0 : 1;
 }
 
+static void print_vocabulary(void) {
+  phone_prompts_TextList words = phone_prompts_vocabulary();
+  for (size_t i = 0; i < words.size; i++) printf("%.*s\n", (int)words.data[i].size, words.data[i].data);
+  phone_prompts_drop_TextList(&words);
+}
+
 int main(int argc, char **argv) {
+  if (argc == 2 && !strcmp(argv[1], "--vocabulary")) {
+    print_vocabulary();
+    return 0;
+  }
+
   phone_prompts_Conventions conventions = {
       .date_order = phone_prompts_DateOrder_month_first,
       .currency = phone_prompts_Currency_dollars,

@@ -5,6 +5,4 @@ the repair costs
 it ships on
 call us on
 your
-is
-in
 days
