@@ -25,7 +25,7 @@ pub type Context {
   is_list: Bool = false,
   pub readonly is_about_phoning: Bool = false,
   is_about_money: Bool = false,
-  previous: Item = :pause(:sentence),
+  pub readonly previous: Item = :pause(:sentence),
 }
 
 pub fn Context.new(message: Str, conventions: Conventions) -> Context {
@@ -60,6 +60,8 @@ pub fn Context.hear(edit self, item: Item) {
   }
 }
 
+pub fn Context.expects_serial(self) -> Bool { @serial is :next | :just_given }
+
 pub fn Context.expects_short_phone(self) -> Bool {
   @previous is :word("call" | "dial" | "extension" | "ext")
 }
@@ -89,8 +91,9 @@ type Role = filler | verb | divider | other
 
 fn role(item: Item) -> Role {
   match item {
-    :word("number" | "numbers") | :pause(:group) => :filler
-    :word("is" | "are" | "was" | "were" | "reads") | :pause(:colon) => :verb
+    :word("number" | "numbers" | "id" | "in" | "with") | :pause(:group) => :filler
+    :word("is" | "are" | "was" | "were" | "reads" | "ends" | "ending" | "starts" | "starting")
+      | :pause(:colon) => :verb
     :word("and" | "or" | "but") | :pause(_) => :divider
     else => :other
   }

@@ -7,24 +7,30 @@ import ./scanner { Scanner, is_alphanumeric }
 // Reads a word that belongs to the label of a serial number, and returns it written out. Such a
 // word may touch the number, as in "S/N:0012" or "serial no.0012", and mustn't be spelled with it.
 pub fn read_label(edit text: Scanner, context: Context) -> List<Text>? {
+  is_lower = text.is_at(unicode.is_lower)
   var word = try text.word()
   if word == "s" and text.skip("/") { word.add(try text.word()) }
   if text.is_at(c => c.is_digit() or c is '-' | '/' | '_') { return none }
 
+  // Once a label is complete, letters such as SN, NO or IS are the start of the number itself.
+  is_in_label = context.previous is :word("serial")
   match word {
-    "sn" => ["serial", "number"]
-    "no" | "nr" if context.serial is :next => {
+    "sn" if not context.expects_serial() or context.previous is :pause(:group) => [
+      "serial", "number",
+    ]
+    "no" | "nr" | "num" if is_in_label => {
       _ = text.skip(".")
       ["number"]
     }
-    "number" | "numbers" | "is" | "are" if context.serial is :next => [word]
+    "number" | "numbers" | "id" if is_in_label => [word]
+    "is" | "are" if is_lower and context.expects_serial() => [word]
     else => none
   }
 }
 
 // Reads what comes straight after "serial number", even if it looks like a date or a phone number.
 pub fn read_announced(edit text: Scanner, context: Context) -> Text? {
-  if context.serial is not :next | :just_given { return none }
+  if not context.expects_serial() { return none }
   var serial = try read_joined(edit text)
   while text.attempt(read_symbols_and_more) is some(more) { serial.add(more) }
 

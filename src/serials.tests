@@ -23,6 +23,10 @@ test "a label makes a serial number of anything with a digit" {
     "serial #",
     "S/N:",
     "SN ",
+    "Serial ID: ",
+    "Serial num. ",
+    "Serial number (S/N): ",
+    "Serial number ending in ",
     "Serial number (left aid): ",
     "Serial - ",
     "serial number:",
@@ -44,6 +48,12 @@ test "a label makes a serial number of anything with a digit" {
     "a#1*2:b",
   )
   expect serials_in("{label}{serial}{each("", ".", ", thanks", " (left)")}") == [serial]
+}
+
+test "letters that could be a label are spelled when they follow one" {
+  letters = each("SN", "NO", "IS", "ID")
+  expect serials_in("Serial number {letters}.") == [letters]
+  expect serials_in("Serial number {letters} 15") == [letters, "15"]
 }
 
 test "a label is said in full" {
