@@ -32,11 +32,20 @@ pub fn read_label(edit text: Scanner, context: Context) -> List<Text>? {
 pub fn read_announced(edit text: Scanner, context: Context) -> Text? {
   if not context.expects_serial() { return none }
   var serial = try read_joined(edit text)
-  while text.attempt(read_symbols_and_more) is some(more) { serial.add(more) }
+  is_capitals = not serial.char_list().any(unicode.is_lower) and not is_at_apostrophe(text)
+  var is_serial = has_digit(serial) or (is_capitals and not context.is_shouted)
+  while text.attempt(read_symbols_and_more) is some(more) {
+    if not is_serial and serial.size > max_search_for_digit { return none }
+    if has_digit(more) { is_serial = true }
+    serial.add(more)
+  }
 
-  is_capitals = not serial.char_list().any(unicode.is_lower)
-  if has_digit(serial) or (is_capitals and not context.is_shouted) { serial } else { none }
+  if is_serial { serial } else { none }
 }
+
+// Words with only symbols between them are prose if they go on for this many bytes with no digit.
+// Searching further would read "sn:x:sn:x:…" to its end again at each label.
+const max_search_for_digit = 64
 
 // Reads anything with a digit in it, or a letter by itself. This is the last resort for digits,
 // since spelling them out can be clumsy but is never wrong.

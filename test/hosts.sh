@@ -39,5 +39,13 @@ repeat: [it ships on] 200 [the] 200 [third] 200 [of] 200 [april] 200' --day-firs
 check 'Call us on 555-0199' 0 'first: [call us on] 350 [five] [five] [five] 350 [zero] [one] [nine] [nine] 350
 repeat: [call us on] 700 [five] 200 [five] 200 [five] 700 [zero] 200 [one] 200 [nine] 200 [nine] 700'
 
+# A megabyte of a real message, and of some that make a reader look ahead, takes about a second.
+for part in 'Serial number 00B15 $115.50, 3/4/2027. Call us on 555-010-0199. ' 'sn:x:' '1 ' '1-' 'fifty '; do
+  yes "$part" | tr -d '\n' | head -c 1000000 > dist/long.txt
+  timeout 60 dist/say dist/clips.txt < dist/long.txt 2>&1 > /dev/null |
+    sed 's/^no recording: //' | cat dist/clips.txt - > dist/all.txt
+  timeout 60 dist/say dist/all.txt < dist/long.txt > /dev/null
+done
+
 # A pound sign in Latin-1 ends the call, and the caller lives to report it.
 check '\0243' 2 "can't prepare the message: Where at the boundary: the host's value isn't of its type"
