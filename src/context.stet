@@ -62,8 +62,10 @@ pub fn Context.hear(edit self, item: Item) {
 
 pub fn Context.expects_serial(self) -> Bool { @serial is :next | :just_given }
 
-pub fn Context.expects_short_phone(self) -> Bool {
-  @previous is :word("call" | "dial" | "extension" | "ext")
+// Returns whether a few digits here would be dialed. "Call 911" is, and "call 15 minutes early"
+// isn't.
+pub fn Context.expects_short_phone(self, digits: Int) -> Bool {
+  @previous is :word("extension" | "ext") or (digits >= 3 and @previous is :word("call" | "dial"))
 }
 
 pub fn Context.expects_date(self) -> Bool {

@@ -26,7 +26,7 @@ pub fn read_phone(edit text: Scanner, context: Context) -> Phone? {
   digits = groups.sum(group => group.size)
   if digits > max_digits { return none }
   is_phone = if digits < local_digits {
-    not has_plus and digits >= 3 and written.size == digits and context.expects_short_phone()
+    not has_plus and written.size == digits and context.expects_short_phone(digits)
   } else {
     has_plus or context.is_about_phoning or looks_like_phone(written, groups)
   }

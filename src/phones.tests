@@ -20,6 +20,8 @@ test "the words before them decide what the same digits are" {
   expect heard("Call 555-0199") == "call, five five five, zero one nine nine"
   expect heard("Aid 555-0199") == "aid, five, five, five, dash, zero, one, nine, nine"
   expect heard("Ext. 1550") == "ext, one five five zero"
+  expect heard("Dial 911 or ext. 15") == "dial, nine one one, or ext, one five"
+  expect heard("Call 15 minutes early") == "call fifteen minutes early"
   expect heard("We fixed 1550") == "we fixed one thousand five hundred fifty"
   expect heard("Call in 15 days") == "call in fifteen days"
   expect heard("Call on 3-4-2027") == "call on march fourth, twenty twenty seven"
