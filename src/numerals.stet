@@ -42,35 +42,71 @@ pub table Numeral | value: Int | ordinal: Str  | is_confusable: Bool {
   million         | 1_000_000  | "millionth"   | false
 }
 
+// What a listener makes of the words: the groups that a "thousand" or a "million" has closed, and
+// the one that's still open.
+spec fn understood(said: [Numeral]) -> (Int, Int) {
+  last = said.last() else return (0, 0)
+  (closed, open) = understood(said[..said.size - 1])
+  match last {
+    :hundred => (closed, open * 100)
+    :thousand => (closed + open * 1000, 0)
+    :million => (closed + open * 1_000_000, 0)
+    else => (closed, open + last.value)
+  }
+}
+
 pub fn numerals(count: Count) -> List<Numeral> {
+  claim not result.is_empty()
+  claim understood(result).0 + understood(result).1 == count
+
   if count == 0 { return [:zero] }
-  scaled(count / 1_000_000, :million)
-    + scaled(count / 1000 % 1000, :thousand)
-    + hundreds(count % 1000)
+  var said = List<Numeral>()
+  if count >= 1_000_000 {
+    push_group(edit said, count / 1_000_000)
+    said.push(:million)
+  }
+
+  if count / 1000 % 1000 > 0 {
+    push_group(edit said, count / 1000 % 1000)
+    said.push(:thousand)
+  }
+
+  push_group(edit said, count % 1000)
+  said
 }
 
 type Group = Int where 0 <= it <= 999
 
-fn scaled(group: Group, scale: Numeral) -> List<Numeral> {
-  if group == 0 { [] } else { hundreds(group) + [scale] }
-}
+fn push_group(edit said: List<Numeral>, group: Group) {
+  claim if understood(old said).1 == 0 { understood(said) == (understood(old said).0, group) }
+  claim said.size >= (old said).size + min(group, 1)
 
-fn hundreds(group: Group) -> List<Numeral> {
-  var said = List<Numeral>(), rest = group % 100
-  if group >= 100 { said.extend([Numeral.all[group / 100], :hundred]) }
+  var rest = group % 100
+  if group >= 100 {
+    said.push(Numeral.all[group / 100])
+    said.push(:hundred)
+  }
+
   if rest >= 20 {
     said.push(Numeral.all[Int(Numeral.twenty) + rest / 10 - 2])
     rest %= 10
   }
 
   if rest > 0 { said.push(Numeral.all[rest]) }
-  said
 }
 
 pub fn say(said: [Numeral]) -> List<Line> { said.map(numeral => Line.say(numeral.name)) }
 
 // Returns the aside that gives `digits` one by one, if they were said with a confusable word.
 pub fn clarify(said: [Numeral], digits: Str) -> List<Line> {
+  claim result.is_empty()
+    == not said.any(numeral => 13 <= numeral.value <= 19 or 30 <= numeral.value <= 90)
+  claim script.words_said(result, :first).is_empty()
+  claim if not result.is_empty() {
+    script.words_said(result, :repeat)
+      == ["that", "is"] + digits.char_list().map(c => spelling.character_word(c))
+  }
+
   if not said.any(numeral => numeral.is_confusable) { return [] }
   words: List<Text> = ["that", "is"]
   [:aside(words + digits.char_list().map(spelling.character_word))]

@@ -18,11 +18,32 @@ pub type Version = first | repeat
 // One thing that a listener hears.
 pub type Beat = word(Text) | pause(Pause)
 
+// The words of a script in one version. Only the repeat has the asides' words among the others.
+pub spec fn words_said(lines: [Line], version: Version) -> [Text] {
+  lines.flat_map(line => line_words(line, version))
+}
+
+pub spec fn line_words(line: Line, version: Version) -> [Text] {
+  match line {
+    :say(word) => [word]
+    :aside(words) if version is :repeat => words
+    else => []
+  }
+}
+
+pub spec fn words_heard(heard: [Beat]) -> [Text] {
+  heard.flat_map(beat => if beat is :word(word) { [word] } else { [] })
+}
+
 pub fn beats(lines: [Line], version: Version) -> List<Beat> {
+  claim words_heard(result) == words_said(lines, version)
+
   lines.flat_map(line => line_beats(line, version))
 }
 
 fn line_beats(line: Line, version: Version) -> List<Beat> {
+  claim words_heard(result) == line_words(line, version)
+
   match line {
     :say(word) => [:word(word)]
     :pause(pause) => [:pause(pause)]

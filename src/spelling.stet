@@ -14,10 +14,15 @@ pub const alphabet: [Str; 26] = [
 ]
 
 pub fn spell(serial: Str) -> List<Line> {
+  // Apart from the asides, there's one word for each character, in order.
+  claim script.words_said(result, :first) == serial.char_list().map(c => character_word(c))
+
   [Line.pause(:group)] + serial.char_list().flat_map(spell_character) + [Line.pause(:group)]
 }
 
 fn spell_character(c: Char) -> List<Line> {
+  claim script.words_said(result, :first) == [character_word(c)]
+
   var lines: List<Line> = [:say(character_word(c))]
   if c.lower_ascii() is 'a'..='z' {
     lines.push(:aside(["as", "in", alphabet[Int(c.lower_ascii()) - Int('a')]]))
