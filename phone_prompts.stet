@@ -4,7 +4,7 @@ import ./src/catalog { Catalog, Piece }
 import ./src/conventions { Conventions }
 import ./src/message as reader
 import ./src/pacing { Step }
-import ./src/script
+import ./src/script { Beat, Line }
 import ./src/vocabulary as own
 
 pub data Prompts {
@@ -22,13 +22,40 @@ pub data Unrecorded { words: List<Text> }
 // word or the phrase that it says. It fails if either version needs a word that no clip supplies.
 export fn prepare(message: Str, clips: [Text], conventions: Conventions) -> Prompts
     fails Unrecorded {
-  lines = reader.read_items(message, conventions).flat_map(item => item.lines())
-  catalog = Catalog(clips)
-  first = catalog.arrange(script.beats(lines, :first))
-  repeat = catalog.arrange(script.beats(lines, :repeat))
+  // The clips say every word of the message's script, in order, and nothing else.
+  spec phrases = clips.map(name => catalog.phrase_of(name))
+
+  claim if succeeds {
+    words_played(result.first, phrases)
+      == script.words_said(script_of(message, conventions), :first)
+  }
+
+  claim if succeeds {
+    words_played(result.repeat, phrases)
+      == script.words_said(script_of(message, conventions), :repeat)
+  }
+
+  // The caller can index its list with any clip that it's given.
+  claim if succeeds {
+    every step in result.first + result.repeat {
+      if step is :clip(clip) { clip < clips.size }
+    }
+  }
+
+  // It only fails for words that have no clip of their own.
+  claim if fails Unrecorded { words: missing } {
+    not missing.is_empty() and every word in missing { catalog.is_fair(:unrecorded(word), phrases) }
+  }
+
+  lines = script_of(message, conventions)
+  recorded = Catalog(clips)
+  first = recorded.arrange(script.beats(lines, :first))
+  repeat = recorded.arrange(script.beats(lines, :repeat))
 
   words = unrecorded_words(first + repeat)
   if not words.is_empty() { fail Unrecorded { words } }
+  proof clips_say_the_beats(first, phrases)
+  proof clips_say_the_beats(repeat, phrases)
   Prompts { first: pacing.steps(first, :first), repeat: pacing.steps(repeat, :repeat) }
 }
 
@@ -36,9 +63,46 @@ export fn prepare(message: Str, clips: [Text], conventions: Conventions) -> Prom
 // spelling. Record these once, and only a message's own words can be missing.
 export fn vocabulary() -> List<Text> { own.words() }
 
+fn script_of(message: Str, conventions: Conventions) -> List<Line> {
+  reader.read_items(message, conventions).flat_map(item => item.lines())
+}
+
+// The words that a listener hears, given what each clip says.
+spec fn words_played(steps: [Step], phrases: [List<Beat>]) -> [Text] {
+  words_of_clips(pacing.clips_played(steps), phrases)
+}
+
+spec fn words_of_clips(clips: [Size], phrases: [List<Beat>]) -> [Text] {
+  clips.flat_map(clip => words_of_clip(clip, phrases))
+}
+
+spec fn words_of_clip(clip: Int, phrases: [List<Beat>]) -> [Text] {
+  if 0 <= clip < phrases.size { script.words_heard(phrases[clip]) } else { [] }
+}
+
+proof fn clips_say_the_beats(pieces: [Piece], phrases: [List<Beat>]) {
+  require every piece in pieces { piece is not :unrecorded(_) }
+  claim words_of_clips(pacing.clips_chosen(pieces), phrases)
+    == script.words_heard(pieces.flat_map(piece => catalog.piece_beats(piece, phrases)))
+
+  if not pieces.is_empty() { clips_say_the_beats(pieces[..pieces.size - 1], phrases) }
+}
+
 fn unrecorded_words(pieces: [Piece]) -> List<Text> {
+  claim every piece in pieces {
+    if piece is :unrecorded(word) { result.has(word) }
+  }
+
+  claim every word in result { pieces.has(:unrecorded(word)) }
+
   var words = Set<Text>()
-  for piece in pieces {
+  for at, piece in pieces {
+    invariant every done in pieces[..at] {
+      if done is :unrecorded(word) { words.has(word) }
+    }
+
+    invariant every word in words { pieces.has(:unrecorded(word)) }
+
     if piece is :unrecorded(word) { words.add(word) }
   }
 

@@ -113,6 +113,9 @@ pub fn clarify(said: [Numeral], digits: Str) -> List<Line> {
 }
 
 pub fn say_cardinal(count: Count) -> List<Line> {
+  // Nobody is left to tell fifteen from fifty by ear alone.
+  claim if 13 <= count % 100 <= 19 or count % 100 >= 30 { result.last() is some(:aside(_)) }
+
   said = numerals(count)
   say(said) + clarify(said, "{count}")
 }

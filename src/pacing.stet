@@ -9,12 +9,26 @@ pub type Step = clip(Size) | pause_ms(Int)
 // A recording can't be slowed down, so the repeat leaves at least this long after each.
 const repeat_gap_ms = 200
 
+pub spec fn clips_played(played: [Step]) -> [Size] {
+  played.flat_map(step => if step is :clip(clip) { [clip] } else { [] })
+}
+
+pub spec fn clips_chosen(pieces: [Piece]) -> [Size] {
+  pieces.flat_map(piece => if piece is :clip(clip) { [clip] } else { [] })
+}
+
 // Pauses that meet become one, as long as the longest of them. None comes before the first clip.
 pub fn steps(pieces: [Piece], version: Version) -> List<Step> {
-  require not pieces.any(piece => piece is :unrecorded(_))
+  proved require not pieces.any(piece => piece is :unrecorded(_))
+  claim clips_played(result) == clips_chosen(pieces)
+  claim every step in result {
+    if step is :clip(clip) { pieces.has(:clip(clip)) }
+  }
 
   var played = List<Step>(), silence_ms = 0
-  for piece in pieces {
+  for at, piece in pieces {
+    invariant clips_played(played) == clips_chosen(pieces[..at])
+
     if piece is :pause(pause) and not played.is_empty() {
       silence_ms = max(silence_ms, if version is :first { pause.first_ms } else { pause.repeat_ms })
     } else if piece is :clip(clip) {
