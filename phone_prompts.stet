@@ -1,5 +1,8 @@
 // Turns a support message into the recorded clips and pauses that say it over the phone.
 
+// A panic would cost the customer their update, so each index and sum has to be proved safe.
+must only panic explicitly
+
 import ./src/catalog { Catalog, Piece }
 import ./src/conventions { Conventions }
 import ./src/message as reader

@@ -74,6 +74,8 @@ data Cost { unrecorded: Size = 0, clips: Size = 0 }
 
 Cost is Ordered
 
+spec fn is_within(cost: Cost, beats: Int) -> Bool { cost.unrecorded + cost.clips <= beats }
+
 // Covers the beats with pieces, leaving as few words unrecorded as it can, and then using as few
 // clips as it can, since a whole phrase sounds better than its words joined up.
 pub fn Catalog.arrange(self, beats: [Beat]) -> List<Piece> {
@@ -90,6 +92,7 @@ pub fn Catalog.arrange(self, beats: [Beat]) -> List<Piece> {
   var choices = List<Choice>()
   for at in reverse 0..beats.size {
     invariant choices.size == beats.size - at
+    invariant every choice in choices { is_within(choice.cost, choices.size) }
     invariant every choice in choices { is_fair(choice.piece, @phrases) }
     invariant every n in 0..choices.size {
       begins(beats[beats.size - n - 1..], choices[n].piece, choices[n].size, @phrases)
@@ -114,6 +117,8 @@ pub fn Catalog.arrange(self, beats: [Beat]) -> List<Piece> {
 // Chooses how to begin `beats`, given the choices for all of its shorter endings.
 fn Catalog.choose(self, beats: [Beat], later: [Choice]) -> Choice {
   require beats.size == later.size + 1
+  proved require every choice in later { is_within(choice.cost, later.size) }
+  claim is_within(result.cost, beats.size)
   claim begins(beats, result.piece, result.size, @phrases)
   claim is_fair(result.piece, @phrases)
 
@@ -150,5 +155,7 @@ fn Catalog.choose(self, beats: [Beat], later: [Choice]) -> Choice {
 }
 
 fn cost_of_last(count: Size, choices: [Choice]) -> Cost {
+  require count <= choices.size
+
   if count == 0 { Cost {} } else { choices[count - 1].cost }
 }

@@ -23,7 +23,7 @@ pub fn read_phone(edit text: Scanner, context: Context) -> Phone? {
   groups = try read_groups(edit text)
   written = text.since(start)
 
-  digits = groups.sum(group => group.size)
+  digits = written.bytes.count(byte => byte.is_digit())
   if digits > max_digits { return none }
   is_phone = if digits < local_digits {
     not has_plus and written.size == digits and context.expects_short_phone(digits)
@@ -58,7 +58,7 @@ fn read_groups(edit text: Scanner) -> List<Text>? {
   groups
 }
 
-fn read_next_group(edit text: Scanner, digits_so_far: Int) -> Text? {
+fn read_next_group(edit text: Scanner, digits_so_far: Size) -> Text? {
   if not text.skip(" ") {
     _ = text.skip("-") or text.skip(".")
     return read_group(edit text)

@@ -45,12 +45,12 @@ fn longest_number(items: [Item]) -> Worded? {
 
 // Returns none if the words aren't one number, as "nineteen fifty" isn't.
 fn count_of(said: [Numeral]) -> Count? {
-  var total = 0, group = 0
+  var total: Count = 0, group: Count = 0
   for numeral in said {
     match numeral {
-      :hundred => group *= 100
-      :thousand | :million => (total, group) = (total + group * numeral.value, 0)
-      else => group += numeral.value
+      :hundred => group = try Count.of(group * 100)
+      :thousand | :million => (total, group) = (try Count.of(total + group * numeral.value), 0)
+      else => group = try Count.of(group + numeral.value)
     }
   }
 
