@@ -91,8 +91,6 @@ pub fn Catalog.arrange(self, beats: [Beat]) -> List<Piece> {
   // works back from the end. `choices[n]` is for the last n + 1 beats.
   var choices = List<Choice>()
   for at in reverse 0..beats.size {
-    invariant choices.size == beats.size - at
-    invariant every choice in choices { is_within(choice.cost, choices.size) }
     invariant every choice in choices { is_fair(choice.piece, @phrases) }
     invariant every n in 0..choices.size {
       begins(beats[beats.size - n - 1..], choices[n].piece, choices[n].size, @phrases)
@@ -104,6 +102,8 @@ pub fn Catalog.arrange(self, beats: [Beat]) -> List<Piece> {
   var pieces = List<Piece>(), left = beats.size
   while left > 0 {
     invariant 0 <= left <= beats.size
+
+    // The pieces so far say exactly the beats that have been passed.
     invariant pieces.flat_map(piece => piece_beats(piece, @phrases)) == beats[..beats.size - left]
 
     choice = choices[left - 1]

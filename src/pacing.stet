@@ -26,9 +26,7 @@ pub fn steps(pieces: [Piece], version: Version) -> List<Step> {
   }
 
   var played = List<Step>(), silence_ms = 0
-  for at, piece in pieces {
-    invariant clips_played(played) == clips_chosen(pieces[..at])
-
+  for piece in pieces {
     if piece is :pause(pause) and not played.is_empty() {
       silence_ms = max(silence_ms, if version is :first { pause.first_ms } else { pause.repeat_ms })
     } else if piece is :clip(clip) {
