@@ -19,3 +19,28 @@ SPEC.md leaves these open. Each has the answer that the library gives today.
 4. The price, date or phone number that I hear is the one that was written.
 5. The repeat tells me all that the first version did, in the same order, and more slowly.
 6. No message brings the support line down.
+
+## Other rules
+Digits are given the first reading below that fits.
+
+- **After a label** (serial, serial no., S/N, SN), anything with a digit is a serial number, even if it
+  looks like a date. So are capitals, unless the message is written in them. An "is" or a colon later
+  in the clause leads to one too. A space in it is a pause, and "serial numbers" begins a list.
+- **A date** is 3/4/2027, 3/4/27, 2027-03-04 or one with its month's name. 3/4 alone needs a word such as
+  "on", "by" or a weekday before it. A day that isn't on the calendar in the caller's order is said as
+  written, and never corrected. A year of two digits isn't given a century, and one of four is from 1900 to 2099.
+- **A time** is 10:30, 9am or 2.15 p.m.
+- **A price** has $, £ or €, or its code or word, on either side. With none, it needs two decimal places,
+  a word such as "costs" or "fee" leading to it, and no other unit after it. Any other number of places,
+  as in $1.239, is said as a decimal, and never rounded.
+- **A phone number** has 7 to 15 digits, and a plus, brackets, spaces, the shape 555-010-0199, or a word
+  such as "call" earlier in the sentence. "Dial 911" and "ext. 15" count too. Its dashes are pauses.
+- **A quantity** is below a billion. It has no leading zero, and at most four digits unless it has commas,
+  or two if the sentence has mentioned a serial number.
+- **Anything else with a digit** is spelled as a serial number, and so is a lone letter other than "a" or "I".
+- A dash between prices, times, dates or weekdays, or in "3-5 days", is "to". One just before a number is "minus".
+- A number that's written in words gets its digits in the repeat too.
+- Punctuation is a pause, and quotes are silent. The signs & % @ + # / are said by name. Any other symbol
+  is a word, which is reported unless a clip has that symbol as its name. Abbreviations other than
+  months and labels aren't written out.
+- If two clips have the same name, the first is played. A message with no words has no steps.

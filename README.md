@@ -1,3 +1,64 @@
 # Phone prompts
+A library for a support line that's written in C. It turns a message into the recorded clips and
+pauses that say it, and into a slower version for repeating. It decides from the context whether
+digits are a date, a price, a phone number or a serial number.
 
-Turns a support message into the recorded clips and pauses that say it over the phone.
+| Written | First | Repeat |
+|-|-|-|
+| serial 05B | serial, zero, five, B | serial, zero, five, B as in bravo |
+| $15.50 | fifteen dollars and fifty cents | fifteen dollars, that is one five, and fifty cents, that is five zero |
+| 3/13/2027 | March thirteenth, twenty twenty seven | March thirteenth, that is one three, twenty twenty seven |
+| call 555-0199 | call, five five five, zero one nine nine | the same, more slowly |
+
+## Try it
+hosts/c/say.c is a small caller, which prints each clip in brackets and each pause in milliseconds.
+
+    stet build --lib c phone_prompts.stet -o dist/c    # or `stet release`, to ship it
+    cc -O2 -iquote dist/c hosts/c/say.c dist/c/libphone_prompts.a -pthread -o dist/say
+    dist/say --vocabulary | cat - hosts/c/phrases.txt > dist/clips.txt
+
+    echo 'Your hearing aid is ready in 15 days.' | dist/say dist/clips.txt
+    # first: [Your hearing aid] [is ready] [in] [fifteen] [days] 800
+    # repeat: [Your hearing aid] 200 [is ready] 200 [in] 200 [fifteen] 400 [that] 200 [is] 200 [one] 200 [five] 700 [days] 1500
+
+    echo 'Your earmold is ready.' | dist/say dist/clips.txt
+    # no recording: earmold
+
+test/hosts.sh builds that caller and tests it.
+
+## Call it
+`phone_prompts_prepare(message, clips, &conventions)` returns two lists of steps, `first` and
+`repeat`. A step is a position in your list of clips, or a pause. If any word has no recording, it
+returns those words instead. The conventions say whether 3/4 is in March or April, and the currency
+of a price that's written without one.
+
+- **Name each clip by what it says,** which may be a word or a phrase. Case and punctuation don't
+  matter. The fewest clips are used, but a phrase isn't played across a pause in the message.
+- **Record `phone_prompts_vocabulary()` once.** It's all the words for numbers, dates, prices and
+  spelling. The clip `letter_a` is the letter's name, and `xray` is "X-ray".
+- **Make the call inside `phone_prompts_TRY`,** as say.c does. Otherwise text that isn't UTF-8, or a
+  lack of memory, ends your process.
+
+It keeps nothing between calls. A message of a megabyte takes about a second. NOTES.md has the rules
+for reading a message.
+
+## What's proved
+The library first reads a message into a script of words, and then chooses clips for the script.
+
+- In both versions, the clips say every word of the script, in order, and nothing else. If they
+  can't, the call fails with a list of words, none of which has a clip of its own.
+- Every clip that's returned is in your list.
+- Whatever is taken for a serial number gets one word for each character, in order, in the first
+  version. The repeat has those same words, with its explanations among them.
+- The number words chosen for a whole number add up to that number.
+- A whole quantity that ends in 13 to 19, or in 30 to 99, gets an explanation in the repeat.
+- No index or sum in the library's own code can go out of range, short of a count too large for memory.
+
+## What's only tested
+- Reading a message: deciding what its digits are, finding where a serial number ends, losing no
+  word or digit on the way, and always finishing. The same goes for reading a clip's name.
+- That each character gets the right word, and how prices, dates, times and phone numbers are worded.
+- That the repeat's explanation has the right digits, and is given for other confusable numbers too.
+- That the repeat is slower, that the fewest clips are used, and that recording the words that were
+  reported, or the vocabulary, is enough.
+- The C caller.
