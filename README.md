@@ -32,8 +32,8 @@ test/hosts.sh builds that caller and tests it.
 returns those words instead. The conventions say whether 3/4 is in March or April, and the currency
 of a price that's written without one.
 
-- **Name each clip by what it says,** which may be a word or a phrase. Case and punctuation don't
-  matter. The fewest clips are used, but a phrase isn't played across a pause in the message.
+- **Name each clip by what it says,** which may be a word or a phrase. Case, hyphens and full
+  stops don't matter. The fewest clips are used, but a phrase isn't played across a pause.
 - **Record `phone_prompts_vocabulary()` once.** It's all the words for numbers, dates, prices and
   spelling. The clip `letter_a` is the letter's name, and `xray` is "X-ray".
 - **Make the call inside `phone_prompts_TRY`,** as say.c does. Otherwise text that isn't UTF-8, or a
@@ -51,7 +51,7 @@ The library first reads a message into a script of words, and then chooses clips
 - Whatever is taken for a serial number gets one word for each character, in order, in the first
   version. The repeat has those same words, with its explanations among them.
 - The number words chosen for a whole number add up to that number.
-- A whole quantity that ends in 13 to 19, or in 30 to 99, gets an explanation in the repeat.
+- A quantity whose whole part ends in 13 to 19, or in 30 to 99, gets an explanation in the repeat.
 - No index or sum in the library's own code can go out of range, short of a count too large for memory.
 
 ## What's only tested

@@ -22,6 +22,15 @@ pub type Item =
   | digits_of(List<Numeral>, Count)
 
 pub fn Item.lines(self) -> List<Line> {
+  claim if self is :serial(serial) {
+    script.words_said(result, :first) == serial.char_list().map(c => spelling.character_word(c))
+  }
+
+  claim if self is :number(:cardinal(quantity))
+      and (13 <= quantity.whole % 100 <= 19 or quantity.whole % 100 >= 30) {
+    result.any(line => line is :aside(_))
+  }
+
   match self {
     :word(word) => [:say(word)]
     :pause(pause) => [:pause(pause)]
