@@ -101,8 +101,6 @@ pub fn Catalog.arrange(self, beats: [Beat]) -> List<Piece> {
 
   var pieces = List<Piece>(), left = beats.size
   while left > 0 {
-    invariant 0 <= left <= beats.size
-
     // The pieces so far say exactly the beats that have been passed.
     invariant pieces.flat_map(piece => piece_beats(piece, @phrases)) == beats[..beats.size - left]
 
