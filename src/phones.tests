@@ -41,3 +41,18 @@ test "near the word serial, a dash isn't dropped for a pause" {
   expect heard("We have serial 7 and 555-010-0199").count("dash") == 2
   expect heard("For serial 7, call 555-010-0199") == "for serial, seven, call, {example}"
 }
+
+const toll_free = "eight zero zero, five five five, zero one nine nine"
+
+test "after a serial number, a plus, brackets or an \"at\" still mark a phone number" {
+  (text, ending) = each(
+    (
+      "Serial number 0012345 is ready, so contact us at +44 20 7946 0958.",
+      "at, plus four four, two zero, seven nine four six, zero nine five eight",
+    ),
+    ("Serial number 0012345 is ready, and our number is (800) 555-0199.", "is, {toll_free}"),
+    ("Call us with your serial number at 800-555-0199.", "at, {toll_free}"),
+  )
+  expect heard(text).ends_with(ending)
+  expect repeated(text).ends_with(ending)
+}
