@@ -11,6 +11,9 @@ SPEC.md leaves these open. Each has the answer that the library gives today.
 - **Which numbers are "like fifteen and fifty"?** Any that's said with thirteen to nineteen or thirty
   to ninety in it, such as 115, 52 and the 30th. Twelve and twenty aren't.
 - **Which letters are easily confused?** All of them, since on a phone each sounds like some other.
+- **Is what follows a later "is" or colon "straight after a label"?** "Quote your serial number to us: …"
+  can't be told from "The serial number of your aid: …". So by rule 1 it's only a phone number if it
+  begins with a plus and has no dash or dot that would go unspoken.
 
 ## Rules that must always hold
 1. I hear every character of my serial number once and in order, with its leading zeros.
@@ -19,6 +22,8 @@ SPEC.md leaves these open. Each has the answer that the library gives today.
 4. The price, date or phone number that I hear is the one that was written.
 5. The repeat tells me all that the first version did, in the same order, and more slowly.
 6. No message brings the support line down.
+7. I hear a phone number that begins with a plus, has a group in brackets or comes straight after "at" or
+   "on" the same, whether or not a serial was mentioned before it, unless it stands where a serial does.
 
 ## Other rules
 Digits are given the first reading below that fits.
@@ -35,6 +40,9 @@ Digits are given the first reading below that fits.
   as in $1.239, is said as a decimal, and never rounded.
 - **A phone number** has 7 to 15 digits, and a plus, brackets, spaces, the shape 555-010-0199, or a word
   such as "call" earlier in the sentence. "Dial 911" and "ext. 15" count too. Its dashes are pauses.
+  If the sentence has mentioned a serial, with no such word since, it also needs a plus, a group in
+  brackets, or "at" or "on" straight before it, and mustn't stand where a serial does: straight after a
+  label, as a further group, or next in a list.
 - **A quantity** is below a billion. It has no leading zero, and at most four digits unless it has commas,
   or two if the sentence has mentioned a serial number.
 - **Anything else with a digit** is spelled as a serial number, and so is a lone letter other than "a" or "I".

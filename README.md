@@ -42,6 +42,13 @@ of a price that's written without one.
 It keeps nothing between calls. A message of a megabyte takes about a second. NOTES.md has the rules
 for reading a message.
 
+## Write a message
+- **A bare 555-010-0199 could be a phone number or a serial.** In a sentence that has mentioned a
+  serial, it's spelled as one, with "dash". To have it said as a phone number, put "at" or "on"
+  straight before it, put a word such as "call" between the serial and it, or give it a sentence of
+  its own. A leading plus or a group in brackets works too, except where a serial belongs: after a
+  label, straight after a serial, or next in a list of them.
+
 ## What's proved
 The library first reads a message into a script of words, and then chooses clips for the script.
 

@@ -23,7 +23,12 @@ pub type Context {
   pub readonly serial: Cue = :absent,
   // After "serial numbers", a comma or an "and" leads to another.
   is_list: Bool = false,
+  // No prose has come since the label or the last serial number that it led to. This outlasts the
+  // cue in one that's written like "(800) 555-0199".
+  pub readonly is_among_serials: Bool = false,
+  // A word such as "call" is earlier in the sentence.
   pub readonly is_about_phoning: Bool = false,
+  pub readonly is_phoning_since_serial: Bool = false,
   is_about_money: Bool = false,
   pub readonly previous: Item = :pause(:sentence),
 }
@@ -46,9 +51,10 @@ pub fn Context.hear(edit self, item: Item) {
     "call" | "phone" | "telephone" | "tel" | "dial" | "ring" | "text" | "fax" | "mobile"
   ) {
     @is_about_phoning = true
+    @is_phoning_since_serial = true
   }
 
-  if item is :word("serial" | "serials") { @is_about_phoning = false }
+  if item is :word("serial" | "serials") { @is_phoning_since_serial = false }
   if is_money_word(item) { @is_about_money = true }
   if item is :word("numbers" | "serials") { @is_list = true }
   @serial = if item is :word("serial" | "serials") {
@@ -57,6 +63,13 @@ pub fn Context.hear(edit self, item: Item) {
     :just_given
   } else {
     fade(@serial, role(item), @is_list)
+  }
+
+  @is_among_serials = match item {
+    :word("serial" | "serials") => true
+    :serial(_) if @expects_serial() => true
+    :serial(_) | :number(_) | :date(_) | :pause(:group) | :word("plus") => @is_among_serials
+    else => @is_among_serials and (@serial is :next or (@is_list and role(item) is :divider))
   }
 }
 

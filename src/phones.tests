@@ -56,3 +56,25 @@ test "after a serial number, a plus, brackets or an \"at\" still mark a phone nu
   expect heard(text).ends_with(ending)
   expect repeated(text).ends_with(ending)
 }
+
+test "a plus marks a phone number in brackets after a serial, or after a later colon" {
+  text = each("About serial 7 (+44 20 7946 0958)", "Quote your serial to us: +44 20 7946 0958")
+  expect heard(text)
+    .ends_with("plus four four, two zero, seven nine four six, zero nine five eight")
+}
+
+test "a serial number that's written like a phone number keeps its dashes" {
+  label = each("The serial number of your aid is", "Serial number, left aid:")
+  expect heard("{label} {each("(800) ", "+1 ")}555-0199").contains("dash")
+  expect heard("Serial number (012) (800) 555-0199").contains("dash")
+  expect heard("Serial numbers 800-555-0198 (left) and 800-555-0199 (right) are ready.")
+      .count("dash")
+    == 4
+}
+
+test "after a serial number, other values that follow \"at\" or \"on\" aren't phone numbers" {
+  expect heard("Call about serial 7 on 1-15-2027")
+    .ends_with("january fifteenth, twenty twenty seven")
+  expect heard("Call about serial 7 at 10.30-11.30am")
+    .ends_with("to eleven thirty letter_a letter_m")
+}

@@ -57,9 +57,9 @@ test "a marked phone number is read the same whether or not a serial was mention
   for shape in phone_shapes {
     is_marked = shape.has('+') or shape.has('(')
     leads: List<Text> = if is_marked {
-      [" at ", " via ", " today, ", ", or try: "]
+      [" at ", " via ", " today, ", " today, or try: "]
     } else {
-      [" at ", " ON "]
+      [" at ", " on ", " today ON "]
     }
 
     for lead in leads {
@@ -79,10 +79,11 @@ test "nothing is taken for a phone number where a serial number belongs" (
     "Serial number _",
     "Call about S/N: _",
     "Serial number 0012 _",
-    "Serial number (012) _",
     "Serial numbers 0017, _",
     "Serial numbers _ and _",
   ] {
     expect phones_in(text.replace("_", serial)) == []
   }
+
+  expect phones_in("Serial number (012) {serial}").is_empty() == not serial.has('+')
 }
