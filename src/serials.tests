@@ -71,3 +71,19 @@ expect serials_in("Your serial number is missing, and I need a photo") == []
 test "a character with no name is a word of its own, so that it's reported" {
   expect heard("serial 1§É") == "serial, one, §, letter_é"
 }
+
+test "left and right don't end a list of serial numbers" {
+  expect heard("Serial numbers 2026-11-14 (left) and 2026-11-15 (right) are ready.")
+    .replace(",", "")
+    .ends_with("left and two zero two six dash one one dash one five right are ready")
+  expect repeated("Serial numbers ZN 641771 (left) and ZN 641772 (right) are ready.")
+    .replace(",", "")
+    .ends_with(
+      "left and letter_z as in zulu letter_n as in november six four one seven seven two right are ready"
+    )
+  expect heard("Serial numbers: left ZN 15, right ZN 50.").replace(",", "")
+    == "serial numbers left letter_z letter_n one five right letter_z letter_n five zero"
+  expect heard("Serial numbers 0017 (left) and 0018 (right) ship on 1-15-2027 for $50.")
+    .replace(",", "")
+    .ends_with("right ship on january fifteenth twenty twenty seven for fifty dollars")
+}
