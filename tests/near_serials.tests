@@ -87,3 +87,62 @@ test "nothing is taken for a phone number where a serial number belongs" (
 
   expect phones_in("Serial number (012) {serial}").is_empty() == not serial.has('+')
 }
+
+const list_labels: List<Text> = [
+  "Serial numbers ",
+  "Serial numbers: ",
+  "Serials ",
+  "The serial numbers of your aids are ",
+]
+
+const serial_shapes: List<Text> = [
+  "##", "####", "ZN ######", "SN ##", "QX", "202#-11-1#", "###-###-####", "4#.##", "LEFT-##",
+  "right#",
+]
+
+const sides: List<Text> = ["left", "right", "Left", "Right", "LEFT", "RIGHT"]
+
+// The _ is the serial, and the * is its side.
+const markings: List<Text> = [
+  "_", "* _", "*: _", "*:_", "(*) _", "(*): _", "[*] _", "(*:) _", "* - _", "_ *", "_ (*)", "_(*)",
+  "_ [*]", "_ ( * )", "_: *", "_:*", "_ *:", "_ - *",
+]
+
+const dividers: List<Text> = [" and ", ", ", ", and ", "; ", " or "]
+const endings: List<Text> = [".", " are ready.", " ship on 1-15-2027 for $50.", ": 1-15-2027."]
+
+data Aid { shape: u8, seed: u64, side: u8, marking: u8, divider: u8 }
+
+fn spoken(text: Str) -> List<Item> { items_of(text).filter(item => item is not :pause(_)) }
+
+test "every serial in a list is spelled, and its side is said where it stands" (
+  label_pick: u8,
+  first: Aid,
+  second: Aid,
+  spare: Aid?,
+  ending_pick: u8,
+) {
+  var aids: List<Aid> = [first, second]
+  if spare is some(aid) { aids.push(aid) }
+
+  var text = pick(list_labels, label_pick)
+  var wanted = spoken(text)
+  for at, aid in aids {
+    divider = if at == 0 { "" } else { pick(dividers, aid.divider) }
+    serial = filled(pick(serial_shapes, aid.shape), aid.seed)
+    side = pick(sides, aid.side)
+    marking = pick(markings, aid.marking)
+    text.add(divider + marking.replace("*", side).replace("_", serial))
+
+    wanted.append(spoken(divider))
+    for c in marking.chars {
+      if c == '*' { wanted.push(:word(side.lower_ascii())) }
+      if c == '_' {
+        wanted.append(serial.words().map(group => Item.serial(group)))
+      }
+    }
+  }
+
+  ending = pick(endings, ending_pick)
+  expect spoken(text + ending) == wanted + spoken(ending)
+}
