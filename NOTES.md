@@ -14,6 +14,13 @@ SPEC.md leaves these open. Each has the answer that the library gives today.
 - **Is what follows a later "is" or colon "straight after a label"?** "Quote your serial number to us: …"
   can't be told from "The serial number of your aid: …". So by rule 1 it's only a phone number if it
   begins with a plus and has no dash or dot that would go unspoken.
+- **Is the +44 of "serial 0012 +44 20 7946 0958" a further group of the serial?** It stands where one
+  would, so it isn't taken for a phone number. The same goes after a comma or a new line in a list.
+- **Whose is the colon in "serial numbers 0017 (left) and 0018 (right): 1-15-2027"?** The sentence's, so
+  a date follows. From the second serial on, a colon beside a side that comes after its serial ends the
+  list, unless a comma, a semicolon, "and" or "or" is next.
+- **Is "left" a side in "serial numbers 0017 and 0018 left 3/4/2027"?** Yes, so the date is spelled as
+  one more serial. "Left on 3/4/2027" has a date.
 
 ## Rules that must always hold
 1. I hear every character of my serial number once and in order, with its leading zeros.
@@ -24,13 +31,17 @@ SPEC.md leaves these open. Each has the answer that the library gives today.
 6. No message brings the support line down.
 7. I hear a phone number that begins with a plus, has a group in brackets or comes straight after "at" or
    "on" the same, whether or not a serial was mentioned before it, unless it stands where a serial does.
+8. I hear every character of both my serial numbers once and in order, whichever ear each is marked for.
 
 ## Other rules
 Digits are given the first reading below that fits.
 
 - **After a label** (serial, serial no., S/N, SN), anything with a digit is a serial number, even if it
   looks like a date. So are capitals, unless the message is written in them. An "is" or a colon later
-  in the clause leads to one too. A space in it is a pause, and "serial numbers" begins a list.
+  in the clause leads to one too. A space in it is a pause, and "serial numbers" or "serials" begins a list.
+- **"Left" and "right"** don't end such a list, in any case, before or after a serial, and with or without
+  brackets or a colon. They're spoken where they stand, and the rest is read as it would be without
+  them. Joined to more, as in LEFT-12, they're part of a serial.
 - **A date** is 3/4/2027, 3/4/27, 2027-03-04 or one with its month's name. 3/4 alone needs a word such as
   "on", "by" or a weekday before it. A day that isn't on the calendar in the caller's order is said as
   written, and never corrected. A year of two digits isn't given a century, and one of four is from 1900 to 2099.

@@ -48,6 +48,10 @@ for reading a message.
   straight before it, put a word such as "call" between the serial and it, or give it a sentence of
   its own. A leading plus or a group in brackets works too, except where a serial belongs: after a
   label, straight after a serial, or next in a list of them.
+- **Begin a list with "serial numbers",** and put commas or "and" between them. Each may be marked
+  "left" or "right", as in "Serial numbers ZN 15 (left) and ZN 50 (right)". Other words between
+  serials may end the list, as "(left aid)" does, and so may brackets round a serial. The next one may
+  then be read as a date or a word, so give it a label of its own.
 
 ## What's proved
 The library first reads a message into a script of words, and then chooses clips for the script.
@@ -64,6 +68,8 @@ The library first reads a message into a script of words, and then chooses clips
 ## What's only tested
 - Reading a message: deciding what its digits are, finding where a serial number ends, losing no
   word or digit on the way, and always finishing. The same goes for reading a clip's name.
+- That mentioning a serial doesn't change a marked phone number, and that "left" and "right" don't
+  end a list of serials.
 - That each character gets the right word, and how prices, dates, times and phone numbers are worded.
 - That the repeat's explanation has the right digits, and is given for other confusable numbers too.
 - That the repeat is slower, that the fewest clips are used, and that recording the words that were

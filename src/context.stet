@@ -16,6 +16,9 @@ pub type Cue =
   // It's somewhere earlier in the sentence.
   | mentioned
 
+// How many serial numbers a list has had so far, and how many times "left" or "right".
+type Listed { serials: Size = 0, sides: Size = 0 }
+
 pub type Context {
   pub readonly conventions: Conventions,
   // In a message that's written in capitals, they don't mark a word as a serial number.
@@ -23,6 +26,8 @@ pub type Context {
   pub readonly serial: Cue = :absent,
   // After "serial numbers", a comma or an "and" leads to another.
   is_list: Bool = false,
+  // This is none unless a plural label began the list, though "numbers" anywhere sets `is_list`.
+  listed: Listed? = none,
   // No prose has come since the label or the last serial number that it led to. This outlasts the
   // cue in one that's written like "(800) 555-0199".
   pub readonly is_among_serials: Bool = false,
@@ -44,6 +49,15 @@ pub fn Context.hear(edit self, item: Item) {
   if item is :pause(:sentence) {
     self = Context { conventions: @conventions, is_shouted: @is_shouted }
     return
+  }
+
+  if item is :word("serial") and not @expects_serial() { @listed = none }
+  if item is :word("serials") or (item is :word("numbers") and @serial is :next) {
+    @listed = Listed {}
+  }
+
+  if item is :serial(_) and @previous is not :serial(_) and edit @listed is some(listed) {
+    listed.serials += 1
   }
 
   @previous = item
@@ -71,6 +85,25 @@ pub fn Context.hear(edit self, item: Item) {
     :serial(_) | :number(_) | :date(_) | :pause(:group) | :word("plus") => @is_among_serials
     else => @is_among_serials and (@serial is :next or (@is_list and role(item) is :divider))
   }
+}
+
+// A side leaves every cue as it was, so that the list goes on as it would without it.
+pub fn Context.hear_side(edit self, word: Str) {
+  @previous = :word(word)
+  if edit @listed is some(listed) { listed.sides += 1 }
+}
+
+pub fn Context.is_in_labeled_list(self) -> Bool {
+  @listed is not none and (@expects_serial() or @is_among_serials)
+}
+
+// Returns whether a side here would be for the serial just given, and that could be the list's
+// last.
+pub fn Context.awaits_last_side(self) -> Bool {
+  @previous is :serial(_)
+    and @listed is some(listed)
+    and listed.serials >= 2
+    and listed.sides < listed.serials
 }
 
 pub fn Context.expects_serial(self) -> Bool { @serial is :next | :just_given }

@@ -12,6 +12,7 @@ import ./prose
 import ./ranges
 import ./scanner { Scanner }
 import ./serials
+import ./sides
 import ./spoken_form
 import ./times
 import ./worded_numbers
@@ -20,6 +21,12 @@ pub fn read_items(message: Str, conventions: Conventions) -> List<Item> {
   plain = spoken_form.plain_typography(message)
   var text = Scanner(plain), context = Context(plain, conventions), items = List<Item>()
   while not text.rest.is_empty() {
+    if text.attempt(ahead => sides.read_side(edit ahead, context)) is some(side) {
+      context.hear_side(side.word)
+      items.extend(side.items)
+      continue
+    }
+
     for item in read_next(edit text, context) {
       context.hear(item)
       items.push(item)

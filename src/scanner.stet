@@ -81,6 +81,13 @@ pub fn Scanner.skip_word(edit self, words: [Str]) -> Bool {
 
 pub fn Scanner.digits(edit self) -> Text { @run(c => c.is_digit()) }
 
+// Reads the symbols that could be inside a serial number.
+pub fn Scanner.symbols(edit self) -> Text {
+  @run(
+    c => not is_alphanumeric(c) and c is not ' ' | '\n' | '(' | ')' | '[' | ']' | '"' | '—' | '…'
+  )
+}
+
 // Returns whether a number can end here, and so isn't just the start of something like "15-0B" or
 // "1.2.3". A word may be joined to it, as in "15-day" or "$5/month".
 pub fn Scanner.is_at_end_of_number(self) -> Bool {

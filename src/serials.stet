@@ -3,6 +3,7 @@
 import unicode
 import ./context { Context }
 import ./scanner { Scanner, is_alphanumeric }
+import ./sides
 
 // Reads a word that belongs to the label of a serial number, and returns it written out. Such a
 // word may touch the number, as in "S/N:0012" or "serial no.0012", and mustn't be spelled with it.
@@ -34,7 +35,7 @@ pub fn read_announced(edit text: Scanner, context: Context) -> Text? {
   var serial = try read_joined(edit text)
   is_capitals = not serial.char_list().any(unicode.is_lower) and not is_at_apostrophe(text)
   var is_serial = has_digit(serial) or (is_capitals and not context.is_shouted)
-  while text.attempt(read_symbols_and_more) is some(more) {
+  while not sides.is_at_side(text, context) and text.attempt(read_symbols_and_more) is some(more) {
     if not is_serial and serial.size > max_search_for_digit { return none }
     if has_digit(more) { is_serial = true }
     serial.add(more)
@@ -78,9 +79,7 @@ fn read_joined(edit text: Scanner) -> Text? {
 
 // Symbols with nothing after them, such as a full stop, belong to the sentence.
 fn read_symbols_and_more(edit text: Scanner) -> Text? {
-  symbols = text.run(
-    c => not is_alphanumeric(c) and c is not ' ' | '\n' | '(' | ')' | '[' | ']' | '"' | '—' | '…'
-  )
+  symbols = text.symbols()
   symbols + try read_joined(edit text)
 }
 

@@ -87,3 +87,34 @@ test "left and right don't end a list of serial numbers" {
     .replace(",", "")
     .ends_with("right ship on january fifteenth twenty twenty seven for fifty dollars")
 }
+
+test "a side is enough to part two serial numbers" {
+  list = each(
+    "left: 15 right: 50",
+    "15 (left) 50 (right)",
+    "15 (left) right: 50",
+    "15 right: 50",
+    "15 - left 50 - right",
+    "15: left 50: right",
+    "left:15,right:50",
+    "\nLeft: 15\nRight: 50",
+  )
+  expect serials_in("Serial numbers {list}") == ["15", "50"]
+}
+
+test "a side keeps the pauses of its brackets and its colon" {
+  expect heard("Serial numbers (LEFT) 1 and RIGHT: and 2")
+    == "serial numbers, left, one, and right, and, two"
+}
+
+test "a serial number with a group in brackets is still one after a side" {
+  expect heard("Serial numbers (800) 555-0198 (left) and (800) 555-0199 (right)").count("dash") == 2
+}
+
+test "outside a list of serial numbers, left and right are like any other word" {
+  expect serials_in(
+    "{each("Serial", "The numbers show that serial", "Serials vary, and serial")} 15 left 3/4/2027"
+  ) == ["15"]
+  expect serials_in("Serial numbers 15 and 16 have left 3/4/2027") == ["15", "16"]
+  expect serials_in("Serial number LEFT 15") == ["LEFT", "15"]
+}

@@ -40,7 +40,8 @@ check 'Call us on 555-0199' 0 'first: [call us on] 350 [five] [five] [five] 350 
 repeat: [call us on] 700 [five] 200 [five] 200 [five] 700 [zero] 200 [one] 200 [nine] 200 [nine] 700'
 
 # A megabyte of a real message, and of some that make a reader look ahead, takes about a second.
-for part in 'Serial number 00B15 $115.50, 3/4/2027. Call us on 555-010-0199. ' 'sn:x:' '1 ' '1-' 'fifty '; do
+for part in 'Serial number 00B15 $115.50, 3/4/2027. Call us on 555-010-0199. ' 'sn:x:' '1 ' '1-' 'fifty ' \
+  'serials (left): 1:right,(left (' 'serial x at (1) 2 '; do
   yes "$part" | tr -d '\n' | head -c 1000000 > dist/long.txt
   timeout 60 dist/say dist/clips.txt < dist/long.txt 2>&1 > /dev/null |
     sed 's/^no recording: //' | cat dist/clips.txt - > dist/all.txt

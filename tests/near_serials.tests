@@ -92,6 +92,7 @@ const list_labels: List<Text> = [
   "Serial numbers ",
   "Serial numbers: ",
   "Serials ",
+  "Serial numbers (S/N): ",
   "The serial numbers of your aids are ",
 ]
 
@@ -105,7 +106,7 @@ const sides: List<Text> = ["left", "right", "Left", "Right", "LEFT", "RIGHT"]
 // The _ is the serial, and the * is its side.
 const markings: List<Text> = [
   "_", "* _", "*: _", "*:_", "(*) _", "(*): _", "[*] _", "(*:) _", "* - _", "_ *", "_ (*)", "_(*)",
-  "_ [*]", "_ ( * )", "_: *", "_:*", "_ *:", "_ - *",
+  "_ [*]", "_ ( * )", "_: *", "_:*", "_ *:",
 ]
 
 const dividers: List<Text> = [" and ", ", ", ", and ", "; ", " or "]
