@@ -96,10 +96,11 @@ pub fn Scanner.is_at_end_of_number(self) -> Bool {
   match next {
     '.' | ',' | ':' => not ahead.is_at(c => c.is_digit())
     '-' | '/' | '_' => {
-      joined = ahead.run(c => is_alphanumeric(c) or c is '-' | '/' | '_').char_list()
-      is_word =
-        joined.size >= 3 and joined.any(unicode.is_lower) and not joined.any(c => c.is_digit())
-      is_word or not joined.any(is_alphanumeric)
+      // This stops at a digit, or else each number of "1--1--…" would read to the end again.
+      joined = ahead.run(c => unicode.is_letter(c) or c is '-' | '/' | '_').char_list()
+      if ahead.is_at(c => c.is_digit()) { return false }
+      is_word = joined.size >= 3 and joined.any(unicode.is_lower)
+      is_word or not joined.any(unicode.is_letter)
     }
     else => not @is_at(is_alphanumeric)
   }
