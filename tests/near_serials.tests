@@ -1,11 +1,9 @@
 // Compares a message with a plainer one that has to be read the same way. Both versions are made
 // from a message's items, so equal items sound alike in both, pauses and all.
 
+import ../src/conventions { Conventions }
 import ../src/item { Item }
-import ../src/listening { america }
 import ../src/message
-
-fn items_of(text: Str) -> List<Item> { message.read_items(text, america) }
 
 // Puts one of the seed's digits in place of each #.
 fn filled(shape: Str, seed: u64) -> Text {
@@ -47,12 +45,15 @@ const phone_shapes: List<Text> = [
   "###.###.####", "### #### ####", "###-####", "##########",
 ]
 
-fn phones_in(text: Str) -> List<Item> { items_of(text).filter(item => item is :phone(_)) }
+fn phones_in(text: Str, conventions: Conventions) -> List<Item> {
+  message.read_items(text, conventions).filter(item => item is :phone(_))
+}
 
 test "a marked phone number is read the same whether or not a serial was mentioned" (
   opening_pick: u8,
   mention_pick: u8,
   seed: u64,
+  conventions: Conventions,
 ) {
   for shape in phone_shapes {
     is_marked = shape.has('+') or shape.has('(')
@@ -64,8 +65,8 @@ test "a marked phone number is read the same whether or not a serial was mention
 
     for lead in leads {
       text = "{pick(openings, opening_pick)}{lead}{filled(shape, seed)}."
-      expect phones_in(text.replace("_", pick(mentions, mention_pick)))
-        == phones_in(text.replace("_", "aid"))
+      expect phones_in(text.replace("_", pick(mentions, mention_pick)), conventions)
+        == phones_in(text.replace("_", "aid"), conventions)
     }
   }
 }
@@ -73,6 +74,7 @@ test "a marked phone number is read the same whether or not a serial was mention
 test "nothing is taken for a phone number where a serial number belongs" (
   shape_pick: u8,
   seed: u64,
+  conventions: Conventions,
 ) {
   serial = filled(pick(phone_shapes, shape_pick), seed)
   for text in [
@@ -82,10 +84,10 @@ test "nothing is taken for a phone number where a serial number belongs" (
     "Serial numbers 0017, _",
     "Serial numbers _ and _",
   ] {
-    expect phones_in(text.replace("_", serial)) == []
+    expect phones_in(text.replace("_", serial), conventions) == []
   }
 
-  expect phones_in("Serial number (012) {serial}").is_empty() == not serial.has('+')
+  expect phones_in("Serial number (012) {serial}", conventions).is_empty() == not serial.has('+')
 }
 
 const list_labels: List<Text> = [
@@ -98,7 +100,7 @@ const list_labels: List<Text> = [
 
 const serial_shapes: List<Text> = [
   "##", "####", "ZN ######", "SN ##", "QX", "202#-11-1#", "###-###-####", "4#.##", "LEFT-##",
-  "right#",
+  "right#", "1#/11/202#", "11/1#/202#",
 ]
 
 const sides: List<Text> = ["left", "right", "Left", "Right", "LEFT", "RIGHT"]
@@ -110,11 +112,22 @@ const markings: List<Text> = [
 ]
 
 const dividers: List<Text> = [" and ", ", ", ", and ", "; ", " or "]
-const endings: List<Text> = [".", " are ready.", " ship on 1-15-2027 for $50.", ": 1-15-2027."]
+
+const endings: List<Text> = [
+  ".",
+  " are ready.",
+  " ship on 1-15-2027 for $50.",
+  " ship on 15-1-2027 for £50.",
+  " cost 49.99 on 3/4.",
+  ": 1-15-2027.",
+  ": 15-1-2027.",
+]
 
 data Aid { shape: u8, seed: u64, side: u8, marking: u8, divider: u8 }
 
-fn spoken(text: Str) -> List<Item> { items_of(text).filter(item => item is not :pause(_)) }
+fn spoken(text: Str, conventions: Conventions) -> List<Item> {
+  message.read_items(text, conventions).filter(item => item is not :pause(_))
+}
 
 test "every serial in a list is spelled, and its side is said where it stands" (
   label_pick: u8,
@@ -122,12 +135,13 @@ test "every serial in a list is spelled, and its side is said where it stands" (
   second: Aid,
   spare: Aid?,
   ending_pick: u8,
+  conventions: Conventions,
 ) {
   var aids: List<Aid> = [first, second]
   if spare is some(aid) { aids.push(aid) }
 
   var text = pick(list_labels, label_pick)
-  var wanted = spoken(text)
+  var wanted = spoken(text, conventions)
   for at, aid in aids {
     divider = if at == 0 { "" } else { pick(dividers, aid.divider) }
     serial = filled(pick(serial_shapes, aid.shape), aid.seed)
@@ -135,7 +149,7 @@ test "every serial in a list is spelled, and its side is said where it stands" (
     marking = pick(markings, aid.marking)
     text.add(divider + marking.replace("*", side).replace("_", serial))
 
-    wanted.append(spoken(divider))
+    wanted.append(spoken(divider, conventions))
     for c in marking.chars {
       if c == '*' { wanted.push(:word(side.lower_ascii())) }
       if c == '_' {
@@ -145,5 +159,5 @@ test "every serial in a list is spelled, and its side is said where it stands" (
   }
 
   ending = pick(endings, ending_pick)
-  expect spoken(text + ending) == wanted + spoken(ending)
+  expect spoken(text + ending, conventions) == wanted + spoken(ending, conventions)
 }
