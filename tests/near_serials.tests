@@ -4,23 +4,7 @@
 import ../src/conventions { Conventions }
 import ../src/item { Item }
 import ../src/message
-
-// Puts one of the seed's digits in place of each #.
-fn filled(shape: Str, seed: u64) -> Text {
-  var text = "", rest = seed
-  for c in shape.chars {
-    if c == '#' {
-      text.add("{rest % 10}")
-      rest /= 10
-    } else {
-      text.push_char(c)
-    }
-  }
-
-  text
-}
-
-fn pick(choices: [Text], choice: u8) -> Text { choices[choice % choices.size] }
+import ./drawing { filled, pick }
 
 // The _ is where a serial is mentioned.
 const openings: List<Text> = [

@@ -1,0 +1,171 @@
+// Writes a value in a message, and checks that a customer who hears it would write down the same.
+
+import time
+import ../src/conventions { Conventions }
+import ./customer { digits_heard, listen, months, number_heard }
+import ./drawing { filled, pick }
+
+// Returns what's heard where the sentence has a _. Its other words have to be heard as written.
+fn heard_within(sentence: Str, written: Str, conventions: Conventions) -> Text {
+  (opening, ending) = sentence.cut('_')
+  heard = listen(sentence.replace("_", written), conventions)
+  rest = heard.strip_prefix(opening.trim()) else panic("{heard} lost its opening")
+  value = rest.strip_suffix((ending else "").trim()) else panic("{heard} lost its ending")
+  value.trim_chars(ascii_set(", "))
+}
+
+data Noted { month: Int, day: Int, year: Text }
+
+// "Twenty twenty seven" and "nineteen oh five" are written in two halves.
+fn year_heard(words: Str) -> Text {
+  if words.is_empty() { return "" }
+  if words.contains("thousand") or words.contains("hundred") { return "{number_heard(words)}" }
+  (first, after) = words.cut(' ')
+  rest = after else return "{number_heard(first)}"
+  if first == "oh" { return "0{digits_heard(rest)}" }
+  is_one_number = customer.word_value(rest) is some(units) and units < 10
+  if is_one_number { "{number_heard(words)}" } else { "{number_heard(first)}{year_heard(rest)}" }
+}
+
+fn date_heard(heard: Str) -> Noted {
+  (day_and_month, year) = heard.cut_text(", ")
+  (month, day) = if day_and_month.strip_prefix("the ") is some(rest) {
+    (ordinal, name) = rest.cut_text(" of ")
+    (name else "", ordinal)
+  } else {
+    (name, ordinal) = day_and_month.cut(' ')
+    (name, ordinal else "")
+  }
+
+  Noted {
+    month: 1 + (months.find(month) else panic("{heard} isn't a date")),
+    day: number_heard(day),
+    year: year_heard(year else ""),
+  }
+}
+
+fn ordinal(day: Int) -> Text {
+  match day {
+    1 | 21 | 31 => "{day}st"
+    2 | 22 => "{day}nd"
+    3 | 23 => "{day}rd"
+    else => "{day}th"
+  }
+}
+
+// The ways to write a date, whose year has four digits, two or none.
+fn ways_to_write(date: Noted, conventions: Conventions) -> List<Text> {
+  Noted { month, day, year } = date
+  (a, b) = if conventions.date_order is :month_first { (month, day) } else { (day, month) }
+  name = months[month - 1][..1].upper_ascii() + months[month - 1][1..]
+  match year.size {
+    0 => ["{a}/{b}", "{name} {day}", "{day} {name}", "the {ordinal(day)} of {name}"]
+    2 => ["{a}/{b}/{year}", "{a.zero_pad(2)}/{b.zero_pad(2)}/{year}"]
+    else => [
+      "{a}/{b}/{year}",
+      "{a}-{b}-{year}",
+      "{a.zero_pad(2)}.{b.zero_pad(2)}.{year}",
+      "{year}-{month.zero_pad(2)}-{day.zero_pad(2)}",
+      "{name} {day}, {year}",
+      "{name[..3]} {ordinal(day)} {year}",
+      "{day} {name} {year}",
+      "the {ordinal(day)} of {name}, {year}",
+      "{day.zero_pad(2)}-{name[..3].upper_ascii()}-{year}",
+    ]
+  }
+}
+
+fn expect_date_heard(date: Noted, sentence: Str, conventions: Conventions) {
+  for written in ways_to_write(date, conventions) {
+    expect date_heard(heard_within(sentence, written, conventions)) == date
+  }
+}
+
+const date_sentences: List<Text> = [
+  "it ships on _",
+  "call us by _ to collect it",
+  "the fee is due _",
+  "send your serial by _",
+]
+
+// From the first day of 1900 to the last of 2099.
+type DayNumber = Int where 0 <= it <= 73_048
+
+test "the date that's heard is the one that was written, in either order" (
+  days: DayNumber,
+  sentence_pick: u8,
+  conventions: Conventions,
+) {
+  start = time.Date.of(1900, 1, 1) else panic("that's a date")
+  date = start.plus_days(days) else panic("that's near enough")
+  for year in ["{date.year}", (date.year % 100).zero_pad(2), ""] {
+    noted = Noted { month: date.month, day: date.day, year }
+    expect_date_heard(noted, pick(date_sentences, sentence_pick), conventions)
+  }
+}
+
+test "every year, and every day of a leap year, is heard as it was written" {
+  conventions = Conventions { date_order: each(:month_first, :day_first), currency: :euros }
+  for year in 1900..=2099 {
+    expect date_heard(listen("1/1/{year}", conventions)).year == "{year}"
+    short = (year % 100).zero_pad(2)
+    expect date_heard(listen("1/1/{short}", conventions)).year == short
+  }
+
+  for at, days in [31, 29, 31, 30, 31, 30, 31, 31, 30, 31, 30, 31] {
+    for day in 1..=days {
+      expect_date_heard(Noted { month: at + 1, day, year: "" }, "by _", conventions)
+    }
+  }
+}
+
+const phone_shapes: List<Text> = [
+  "+## ## #### ####",
+  "+## # ## ## ## ##",
+  "+#-###-###-####",
+  "+###############",
+  "+## (#)## #### ####",
+  "(###) ###-####",
+  "# (###) ###-####",
+  "###-###-####",
+  "###.###.####",
+  "### #### ####",
+  "##### ######",
+  "###-####",
+  "##########",
+]
+
+const phone_sentences: List<Text> = [
+  "call _",
+  "phone us on _ today",
+  "for a refund call _",
+  "find your serial and call _",
+]
+
+test "the phone number that's heard is the one that was written, in the same groups" (
+  seed: u64,
+  sentence_pick: u8,
+  conventions: Conventions,
+) {
+  for shape in phone_shapes {
+    written = filled(shape, seed)
+    heard = heard_within(pick(phone_sentences, sentence_pick), written, conventions)
+    expect heard.starts_with("plus ") == written.has('+')
+    expect heard.trim_prefix("plus ").split(',').map(group => digits_heard(group)).join(" ")
+      == written.split_in(ascii_set("+-.() ")).filter(group => not group.is_empty()).join(" ")
+  }
+}
+
+test "every time of day is heard as it was written" {
+  conventions = Conventions { date_order: :day_first, currency: :pounds }
+  for hour in 0..24 {
+    for minute in 0..60 {
+      heard = listen("{hour}:{minute.zero_pad(2)}", conventions).words().list()
+      hour_words = if hour > 20 { 2 } else { 1 }
+      minutes = heard[hour_words..].filter(word => word is not "oh" | "o'clock" | "hundred")
+      expect number_heard(heard[..hour_words].join(" ")) == hour
+      expect number_heard(minutes.join(" ")) == minute
+      expect heard.has("oh") == (1 <= minute <= 9)
+    }
+  }
+}
