@@ -21,6 +21,10 @@ SPEC.md leaves these open. Each has the answer that the library gives today.
   list, unless a comma, a semicolon, "and" or "or" is next.
 - **Is "left" a side in "serial numbers 0017 and 0018 left 3/4/2027"?** Yes, so the date is spelled as
   one more serial. "Left on 3/4/2027" has a date.
+- **Whose is the currency in "12 EUR 3"?** It goes with the number that it touches. With a space on each
+  side it's the second's, unless that has no cents and the first looks like a price: it has cents, the same
+  currency joined to its front, or a word such as "refunded" leading to it. "EUR 5 EUR 6" is two prices.
+- **Is "$1 250.00" one price?** No. A space never groups thousands, so it's "one dollar" and then a quantity.
 
 ## Rules that must always hold
 1. I hear every character of my serial number once and in order, with its leading zeros.

@@ -12,11 +12,16 @@ pub data Price { currency: Currency, whole: Count, cents: Cents }
 
 pub fn read_price(edit text: Scanner, context: Context) -> Price? {
   before = text.attempt(read_sign_or_code)
-  if before is not none { _ = text.skip(" ") }
+  is_spaced = before is not none and text.skip(" ")
   (whole, cents) = try read_amount(edit text)
   if text.next_word() is some("thousand" | "million" | "billion") { return none }
 
-  after = text.attempt(read_currency_after)
+  var after = text.attempt(read_currency_after)
+  is_likely_price = before is not none or cents is not none or context.expects_price()
+  if after is none and is_likely_price and not is_spaced {
+    after = text.attempt(ahead => read_currency_between(edit ahead, before))
+  }
+
   if before is some(first) and after is some(second) and first != second { return none }
   if (before else after) is some(currency) { return Price { currency, whole, cents: cents else 0 } }
 
@@ -48,16 +53,25 @@ pub fn is_at_currency(text: Scanner) -> Bool {
 }
 
 fn read_currency_after(edit text: Scanner) -> Currency? {
-  _ = text.skip(" ")
+  is_apart = text.skip(" ")
   for currency in Currency.all {
     if text.skip_word([currency.name, currency.unit]) { return currency }
   }
 
-  // In "2 $20 coupons", the sign belongs to the next number.
+  // In "2 $20 coupons", the sign belongs to the next number, and in "20€ 2 days ago" it doesn't.
   currency = try read_sign_or_code(edit text)
   var ahead = copy text
-  _ = ahead.skip(" ")
+  if is_apart { _ = ahead.skip(" ") or ahead.skip(".") }
   if ahead.is_at(c => c.is_digit()) { none } else { currency }
+}
+
+// Reads the currency of "12.50 EUR 3 days ago", unless the next number looks like a price too.
+fn read_currency_between(edit text: Scanner, before: Currency?) -> Currency? {
+  if not text.skip(" ") { return none }
+  currency = try read_sign_or_code(edit text)
+  var ahead = copy text
+  if (before is some(first) and first != currency) or not ahead.skip(" ") { return none }
+  if read_amount(edit ahead) is some((_, some(_))) { none } else { currency }
 }
 
 // "The total is 2.50 hours" isn't a price, and "the total is 2.50 plus tax" is.

@@ -21,6 +21,17 @@ test "the currency may come before or after, as a sign, a code or a word" {
   expect heard("{written}.") == "twelve euros and forty cents"
 }
 
+test "a currency between two numbers goes with the one that's the price" {
+  expect heard("{each("12.50€", "12.50 €", "12.50 EUR", "€12.50 EUR")} 3 days ago")
+    == "twelve euros and fifty cents three days ago"
+  expect heard("12€ 3 days ago") == "twelve euros three days ago"
+  expect heard("Order 2 {each("€20", "€ 20", "EUR 20")}") == "order two twenty euros"
+  expect heard("2 $.50 coupons") == "two fifty cents coupons"
+  expect heard("1.00 EUR 20.10") == "one point zero zero twenty euros and ten cents"
+  expect heard("EUR 5.00 EUR 6") == "five euros six euros"
+  expect heard("$5 EUR 6") == "five dollars six euros"
+}
+
 test "after a word about money, an amount with cents is in the caller's currency" {
   expect heard("It costs 9.10") == "it costs nine dollars and ten cents"
   expect heard_in(britain, "Total: 9.10 plus tax") == "total, nine pounds and ten pence plus tax"

@@ -169,3 +169,59 @@ test "every time of day is heard as it was written" {
     }
   }
 }
+
+data Paid { code: Text, cents: Int }
+
+// Cents alone don't tell dollars from euros, so then the customer takes them for `likely_code`.
+fn price_heard(heard: Str, likely_code: Str) -> Paid {
+  var paid = Paid { code: likely_code, cents: 0 }
+  for part in heard.split_text(" and ") {
+    (number, unit) = part.cut_last(' ')
+    count = number_heard(number)
+    match (unit else "", count == 1) {
+      ("dollar", true) | ("dollars", false) => paid = Paid { code: "USD", cents: count * 100 }
+      ("pound", true) | ("pounds", false) => paid = Paid { code: "GBP", cents: count * 100 }
+      ("euro", true) | ("euros", false) => paid = Paid { code: "EUR", cents: count * 100 }
+      ("penny", true) | ("pence", false) if paid.code == "GBP" => paid.cents += count
+      ("cent", true) | ("cents", false) if paid.code != "GBP" => paid.cents += count
+      else => panic("{heard} isn't a price")
+    }
+  }
+
+  paid
+}
+
+table Money | sign: Str | code: Str {
+  dollars   | "$"       | "USD"
+  pounds    | "£"       | "GBP"
+  euros     | "€"       | "EUR"
+}
+
+type Whole = Int where 0 <= it < 1_000_000_000
+type Hundredths = Int where 0 <= it < 100
+
+test "a price is heard in its own currency, even with another number after it" (
+  money: Money,
+  whole: Whole,
+  cents: Hundredths?,
+  conventions: Conventions,
+) {
+  amount = whole.with_commas() + if cents is some(part) { ".{part.zero_pad(2)}" } else { "" }
+  (sign, code) = (money.sign, money.code)
+  for shape in [
+    "{sign}_",
+    "{sign} _",
+    "{code} _",
+    "_{sign}",
+    "_ {sign}",
+    "_ {code}",
+    "_ {money.name}",
+    "{sign}_ {code}",
+  ] {
+    text = "we refunded {shape.replace("_", amount)}"
+    heard = listen(text, conventions)
+    expect price_heard(heard.trim_prefix("we refunded "), code)
+      == Paid { code, cents: whole * 100 + (cents else 0) }
+    expect listen("{text} 3 days ago", conventions) == "{heard} three days ago"
+  }
+}
