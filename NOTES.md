@@ -49,6 +49,7 @@ Digits are given the first reading below that fits.
 - **A date** is 3/4/2027, 3/4/27, 2027-03-04 or one with its month's name. 3/4 alone needs a word such as
   "on", "by" or a weekday before it. A day that isn't on the calendar in the caller's order is said as
   written, and never corrected. A year of two digits isn't given a century, and one of four is from 1900 to 2099.
+  A month that's followed by both a day and a year doesn't take the number before it for its day.
 - **A time** is 10:30, 9am or 2.15 p.m.
 - **A price** has $, £ or €, or its code or word, on either side. With none, it needs two decimal places,
   a word such as "costs" or "fee" leading to it, and no other unit after it. Any other number of places,

@@ -105,6 +105,8 @@ fn read_day_first(edit text: Scanner) -> Date? {
     return none
   }
 
+  if is_at_whole_date(text) { return none }  // "Room 12 March 4, 2027."
+
   may_be_verb = text.next_word() == "may" and not text.rest.starts_with("May")
   month = try read_month(edit text)
   year = text.attempt(ahead => {
@@ -114,6 +116,11 @@ fn read_day_first(edit text: Scanner) -> Date? {
 
   if may_be_verb and year is none { return none }  // "Order 12 may be late."
   Date { month: month.month, day, year, order: :day_first }
+}
+
+fn is_at_whole_date(text: Scanner) -> Bool {
+  var ahead = copy text
+  read_month_first(edit ahead) is some(date) and date.day is not none and date.year is not none
 }
 
 data WrittenMonth { month: Month, is_short: Bool }

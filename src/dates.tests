@@ -48,6 +48,11 @@ test "what only looks like a date isn't one" {
   expect heard("on 4 March 10:30").starts_with("on the fourth of march")
 }
 
+test "a number before a whole date isn't taken for its day" {
+  expect heard("Room 12 March 4, 2027") == "room twelve march fourth, twenty twenty seven"
+  expect heard("On 12 March 4 are due") == "on the twelfth of march four are due"
+}
+
 test "the repeat gives a confusable day or year digit by digit" {
   expect repeated("May 13, 2030")
     == "may thirteenth, that is one three, twenty thirty, that is two zero three zero"
