@@ -43,6 +43,7 @@ Digits are given the first reading below that fits.
 - **After a label** (serial, serial no., S/N, SN), anything with a digit is a serial number, even if it
   looks like a date. So are capitals, unless the message is written in them. An "is" or a colon later
   in the clause leads to one too. A space in it is a pause, and "serial numbers" or "serials" begins a list.
+  Each serial in a list may have a # or the word "number" before it.
 - **"Left" and "right"** don't end such a list, in any case, before or after a serial, and with or without
   brackets or a colon. They're spoken where they stand, and the rest is read as it would be without
   them. Joined to more, as in LEFT-12, they're part of a serial.

@@ -71,10 +71,15 @@ pub fn Context.hear(edit self, item: Item) {
   if item is :word("serial" | "serials") { @is_phoning_since_serial = false }
   if is_money_word(item) { @is_about_money = true }
   if item is :word("numbers" | "serials") { @is_list = true }
+
+  // A # is heard as "number", and each serial of a list may have one.
+  is_hash_in_list = item is :word("number") and @listed is not none and @expects_serial()
   @serial = if item is :word("serial" | "serials") {
     :next
   } else if item is :serial(_) and @serial is :next | :just_given {
     :just_given
+  } else if is_hash_in_list {
+    @serial
   } else {
     fade(@serial, role(item), @is_list)
   }
@@ -83,6 +88,7 @@ pub fn Context.hear(edit self, item: Item) {
     :word("serial" | "serials") => true
     :serial(_) if @expects_serial() => true
     :serial(_) | :number(_) | :date(_) | :pause(:group) | :word("plus") => @is_among_serials
+    _ if is_hash_in_list => @is_among_serials
     else => @is_among_serials and (@serial is :next or (@is_list and role(item) is :divider))
   }
 }

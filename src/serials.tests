@@ -88,6 +88,12 @@ test "left and right don't end a list of serial numbers" {
     .ends_with("right ship on january fifteenth twenty twenty seven for fifty dollars")
 }
 
+test "a # before each serial number doesn't end their list" {
+  list = each("#15, #ZN 50", "#15 (left) and #ZN 50 (right)", "left #15 right #ZN 50")
+  expect serials_in("Serial numbers: {list}") == ["15", "ZN", "50"]
+  expect serials_in("Serial numbers: #15 and #16, order #50") == ["15", "16"]
+}
+
 test "a side is enough to part two serial numbers" {
   list = each(
     "left: 15 right: 50",
