@@ -151,7 +151,22 @@ fn read_year(edit text: Scanner) -> Year? {
   year_of(digits)
 }
 
+pub spec fn explanation(date: Date) -> [Text] {
+  numerals.explanation(date.day else 0) + year_explanation(date.year else 0)
+}
+
+// The years from 1901 to 1999 begin with "nineteen".
+spec fn year_explanation(year: Int) -> [Text] {
+  if 1901 <= year <= 1999 {
+    numerals.digit_by_digit(signed_decimal(year))
+  } else {
+    numerals.explanation(year)
+  }
+}
+
 pub fn say(date: Date) -> List<Line> {
+  claim script.aside_words(result) == explanation(date)
+
   month: List<Line> = [:say(date.month.name)]
   var lines = match (date.day, date.order) {
     (none, _) => month
@@ -170,6 +185,8 @@ pub fn say(date: Date) -> List<Line> {
 }
 
 fn say_year(year: Year) -> List<Line> {
+  claim script.aside_words(result) == year_explanation(year)
+
   if year is 1900 | 2000..=2009 { return numerals.say_cardinal(year) }
   century = if year >= 100 { numerals.numerals(year / 100) } else { [] }
   rest = numerals.numerals(year % 100)

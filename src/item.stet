@@ -31,6 +31,17 @@ pub fn Item.lines(self) -> List<Line> {
     result.any(line => line is :aside(_))
   }
 
+  // The repeat gives the very digits of each number that's like fifteen or fifty, and of no other.
+  spec added = script.aside_words(result)
+
+  claim if self is :number(number) { added == numbers.explanation(number) }
+  claim if self is :price(price) { added == prices.explanation(price) }
+  claim if self is :date(date) { added == dates.explanation(date) }
+  claim if self is :time(time) { added == times.explanation(time) }
+  claim if self is :digits_of(said, count) and numerals.has_teen_or_ty(said) {
+    added == numerals.digit_by_digit(signed_decimal(count))
+  }
+
   match self {
     :word(word) => [:say(word)]
     :pause(pause) => [:pause(pause)]

@@ -59,7 +59,15 @@ fn is_after_gap(text: Scanner) -> Bool {
 
 pub fn skip_ordinal_ending(edit text: Scanner) -> Bool { text.skip_word(["st", "nd", "rd", "th"]) }
 
+pub spec fn explanation(number: Number) -> [Text] {
+  match number {
+    :ordinal(whole) | :cardinal(Quantity { whole, .. }) => numerals.explanation(whole)
+  }
+}
+
 pub fn say(number: Number) -> List<Line> {
+  claim script.aside_words(result) == explanation(number)
+
   match number {
     :ordinal(count) => numerals.say_ordinal(count)
     :cardinal(Quantity { whole, places }) => numerals.say_cardinal(whole) + say_places(places)
@@ -67,6 +75,8 @@ pub fn say(number: Number) -> List<Line> {
 }
 
 fn say_places(places: Str) -> List<Line> {
+  claim script.aside_words(result) == []
+
   if places.is_empty() { return [] }
   [Line.say("point")] + places.char_list().map(digit => Line.say(spelling.character_word(digit)))
 }

@@ -55,9 +55,30 @@ spec fn understood(said: [Numeral]) -> (Int, Int) {
   }
 }
 
+// Says that a number is like fifteen or fifty, in its units, its thousands or its millions.
+pub spec fn is_easily_misheard(count: Int) -> Bool {
+  ends_in_teen_or_ty(count)
+    or ends_in_teen_or_ty(count / 1000)
+    or ends_in_teen_or_ty(count / 1_000_000)
+}
+
+spec fn ends_in_teen_or_ty(count: Int) -> Bool { 13 <= count % 100 <= 19 or count % 100 >= 30 }
+
+pub spec fn has_teen_or_ty(said: [Numeral]) -> Bool {
+  said.any(numeral => 13 <= numeral.value <= 19 or 30 <= numeral.value <= 90)
+}
+
+pub spec fn digit_by_digit(digits: [u8]) -> [Text] { ["that", "is"] + spelling.digit_names(digits) }
+
+// What the repeat has to add to a number.
+pub spec fn explanation(count: Int) -> [Text] {
+  if is_easily_misheard(count) { digit_by_digit(signed_decimal(count)) } else { [] }
+}
+
 pub fn numerals(count: Count) -> List<Numeral> {
   claim not result.is_empty()
   claim understood(result).0 + understood(result).1 == count
+  claim has_teen_or_ty(result) == is_easily_misheard(count)
 
   if count == 0 { return [:zero] }
   var said = List<Numeral>()
@@ -80,6 +101,7 @@ type Group = Int where 0 <= it <= 999
 fn push_group(edit said: List<Numeral>, group: Group) {
   claim if understood(old said).1 == 0 { understood(said) == (understood(old said).0, group) }
   claim said.size >= (old said).size + min(group, 1)
+  claim has_teen_or_ty(said) == (has_teen_or_ty(old said) or ends_in_teen_or_ty(group))
 
   var rest = group % 100
   if group >= 100 {
@@ -95,7 +117,11 @@ fn push_group(edit said: List<Numeral>, group: Group) {
   if rest > 0 { said.push(Numeral.all[rest]) }
 }
 
-pub fn say(said: [Numeral]) -> List<Line> { said.map(numeral => Line.say(numeral.name)) }
+pub fn say(said: [Numeral]) -> List<Line> {
+  claim script.aside_words(result) == []
+
+  said.map(numeral => Line.say(numeral.name))
+}
 
 // Returns the aside that gives `digits` one by one, if they were said with a confusable word.
 pub fn clarify(said: [Numeral], digits: Str) -> List<Line> {
@@ -107,20 +133,27 @@ pub fn clarify(said: [Numeral], digits: Str) -> List<Line> {
       == ["that", "is"] + digits.char_list().map(c => spelling.character_word(c))
   }
 
+  claim if spelling.is_digits(digits) {
+    script.aside_words(result) == if has_teen_or_ty(said) { digit_by_digit(digits) } else { [] }
+  }
+
   if not said.any(numeral => numeral.is_confusable) { return [] }
   words: List<Text> = ["that", "is"]
-  [:aside(words + digits.char_list().map(spelling.character_word))]
+  [:aside(words + spelling.character_words(digits))]
 }
 
 pub fn say_cardinal(count: Count) -> List<Line> {
   // Nobody is left to tell fifteen from fifty by ear alone.
   claim if 13 <= count % 100 <= 19 or count % 100 >= 30 { result.last() is some(:aside(_)) }
+  claim script.aside_words(result) == explanation(count)
 
   said = numerals(count)
   say(said) + clarify(said, "{count}")
 }
 
 pub fn say_ordinal(count: Count) -> List<Line> {
+  claim script.aside_words(result) == explanation(count)
+
   said = numerals(count)
   last = said[said.size - 1]
   say(said[..said.size - 1]) + [Line.say(last.ordinal)] + clarify(said, "{count}")

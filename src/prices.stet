@@ -82,7 +82,13 @@ fn may_have_other_unit(text: Scanner) -> Bool {
     | "to" | "in" | "on" | "by" | "at" | "is" | "was" | "has" | "will"
 }
 
+pub spec fn explanation(price: Price) -> [Text] {
+  numerals.explanation(price.whole) + numerals.explanation(price.cents)
+}
+
 pub fn say(price: Price) -> List<Line> {
+  claim script.aside_words(result) == explanation(price)
+
   Price { currency, whole, cents } = price
   units = say_units(whole, currency.unit, currency.name)
   if cents == 0 { return units }
@@ -91,6 +97,8 @@ pub fn say(price: Price) -> List<Line> {
 }
 
 fn say_units(count: Count, singular: Str, plural: Str) -> List<Line> {
+  claim script.aside_words(result) == numerals.explanation(count)
+
   said = numerals.numerals(count)
   unit = if count == 1 { singular } else { plural }
   numerals.say(said) + [Line.say(unit)] + numerals.clarify(said, "{count}")

@@ -31,6 +31,11 @@ pub spec fn line_words(line: Line, version: Version) -> [Text] {
   }
 }
 
+// The words that only the repeat has.
+pub spec fn aside_words(lines: [Line]) -> [Text] {
+  lines.flat_map(line => if line is :aside(words) { words } else { [] })
+}
+
 pub spec fn words_heard(heard: [Beat]) -> [Text] {
   heard.flat_map(beat => if beat is :word(word) { [word] } else { [] })
 }

@@ -13,6 +13,35 @@ pub const alphabet: [Str; 26] = [
   "uniform", "victor", "whiskey", "xray", "yankee", "zulu",
 ]
 
+// The claims have their own names for the digits, so that they'd notice a slip in `digit_words`.
+pub spec fn digit_name(digit: Int) -> Text {
+  match digit {
+    0 => "zero"
+    1 => "one"
+    2 => "two"
+    3 => "three"
+    4 => "four"
+    5 => "five"
+    6 => "six"
+    7 => "seven"
+    8 => "eight"
+    9 => "nine"
+    else => ""
+  }
+}
+
+pub spec fn digit_names(digits: [u8]) -> [Text] { digits.map(digit => digit_name(digit - '0')) }
+
+pub spec fn is_digits(text: [u8]) -> Bool {
+  every byte in text { '0' <= byte <= '9' }
+}
+
+pub fn character_words(text: Str) -> List<Text> {
+  claim if is_digits(text) { result == digit_names(text) }
+
+  text.char_list().map(character_word)
+}
+
 pub fn spell(serial: Str) -> List<Line> {
   // Apart from the asides, there's one word for each character, in order.
   claim script.words_said(result, :first) == serial.char_list().map(c => character_word(c))
@@ -34,6 +63,8 @@ fn spell_character(c: Char) -> List<Line> {
 
 // A letter has a clip of its own, such as letter_a, since the word "a" doesn't sound like it.
 pub fn character_word(c: Char) -> Text {
+  claim if c is '0'..='9' { result == digit_name(Int(c) - Int('0')) }
+
   if c.to_digit(10) is some(digit) { return digit_words[digit] }
   if symbol_word(c) is some(word) { return word }
   if unicode.is_letter(c) { "letter_{unicode.lower_char(c)}" } else { "{unicode.lower_char(c)}" }

@@ -40,7 +40,18 @@ fn read_half(edit text: Scanner) -> Half? {
   Half.from_name("{word}m")
 }
 
+pub spec fn explanation(time: Time) -> [Text] {
+  if time.minute == 0 { return numerals.explanation(time.hour) }
+  if numerals.is_easily_misheard(time.hour) or numerals.is_easily_misheard(time.minute) {
+    numerals.digit_by_digit(signed_decimal(time.hour) + zero_padded(time.minute, 2))
+  } else {
+    []
+  }
+}
+
 pub fn say(time: Time) -> List<Line> {
+  claim script.aside_words(result) == explanation(time)
+
   hour = numerals.numerals(time.hour)
   if time.minute == 0 {
     return numerals.say(hour) + say_ending(time) + numerals.clarify(hour, "{time.hour}")
