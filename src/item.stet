@@ -22,6 +22,11 @@ pub type Item =
   | digits_of(List<Numeral>, Count)
 
 pub fn Item.lines(self) -> List<Line> {
+  claim if self is :word(word) { script.words_said(result, :first) == [word] }
+  claim if self is :phone(phone) and phones.has_only_digits(phone.groups) {
+    script.words_said(result, :first) == phones.words_to_dial(phone)
+  }
+
   claim if self is :serial(serial) {
     script.words_said(result, :first) == serial.char_list().map(c => spelling.character_word(c))
   }

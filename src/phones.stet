@@ -96,11 +96,29 @@ fn read_group(edit text: Scanner) -> Text? {
   if digits.is_empty() or (is_bracketed and not text.skip(")")) { none } else { digits }
 }
 
+// What a listener has to hear, to dial the number.
+pub spec fn words_to_dial(phone: Phone) -> [Text] {
+  plus: List<Text> = if phone.has_plus { ["plus"] } else { [] }
+  plus + phone.groups.flat_map(group => spelling.digit_names(group))
+}
+
+pub spec fn has_only_digits(groups: [Text]) -> Bool {
+  every group in groups { spelling.is_digits(group) }
+}
+
 pub fn say(phone: Phone) -> List<Line> {
+  claim if has_only_digits(phone.groups) {
+    script.words_said(result, :first) == words_to_dial(phone)
+  }
+
   start: List<Line> = if phone.has_plus { [:pause(:group), :say("plus")] } else { [:pause(:group)] }
   start + phone.groups.flat_map(group => say_group(group))
 }
 
 fn say_group(digits: Str) -> List<Line> {
-  digits.char_list().map(digit => Line.say(spelling.character_word(digit))) + [Line.pause(:group)]
+  claim if spelling.is_digits(digits) {
+    script.words_said(result, :first) == spelling.digit_names(digits)
+  }
+
+  spelling.character_words(digits).map(word => Line.say(word)) + [Line.pause(:group)]
 }

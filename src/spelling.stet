@@ -64,6 +64,7 @@ fn spell_character(c: Char) -> List<Line> {
 // A letter has a clip of its own, such as letter_a, since the word "a" doesn't sound like it.
 pub fn character_word(c: Char) -> Text {
   claim if c is '0'..='9' { result == digit_name(Int(c) - Int('0')) }
+  claim if c is 'a'..='z' | 'A'..='Z' { result == "letter_{c.lower_ascii()}" }
 
   if c.to_digit(10) is some(digit) { return digit_words[digit] }
   if symbol_word(c) is some(word) { return word }
