@@ -38,6 +38,8 @@ export fn prepare(message: Str, clips: [Text], conventions: Conventions) -> Prom
       == script.words_said(script_of(message, conventions), :repeat)
   }
 
+  claim if succeeds { pacing.is_unhurried(result.repeat) }
+
   // The caller can index its list with any clip that it's given.
   claim if succeeds {
     every step in result.first + result.repeat {

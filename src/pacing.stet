@@ -17,6 +17,13 @@ pub spec fn clips_chosen(pieces: [Piece]) -> [Size] {
   pieces.flat_map(piece => if piece is :clip(clip) { [clip] } else { [] })
 }
 
+// Says that at least a fifth of a second of silence follows each clip.
+pub spec fn is_unhurried(played: [Step]) -> Bool {
+  every at, step in played {
+    if step is :clip(_) { played.get(at + 1) is some(:pause_ms(ms)) and ms >= 200 }
+  }
+}
+
 // Pauses that meet become one, as long as the longest of them. None comes before the first clip.
 pub fn steps(pieces: [Piece], version: Version) -> List<Step> {
   proved require not pieces.any(piece => piece is :unrecorded(_))
@@ -24,6 +31,8 @@ pub fn steps(pieces: [Piece], version: Version) -> List<Step> {
   claim every step in result {
     if step is :clip(clip) { pieces.has(:clip(clip)) }
   }
+
+  claim if version is :repeat { is_unhurried(result) }
 
   var played = List<Step>(), silence_ms = 0
   for piece in pieces {

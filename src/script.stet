@@ -10,6 +10,8 @@ pub table Pause | first_ms: Int | repeat_ms: Int {
   sentence      | 800           | 1500
 }
 
+claim every pause: Pause { 0 < pause.first_ms < pause.repeat_ms }
+
 // An `aside` explains what was just said, as "that is one five" does, and is only in the repeat.
 pub type Line = say(Text) | pause(Pause) | aside(List<Text>)
 
