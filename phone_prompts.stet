@@ -52,6 +52,9 @@ export fn prepare(message: Str, clips: [Text], conventions: Conventions) -> Prom
     not missing.is_empty() and every word in missing { catalog.is_fair(:unrecorded(word), phrases) }
   }
 
+  // No message holds the line forever.
+  claim terminates
+
   lines = script_of(message, conventions)
   recorded = Catalog(clips)
   first = recorded.arrange(script.beats(lines, :first))

@@ -33,6 +33,8 @@ pub data Date { month: Month, day: Day?, year: Year?, order: DateOrder }
 
 // Finds nothing if the calendar has no such day, so that its digits are said as they were written.
 pub fn read_date(edit text: Scanner, context: Context) -> Date? {
+  claim if result is not none { text.rest.size < old text.rest.size }
+
   date = try (text.attempt(ahead => read_digits(edit ahead, context))
     else text.attempt(read_month_first)
     else text.attempt(read_day_first))

@@ -39,6 +39,8 @@ pub fn read_items(message: Str, conventions: Conventions) -> List<Item> {
 // The first reading that fits is taken, so they go from the surest to the most general. Any
 // reading takes at least one character.
 fn read_next(edit text: Scanner, context: Context) -> List<Item> {
+  claim (old text.rest).is_empty() or text.rest.size < old text.rest.size
+
   if text.attempt(ahead => serials.read_label(edit ahead, context)) is some(words) {
     return words.map(word => Item.word(word))
   }
@@ -58,6 +60,8 @@ fn read_next(edit text: Scanner, context: Context) -> List<Item> {
 
 // Reads a value or a range of them, unless it's only the start of something longer.
 fn read_whole_value(edit text: Scanner, context: Context) -> List<Item>? {
+  claim if result is not none { text.rest.size < old text.rest.size }
+
   start = text.rest
   value = try read_value(edit text, context)
   range = text.attempt(ahead => {
@@ -72,6 +76,8 @@ fn read_whole_value(edit text: Scanner, context: Context) -> List<Item>? {
 }
 
 fn read_value(edit text: Scanner, context: Context) -> Item? {
+  claim if result is not none { text.rest.size < old text.rest.size }
+
   if text.attempt(ahead => dates.read_date(edit ahead, context)) is some(date) {
     return :date(date)
   }

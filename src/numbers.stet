@@ -13,6 +13,8 @@ pub type Number = cardinal(Quantity) | ordinal(Count)
 // Digits with a leading zero, or too many to write without commas, identify something and don't
 // count it. Near the word "serial", so do shorter ones.
 pub fn read_number(edit text: Scanner, is_near_serial: Bool) -> Number? {
+  claim if result is not none { text.rest.size < old text.rest.size }
+
   var ahead = copy text
   digits = ahead.digits()
   quantity = try read_quantity(edit text)
@@ -23,6 +25,8 @@ pub fn read_number(edit text: Scanner, is_near_serial: Bool) -> Number? {
 }
 
 pub fn read_quantity(edit text: Scanner) -> Quantity? {
+  claim if result is not none { text.rest.size < old text.rest.size }
+
   if (is_after_gap(text) or text.previous() == '-') and text.skip_before(".", c => c.is_digit()) {
     return Quantity { whole: 0, places: text.digits() }
   }

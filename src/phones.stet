@@ -15,6 +15,8 @@ const national_digits = 10
 const max_digits = 15
 
 pub fn read_phone(edit text: Scanner, context: Context) -> Phone? {
+  claim if result is not none { text.rest.size < old text.rest.size }
+
   has_plus = text.skip("+")
   start = text.rest
   groups = try read_groups(edit text)

@@ -11,6 +11,8 @@ pub type Cents = Int where 0 <= it <= 99
 pub data Price { currency: Currency, whole: Count, cents: Cents }
 
 pub fn read_price(edit text: Scanner, context: Context) -> Price? {
+  claim if result is not none { text.rest.size < old text.rest.size }
+
   before = text.attempt(read_sign_or_code)
   is_spaced = before is not none and text.skip(" ")
   (whole, cents) = try read_amount(edit text)

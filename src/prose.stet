@@ -6,6 +6,8 @@ import ./scanner { Scanner, is_alphanumeric }
 
 // Reads a word, or several that are joined up, as in "follow-up", "and/or" or "example.com".
 pub fn read_words(edit text: Scanner) -> List<Item>? {
+  claim if result is not none { text.rest.size < old text.rest.size }
+
   var items = List<Item>()
   loop {
     word = try text.word()

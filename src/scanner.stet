@@ -49,6 +49,8 @@ pub fn Scanner.skip_before(edit self, joint: Str, is_wanted: fn(Char) -> Bool) -
 }
 
 pub fn Scanner.run(edit self, is_wanted: fn(Char) -> Bool) -> Text {
+  claim old @rest == result + @rest
+
   (run, rest) = unicode.split_prefix_where(@rest, is_wanted)
   text = Text(run)
   @rest = rest
@@ -57,6 +59,9 @@ pub fn Scanner.run(edit self, is_wanted: fn(Char) -> Bool) -> Text {
 
 // Reads a word such as "we've", in lower case.
 pub fn Scanner.word(edit self) -> Text? {
+  claim @rest.size <= old @rest.size
+  claim if result is not none { @rest.size < old @rest.size }
+
   var word = @run(unicode.is_letter)
   if word.is_empty() { return none }
   while @skip_before("'", unicode.is_letter) { word.add("'{@run(unicode.is_letter)}") }

@@ -8,6 +8,8 @@ import ./sides
 // Reads a word that belongs to the label of a serial number, and returns it written out. Such a
 // word may touch the number, as in "S/N:0012" or "serial no.0012", and mustn't be spelled with it.
 pub fn read_label(edit text: Scanner, context: Context) -> List<Text>? {
+  claim if result is not none { text.rest.size < old text.rest.size }
+
   is_lower = text.is_at(unicode.is_lower)
   var word = try text.word()
   if word == "s" and text.skip("/") { word.add(try text.word()) }
@@ -31,6 +33,8 @@ pub fn read_label(edit text: Scanner, context: Context) -> List<Text>? {
 
 // Reads what comes straight after "serial number", even if it looks like a date or a phone number.
 pub fn read_announced(edit text: Scanner, context: Context) -> Text? {
+  claim if result is not none { text.rest.size < old text.rest.size }
+
   if not context.expects_serial() { return none }
   var serial = try read_joined(edit text)
   is_capitals = not serial.char_list().any(unicode.is_lower) and not is_at_apostrophe(text)
@@ -59,6 +63,8 @@ pub fn read_unannounced(edit text: Scanner) -> Text? {
 
 // Reads letters and digits, with the dashes and such that join them, as in "HA-0012/B".
 fn read_joined(edit text: Scanner) -> Text? {
+  claim if result is not none { text.rest.size < old text.rest.size }
+
   var joined = text.run(is_alphanumeric)
   if joined.is_empty() { return none }
   while text.peek() is some(joint) and joint is '-' | '/' | '_' | '.' | ',' | ':' {

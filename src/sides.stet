@@ -9,6 +9,8 @@ import ./scanner { Scanner, is_alphanumeric }
 pub data Side { word: Text, items: List<Item> }
 
 pub fn read_side(edit text: Scanner, context: Context) -> Side? {
+  claim if result is not none { text.rest.size < old text.rest.size }
+
   if not context.is_in_labeled_list() { return none }
   text.attempt(ahead => read_with_colon(edit ahead, context)) else read_with_brackets(edit text)
 }

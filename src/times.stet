@@ -11,6 +11,8 @@ pub type Half = am | pm
 pub data Time { hour: Hour, minute: Minute, half: Half? }
 
 pub fn read_time(edit text: Scanner) -> Time? {
+  claim if result is not none { text.rest.size < old text.rest.size }
+
   hours = text.digits()
   has_colon = text.skip_before(":", c => c.is_digit())
   minutes = if has_colon or text.skip_before(".", c => c.is_digit()) { text.digits() } else { "00" }
