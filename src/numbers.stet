@@ -1,5 +1,6 @@
 // Reads and says the numbers that are just quantities, such as 15, 1,500, 2.5 and 3rd.
 
+import ./notation
 import ./numerals { Count }
 import ./scanner { Scanner }
 import ./script { Line }
@@ -14,6 +15,7 @@ pub type Number = cardinal(Quantity) | ordinal(Count)
 // count it. Near the word "serial", so do shorter ones.
 pub fn read_number(edit text: Scanner, is_near_serial: Bool) -> Number? {
   claim if result is not none { text.rest.size < old text.rest.size }
+  claim if result is some(number) { notation.is_number(text.passed(old text), number) }
 
   var ahead = copy text
   digits = ahead.digits()
@@ -26,6 +28,10 @@ pub fn read_number(edit text: Scanner, is_near_serial: Bool) -> Number? {
 
 pub fn read_quantity(edit text: Scanner) -> Quantity? {
   claim if result is not none { text.rest.size < old text.rest.size }
+  claim text.follows(old text)
+  claim if result is some(found) {
+    notation.is_quantity(text.passed(old text), found.whole, found.places)
+  }
 
   if (is_after_gap(text) or text.previous() == '-') and text.skip_before(".", c => c.is_digit()) {
     return Quantity { whole: 0, places: text.digits() }
@@ -34,10 +40,17 @@ pub fn read_quantity(edit text: Scanner) -> Quantity? {
   var digits = text.digits()
   if digits.size > 1 and digits.starts_with("0") { return none }
   if digits.size <= 3 and digits != "0" and not digits.is_empty() {
-    while text.attempt(read_thousands) is some(group) { digits.add(group) }
+    while text.attempt(read_thousands) is some(group) {
+      invariant text.follows(old text) and notation.without_commas(text.passed(old text)) == digits
+      invariant spelling.is_digits(digits) and digits.size > 0 and digits[0] != '0'
+
+      digits.add(group)
+    }
   }
 
   whole = try Count.of(try digits.to_int())
+  prove digits == signed_decimal(whole) by { one_decimal(digits) }
+  prove notation.without_commas(text.passed(old text)) == digits
   Quantity {
     whole,
     places: if text.skip_before(".", c => c.is_digit()) { text.digits() } else { "" },
@@ -45,6 +58,10 @@ pub fn read_quantity(edit text: Scanner) -> Quantity? {
 }
 
 fn read_thousands(edit text: Scanner) -> Text? {
+  claim if result is some(group) {
+    old text.rest == "," + group + text.rest and spelling.is_digits(group)
+  }
+
   if not text.skip(",") { return none }
   group = text.digits()
   if group.size == 3 { group } else { none }

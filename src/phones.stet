@@ -1,6 +1,7 @@
 // Reads and says phone numbers, such as (555) 010-0199 and +44 20 7946 0958.
 
 import ./context { Context }
+import ./notation
 import ./prices
 import ./scanner { Scanner }
 import ./script { Line }
@@ -16,11 +17,16 @@ const max_digits = 15
 
 pub fn read_phone(edit text: Scanner, context: Context) -> Phone? {
   claim if result is not none { text.rest.size < old text.rest.size }
+  claim if result is some(phone) { notation.is_phone(text.passed(old text), phone) }
 
   has_plus = text.skip("+")
   start = text.rest
+  spec after_plus = text
   groups = try read_groups(edit text)
   written = text.since(start)
+  prove notation.is_phone(text.passed(old text), Phone { has_plus, groups }) by {
+    scanner.passed_in_two(old text, after_plus, text)
+  }
 
   digits = written.bytes.count(byte => byte.is_digit())
   if digits > max_digits { return none }
@@ -62,9 +68,18 @@ fn looks_like_phone(written: Str, groups: [Text]) -> Bool {
 }
 
 fn read_groups(edit text: Scanner) -> List<Text>? {
+  claim text.follows(old text)
+  claim if result is some(found) {
+    has_only_digits(found)
+      and notation.without_layout(text.passed(old text)) == notation.joined(found)
+  }
+
   var groups: List<Text> = [try read_group(edit text)]
   var digits = groups[0].size, is_after_space = true
   while digits <= max_digits {
+    invariant text.follows(old text) and has_only_digits(groups)
+    invariant notation.without_layout(text.passed(old text)) == notation.joined(groups)
+
     is_space = text.peek() == ' '
 
     // The 24 of "555-0199 24 hours a day" isn't part of the number.
@@ -79,6 +94,11 @@ fn read_groups(edit text: Scanner) -> List<Text>? {
 }
 
 fn read_next_group(edit text: Scanner, digits_so_far: Size) -> Text? {
+  claim text.follows(old text)
+  claim if result is some(found) {
+    spelling.is_digits(found) and notation.without_layout(text.passed(old text)) == found
+  }
+
   if not text.skip(" ") {
     _ = text.skip("-") or text.skip(".")
     return read_group(edit text)
@@ -93,6 +113,11 @@ fn read_next_group(edit text: Scanner, digits_so_far: Size) -> Text? {
 }
 
 fn read_group(edit text: Scanner) -> Text? {
+  claim text.follows(old text)
+  claim if result is some(found) {
+    spelling.is_digits(found) and notation.without_layout(text.passed(old text)) == found
+  }
+
   is_bracketed = text.skip("(")
   digits = text.digits()
   if digits.is_empty() or (is_bracketed and not text.skip(")")) { none } else { digits }

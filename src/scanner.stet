@@ -1,10 +1,25 @@
 // Reads a message from left to right.
 
 import unicode
+import ./spelling
 
 pub type Scanner { whole: Str, pub readonly rest: Str }
 
 pub fn Scanner.new(text: Str) -> Scanner { Scanner { whole: text, rest: text } }
+
+// The text that lies between `start` and here. It's empty unless the scanner has moved forward.
+pub spec fn Scanner.passed(self, start: Scanner) -> [u8] {
+  if @follows(start) { start.rest.bytes[..start.rest.size - @rest.size] } else { [] }
+}
+
+pub spec fn Scanner.follows(self, start: Scanner) -> Bool {
+  @rest.size <= start.rest.size and start.rest.bytes[start.rest.size - @rest.size..] == @rest
+}
+
+pub proof fn passed_in_two(start: Scanner, middle: Scanner, end: Scanner) {
+  require middle.follows(start), end.follows(middle)
+  claim end.follows(start) and end.passed(start) == middle.passed(start) + end.passed(middle)
+}
 
 // Runs a reader, and goes back to where it began if that finds nothing. So a reader can give up
 // halfway.
@@ -59,8 +74,9 @@ pub fn Scanner.run(edit self, is_wanted: fn(Char) -> Bool) -> Text {
 
 // Reads a word such as "we've", in lower case.
 pub fn Scanner.word(edit self) -> Text? {
-  claim @rest.size <= old @rest.size
   claim if result is not none { @rest.size < old @rest.size }
+  claim @follows(old self)
+  claim if result is some(word) { word == unicode.lowered(@passed(old self)) }
 
   var word = @run(unicode.is_letter)
   if word.is_empty() { return none }
@@ -84,7 +100,13 @@ pub fn Scanner.skip_word(edit self, words: [Str]) -> Bool {
   true
 }
 
-pub fn Scanner.digits(edit self) -> Text { @run(c => c.is_digit()) }
+pub fn Scanner.digits(edit self) -> Text {
+  claim old @rest == result + @rest
+  claim spelling.is_digits(result)
+  claim @rest.get(0) is not some('0'..='9')
+
+  @run(c => c.is_digit())
+}
 
 // Reads the symbols that could be inside a serial number.
 pub fn Scanner.symbols(edit self) -> Text {
