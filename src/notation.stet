@@ -1,14 +1,22 @@
 // Says how each kind of value may be written, for the claims of the readers. Each of these
 // accounts for all of a text, so a reader that met one can't have passed over anything else.
 
+part proofs/notation
+
 import unicode { lowered }
+import ./conventions { Currency }
 import ./numbers { Number, Quantity }
 import ./phones { Phone }
+import ./prices { Price }
+import ./spelling
+import ./times { Half, Time }
 
 pub spec fn without_commas(text: [u8]) -> [u8] { text.filter(byte => byte != ',') }
 
 // Says that `text` is 1,250.05, for a `whole` of 1250 and the `places` "05".
 pub spec fn is_quantity(text: [u8], whole: Int, places: [u8]) -> Bool {
+  opaque
+
   if places.is_empty() { return without_commas(text) == signed_decimal(whole) }
   (whole == 0 and text == "." + places)
     or (text.ends_with("." + places)
@@ -41,4 +49,81 @@ pub spec fn joined(groups: [Text]) -> [u8] { groups.flat_map(group => group.byte
 pub spec fn is_phone(text: [u8], phone: Phone) -> Bool {
   phones.has_only_digits(phone.groups)
     and without_layout(text) == (if phone.has_plus { "+" } else { "" }) + joined(phone.groups)
+}
+
+pub spec fn names_currency(text: [u8], currency: Currency) -> Bool {
+  opaque
+
+  word = lowered(text)
+  text == currency.sign or word == currency.code or word == currency.unit or word == currency.name
+}
+
+// Says that `text` may stand beside an amount in this currency.
+pub spec fn is_currency(text: [u8], currency: Currency) -> Bool {
+  text.is_empty()
+    or names_currency(text, currency)
+    or (text.starts_with(" ") and names_currency(text[1..], currency))
+    or (text.ends_with(" ") and names_currency(text[..text.size - 1], currency))
+}
+
+pub spec fn is_amount(text: [u8], whole: Int, cents: Int) -> Bool {
+  opaque
+
+  places = zero_padded(cents, 2)
+  is_quantity(text, whole, places)
+    or (cents == 0 and is_quantity(text, whole, ""))
+    or (text.ends_with("," + places)
+      and is_quantity(text[..text.size - places.size - 1], whole, ""))
+}
+
+pub spec fn is_price(text: [u8], price: Price) -> Bool {
+  opaque
+
+  any from in 0..=text.size {
+    any to in from..=text.size {
+      is_currency(text[..from], price.currency)
+        and is_amount(text[from..to], price.whole, price.cents)
+        and is_currency(text[to..], price.currency)
+    }
+  }
+}
+
+// An hour, a day or a month below ten may have a zero before it.
+pub spec fn is_padded(text: [u8], n: Int) -> Bool {
+  text == signed_decimal(n) or text == zero_padded(n, 2)
+}
+
+pub spec fn is_minute(text: [u8], minute: Int) -> Bool {
+  digits = zero_padded(minute, 2)
+  text == ":" + digits or text == "." + digits or (text.is_empty() and minute == 0)
+}
+
+// Says that `text` is "pm", "p.m" or "p.m.", in any case.
+pub spec fn names_half(text: [u8], half: Half) -> Bool {
+  opaque
+
+  lowered(text) == half.name or any dot in 0..text.size {
+    any end in dot + 1..=text.size {
+      lowered(text[..dot]) + lowered(text[dot + 1..end]) == half.name
+        and text[dot] == '.'
+        and (text[end..] == "" or text[end..] == ".")
+    }
+  }
+}
+
+pub spec fn is_half(text: [u8], half: Half?) -> Bool {
+  named = half else return text.is_empty()
+  names_half(text, named) or (text.starts_with(" ") and names_half(text[1..], named))
+}
+
+pub spec fn is_time(text: [u8], time: Time) -> Bool {
+  opaque
+
+  any from in 0..=text.size {
+    any to in from..=text.size {
+      is_padded(text[..from], time.hour)
+        and is_minute(text[from..to], time.minute)
+        and is_half(text[to..], time.half)
+    }
+  }
 }

@@ -28,6 +28,7 @@ pub fn read_number(edit text: Scanner, is_near_serial: Bool) -> Number? {
 
 pub fn read_quantity(edit text: Scanner) -> Quantity? {
   claim if result is not none { text.rest.size < old text.rest.size }
+  claim if result is some(found) { spelling.is_digits(found.places) }
   claim text.follows(old text)
   claim if result is some(found) {
     notation.is_quantity(text.passed(old text), found.whole, found.places)

@@ -2,6 +2,7 @@
 
 import ./context { Context }
 import ./conventions { Currency }
+import ./notation
 import ./numbers
 import ./numerals { Count }
 import ./scanner { Scanner }
@@ -12,10 +13,13 @@ pub data Price { currency: Currency, whole: Count, cents: Cents }
 
 pub fn read_price(edit text: Scanner, context: Context) -> Price? {
   claim if result is not none { text.rest.size < old text.rest.size }
+  claim if result is some(price) { notation.is_price(text.passed(old text), price) }
 
   before = text.attempt(read_sign_or_code)
   is_spaced = before is not none and text.skip(" ")
+  spec from = text
   (whole, cents) = try read_amount(edit text)
+  spec to = text
   if text.next_word() is some("thousand" | "million" | "billion") { return none }
 
   var after = text.attempt(read_currency_after)
@@ -25,23 +29,43 @@ pub fn read_price(edit text: Scanner, context: Context) -> Price? {
   }
 
   if before is some(first) and after is some(second) and first != second { return none }
-  if (before else after) is some(currency) { return Price { currency, whole, cents: cents else 0 } }
+  currency = before else after
+  if currency is none
+      and (cents is none or not context.expects_price() or may_have_other_unit(text)) {
+    return none
+  }
 
-  if not context.expects_price() or may_have_other_unit(text) { return none }
-  Price { currency: context.conventions.currency, whole, cents: try cents }
+  price = Price { currency: currency else context.conventions.currency, whole, cents: cents else 0 }
+  prove notation.is_price(text.passed(old text), price) by {
+    scanner.passed_in_two(old text, from, to)
+    scanner.passed_in_two(old text, to, text)
+    notation.price_of_parts(from.passed(old text), to.passed(from), text.passed(to), price)
+  }
+
+  price
 }
 
 // The cents are none if they weren't written. They may follow a comma, as in €12,50.
 fn read_amount(edit text: Scanner) -> (Count, Cents?)? {
+  claim text.follows(old text)
+  claim if result is some((whole, cents)) {
+    notation.is_amount(text.passed(old text), whole, cents else 0)
+  }
+
   quantity = try numbers.read_quantity(edit text)
   has_comma = quantity.places.is_empty() and text.skip_before(",", c => c.is_digit())
   places = if has_comma { text.digits() } else { quantity.places }
   if places.is_empty() { return (quantity.whole, none) }
   if places.size != 2 { return none }
-  (quantity.whole, try Cents.of(try places.to_int()))
+  hundredths = try Cents.of(try places.to_int())
+  proof notation.short_digits(places, hundredths)
+  (quantity.whole, hundredths)
 }
 
 fn read_sign_or_code(edit text: Scanner) -> Currency? {
+  claim text.follows(old text)
+  claim if result is some(found) { notation.names_currency(text.passed(old text), found) }
+
   for currency in Currency.all {
     if text.skip(currency.sign) or text.skip_word([currency.code]) { return currency }
   }
@@ -55,6 +79,9 @@ pub fn is_at_currency(text: Scanner) -> Bool {
 }
 
 fn read_currency_after(edit text: Scanner) -> Currency? {
+  claim text.follows(old text)
+  claim if result is some(found) { notation.is_currency(text.passed(old text), found) }
+
   is_apart = text.skip(" ")
   for currency in Currency.all {
     if text.skip_word([currency.name, currency.unit]) { return currency }
@@ -69,6 +96,9 @@ fn read_currency_after(edit text: Scanner) -> Currency? {
 
 // Reads the currency of "12.50 EUR 3 days ago", unless the next number looks like a price too.
 fn read_currency_between(edit text: Scanner, before: Currency?) -> Currency? {
+  claim text.follows(old text)
+  claim if result is some(found) { notation.is_currency(text.passed(old text), found) }
+
   if not text.skip(" ") { return none }
   currency = try read_sign_or_code(edit text)
   var ahead = copy text

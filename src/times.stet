@@ -1,6 +1,7 @@
 // Reads and says times of day, such as 10:30, 9am and 2.15 p.m.
 
 import unicode
+import ./notation
 import ./numerals
 import ./scanner { Scanner }
 import ./script { Line }
@@ -12,10 +13,13 @@ pub data Time { hour: Hour, minute: Minute, half: Half? }
 
 pub fn read_time(edit text: Scanner) -> Time? {
   claim if result is not none { text.rest.size < old text.rest.size }
+  claim if result is some(found) { notation.is_time(text.passed(old text), found) }
 
   hours = text.digits()
+  spec from = text
   has_colon = text.skip_before(":", c => c.is_digit())
   minutes = if has_colon or text.skip_before(".", c => c.is_digit()) { text.digits() } else { "00" }
+  spec to = text
   if hours.size > 2 or minutes.size != 2 { return none }
 
   time = Time {
@@ -24,22 +28,48 @@ pub fn read_time(edit text: Scanner) -> Time? {
     half: text.attempt(read_half),
   }
 
+  prove notation.is_time(text.passed(old text), time) by {
+    notation.short_digits(hours, time.hour)
+    notation.short_digits(minutes, time.minute)
+    scanner.passed_in_two(old text, from, to)
+    scanner.passed_in_two(old text, to, text)
+    notation.time_of_parts(from.passed(old text), to.passed(from), text.passed(to), time)
+  }
+
   is_time = if time.half is none { has_colon } else { 1 <= time.hour <= 12 }
   if is_time { time } else { none }
 }
 
 fn read_half(edit text: Scanner) -> Half? {
+  claim text.follows(old text)
+  claim if result is not none { notation.is_half(text.passed(old text), result) }
+
   _ = text.skip(" ")
+  spec start = text
   word = try text.word()
+  spec at_dot = text
   if Half.from_name(word) is some(half) { return half }
   if not (text.skip(".") and text.skip_word(["m"])) { return none }
+  spec at_ending = text
 
   // The last dot of "a.m." is left if it also ends the sentence.
   if not Scanner(text.rest.trim_prefix(".").trim_start()).is_at(unicode.is_upper) {
     _ = text.skip(".")
   }
 
-  Half.from_name("{word}m")
+  dotted = try Half.from_name("{word}m")
+  prove notation.names_half(text.passed(start), dotted) by {
+    notation.half_of_parts(
+      at_dot.passed(start),
+      at_ending.passed(at_dot)[1..],
+      text.passed(at_ending),
+      dotted,
+    )
+    prove text.passed(start)
+      == at_dot.passed(start) + "." + at_ending.passed(at_dot)[1..] + text.passed(at_ending)
+  }
+
+  dotted
 }
 
 pub spec fn explanation(time: Time) -> [Text] {

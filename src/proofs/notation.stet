@@ -1,0 +1,40 @@
+// Lemmas that put a value's text together from the parts that a reader has passed.
+
+part of notation
+
+pub proof fn short_digits(digits: [u8], n: Int) {
+  require spelling.is_digits(digits), digits.size <= 2, parsed_int(digits) == n
+  claim is_padded(digits, n)
+  claim if digits.size == 2 { digits == zero_padded(n, 2) }
+
+  one_decimal(digits)
+  one_decimal(digits[1..])
+}
+
+pub proof fn price_of_parts(before: [u8], amount: [u8], after: [u8], price: Price) {
+  require is_currency(before, price.currency), is_currency(after, price.currency)
+  require is_amount(amount, price.whole, price.cents)
+  claim is_price(before + amount + after, price)
+
+  text = before + amount + after
+  (from, to) = (before.size, before.size + amount.size)
+  prove text[..from] == before and text[from..to] == amount and text[to..] == after
+}
+
+pub proof fn half_of_parts(first: [u8], second: [u8], ending: [u8], half: Half) {
+  require lowered(first) + lowered(second) == half.name, ending == "" or ending == "."
+  claim names_half(first + "." + second + ending, half)
+
+  text = first + "." + second + ending
+  (dot, end) = (first.size, first.size + 1 + second.size)
+  prove text[..dot] == first and text[dot + 1..end] == second and text[end..] == ending
+}
+
+pub proof fn time_of_parts(hour: [u8], minute: [u8], half: [u8], time: Time) {
+  require is_padded(hour, time.hour), is_minute(minute, time.minute), is_half(half, time.half)
+  claim is_time(hour + minute + half, time)
+
+  text = hour + minute + half
+  (from, to) = (hour.size, hour.size + minute.size)
+  prove text[..from] == hour and text[from..to] == minute and text[to..] == half
+}
