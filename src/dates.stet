@@ -3,11 +3,13 @@
 import time
 import ./context { Context }
 import ./conventions { DateOrder }
+import ./notation
 import ./numbers
 import ./numerals
 import ./prices
 import ./scanner { Scanner }
 import ./script { Line }
+import ./spelling
 
 pub type Month =
   | january
@@ -34,6 +36,9 @@ pub data Date { month: Month, day: Day?, year: Year?, order: DateOrder }
 // Finds nothing if the calendar has no such day, so that its digits are said as they were written.
 pub fn read_date(edit text: Scanner, context: Context) -> Date? {
   claim if result is not none { text.rest.size < old text.rest.size }
+  claim if result is some(found) {
+    notation.is_date(text.passed(old text), found, context.conventions.date_order)
+  }
 
   date = try (text.attempt(ahead => read_digits(edit ahead, context))
     else text.attempt(read_month_first)
@@ -48,14 +53,26 @@ fn is_on_calendar(date: Date) -> Bool {
 }
 
 fn read_digits(edit text: Scanner, context: Context) -> Date? {
+  claim if result is some(found) {
+    notation.is_date_in_digits(text.passed(old text), found)
+      and found.order == context.conventions.date_order
+  }
+
   first = text.digits()
   joint = try text.next()
   if joint is not '/' | '-' | '.' { return none }
   second = text.digits()
   third = if text.skip_before("{joint}", c => c.is_digit()) { text.digits() } else { "" }
+  spec mark = u8(Int(joint))
+  spec passed = text.passed(old text)
+  prove passed == first.bytes + [mark] + second + if third.is_empty() { [] } else { [mark] + third }
 
   order = context.conventions.date_order
-  if first.size == 4 { return date_of(second, third, try year_of(first), order) }
+  if first.size == 4 {
+    date = try date_of(second, third, try year_of(first), order)
+    proof notation.date_of_digits(passed, date, second, third, mark)
+    return date
+  }
 
   // Without its century, it could be a fraction, a range or a version, so it needs more to go on.
   if third.size != 4 and (joint != '/' or (third.is_empty() and not context.expects_date())) {
@@ -63,34 +80,68 @@ fn read_digits(edit text: Scanner, context: Context) -> Date? {
   }
 
   year: Year? = if third.is_empty() { none } else { try year_of(third) }
-  match order {
-    :month_first => date_of(first, second, year, order)
-    :day_first => date_of(second, first, year, order)
-  }
+  (month, day) = if order is :month_first { (first, second) } else { (second, first) }
+  date = try date_of(month, day, year, order)
+  proof notation.date_of_digits(passed, date, month, day, mark)
+  date
 }
 
 fn date_of(month: Str, day: Str, year: Year?, order: DateOrder) -> Date? {
+  proved require spelling.is_digits(month), spelling.is_digits(day)
+  claim if result is some(date) {
+    notation.is_padded(month, Int(date.month) + 1)
+      and date.day is some(number)
+      and notation.is_padded(day, number)
+  }
+
   if month.size > 2 { return none }
-  Date { month: try Month.all.get(try month.to_int() - 1), day: try day_of(day), year, order }
+  position = try month.to_int()
+  proof notation.short_digits(month, position)
+  Date { month: try Month.all.get(position - 1), day: try day_of(day), year, order }
 }
 
 fn day_of(digits: Str) -> Day? {
+  proved require spelling.is_digits(digits)
+  claim if result is some(day) { notation.is_padded(digits, day) } by {
+    notation.short_digits(digits, result else 0)
+  }
+
   if digits.size <= 2 { Day.of(try digits.to_int()) } else { none }
 }
 
 fn year_of(digits: Str) -> Year? {
+  proved require spelling.is_digits(digits)
+  claim if result is some(year) {
+    digits == zero_padded(year, 2)
+      and (digits.size == 2 or (year >= 1900 and digits == signed_decimal(year)))
+  } by {
+    one_decimal(digits)
+    if digits.size == 2 { notation.short_digits(digits, result else 0) }
+  }
+
   is_written_as_year = digits.size == 2 or (digits.size == 4 and not digits.starts_with("0"))
   if is_written_as_year { Year.of(try digits.to_int()) } else { none }
 }
 
 // Reads "March 4", "Mar. 4th, 2027" or "March 2027".
 fn read_month_first(edit text: Scanner) -> Date? {
+  claim if result is some(found) { notation.is_month_first(text.passed(old text), found) }
+
   month = try read_month(edit text)
+  spec from = text
   if month.is_short { _ = text.skip(".") }
   day = text.attempt(read_day_after_month)
+  spec to = text
   year = text.attempt(read_year)
   if day is none and year is none { return none }
-  Date { month: month.month, day, year, order: :month_first }
+  date = Date { month: month.month, day, year, order: :month_first }
+  prove notation.is_month_first(text.passed(old text), date) by {
+    scanner.passed_in_two(old text, from, to)
+    scanner.passed_in_two(old text, to, text)
+    notation.month_first_of_parts(from.passed(old text), to.passed(from), text.passed(to), date)
+  }
+
+  date
 }
 
 fn read_day_after_month(edit text: Scanner) -> Day? {
@@ -101,23 +152,47 @@ fn read_day_after_month(edit text: Scanner) -> Day? {
 
 // Reads "4 March", "the 4th of March, 2027" or "04-Mar-2027".
 fn read_day_first(edit text: Scanner) -> Date? {
+  claim if result is some(found) { notation.is_day_first(text.passed(old text), found) }
+
   if text.skip_word(["the"]) and not text.skip(" ") { return none }
+  spec at_day = text
   day = try read_day(edit text)
+  spec after_day = text
   if not (text.skip(" of ") or text.skip(" OF ") or text.skip(" ") or text.skip("-")) {
     return none
+  }
+
+  spec from = text
+  prove notation.is_day_before_month(from.passed(old text), day) by {
+    scanner.passed_in_two(old text, at_day, after_day)
+    scanner.passed_in_two(old text, after_day, from)
+    notation.day_of_parts(
+      at_day.passed(old text),
+      after_day.passed(at_day),
+      from.passed(after_day),
+      day,
+    )
   }
 
   if is_at_whole_date(text) { return none }  // "Room 12 March 4, 2027."
 
   may_be_verb = text.next_word() == "may" and not text.rest.starts_with("May")
   month = try read_month(edit text)
+  spec to = text
   year = text.attempt(ahead => {
     if month.is_short { _ = ahead.skip(".") }
     read_year(edit ahead)
   })
 
   if may_be_verb and year is none { return none }  // "Order 12 may be late."
-  Date { month: month.month, day, year, order: :day_first }
+  date = Date { month: month.month, day, year, order: :day_first }
+  prove notation.is_day_first(text.passed(old text), date) by {
+    scanner.passed_in_two(old text, from, to)
+    scanner.passed_in_two(old text, to, text)
+    notation.day_first_of_parts(from.passed(old text), to.passed(from), text.passed(to), date)
+  }
+
+  date
 }
 
 fn is_at_whole_date(text: Scanner) -> Bool {
@@ -128,6 +203,9 @@ fn is_at_whole_date(text: Scanner) -> Bool {
 data WrittenMonth { month: Month, is_short: Bool }
 
 fn read_month(edit text: Scanner) -> WrittenMonth? {
+  claim text.follows(old text)
+  claim if result is some(found) { notation.is_month(text.passed(old text), found.month) }
+
   word = try text.word()
   if Month.from_name(word) is some(month) { return WrittenMonth { month, is_short: false } }
   if word.size != 3 and word != "sept" { return none }
@@ -138,12 +216,18 @@ fn read_month(edit text: Scanner) -> WrittenMonth? {
 }
 
 fn read_day(edit text: Scanner) -> Day? {
+  claim text.follows(old text)
+  claim if result is some(found) { notation.is_day(text.passed(old text), found) }
+
   day = try day_of(text.digits())
   _ = numbers.skip_ordinal_ending(edit text)
   day
 }
 
 fn read_year(edit text: Scanner) -> Year? {
+  claim text.follows(old text)
+  claim if result is some(year) { notation.is_year_after_gap(text.passed(old text), year) }
+
   if not (text.skip(", ") or text.skip(" ") or text.skip("-")) { return none }
   digits = text.digits()
   if digits.size != 4 or not text.is_at_end_of_number() or prices.is_at_currency(text) {

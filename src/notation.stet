@@ -4,7 +4,8 @@
 part proofs/notation
 
 import unicode { lowered }
-import ./conventions { Currency }
+import ./conventions { Currency, DateOrder }
+import ./dates { Date, Day, Month, Year }
 import ./numbers { Number, Quantity }
 import ./phones { Phone }
 import ./prices { Price }
@@ -124,6 +125,112 @@ pub spec fn is_time(text: [u8], time: Time) -> Bool {
       is_padded(text[..from], time.hour)
         and is_minute(text[from..to], time.minute)
         and is_half(text[to..], time.half)
+    }
+  }
+}
+
+// `order` is the caller's, which decides whether 3/4 is in March or April.
+pub spec fn is_date(text: [u8], date: Date, order: DateOrder) -> Bool {
+  (is_date_in_digits(text, date) and date.order == order)
+    or is_month_first(text, date)
+    or is_day_first(text, date)
+}
+
+pub spec fn is_date_in_digits(text: [u8], date: Date) -> Bool {
+  opaque
+
+  day = date.day else return false
+  month = Int(date.month) + 1
+  any joint in "/-.".bytes {
+    any month_digits in [signed_decimal(month), zero_padded(month, 2)] {
+      any day_digits in [signed_decimal(day), zero_padded(day, 2)] {
+        is_laid_out(text, date, month_digits, day_digits, [joint])
+      }
+    }
+  }
+}
+
+pub spec fn is_laid_out(text: [u8], date: Date, month: [u8], day: [u8], joint: [u8]) -> Bool {
+  pair = if date.order is :month_first { month + joint + day } else { day + joint + month }
+  year = date.year else return text == pair
+  text == pair + joint + zero_padded(year, 2)
+    or (year >= 1900 and text == signed_decimal(year) + joint + month + joint + day)
+}
+
+pub spec fn is_month(text: [u8], month: Month) -> Bool {
+  opaque
+
+  word = lowered(text)
+  word.size >= 3 and month.name.bytes.starts_with(word)
+}
+
+pub spec fn is_day(text: [u8], day: Int) -> Bool {
+  opaque
+
+  is_nth(text, signed_decimal(day)) or is_nth(text, zero_padded(day, 2))
+}
+
+// Says that `text` is the " 4th" of "March 4th", or the ". 4" of "Mar. 4".
+pub spec fn is_day_after_month(text: [u8], day: Day?) -> Bool {
+  number = day else return text == "" or text == "."
+  (text.starts_with(" ") and is_day(text[1..], number))
+    or (text.starts_with(". ") and is_day(text[2..], number))
+}
+
+// Says that `text` is the "the 4th of " of "the 4th of March", or the "04-" of "04-Mar".
+pub spec fn is_day_before_month(text: [u8], day: Int) -> Bool {
+  opaque
+
+  any from in 0..=text.size {
+    any to in from..=text.size {
+      is_article(text[..from]) and is_day(text[from..to], day) and leads_to_month(text[to..])
+    }
+  }
+}
+
+pub spec fn is_article(text: [u8]) -> Bool {
+  text.is_empty() or (text.ends_with(" ") and lowered(text[..text.size - 1]) == "the")
+}
+
+pub spec fn leads_to_month(text: [u8]) -> Bool {
+  text == " of " or text == " OF " or text == " " or text == "-"
+}
+
+// Says that `text` is the ", 2027" that ends a date. The dot of a short month may come first.
+pub spec fn is_closing_year(text: [u8], year: Year?) -> Bool {
+  opaque
+
+  number = year else return text.is_empty()
+  is_year_after_gap(text, number)
+    or (text.starts_with(".") and is_year_after_gap(text[1..], number))
+}
+
+pub spec fn is_year_after_gap(text: [u8], year: Int) -> Bool {
+  digits = signed_decimal(year)
+  text == ", " + digits or text == " " + digits or text == "-" + digits
+}
+
+pub spec fn is_month_first(text: [u8], date: Date) -> Bool {
+  opaque
+
+  any from in 0..=text.size {
+    any to in from..=text.size {
+      is_month(text[..from], date.month)
+        and is_day_after_month(text[from..to], date.day)
+        and is_closing_year(text[to..], date.year)
+    }
+  }
+}
+
+pub spec fn is_day_first(text: [u8], date: Date) -> Bool {
+  opaque
+
+  day = date.day else return false
+  any from in 0..=text.size {
+    any to in from..=text.size {
+      is_day_before_month(text[..from], day)
+        and is_month(text[from..to], date.month)
+        and is_closing_year(text[to..], date.year)
     }
   }
 }

@@ -38,3 +38,39 @@ pub proof fn time_of_parts(hour: [u8], minute: [u8], half: [u8], time: Time) {
   (from, to) = (hour.size, hour.size + minute.size)
   prove text[..from] == hour and text[from..to] == minute and text[to..] == half
 }
+
+pub proof fn date_of_digits(text: [u8], date: Date, month: [u8], day: [u8], joint: u8) {
+  require is_padded(month, Int(date.month) + 1), date.day is some(number) and is_padded(day, number)
+  require joint is '/' | '-' | '.', is_laid_out(text, date, month, day, [joint])
+  claim is_date_in_digits(text, date)
+}
+
+pub proof fn day_of_parts(article: [u8], digits: [u8], gap: [u8], day: Int) {
+  require is_article(article), is_day(digits, day), leads_to_month(gap)
+  claim is_day_before_month(article + digits + gap, day)
+
+  text = article + digits + gap
+  (from, to) = (article.size, article.size + digits.size)
+  prove text[..from] == article and text[from..to] == digits and text[to..] == gap
+}
+
+pub proof fn month_first_of_parts(month: [u8], day: [u8], year: [u8], date: Date) {
+  require is_month(month, date.month),
+    is_day_after_month(day, date.day),
+    is_closing_year(year, date.year)
+  claim is_month_first(month + day + year, date)
+
+  text = month + day + year
+  (from, to) = (month.size, month.size + day.size)
+  prove text[..from] == month and text[from..to] == day and text[to..] == year
+}
+
+pub proof fn day_first_of_parts(day: [u8], month: [u8], year: [u8], date: Date) {
+  require date.day is some(number) and is_day_before_month(day, number)
+  require is_month(month, date.month), is_closing_year(year, date.year)
+  claim is_day_first(day + month + year, date)
+
+  text = day + month + year
+  (from, to) = (day.size, day.size + month.size)
+  prove text[..from] == day and text[from..to] == month and text[to..] == year
+}
