@@ -1,17 +1,26 @@
 // Reads the words and punctuation between a message's numbers.
 
 import unicode
+import ./fidelity
 import ./item { Item }
 import ./scanner { Scanner, is_alphanumeric }
 
 // Reads a word, or several that are joined up, as in "follow-up", "and/or" or "example.com".
 pub fn read_words(edit text: Scanner) -> List<Item>? {
   claim if result is not none { text.rest.size < old text.rest.size }
+  claim text.follows(old text)
+  claim if result is some(found) { fidelity.is_faithful_prose(text.passed(old text), found) }
 
   var items = List<Item>()
   loop {
+    invariant text.follows(old text) and fidelity.is_faithful_prose(text.passed(old text), items)
+
+    spec at_word = text
     word = try text.word()
+    proof fidelity.read_on_in_prose(old text, items, at_word, [:word(word)], text)
     items.push(:word(word))
+    spec at_joint = text
+    spec words = items
     if text.skip_before(".", unicode.is_lower) {
       items.push(:word("dot"))
     } else if text.skip_before("/", unicode.is_letter) {
@@ -25,14 +34,23 @@ pub fn read_words(edit text: Scanner) -> List<Item>? {
     } else {
       // The dot of "Dr. Lee" doesn't end a sentence.
       if word is "dr" | "mr" | "mrs" | "ms" | "tel" | "ext" { _ = text.skip(".") }
+      proof fidelity.read_on_in_prose(old text, items, at_joint, [], text)
       return items
     }
+
+    proof fidelity.read_on_in_prose(old text, words, at_joint, items[words.size..], text)
+    prove items == words + items[words.size..]
   }
 }
 
 // Returns what's heard for a character that's no part of a word or a number. A symbol that isn't
 // known here is a word in itself, so that it's played if it has a recording, and else reported.
 pub fn mark_item(mark: Char) -> Item? {
+  claim match result {
+    some(item) => fidelity.is_faithful_prose("{mark}", [item])
+    none => fidelity.is_faithful_prose("{mark}", [])
+  }
+
   match mark {
     ' ' | '"' | '\'' => none
     '.' | '!' | '?' | '…' => :pause(:sentence)

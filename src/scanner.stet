@@ -43,7 +43,12 @@ pub fn Scanner.previous(self) -> Char? {
 // Returns what has been read since `rest` was `start`.
 pub fn Scanner.since(self, start: Str) -> Text { start.first_bytes(start.size - @rest.size) }
 
-pub fn Scanner.next(edit self) -> Char? { @rest.next_char() }
+pub fn Scanner.next(edit self) -> Char? {
+  claim @follows(old self)
+  claim if result is some(c) { @passed(old self) == "{c}" }
+
+  @rest.next_char()
+}
 
 pub fn Scanner.is_at(self, is_wanted: fn(Char) -> Bool) -> Bool {
   @peek() is some(c) and is_wanted(c)

@@ -2,6 +2,8 @@
 
 import unicode
 import ./context { Context }
+import ./fidelity
+import ./item { Item }
 import ./scanner { Scanner, is_alphanumeric }
 import ./sides
 
@@ -9,6 +11,10 @@ import ./sides
 // word may touch the number, as in "S/N:0012" or "serial no.0012", and mustn't be spelled with it.
 pub fn read_label(edit text: Scanner, context: Context) -> List<Text>? {
   claim if result is not none { text.rest.size < old text.rest.size }
+  claim text.follows(old text)
+  claim if result is some(words) {
+    fidelity.is_faithful_prose(text.passed(old text), words.map(said => Item.word(said)))
+  }
 
   is_lower = text.is_at(unicode.is_lower)
   var word = try text.word()
@@ -22,7 +28,9 @@ pub fn read_label(edit text: Scanner, context: Context) -> List<Text>? {
       "serial", "number",
     ]
     "no" | "nr" | "num" if is_in_label => {
+      spec at_dot = text
       _ = text.skip(".")
+      proof fidelity.read_on_in_prose(old text, [:word("number")], at_dot, [], text)
       ["number"]
     }
     "number" | "numbers" | "id" if is_in_label => [word]
@@ -34,12 +42,15 @@ pub fn read_label(edit text: Scanner, context: Context) -> List<Text>? {
 // Reads what comes straight after "serial number", even if it looks like a date or a phone number.
 pub fn read_announced(edit text: Scanner, context: Context) -> Text? {
   claim if result is not none { text.rest.size < old text.rest.size }
+  claim if result is some(found) { old text.rest == found + text.rest }
 
   if not context.expects_serial() { return none }
   var serial = try read_joined(edit text)
   is_capitals = not serial.char_list().any(unicode.is_lower) and not is_at_apostrophe(text)
   var is_serial = has_digit(serial) or (is_capitals and not context.is_shouted)
   while not sides.is_at_side(text, context) and text.attempt(read_symbols_and_more) is some(more) {
+    invariant old text.rest == serial + text.rest
+
     if not is_serial and serial.size > max_search_for_digit { return none }
     if has_digit(more) { is_serial = true }
     serial.add(more)
@@ -55,6 +66,8 @@ const max_search_for_digit = 64
 // Reads anything with a digit in it, or a letter by itself. This is the last resort for digits,
 // since spelling them out can be clumsy but is never wrong.
 pub fn read_unannounced(edit text: Scanner) -> Text? {
+  claim if result is some(found) { old text.rest == found + text.rest }
+
   serial = try read_joined(edit text)
   is_letter =
     serial.size == 1 and serial is not "a" | "A" | "i" | "I" and not is_at_apostrophe(text)
@@ -64,10 +77,13 @@ pub fn read_unannounced(edit text: Scanner) -> Text? {
 // Reads letters and digits, with the dashes and such that join them, as in "HA-0012/B".
 fn read_joined(edit text: Scanner) -> Text? {
   claim if result is not none { text.rest.size < old text.rest.size }
+  claim if result is some(found) { old text.rest == found + text.rest }
 
   var joined = text.run(is_alphanumeric)
   if joined.is_empty() { return none }
   while text.peek() is some(joint) and joint is '-' | '/' | '_' | '.' | ',' | ':' {
+    invariant old text.rest == joined + text.rest
+
     // Punctuation only joins digits, since a writer may leave out the space after it.
     is_after_digit = joined.bytes.last() is some('0'..='9')
     is_joined = if joint is '.' | ',' | ':' {
@@ -85,6 +101,8 @@ fn read_joined(edit text: Scanner) -> Text? {
 
 // Symbols with nothing after them, such as a full stop, belong to the sentence.
 fn read_symbols_and_more(edit text: Scanner) -> Text? {
+  claim if result is some(found) { old text.rest == found + text.rest }
+
   symbols = text.symbols()
   symbols + try read_joined(edit text)
 }

@@ -1,0 +1,88 @@
+// Says what it means to read a message without losing any of it, for the claims of the readers.
+
+part proofs/fidelity
+
+import unicode { lowered }
+import ./conventions { DateOrder }
+import ./item { Item }
+import ./notation
+import ./scanner { Scanner }
+
+// Says that `text` can be cut into pieces that stand for the items, in order, with nothing left
+// over of either.
+pub spec fn is_faithful(text: [u8], items: [Item], order: DateOrder) -> Bool {
+  opaque
+
+  decreases text.size
+
+  if text.is_empty() { return items.is_empty() }
+  any cut in 0..text.size {
+    any count in 0..=items.size {
+      is_faithful(text[..cut], items[..count], order)
+        and stands_for(text[cut..], items[count..], order)
+    }
+  }
+}
+
+// The same, of text that has no date in it.
+pub spec fn is_faithful_prose(text: [u8], items: [Item]) -> Bool {
+  is_faithful(text, items, :month_first) and is_faithful(text, items, :day_first)
+}
+
+pub spec fn stands_for(piece: [u8], items: [Item], order: DateOrder) -> Bool {
+  not piece.is_empty() and match items {
+    [] => is_silent(piece)
+    [item] => is_written_as(item, piece, order)
+    [:word("serial"), :word("number")] => is_short_label(piece)
+    else => false
+  }
+}
+
+// A hyphen is silent in "follow-up", and a dot in "Dr. Lee".
+pub spec fn is_silent(piece: [u8]) -> Bool {
+  every byte in piece { byte is ' ' | '"' | '\'' | '-' | '.' }
+}
+
+pub spec fn is_written_as(item: Item, piece: [u8], order: DateOrder) -> Bool {
+  match item {
+    :word(word) => word == lowered(piece) or is_short_for(piece, word)
+    :pause(_) => any mark in punctuation { piece == mark }
+    :serial(serial) => serial == piece
+    :number(number) => notation.is_number(piece, number)
+    :price(price) => notation.is_price(piece, price)
+    :date(date) => notation.is_date(piece, date, order)
+    :phone(phone) => notation.is_phone(piece, phone)
+    :time(time) => notation.is_time(piece, time)
+    :digits_of(_, _) => false
+  }
+}
+
+const punctuation: [Str; 15] = [
+  ".", "!", "?", "…", "(", ")", "[", "]", ":", ",", ";", "-", "—", "•", "\n",
+]
+
+pub spec fn is_short_for(piece: [u8], word: Str) -> Bool {
+  match word {
+    "and" => piece == "&"
+    "at" => piece == "@"
+    "cents" => piece == "¢"
+    "dollars" => piece == "$"
+    "dot" => piece == "."
+    "euros" => piece == "€"
+    "minus" | "to" => piece == "-"
+    "number" => piece == "#" or any short in ["no", "nr", "num"] { lowered(piece) == short }
+    "percent" => piece == "%"
+    "plus" => piece == "+"
+    "pounds" => piece == "£"
+    "slash" => piece == "/"
+    "underscore" => piece == "_"
+    else => false
+  }
+}
+
+// Says that `piece` is "SN" or "S/N", in any case.
+pub spec fn is_short_label(piece: [u8]) -> Bool {
+  lowered(piece) == "sn" or any slash in 0..piece.size {
+    piece[slash] == '/' and lowered(piece[..slash]) == "s" and lowered(piece[slash + 1..]) == "n"
+  }
+}

@@ -1,0 +1,69 @@
+// Lemmas that put a faithful reading together from its pieces.
+
+part of fidelity
+
+pub proof fn add_piece(text: [u8], items: [Item], piece: [u8], more: [Item], order: DateOrder) {
+  require is_faithful(text, items, order), stands_for(piece, more, order)
+  claim is_faithful(text + piece, items + more, order)
+
+  prove (text + piece)[..text.size] == text and (text + piece)[text.size..] == piece
+  prove (items + more)[..items.size] == items and (items + more)[items.size..] == more
+}
+
+pub proof fn one_piece(piece: [u8], items: [Item], order: DateOrder) {
+  about is_faithful(piece, items, order)
+  claim if stands_for(piece, items, order) { is_faithful(piece, items, order) }
+
+  if stands_for(piece, items, order) { add_piece([], [], piece, items, order) }
+}
+
+pub proof fn join(text: [u8], items: [Item], rest: [u8], more: [Item], order: DateOrder) {
+  require is_faithful(text, items, order), is_faithful(rest, more, order)
+  decreases rest.size
+  claim is_faithful(text + rest, items + more, order)
+
+  prove every cut in 0..rest.size {
+    every count in 0..=more.size {
+      if is_faithful(rest[..cut], more[..count], order)
+          and stands_for(rest[cut..], more[count..], order) {
+        is_faithful(text + rest, items + more, order)
+      }
+    }
+  } by {
+    join(text, items, rest[..cut], more[..count], order)
+    add_piece(text + rest[..cut], items + more[..count], rest[cut..], more[count..], order)
+    prove text + rest[..cut] + rest[cut..] == text + rest
+    prove items + more[..count] + more[count..] == items + more
+  }
+}
+
+pub proof fn read_on(
+  start: Scanner,
+  items: [Item],
+  middle: Scanner,
+  more: [Item],
+  end: Scanner,
+  order: DateOrder,
+) {
+  require middle.follows(start), is_faithful(middle.passed(start), items, order)
+  require end.follows(middle), is_faithful(end.passed(middle), more, order)
+  claim end.follows(start), is_faithful(end.passed(start), items + more, order)
+
+  scanner.passed_in_two(start, middle, end)
+  join(middle.passed(start), items, end.passed(middle), more, order)
+}
+
+pub proof fn read_on_in_prose(
+  start: Scanner,
+  items: [Item],
+  middle: Scanner,
+  more: [Item],
+  end: Scanner,
+) {
+  require middle.follows(start), is_faithful_prose(middle.passed(start), items)
+  require end.follows(middle), is_faithful_prose(end.passed(middle), more)
+  claim end.follows(start), is_faithful_prose(end.passed(start), items + more)
+
+  read_on(start, items, middle, more, end, :month_first)
+  read_on(start, items, middle, more, end, :day_first)
+}
