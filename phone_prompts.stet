@@ -72,6 +72,9 @@ export fn prepare(message: Str, clips: [Text], conventions: Conventions) -> Prom
 export fn vocabulary() -> List<Text> { own.words() }
 
 fn script_of(message: Str, conventions: Conventions) -> List<Line> {
+  // This joins the claims of `read_items` and `Item.lines` to those of `prepare`.
+  claim result == reader.read_items(message, conventions).flat_map(item => item.lines())
+
   reader.read_items(message, conventions).flat_map(item => item.lines())
 }
 

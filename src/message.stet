@@ -4,6 +4,7 @@ import unicode
 import ./context { Context }
 import ./conventions { Conventions }
 import ./dates
+import ./fidelity
 import ./item { Item }
 import ./numbers
 import ./phones
@@ -18,21 +19,35 @@ import ./times
 import ./worded_numbers
 
 pub fn read_items(message: Str, conventions: Conventions) -> List<Item> {
+  // Every character is accounted for by the item that's in its place, and no item is made up.
+  claim fidelity.is_faithful(
+    spoken_form.plain_typography(message),
+    worded_numbers.without_digits(result),
+    conventions.date_order,
+  )
+
   plain = spoken_form.plain_typography(message)
   var text = Scanner(plain), context = Context(plain, conventions), items = List<Item>()
+  spec start = text
   while not text.rest.is_empty() {
+    invariant context.conventions == conventions and text.follows(start)
+    invariant fidelity.is_faithful(text.passed(start), items, conventions.date_order)
+
+    spec before = text
     if text.attempt(ahead => sides.read_side(edit ahead, context)) is some(side) {
+      proof fidelity.read_on(start, items, before, side.items, text, conventions.date_order)
       context.hear_side(side.word)
       items.extend(side.items)
       continue
     }
 
-    for item in read_next(edit text, context) {
-      context.hear(item)
-      items.push(item)
-    }
+    next = read_next(edit text, context)
+    proof fidelity.read_on(start, items, before, next, text, conventions.date_order)
+    for item in next { context.hear(item) }
+    items.append(next)
   }
 
+  proof fidelity.only_written_items(plain, items, conventions.date_order)
   worded_numbers.with_digits(items)
 }
 
@@ -40,10 +55,10 @@ pub fn read_items(message: Str, conventions: Conventions) -> List<Item> {
 // reading takes at least one character.
 fn read_next(edit text: Scanner, context: Context) -> List<Item> {
   claim (old text.rest).is_empty() or text.rest.size < old text.rest.size
+  claim text.follows(old text)
+  claim fidelity.is_faithful(text.passed(old text), result, context.conventions.date_order)
 
-  if text.attempt(ahead => serials.read_label(edit ahead, context)) is some(words) {
-    return words.map(word => Item.word(word))
-  }
+  if text.attempt(ahead => serials.read_label(edit ahead, context)) is some(words) { return words }
 
   if text.attempt(ahead => serials.read_announced(edit ahead, context)) is some(serial) {
     return [:serial(serial)]
@@ -61,22 +76,38 @@ fn read_next(edit text: Scanner, context: Context) -> List<Item> {
 // Reads a value or a range of them, unless it's only the start of something longer.
 fn read_whole_value(edit text: Scanner, context: Context) -> List<Item>? {
   claim if result is not none { text.rest.size < old text.rest.size }
+  claim if result is some(items) {
+    text.follows(old text)
+      and fidelity.is_faithful(text.passed(old text), items, context.conventions.date_order)
+  }
 
+  spec order = context.conventions.date_order
   start = text.rest
   value = try read_value(edit text, context)
+  spec at_dash = text
   range = text.attempt(ahead => {
     if not ahead.skip("-") { return none }
+    spec after_dash = ahead
     end = try read_value(edit ahead, context)
-    ranges.range(value, end, ahead.since(start), ahead)
+    items = try ranges.range(value, end, ahead.since(start), ahead)
+    proof fidelity.read_range(old text, at_dash, after_dash, ahead, items, order)
+    items
   })
 
   if not text.is_at_end_of_number() { return none }
+  found = range else [value]
+  spec at_end = text
   _ = text.skip_before("-", unicode.is_letter)  // "15-day" has no pause in it.
-  range else [value]
+  proof fidelity.read_on(old text, found, at_end, [], text, order)
+  found
 }
 
 fn read_value(edit text: Scanner, context: Context) -> Item? {
   claim if result is not none { text.rest.size < old text.rest.size }
+  claim if result is some(item) {
+    text.follows(old text)
+      and fidelity.is_written_as(item, text.passed(old text), context.conventions.date_order)
+  }
 
   if text.attempt(ahead => dates.read_date(edit ahead, context)) is some(date) {
     return :date(date)

@@ -32,11 +32,11 @@ pub spec fn is_ordinal_ending(text: [u8]) -> Bool {
 pub spec fn is_number(text: [u8], number: Number) -> Bool {
   match number {
     :cardinal(Quantity { whole, places }) => is_quantity(text, whole, places)
-    :ordinal(count) => is_nth(text, signed_decimal(count))
+    // The ending may be left out, as in "March 3-5".
+    :ordinal(count) => is_nth(text, signed_decimal(count)) or is_quantity(text, count, "")
   }
 }
 
-// The ending may be left out, as in "March 3-5".
 pub spec fn is_nth(text: [u8], digits: [u8]) -> Bool {
   text == digits or (text.starts_with(digits) and is_ordinal_ending(text[digits.size..]))
 }

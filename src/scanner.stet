@@ -77,6 +77,12 @@ pub fn Scanner.run(edit self, is_wanted: fn(Char) -> Bool) -> Text {
   text
 }
 
+pub fn Scanner.skip_spaces(edit self) {
+  claim @follows(old self) and every byte in @passed(old self) { byte == ' ' }
+
+  _ = @run(c => c == ' ')
+}
+
 // Reads a word such as "we've", in lower case.
 pub fn Scanner.word(edit self) -> Text? {
   claim if result is not none { @rest.size < old @rest.size }
@@ -92,7 +98,7 @@ pub fn Scanner.word(edit self) -> Text? {
 // Returns the word that comes after any spaces, without moving.
 pub fn Scanner.next_word(self) -> Text? {
   var ahead = self
-  _ = ahead.run(c => c == ' ')
+  ahead.skip_spaces()
   ahead.word()
 }
 

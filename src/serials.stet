@@ -9,12 +9,10 @@ import ./sides
 
 // Reads a word that belongs to the label of a serial number, and returns it written out. Such a
 // word may touch the number, as in "S/N:0012" or "serial no.0012", and mustn't be spelled with it.
-pub fn read_label(edit text: Scanner, context: Context) -> List<Text>? {
+pub fn read_label(edit text: Scanner, context: Context) -> List<Item>? {
   claim if result is not none { text.rest.size < old text.rest.size }
   claim text.follows(old text)
-  claim if result is some(words) {
-    fidelity.is_faithful_prose(text.passed(old text), words.map(said => Item.word(said)))
-  }
+  claim if result is some(words) { fidelity.is_faithful_prose(text.passed(old text), words) }
 
   is_lower = text.is_at(unicode.is_lower)
   var word = try text.word()
@@ -25,16 +23,17 @@ pub fn read_label(edit text: Scanner, context: Context) -> List<Text>? {
   is_in_label = context.previous is :word("serial")
   match word {
     "sn" if not context.expects_serial() or context.previous is :pause(:group) => [
-      "serial", "number",
+      :word("serial"),
+      :word("number"),
     ]
     "no" | "nr" | "num" if is_in_label => {
       spec at_dot = text
       _ = text.skip(".")
       proof fidelity.read_on_in_prose(old text, [:word("number")], at_dot, [], text)
-      ["number"]
+      [:word("number")]
     }
-    "number" | "numbers" | "id" if is_in_label => [word]
-    "is" | "are" if is_lower and context.expects_serial() => [word]
+    "number" | "numbers" | "id" if is_in_label => [:word(word)]
+    "is" | "are" if is_lower and context.expects_serial() => [:word(word)]
     else => none
   }
 }

@@ -1,6 +1,7 @@
 // Reads the "left" or "right" that says which ear a serial number in a list is for.
 
 import ./context { Context }
+import ./fidelity
 import ./item { Item }
 import ./prose
 import ./scanner { Scanner, is_alphanumeric }
@@ -9,6 +10,11 @@ import ./scanner { Scanner, is_alphanumeric }
 pub data Side { word: Text, items: List<Item> }
 
 pub fn read_side(edit text: Scanner, context: Context) -> Side? {
+  claim text.follows(old text)
+  claim if result is some(found) {
+    fidelity.is_faithful_prose(text.passed(old text), found.items)
+  }
+
   claim if result is not none { text.rest.size < old text.rest.size }
 
   if not context.is_in_labeled_list() { return none }
@@ -24,9 +30,18 @@ pub fn is_at_side(text: Scanner, context: Context) -> Bool {
 }
 
 fn read_with_colon(edit text: Scanner, context: Context) -> Side? {
+  claim text.follows(old text)
+  claim if result is some(found) {
+    fidelity.is_faithful_prose(text.passed(old text), found.items)
+  }
+
   before = text.attempt(ahead => read_mark_before(edit ahead, [':'])) else []
+  spec from = text
   side = try read_with_brackets(edit text)
+  spec to = text
   after = text.attempt(ahead => read_mark_after(edit ahead, [':'])) else []
+  proof fidelity.read_on_in_prose(old text, before, from, side.items, to)
+  proof fidelity.read_on_in_prose(old text, before + side.items, to, after, text)
 
   // In "0017 (left) and 0018 (right): 1-15-2027", the colon is the sentence's, and ends the list.
   if context.awaits_last_side() and not is_at_divider(text) { return none }
@@ -34,16 +49,25 @@ fn read_with_colon(edit text: Scanner, context: Context) -> Side? {
 }
 
 fn read_with_brackets(edit text: Scanner) -> Side? {
-  var items = text.attempt(ahead => read_mark_before(edit ahead, ['(', '['])) else []
-  is_bracketed = not items.is_empty()
-  word = try read_word(edit text)
-  items.push(:word(word))
-  if is_bracketed {
-    items.append(text.attempt(ahead => read_mark_after(edit ahead, [':'])) else [])
-    items.append(try read_mark_after(edit text, [')', ']']))
+  claim text.follows(old text)
+  claim if result is some(found) {
+    fidelity.is_faithful_prose(text.passed(old text), found.items)
   }
 
-  Side { word, items }
+  opening = text.attempt(ahead => read_mark_before(edit ahead, ['(', '['])) else []
+  spec at_word = text
+  word = try read_word(edit text)
+  items = opening + [Item.word(word)]
+  proof fidelity.read_on_in_prose(old text, opening, at_word, [:word(word)], text)
+  if opening.is_empty() { return Side { word, items } }
+
+  spec at_colon = text
+  colon = text.attempt(ahead => read_mark_after(edit ahead, [':'])) else []
+  spec at_closing = text
+  closing = try read_mark_after(edit text, [')', ']'])
+  proof fidelity.read_on_in_prose(old text, items, at_colon, colon, at_closing)
+  proof fidelity.read_on_in_prose(old text, items + colon, at_closing, closing, text)
+  Side { word, items: items + colon + closing }
 }
 
 // Finds nothing in a serial number that only begins with the word, such as "LEFT-12" or "right7".
@@ -59,14 +83,25 @@ fn read_word(edit text: Scanner) -> Text? {
 fn is_punctuation(c: Char) -> Bool { c is ':' | ',' | ';' }
 
 fn read_mark_before(edit text: Scanner, marks: [Char]) -> List<Item>? {
+  claim text.follows(old text)
+  claim if result is some(found) { fidelity.is_faithful_prose(text.passed(old text), found) }
+
   pause = try read_mark(edit text, marks)
-  _ = text.run(c => c == ' ')
+  spec at_spaces = text
+  text.skip_spaces()
+  proof fidelity.read_on_in_prose(old text, [pause], at_spaces, [], text)
   [pause]
 }
 
 fn read_mark_after(edit text: Scanner, marks: [Char]) -> List<Item>? {
-  _ = text.run(c => c == ' ')
-  [try read_mark(edit text, marks)]
+  claim text.follows(old text)
+  claim if result is some(found) { fidelity.is_faithful_prose(text.passed(old text), found) }
+
+  text.skip_spaces()
+  spec at_mark = text
+  pause = try read_mark(edit text, marks)
+  proof fidelity.read_on_in_prose(old text, [], at_mark, [pause], text)
+  [pause]
 }
 
 fn read_mark(edit text: Scanner, marks: [Char]) -> Item? {

@@ -3,10 +3,18 @@
 import ./item { Item }
 import ./numerals { Count, Numeral }
 
+pub spec fn without_digits(items: [Item]) -> [Item] {
+  items.filter(item => item is not :digits_of(_, _))
+}
+
 // Puts each such number's digits after it. The words themselves are left as they were written.
 pub fn with_digits(items: [Item]) -> List<Item> {
+  claim without_digits(result) == without_digits(items)
+
   var marked = List<Item>(), at = 0
   while at < items.size {
+    invariant without_digits(marked) == without_digits(items[..at])
+
     number = longest_number(items[at..])
     size = number?.size else 1
     marked.extend(items[at..at + size])

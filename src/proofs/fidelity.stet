@@ -67,3 +67,39 @@ pub proof fn read_on_in_prose(
   read_on(start, items, middle, more, end, :month_first)
   read_on(start, items, middle, more, end, :day_first)
 }
+
+pub proof fn read_range(
+  start: Scanner,
+  at_dash: Scanner,
+  after_dash: Scanner,
+  end: Scanner,
+  items: [Item],
+  order: DateOrder,
+) {
+  require items.size == 3
+  require stands_for(at_dash.passed(start), [items[0]], order)
+  require stands_for(after_dash.passed(at_dash), [items[1]], order)
+  require stands_for(end.passed(after_dash), [items[2]], order)
+  claim end.follows(start), is_faithful(end.passed(start), items, order)
+
+  read_on(start, [items[0]], at_dash, [items[1]], after_dash, order)
+  read_on(start, [items[0], items[1]], after_dash, [items[2]], end, order)
+  prove items == [items[0], items[1], items[2]]
+}
+
+pub proof fn only_written_items(text: [u8], items: [Item], order: DateOrder) {
+  require is_faithful(text, items, order)
+  decreases text.size
+  claim every item in items { item is not :digits_of(_, _) }
+
+  prove every cut in 0..text.size {
+    every count in 0..=items.size {
+      if is_faithful(text[..cut], items[..count], order)
+          and stands_for(text[cut..], items[count..], order) {
+        items.all(item => item is not :digits_of(_, _))
+      }
+    }
+  } by {
+    only_written_items(text[..cut], items[..count], order)
+  }
+}
