@@ -68,6 +68,12 @@ expect serials_in("Serial 15 I'll check") == ["15"]
 expect serials_in("We fixed HA-0012/B.Then size B") == ["HA-0012/B", "B"]
 expect serials_in("Your serial number is missing, and I need a photo") == []
 
+test "a serial number is kept whole however long it is, once it has a digit or is in capitals" {
+  serial =
+    each("{"x*".repeat(32)}1", "1{"*x".repeat(500)}", "{"X*".repeat(500)}1", "0".repeat(1000))
+  expect serials_in("The serial number is {serial}.") == [serial]
+}
+
 test "a character with no name is a word of its own, so that it's reported" {
   expect heard("serial 1§É") == "serial, one, §, letter_é"
 }

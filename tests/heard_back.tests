@@ -225,3 +225,26 @@ test "a price is heard in its own currency, even with another number after it" (
     expect listen("{text} 3 days ago", conventions) == "{heard} three days ago"
   }
 }
+
+test "a quantity is heard with each of its places" (
+  whole: Whole,
+  seed: u64,
+  conventions: Conventions,
+) {
+  places = filled("###", seed)
+  heard = listen("{whole.with_commas()}.{places}", conventions)
+  (before, after) = heard.cut_text(" point ")
+  expect number_heard(before) == whole and digits_heard(after else "") == places
+}
+
+test "each ordinal is heard as its own number" {
+  conventions = Conventions { date_order: :day_first, currency: :pounds }
+  for count in 0..=1000 {
+    expect number_heard(listen("{count}th", conventions)) == count
+  }
+}
+
+test "each symbol of a serial number is heard by its own name" (conventions: Conventions) {
+  expect listen("serial 0-/.,:_#*+0", conventions).replace(",", "")
+    == "serial zero dash slash dot comma colon underscore hash star plus zero"
+}

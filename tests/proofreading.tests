@@ -9,7 +9,7 @@ import ../src/item { Item }
 import ../src/message
 import ../src/prices { Price }
 import ../src/times { Time }
-import ./customer { listen, months }
+import ./customer { listen, months, word_value }
 import ./drawing { pick }
 
 // Leaves out the case, and the marks that may be silent, a pause or a part of a value's layout.
@@ -140,13 +140,49 @@ const cue_words: List<Text> = [
   "european", "amplifier", "snug", "Müller", "✓",
 ]
 
-test "no letter, digit or symbol is lost, moved or made up" (seed: u64, conventions: Conventions) {
-  var rng = random.new(seed), text = ""
+// Returns ten messages of twelve parts, and each of their beginnings, the shortest first.
+fn messages(seed: u64) -> List<Text> {
+  var rng = random.new(seed), text = "", all = List<Text>()
   for count in 0..120 {
     if count % 12 == 0 { text.clear() }
     text.add(rng.choice(if rng.below(2) == 0 { numbers } else { cue_words }) else "")
     text.add(rng.choice(marks) else "")
+    all.push(text)
+  }
+
+  all
+}
+
+test "no letter, digit or symbol is lost, moved or made up" (seed: u64, conventions: Conventions) {
+  for text in messages(seed) {
     expect is_faithful(text, message.read_items(text, conventions))
+  }
+}
+
+// Returns whether the next explanation in `words` has the first digit of `value`, or both of a
+// teen's.
+fn explains(words: [Str], value: Int) -> Bool {
+  after = words.join(" ").cut_text("that is ").1 else return false
+  var digits = ""
+  for word in after.words() {
+    digit = word_value(word) else break
+    if digit >= 10 { break }
+    digits.add("{digit}")
+  }
+
+  digits.contains("{if value < 20 { value } else { value / 10 }}")
+}
+
+test "the repeat never leaves a word like fifteen or fifty to be told by ear" (
+  seed: u64,
+  conventions: Conventions,
+) {
+  heard = listen(messages(seed)[..24].join(". "), conventions, :repeat)
+  words = heard.words().list()
+  for at, word in words {
+    if word_value(word) is some(value) and value >= 13 and value != 20 {
+      expect explains(words[at..].first_items(30), value)
+    }
   }
 }
 
