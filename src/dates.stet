@@ -102,9 +102,7 @@ fn date_of(month: Str, day: Str, year: Year?, order: DateOrder) -> Date? {
 
 fn day_of(digits: Str) -> Day? {
   proved require spelling.is_digits(digits)
-  claim if result is some(day) { notation.is_padded(digits, day) } by {
-    notation.short_digits(digits, result else 0)
-  }
+  claim if result is some(day) { notation.is_padded(digits, day) }
 
   if digits.size <= 2 { Day.of(try digits.to_int()) } else { none }
 }
@@ -114,9 +112,6 @@ fn year_of(digits: Str) -> Year? {
   claim if result is some(year) {
     digits == zero_padded(year, 2)
       and (digits.size == 2 or (year >= 1900 and digits == signed_decimal(year)))
-  } by {
-    one_decimal(digits)
-    if digits.size == 2 { notation.short_digits(digits, result else 0) }
   }
 
   is_written_as_year = digits.size == 2 or (digits.size == 4 and not digits.starts_with("0"))
@@ -137,7 +132,6 @@ fn read_month_first(edit text: Scanner) -> Date? {
   date = Date { month: month.month, day, year, order: :month_first }
   prove notation.is_month_first(text.passed(old text), date) by {
     scanner.passed_in_two(old text, from, to)
-    scanner.passed_in_two(old text, to, text)
     notation.month_first_of_parts(from.passed(old text), to.passed(from), text.passed(to), date)
   }
 
@@ -166,12 +160,6 @@ fn read_day_first(edit text: Scanner) -> Date? {
   prove notation.is_day_before_month(from.passed(old text), day) by {
     scanner.passed_in_two(old text, at_day, after_day)
     scanner.passed_in_two(old text, after_day, from)
-    notation.day_of_parts(
-      at_day.passed(old text),
-      after_day.passed(at_day),
-      from.passed(after_day),
-      day,
-    )
   }
 
   if is_at_whole_date(text) { return none }  // "Room 12 March 4, 2027."

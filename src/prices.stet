@@ -37,8 +37,6 @@ pub fn read_price(edit text: Scanner, context: Context) -> Price? {
 
   price = Price { currency: currency else context.conventions.currency, whole, cents: cents else 0 }
   prove notation.is_price(text.passed(old text), price) by {
-    scanner.passed_in_two(old text, from, to)
-    scanner.passed_in_two(old text, to, text)
     notation.price_of_parts(from.passed(old text), to.passed(from), text.passed(to), price)
   }
 

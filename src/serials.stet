@@ -48,8 +48,6 @@ pub fn read_announced(edit text: Scanner, context: Context) -> Text? {
   is_capitals = not serial.char_list().any(unicode.is_lower) and not is_at_apostrophe(text)
   var is_serial = has_digit(serial) or (is_capitals and not context.is_shouted)
   while not sides.is_at_side(text, context) and text.attempt(read_symbols_and_more) is some(more) {
-    invariant old text.rest == serial + text.rest
-
     if not is_serial and serial.size > max_search_for_digit { return none }
     if has_digit(more) { is_serial = true }
     serial.add(more)
@@ -81,8 +79,6 @@ fn read_joined(edit text: Scanner) -> Text? {
   var joined = text.run(is_alphanumeric)
   if joined.is_empty() { return none }
   while text.peek() is some(joint) and joint is '-' | '/' | '_' | '.' | ',' | ':' {
-    invariant old text.rest == joined + text.rest
-
     // Punctuation only joins digits, since a writer may leave out the space after it.
     is_after_digit = joined.bytes.last() is some('0'..='9')
     is_joined = if joint is '.' | ',' | ':' {

@@ -41,7 +41,6 @@ fn read_with_colon(edit text: Scanner, context: Context) -> Side? {
   spec to = text
   after = text.attempt(ahead => read_mark_after(edit ahead, [':'])) else []
   proof fidelity.read_on_in_prose(old text, before, from, side.items, to)
-  proof fidelity.read_on_in_prose(old text, before + side.items, to, after, text)
 
   // In "0017 (left) and 0018 (right): 1-15-2027", the colon is the sentence's, and ends the list.
   if context.awaits_last_side() and not is_at_divider(text) { return none }

@@ -7,14 +7,11 @@ pub proof fn add_piece(text: [u8], items: [Item], piece: [u8], more: [Item], ord
   claim is_faithful(text + piece, items + more, order)
 
   prove (text + piece)[..text.size] == text and (text + piece)[text.size..] == piece
-  prove (items + more)[..items.size] == items and (items + more)[items.size..] == more
 }
 
 pub proof fn one_piece(piece: [u8], items: [Item], order: DateOrder) {
   about is_faithful(piece, items, order)
   claim if stands_for(piece, items, order) { is_faithful(piece, items, order) }
-
-  if stands_for(piece, items, order) { add_piece([], [], piece, items, order) }
 }
 
 pub proof fn join(text: [u8], items: [Item], rest: [u8], more: [Item], order: DateOrder) {
@@ -32,8 +29,6 @@ pub proof fn join(text: [u8], items: [Item], rest: [u8], more: [Item], order: Da
   } by {
     join(text, items, rest[..cut], more[..count], order)
     add_piece(text + rest[..cut], items + more[..count], rest[cut..], more[count..], order)
-    prove text + rest[..cut] + rest[cut..] == text + rest
-    prove items + more[..count] + more[count..] == items + more
   }
 }
 
@@ -49,7 +44,6 @@ pub proof fn read_on(
   require end.follows(middle), is_faithful(end.passed(middle), more, order)
   claim end.follows(start), is_faithful(end.passed(start), items + more, order)
 
-  scanner.passed_in_two(start, middle, end)
   join(middle.passed(start), items, end.passed(middle), more, order)
 }
 
@@ -83,8 +77,6 @@ pub proof fn read_range(
   claim end.follows(start), is_faithful(end.passed(start), items, order)
 
   read_on(start, [items[0]], at_dash, [items[1]], after_dash, order)
-  read_on(start, [items[0], items[1]], after_dash, [items[2]], end, order)
-  prove items == [items[0], items[1], items[2]]
 }
 
 pub proof fn only_written_items(text: [u8], items: [Item], order: DateOrder) {

@@ -6,9 +6,6 @@ pub proof fn short_digits(digits: [u8], n: Int) {
   require spelling.is_digits(digits), digits.size <= 2, parsed_int(digits) == n
   claim is_padded(digits, n)
   claim if digits.size == 2 { digits == zero_padded(n, 2) }
-
-  one_decimal(digits)
-  one_decimal(digits[1..])
 }
 
 pub proof fn price_of_parts(before: [u8], amount: [u8], after: [u8], price: Price) {
@@ -24,10 +21,6 @@ pub proof fn price_of_parts(before: [u8], amount: [u8], after: [u8], price: Pric
 pub proof fn half_of_parts(first: [u8], second: [u8], ending: [u8], half: Half) {
   require lowered(first) + lowered(second) == half.name, ending == "" or ending == "."
   claim names_half(first + "." + second + ending, half)
-
-  text = first + "." + second + ending
-  (dot, end) = (first.size, first.size + 1 + second.size)
-  prove text[..dot] == first and text[dot + 1..end] == second and text[end..] == ending
 }
 
 pub proof fn time_of_parts(hour: [u8], minute: [u8], half: [u8], time: Time) {
@@ -43,15 +36,6 @@ pub proof fn date_of_digits(text: [u8], date: Date, month: [u8], day: [u8], join
   require is_padded(month, Int(date.month) + 1), date.day is some(number) and is_padded(day, number)
   require joint is '/' | '-' | '.', is_laid_out(text, date, month, day, [joint])
   claim is_date_in_digits(text, date)
-}
-
-pub proof fn day_of_parts(article: [u8], digits: [u8], gap: [u8], day: Int) {
-  require is_article(article), is_day(digits, day), leads_to_month(gap)
-  claim is_day_before_month(article + digits + gap, day)
-
-  text = article + digits + gap
-  (from, to) = (article.size, article.size + digits.size)
-  prove text[..from] == article and text[from..to] == digits and text[to..] == gap
 }
 
 pub proof fn month_first_of_parts(month: [u8], day: [u8], year: [u8], date: Date) {
