@@ -30,6 +30,8 @@ pub spec fn is_faithful_prose(text: [u8], items: [Item]) -> Bool {
 }
 
 pub spec fn stands_for(piece: [u8], items: [Item], order: DateOrder) -> Bool {
+  opaque
+
   not piece.is_empty() and match items {
     [] => is_silent(piece)
     [item] => is_written_as(item, piece, order)

@@ -67,6 +67,13 @@ fn read_next(edit text: Scanner, context: Context) -> List<Item> {
   if text.attempt(ahead => read_whole_value(edit ahead, context)) is some(items) { return items }
   if text.attempt(serials.read_unannounced) is some(serial) { return [:serial(serial)] }
   if text.attempt(prose.read_words) is some(words) { return words }
+  read_mark(edit text, context)
+}
+
+// Reads one character that's no part of a word or a value.
+fn read_mark(edit text: Scanner, context: Context) -> List<Item> {
+  claim text.follows(old text) and fidelity.is_faithful_prose(text.passed(old text), result)
+
   if context.serial is not :next and numbers.skip_minus(edit text) { return [:word("minus")] }
 
   mark = text.next() else return []

@@ -42,6 +42,9 @@ pub fn read_label(edit text: Scanner, context: Context) -> List<Item>? {
 pub fn read_announced(edit text: Scanner, context: Context) -> Text? {
   claim if result is not none { text.rest.size < old text.rest.size }
   claim if result is some(found) { old text.rest == found + text.rest }
+  claim if result is some(found) {
+    fidelity.is_faithful_prose(text.passed(old text), [:serial(found)])
+  }
 
   if not context.expects_serial() { return none }
   var serial = try read_joined(edit text)
@@ -64,6 +67,9 @@ const max_search_for_digit = 64
 // since spelling them out can be clumsy but is never wrong.
 pub fn read_unannounced(edit text: Scanner) -> Text? {
   claim if result is some(found) { old text.rest == found + text.rest }
+  claim if result is some(found) {
+    fidelity.is_faithful_prose(text.passed(old text), [:serial(found)])
+  }
 
   serial = try read_joined(edit text)
   is_letter =
