@@ -26,6 +26,8 @@ pub spec fn is_faithful(text: [u8], items: [Item], order: DateOrder) -> Bool {
 
 // The same, of text that has no date in it.
 pub spec fn is_faithful_prose(text: [u8], items: [Item]) -> Bool {
+  opaque
+
   is_faithful(text, items, :month_first) and is_faithful(text, items, :day_first)
 }
 

@@ -95,3 +95,8 @@ pub proof fn only_written_items(text: [u8], items: [Item], order: DateOrder) {
     only_written_items(text[..cut], items[..count], order)
   }
 }
+
+proof fn prose_in_either_order(text: [u8], items: [Item], order: DateOrder) {
+  about is_faithful(text, items, order)
+  claim if is_faithful_prose(text, items) { is_faithful(text, items, order) }
+}
