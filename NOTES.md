@@ -21,6 +21,9 @@ SPEC.md leaves these open. Each has the answer that the library gives today.
   list, unless a comma, a semicolon, "and" or "or" is next.
 - **Is "left" a side in "serial numbers 0017 and 0018 left 3/4/2027"?** Yes, so the date is spelled as
   one more serial. "Left on 3/4/2027" has a date.
+- **Is the 50 of "serial number 12 (50)" or "12 - 50" a further group?** No. It can't be told from a remark
+  after the serial, so it's said as "fifty". Brackets round each serial end a list in the same way.
+- **Is a symbol at either end of a serial, as in "serial -12-", a part of it?** No, it's the sentence's.
 - **Whose is the currency in "12 EUR 3"?** It goes with the number that it touches. With a space on each
   side it's the second's, unless that has no cents and the first looks like a price: it has cents, the same
   currency joined to its front, or a word such as "refunded" leading to it. "EUR 5 EUR 6" is two prices.
@@ -44,6 +47,7 @@ Digits are given the first reading below that fits.
   looks like a date. So are capitals, unless the message is written in them. An "is" or a colon later
   in the clause leads to one too. A space in it is a pause, and "serial numbers" or "serials" begins a list.
   Each serial in a list may have a # or the word "number" before it.
+  Words in lower case with only symbols such as * between them are prose, if 64 bytes pass with no digit.
 - **"Left" and "right"** don't end such a list, in any case, before or after a serial, and with or without
   brackets or a colon. They're spoken where they stand, and the rest is read as it would be without
   them. Joined to more, as in LEFT-12, they're part of a serial.

@@ -52,26 +52,53 @@ for reading a message.
   "left" or "right", as in "Serial numbers ZN 15 (left) and ZN 50 (right)". Other words between
   serials may end the list, as "(left aid)" does, and so may brackets round a serial. The next one may
   then be read as a date or a word, so give it a label of its own.
+- **Join a currency's sign to its amount,** and group thousands with commas. In "it was 50 EUR 3 days
+  ago", the euros are taken for the 3's, and "$1 250.00" is heard as one dollar and a quantity.
 
 ## What's proved
-The library first reads a message into a script of words, and then chooses clips for the script.
+The library tidies a message's typography, reads it into items, turns those into a script of words,
+and chooses clips for the script. These hold for every message, from the tidied text on.
 
+**Reading** (src/fidelity.stet and src/notation.stet say just what this means)
+- All of the text is accounted for, in order, and no item is made up. Outside a value or the label S/N,
+  only spaces, quotes, hyphens and dots can be passed over, and only punctuation can become a pause.
+- A word is kept as it's written, in lower case, unless it's one of a few signs and labels that are
+  written out. Whatever is taken for a serial number is exactly the text that stands there.
+- Whatever is taken for a quantity, price, date, time or phone number is the one that's written there:
+  its digits, any month or currency that's named, and a date's day and month in the caller's order.
+  It takes no other word with it. The only zeros that go are those that pad, as in 03/04 or $5.00.
+
+**Saying**
+- Every word that was read is in the script.
+- A serial number gets one word for each character, in order, and a phone number gets its plus and each
+  of its digits. The digits and the letters A to Z get their own names. The repeat has those same
+  words, with its explanations among them.
+- The number words chosen for a whole number add up to that number.
+- The repeat adds "that is" and the very digits of each number like fifteen or fifty, in a quantity's
+  whole part, an ordinal, a price's units and cents, a date's day and year, and a time. That includes
+  15,000. It adds no other words to those.
+
+**Playing**
 - In both versions, the clips say every word of the script, in order, and nothing else. If they
   can't, the call fails with a list of words, none of which has a clip of its own.
 - Every clip that's returned is in your list.
-- Whatever is taken for a serial number gets one word for each character, in order, in the first
-  version. The repeat has those same words, with its explanations among them.
-- The number words chosen for a whole number add up to that number.
-- A quantity whose whole part ends in 13 to 19, or in 30 to 99, gets an explanation in the repeat.
-- No index or sum in the library's own code can go out of range, short of a count too large for memory.
+- In the repeat, at least a fifth of a second of silence follows each clip.
+- Every call of `prepare` comes to an end. No index or sum in the library's own code can go out of range,
+  short of a count too large for memory.
 
 ## What's only tested
-- Reading a message: deciding what its digits are, finding where a serial number ends, losing no
-  word or digit on the way, and always finishing. The same goes for reading a clip's name.
+- That tidying the typography drops nothing visible, and how a clip's name is read.
+- Which reading is chosen: what some digits are taken for, where a serial number or a value ends, when a
+  hyphen or a dot outside one is spoken, and the currency of a price that names none.
 - That mentioning a serial doesn't change a marked phone number, and that "left" and "right" don't
-  end a list of serials.
-- That each character gets the right word, and how prices, dates, times and phone numbers are worded.
-- That the repeat's explanation has the right digits, and is given for other confusable numbers too.
-- That the repeat is slower, that the fewest clips are used, and that recording the words that were
-  reported, or the vocabulary, is enough.
+  end a list of serials, under each of the conventions.
+- The words for quantities, prices, dates and times, the names of symbols, and each letter's "as in".
+  The tests hear values back, and compare them with what was written.
+- Finding a number that's written in words, and that an explanation comes just after its number.
+- That the repeat is slower than the first version, that the fewest clips are used, and that recording
+  the words that were reported, or the vocabulary, is enough.
+- How long a call takes. test/hosts.sh tries messages of a megabyte, and slow/lookahead.sh searches
+  for one that takes quadratic time.
 - The C caller.
+
+That the text from C is UTF-8 is checked on every call.
