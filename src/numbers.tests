@@ -38,3 +38,11 @@ test "any number that sounds like a teen or a ten is given digit by digit" (coun
   expect repeated(count.with_commas())
     == if is_confusable { "{first}, that is {digits}" } else { first }
 }
+
+test "two numbers side by side aren't heard as one" {
+  expect heard("Item 100 $15.00") == "item one hundred, fifteen dollars"
+  expect repeated("{each("20", "twenty")} $5 coupons") == "twenty, five dollars coupons"
+  expect heard("3/4/2030 9am") == "march fourth, twenty thirty, nine letter_a letter_m"
+  expect heard("50 six-packs") == "fifty, six packs"
+  expect heard("2 million, twenty five") == "two million, twenty five"
+}
