@@ -248,3 +248,30 @@ test "each symbol of a serial number is heard by its own name" (conventions: Con
   expect listen("serial 0-/.,:_#*+0", conventions).replace(",", "")
     == "serial zero dash slash dot comma colon underscore hash star plus zero"
 }
+
+// Each of these is said with a number as its last word, or as its first.
+const ending_in_numbers: List<Text> = [
+  "2#", "1#00", "#.#", "1/1/20##", "March 20##", "1:3#", "twenty", "a hundred", "2 million",
+]
+
+const starting_with_numbers: List<Text> = [
+  "#", "1#", "#.#", "4th", "$#", "£1#.##", "EUR #", "1#€", "9am", "1:3#", "six", "first",
+]
+
+test "a pause tells the customer where one number ends and the next begins" (
+  seed: u64,
+  first_pick: u8,
+  gap_pick: u8,
+  conventions: Conventions,
+) {
+  first = filled(pick(ending_in_numbers, first_pick), seed)
+  gap = pick([" ", "  ", " \"", "' "], gap_pick)
+  for shape in starting_with_numbers {
+    second = filled(shape, seed / 100)
+
+    // Words alone, such as "twenty six", are meant as one number.
+    if not (first + second).bytes.any(byte => byte.is_digit()) { continue }
+    expect listen(first + gap + second, conventions)
+      == "{listen(first, conventions)}, {listen(second, conventions)}"
+  }
+}
