@@ -5,6 +5,7 @@ must only panic explicitly
 
 import ./src/catalog { Catalog, Piece }
 import ./src/conventions { Conventions }
+import ./src/item
 import ./src/message as reader
 import ./src/pacing { Step }
 import ./src/script { Beat, Line }
@@ -72,10 +73,10 @@ export fn prepare(message: Str, clips: [Text], conventions: Conventions) -> Prom
 export fn vocabulary() -> List<Text> { own.words() }
 
 fn script_of(message: Str, conventions: Conventions) -> List<Line> {
-  // This joins the claims of `read_items` and `Item.lines` to those of `prepare`.
-  claim result == reader.read_items(message, conventions).flat_map(item => item.lines())
+  // This joins the claims of `read_items` and `item.script_of` to those of `prepare`.
+  claim result == item.script_of(reader.read_items(message, conventions))
 
-  reader.read_items(message, conventions).flat_map(item => item.lines())
+  item.script_of(reader.read_items(message, conventions))
 }
 
 // The words that a listener hears, given what each clip says.

@@ -50,7 +50,7 @@ test "what only looks like a date isn't one" {
 
 test "a number before a whole date isn't taken for its day" {
   expect heard("Room 12 March 4, 2027") == "room twelve march fourth, twenty twenty seven"
-  expect heard("On 12 March 4 are due") == "on the twelfth of march four are due"
+  expect heard("On 12 March 4 are due") == "on the twelfth of march, four are due"
 }
 
 test "the repeat gives a confusable day or year digit by digit" {

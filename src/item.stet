@@ -21,6 +21,37 @@ pub type Item =
   // Follows a number that's written in words, and adds nothing but the repeat's digits.
   | digits_of(List<Numeral>, Count)
 
+pub fn script_of(items: [Item]) -> List<Line> {
+  // The script has the items' own lines, and only adds pauses.
+  spec own = items.flat_map(item => item.lines())
+
+  claim result.filter(line => line != :pause(:group)) == own.filter(line => line != :pause(:group))
+  claim script.words_said(result, :first) == script.words_said(own, :first)
+  claim script.words_said(result, :repeat) == script.words_said(own, :repeat)
+
+  var lines = List<Line>()
+  for at, item in items {
+    if at > 0 and run_together(items[at - 1], item) { lines.push(:pause(:group)) }
+    lines.append(item.lines())
+  }
+
+  lines
+}
+
+// With no pause, "100 $15" is heard as $115. But "twenty five" and "2 million" are each one number.
+fn run_together(first: Item, second: Item) -> Bool {
+  is_in_words = first is :digits_of(_, _) or numeral_of(first) is not none
+  is_in_digits = first is :number(_) | :date(_) | :time(_)
+  match second {
+    :number(_) | :price(_) | :time(_) => is_in_digits or is_in_words
+    else => is_in_digits and numeral_of(second) is some(numeral) and numeral.value < 100
+  }
+}
+
+fn numeral_of(item: Item) -> Numeral? {
+  if item is :word(word) { Numeral.from_word(word) } else { none }
+}
+
 pub fn Item.lines(self) -> List<Line> {
   claim if self is :word(word) { script.words_said(result, :first) == [word] }
   claim if self is :phone(phone) and phones.has_only_digits(phone.groups) {

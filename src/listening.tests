@@ -1,6 +1,7 @@
 // Helpers that give what a listener hears as one line, with a comma for each run of pauses.
 
 import ./conventions { Conventions }
+import ./item
 import ./message
 import ./script { Line, Version }
 
@@ -25,7 +26,7 @@ pub const america = Conventions { date_order: :month_first, currency: :dollars }
 pub const britain = Conventions { date_order: :day_first, currency: :pounds }
 
 fn lines_of(text: Str, conventions: Conventions) -> List<Line> {
-  message.read_items(text, conventions).flat_map(item => item.lines())
+  item.script_of(message.read_items(text, conventions))
 }
 
 pub fn heard_in(conventions: Conventions, text: Str) -> Text {

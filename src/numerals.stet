@@ -42,6 +42,11 @@ pub table Numeral | value: Int | ordinal: Str  | is_confusable: Bool {
   million         | 1_000_000  | "millionth"   | false
 }
 
+// Finds the numeral of "fifty" or of "fiftieth".
+pub fn Numeral.from_word(word: Str) -> Numeral? {
+  Numeral.all.first_where(numeral => numeral.name == word or numeral.ordinal == word)
+}
+
 // What a listener makes of the words: the groups that a "thousand" or a "million" has closed, and
 // the one that's still open.
 spec fn understood(said: [Numeral]) -> (Int, Int) {

@@ -35,7 +35,7 @@ test "a number after a phone number isn't taken for more of it" {
     == "call, five five five, zero one nine nine, seven days a week"
 }
 
-expect heard("10.25 20.25") == "ten point two five twenty point two five"
+expect heard("10.25 20.25") == "ten point two five, twenty point two five"
 
 test "near the word serial, a dash isn't dropped for a pause" {
   expect heard("We have serial 7 and 555-010-0199").count("dash") == 2

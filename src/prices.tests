@@ -4,7 +4,7 @@ expect heard("$1,250.05") == "one thousand two hundred fifty dollars and five ce
 expect heard("£1.01, £0.50, €1") == "one pound and one penny, fifty pence, one euro"
 expect heard("$0.00 or $.99") == "zero dollars or ninety nine cents"
 expect heard("$12000") == "twelve thousand dollars"
-expect heard("2 $20 coupons") == "two twenty dollars coupons"
+expect heard("2 $20 coupons") == "two, twenty dollars coupons"
 expect heard("$5/month") == "five dollars slash month"
 
 test "the currency may come before or after, as a sign, a code or a word" {
@@ -25,9 +25,9 @@ test "a currency between two numbers goes with the one that's the price" {
   expect heard("{each("12.50€", "12.50 €", "12.50 EUR", "€12.50 EUR")} 3 days ago")
     == "twelve euros and fifty cents three days ago"
   expect heard("12€ 3 days ago") == "twelve euros three days ago"
-  expect heard("Order 2 {each("€20", "€ 20", "EUR 20")}") == "order two twenty euros"
-  expect heard("2 $.50 coupons") == "two fifty cents coupons"
-  expect heard("1.00 EUR 20.10") == "one point zero zero twenty euros and ten cents"
+  expect heard("Order 2 {each("€20", "€ 20", "EUR 20")}") == "order two, twenty euros"
+  expect heard("2 $.50 coupons") == "two, fifty cents coupons"
+  expect heard("1.00 EUR 20.10") == "one point zero zero, twenty euros and ten cents"
   expect heard("EUR 5.00 EUR 6") == "five euros six euros"
   expect heard("$5 EUR 6") == "five dollars six euros"
 }

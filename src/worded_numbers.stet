@@ -39,13 +39,12 @@ fn longest_number(items: [Item]) -> Worded? {
       continue
     }
 
-    ordinal = Numeral.all.first_where(numeral => numeral.ordinal == word)
-    numeral = (Numeral.from_name(word) else ordinal) else break
+    numeral = Numeral.from_word(word) else break
     if said.is_empty() and numeral.value >= 100 { said.push(:one) }  // "A hundred and fifteen".
     said.push(numeral)
     count = count_of(said) else break
     longest = Worded { said, count, size: at + 1 }
-    if ordinal is not none { break }
+    if word == numeral.ordinal { break }
   }
 
   longest
