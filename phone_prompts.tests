@@ -39,3 +39,7 @@ test "the vocabulary says every kind of value" {
   message = "S/N Az-0/9_1#2*3+4.5,6:7. -$1.01 £2.02 €0.01 5% @ 9:00 1:05pm 3/4/05 1-2 percent +1 555 010 0199"
   expect words_to_record(message, vocabulary()) == []
 }
+
+test "a semicolon, a question mark or an exclamation mark in a serial can be recorded" {
+  expect words_to_record("Serial 0012{each(";", "?", "!")}0013", vocabulary()) == []
+}
