@@ -31,6 +31,15 @@ test "recording the words that were reported is always enough" (message: Text) {
   expect words_to_record(message, words) == []
 }
 
+test "whatever is reported for a character can be recorded, wherever the character stands" {
+  place = each("_", "a_b", "1_2", "serial 1_2")
+  for code in 0..0x3000 {
+    c = Char.of(u32(code)) else panic("the surrogates come later")
+    message = place.replace("_", "{c}")
+    expect words_to_record(message, words_to_record(message, [])) == []
+  }
+}
+
 test "a word that only the repeat needs is reported too" {
   expect words_to_record("50", ["fifty", "that is", "five"]) == ["zero"]
 }
