@@ -78,6 +78,10 @@ fn symbol_word(symbol: Char) -> Str? {
     '.' => "dot"
     ',' => "comma"
     ':' => "colon"
+    // A clip's name drops punctuation, so these couldn't be recorded under their own signs.
+    ';' => "semicolon"
+    '?' => "question_mark"
+    '!' => "exclamation_mark"
     '_' => "underscore"
     '#' => "hash"
     '*' => "star"

@@ -5,7 +5,7 @@ import ./dates { Month }
 import ./numerals { Numeral }
 import ./spelling
 
-const characters = "abcdefghijklmnopqrstuvwxyz-/.,:_#*+"
+const characters = "abcdefghijklmnopqrstuvwxyz-/.,:;?!_#*+"
 const others = "and as at in is minus number o'clock of oh percent point serial that the to"
 
 pub fn words() -> List<Text> {

@@ -247,6 +247,8 @@ test "each ordinal is heard as its own number" {
 test "each symbol of a serial number is heard by its own name" (conventions: Conventions) {
   expect listen("serial 0-/.,:_#*+0", conventions).replace(",", "")
     == "serial zero dash slash dot comma colon underscore hash star plus zero"
+  expect listen("serial 0;?!0", conventions).replace(",", "")
+    == "serial zero semicolon question_mark exclamation_mark zero"
 }
 
 // Each of these is said with a number as its last word, or as its first.
