@@ -46,3 +46,8 @@ test "two numbers side by side aren't heard as one" {
   expect heard("50 six-packs") == "fifty, six packs"
   expect heard("2 million, twenty five") == "two million, twenty five"
 }
+
+test "a serial number that ends like an ordinal is spelled" {
+  expect heard("15ST") == "one, five, letter_s, letter_t"
+  expect heard("641772ND") == "six, four, one, seven, seven, two, letter_n, letter_d"
+}
