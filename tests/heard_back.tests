@@ -44,12 +44,13 @@ fn date_heard(heard: Str) -> Noted {
   }
 }
 
-fn ordinal(day: Int) -> Text {
-  match day {
-    1 | 21 | 31 => "{day}st"
-    2 | 22 => "{day}nd"
-    3 | 23 => "{day}rd"
-    else => "{day}th"
+fn ordinal(count: Int) -> Text {
+  match count % 10 {
+    _ if 11 <= count % 100 <= 13 => "{count}th"
+    1 => "{count}st"
+    2 => "{count}nd"
+    3 => "{count}rd"
+    else => "{count}th"
   }
 }
 
@@ -241,6 +242,26 @@ test "each ordinal is heard as its own number" {
   conventions = Conventions { date_order: :day_first, currency: :pounds }
   for count in 0..=1000 {
     expect number_heard(listen("{count}th", conventions)) == count
+  }
+}
+
+test "digits and any two letters are spelled, unless they're a short ordinal or a time" (
+  seed: u64,
+  shape_pick: u8,
+  conventions: Conventions,
+) {
+  digits = filled(pick(["#", "##", "###", "####", "#####", "#########"], shape_pick), seed)
+  count = digits.to_int() else panic("those are digits")
+  drawn = "{Char('a' + u8(seed % 26))}{Char('a' + shape_pick % 26)}"
+  for letters in ["st", "nd", "rd", "th", drawn[..]] {
+    if letters is "am" | "pm" or (count < 10_000 and digits + letters == ordinal(count)) {
+      continue
+    }
+
+    heard = heard_within("your aid _ is ready", digits + letters.upper_ascii(), conventions)
+    (before, after) = heard.replace(",", "").cut_text(" letter_")
+    expect after == "{letters[..1]} letter_{letters[1..]}"
+    expect digits_heard(before) == digits
   }
 }
 
