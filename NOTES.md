@@ -65,7 +65,7 @@ Digits are given the first reading below that fits.
   brackets, or "at" or "on" straight before it, and mustn't stand where a serial does: straight after a
   label, as a further group, or next in a list.
 - **A quantity** is below a billion. It has no leading zero, and at most four digits unless it has commas,
-  or two if the sentence has mentioned a serial number.
+  or two if the sentence has mentioned a serial number. An ordinal has at most four, and its own ending.
 - **Anything else with a digit** is spelled as a serial number, and so is a lone letter other than "a" or "I".
 - A dash between prices, times, dates or weekdays, or in "3-5 days", is "to". One just before a number is "minus".
 - Two numbers side by side have a pause between them, unless they're one, as "twenty five" and "2 million" are.

@@ -4,7 +4,6 @@ import time
 import ./context { Context }
 import ./conventions { DateOrder }
 import ./notation
-import ./numbers
 import ./numerals
 import ./prices
 import ./scanner { Scanner }
@@ -208,7 +207,7 @@ fn read_day(edit text: Scanner) -> Day? {
   claim if result is some(found) { notation.is_day(text.passed(old text), found) }
 
   day = try day_of(text.digits())
-  _ = numbers.skip_ordinal_ending(edit text)
+  _ = text.skip_word(["st", "nd", "rd", "th"])  // Beside a month, "22th" can only be a slip.
   day
 }
 

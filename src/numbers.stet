@@ -21,7 +21,10 @@ pub fn read_number(edit text: Scanner, is_near_serial: Bool) -> Number? {
   digits = ahead.digits()
   quantity = try read_quantity(edit text)
   is_bare = text.rest.size == ahead.rest.size
-  if is_bare and skip_ordinal_ending(edit text) { return :ordinal(quantity.whole) }
+  if is_bare and digits.size <= 4 and text.skip_word([ordinal_ending(quantity.whole)]) {
+    return :ordinal(quantity.whole)
+  }
+
   if is_bare and digits.size > (if is_near_serial { 2 } else { 4 }) { return none }
   :cardinal(quantity)
 }
@@ -79,7 +82,15 @@ fn is_after_gap(text: Scanner) -> Bool {
   text.previous() is none | some(' ' | '\n' | '(' | '[' | '"' | ':' | '=' | '$' | '£' | '€')
 }
 
-pub fn skip_ordinal_ending(edit text: Scanner) -> Bool { text.skip_word(["st", "nd", "rd", "th"]) }
+fn ordinal_ending(count: Count) -> Str {
+  match (count / 10 % 10, count % 10) {
+    (1, _) => "th"
+    (_, 1) => "st"
+    (_, 2) => "nd"
+    (_, 3) => "rd"
+    else => "th"
+  }
+}
 
 pub spec fn explanation(number: Number) -> [Text] {
   match number {

@@ -241,7 +241,7 @@ test "a quantity is heard with each of its places" (
 test "each ordinal is heard as its own number" {
   conventions = Conventions { date_order: :day_first, currency: :pounds }
   for count in 0..=1000 {
-    expect number_heard(listen("{count}th", conventions)) == count
+    expect number_heard(listen(ordinal(count), conventions)) == count
   }
 }
 
