@@ -12,3 +12,8 @@ expect repeated("one or twenty") == "one or twenty"
 test "a number is repeated the same way in words as in digits" (count: Count) {
   expect repeated(heard(count.with_commas())) == repeated(count.with_commas())
 }
+
+test "the repeat doesn't explain a number with another's digits" {
+  expect repeated("2 hundred and fifty") == "two hundred and fifty, that is five zero"
+  expect repeated("a thirty-second wait") == "a thirty, that is three zero, second wait"
+}
