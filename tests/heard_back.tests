@@ -2,6 +2,7 @@
 
 import time
 import ../src/conventions { Conventions }
+import ../src/listening { america, repeated }
 import ./customer { digits_heard, listen, months, number_heard }
 import ./drawing { filled, pick }
 
@@ -296,5 +297,33 @@ test "a pause tells the customer where one number ends and the next begins" (
     if first[first.size - 1].is_letter() and second is "six" | "first" { continue }
     expect listen(first + gap + second, conventions)
       == "{listen(first, conventions)}, {listen(second, conventions)}"
+  }
+}
+
+// Returns the digits of each explanation in the repeat, which a pause sets off.
+fn digits_explained(text: Str) -> List<Text> {
+  repeated(text)
+    .split_text(", ")
+    .filter_map(part => digits_heard(try part.strip_prefix("that is ")))
+}
+
+test "the repeat only gives digits that the number has, even if it's partly in words" (
+  count: Whole,
+  conventions: Conventions,
+) {
+  words = listen(count.with_commas(), conventions)
+  (first, rest) = words.cut(' ')
+  for opening in [Text(first), "{number_heard(first)}", "several"] {
+    for digits in digits_explained("{opening} {rest else ""}") {
+      expect "{count}".contains(digits.trim_chars("0"))
+    }
+  }
+}
+
+test "a unit after a number in words doesn't change its digits" {
+  unit = each("second", "seconds", "minute", "day", "dollar")
+  for count in 13..1000 {
+    words = listen("{count}", america)
+    expect digits_explained("{words}-{unit}") == digits_explained("{count}")
   }
 }
