@@ -39,8 +39,14 @@ fn longest_number(items: [Item]) -> Worded? {
       continue
     }
 
+    // In "a thirty-second wait" it's a unit. If it isn't, "three zero" is still true of "thirty".
+    if word == "second" { break }
+    if at == 0 and word == "a" {
+      said.push(:one)  // "A hundred and fifteen".
+      continue
+    }
+
     numeral = Numeral.from_word(word) else break
-    if said.is_empty() and numeral.value >= 100 { said.push(:one) }  // "A hundred and fifteen".
     said.push(numeral)
     count = count_of(said) else break
     longest = Worded { said, count, size: at + 1 }
