@@ -69,3 +69,12 @@ test "every day of eight years is read as that day, however it's written" {
     expect heard_in(britain, "{date.day}/{date.month}/{date.year}") == heard_in(britain, "{date}")
   }
 }
+
+test "a word that only ends in \"day\" doesn't lead to a date" {
+  expect heard_in(britain, "Call us today 24/7") == "call us today, two, four, slash, seven"
+}
+
+test "a number with a unit isn't the day of the month before it" {
+  expect heard("In May 15% off") == "in may fifteen percent off"
+  expect heard("Ask Jan 2 days ahead") == "ask jan two days ahead"
+}
