@@ -1,0 +1,40 @@
+// Checks that a value is read as it would be alone, when what's beside it has no bearing on it.
+
+import ../src/conventions { Conventions }
+import ../src/item { Item }
+import ../src/message
+import ./customer { months }
+import ./drawing { filled, pick }
+
+fn expect_read_apart(first: Str, second: Str, conventions: Conventions) {
+  expect message.read_items("{first} {second}", conventions)
+    == message.read_items(first, conventions) + message.read_items(second, conventions)
+}
+
+const counts: List<Text> = [
+  "# days", "1# minutes", "2# hours a day", "# weeks", "1# months", "# years", "1#%", "2# percent",
+  "# working days", "3-1# days", "10-2# days", "365 days",
+]
+
+test "a month doesn't take the count after it for a day" (
+  month_pick: u8,
+  seed: u64,
+  conventions: Conventions,
+) {
+  month = pick(months, month_pick)
+  for count in counts {
+    expect_read_apart("in {month}", filled(count, seed), conventions)
+    expect_read_apart(month[..3], filled(count, seed), conventions)
+  }
+}
+
+test "a word that ends in \"day\" is like any other, unless it's a weekday" (
+  conventions: Conventions,
+) {
+  for word in ["day", "today", "holiday", "everyday", "payday", "midday"] {
+    for after in [" 24/7", " 1/2 off", "-Monday"] {
+      expect message.read_items("{word}{after}", conventions)
+        == [Item.word(word)] + message.read_items("aid{after}", conventions)[1..]
+    }
+  }
+}
