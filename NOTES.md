@@ -55,6 +55,7 @@ Digits are given the first reading below that fits.
   "on", "by" or a weekday before it. A day that isn't on the calendar in the caller's order is said as
   written, and never corrected. A year of two digits isn't given a century, and one of four is from 1900 to 2099.
   A month that's followed by both a day and a year doesn't take the number before it for its day.
+  Nor does it take a count that follows it, which is a number with a unit, such as "15%" or "2 days".
 - **A time** is 10:30, 9am or 2.15 p.m.
 - **A price** has $, £ or €, or its code or word, on either side. With none, it needs two decimal places,
   a word such as "costs" or "fee" leading to it, and no other unit after it. Any other number of places,

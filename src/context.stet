@@ -123,7 +123,11 @@ pub fn Context.expects_short_phone(self, digits: Int) -> Bool {
 pub fn Context.expects_date(self) -> Bool {
   @previous
       is :word("on" | "by" | "due" | "until" | "before" | "after" | "since" | "from" | "dated")
-    or (@previous is :word(word) and word.ends_with("day"))
+    or (@previous is :word(word) and is_weekday(word))
+}
+
+pub fn is_weekday(word: Str) -> Bool {
+  word is "monday" | "tuesday" | "wednesday" | "thursday" | "friday" | "saturday" | "sunday"
 }
 
 // Returns whether an amount here would finish a phrase such as "the fee for the repair is".

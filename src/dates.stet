@@ -9,6 +9,7 @@ import ./prices
 import ./scanner { Scanner }
 import ./script { Line }
 import ./spelling
+import ./units
 
 pub type Month =
   | january
@@ -138,7 +139,7 @@ fn read_month_first(edit text: Scanner) -> Date? {
 }
 
 fn read_day_after_month(edit text: Scanner) -> Day? {
-  if not text.skip(" ") { return none }
+  if not text.skip(" ") or units.count_ahead(text) is not none { return none }
   day = try read_day(edit text)
   if prices.is_at_currency(text) { none } else { day }
 }

@@ -1,6 +1,7 @@
 // Reads the words and punctuation between a message's numbers.
 
 import unicode
+import ./context { is_weekday }
 import ./fidelity
 import ./item { Item }
 import ./scanner { Scanner, is_alphanumeric }
@@ -28,8 +29,7 @@ pub fn read_words(edit text: Scanner) -> List<Item>? {
     } else if text.skip_before("_", unicode.is_letter) {
       items.push(:word("underscore"))
     } else if text.skip_before("-", unicode.is_letter) {
-      is_between_days =
-        word.ends_with("day") and text.next_word() is some(next) and next.ends_with("day")
+      is_between_days = is_weekday(word) and text.next_word() is some(next) and is_weekday(next)
       if is_between_days { items.push(:word("to")) }
     } else {
       // The dot of "Dr. Lee" doesn't end a sentence.

@@ -3,6 +3,7 @@
 import ./item { Item }
 import ./numbers { Number, Quantity }
 import ./scanner { Scanner }
+import ./units
 
 // Returns the range's items, or none if the dash may be part of a serial number. `written` is both
 // values with their dash, and `after` is what follows them.
@@ -31,9 +32,5 @@ fn as_day(number: Number) -> Item? {
 }
 
 fn is_at_unit(text: Scanner) -> Bool {
-  text.rest.starts_with("%")
-    or text.next_word() is some(
-      "minutes" | "hours" | "days" | "weeks" | "months" | "years" | "business" | "working"
-        | "percent"
-    )
+  units.is_at_unit(text) or text.next_word() is some("business" | "working")
 }

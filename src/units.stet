@@ -1,0 +1,19 @@
+// Looks ahead for a unit, which shows that the digits before it count something.
+
+import ./scanner { Scanner }
+
+pub fn is_at_unit(text: Scanner) -> Bool {
+  var ahead = copy text
+  ahead.skip_spaces()
+  if ahead.skip_word(["business", "working"]) { return ahead.next_word() == "days" }
+  ahead.skip("%")
+    or ahead.skip_word(["minutes", "hours", "days", "weeks", "months", "years", "percent"])
+}
+
+// Returns the first digits of a count such as "24 hours" or "3-5 days", if one is next.
+pub fn count_ahead(text: Scanner) -> Text? {
+  var ahead = copy text
+  digits = ahead.digits()
+  if ahead.skip_before("-", c => c.is_digit()) { _ = ahead.digits() }
+  if digits.is_empty() or not is_at_unit(ahead) { none } else { digits }
+}
