@@ -51,4 +51,5 @@ test "the vocabulary says every kind of value" {
 
 test "a semicolon, a question mark or an exclamation mark in a serial can be recorded" {
   expect words_to_record("Serial 0012{each(";", "?", "!")}0013", vocabulary()) == []
+  expect words_to_record("SERIaL\"9;a", vocabulary()) == []
 }
