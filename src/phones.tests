@@ -78,3 +78,12 @@ test "after a serial number, other values that follow \"at\" or \"on\" aren't ph
   expect heard("Call about serial 7 at 10.30-11.30am")
     .ends_with("to eleven thirty letter_a letter_m")
 }
+
+test "a value after digits in spaced groups isn't taken for more of a phone number" {
+  expect heard("Call 555 0199 24 hours a day").ends_with("nine nine, twenty four hours a day")
+  expect heard("Call 555 010 0199 2027-03-04")
+    == "call, {example}, march fourth, twenty twenty seven"
+  expect heard("Order 123456 3 March 2027").ends_with("the third of march, twenty twenty seven")
+  expect heard("Call about order 123456 49.99 EUR")
+    .ends_with("forty nine euros and ninety nine cents")
+}
