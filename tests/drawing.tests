@@ -16,3 +16,19 @@ pub fn filled(shape: Str, seed: u64) -> Text {
 }
 
 pub fn pick(choices: [Text], choice: u8) -> Text { choices[choice % choices.size] }
+
+pub const phone_shapes: List<Text> = [
+  "+## ## #### ####",
+  "+## # ## ## ## ##",
+  "+#-###-###-####",
+  "+###############",
+  "+## (#)## #### ####",
+  "(###) ###-####",
+  "# (###) ###-####",
+  "###-###-####",
+  "###.###.####",
+  "### #### ####",
+  "##### ######",
+  "###-####",
+  "##########",
+]

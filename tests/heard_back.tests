@@ -4,7 +4,7 @@ import time
 import ../src/conventions { Conventions }
 import ../src/listening { america, repeated }
 import ./customer { digits_heard, listen, months, number_heard }
-import ./drawing { filled, pick }
+import ./drawing { filled, phone_shapes, pick }
 
 // Returns what's heard where the sentence has a _. Its other words have to be heard as written.
 fn heard_within(sentence: Str, written: Str, conventions: Conventions) -> Text {
@@ -120,22 +120,6 @@ test "every year, and every day of a leap year, is heard as it was written" {
     }
   }
 }
-
-const phone_shapes: List<Text> = [
-  "+## ## #### ####",
-  "+## # ## ## ## ##",
-  "+#-###-###-####",
-  "+###############",
-  "+## (#)## #### ####",
-  "(###) ###-####",
-  "# (###) ###-####",
-  "###-###-####",
-  "###.###.####",
-  "### #### ####",
-  "##### ######",
-  "###-####",
-  "##########",
-]
 
 const phone_sentences: List<Text> = [
   "call _",

@@ -4,7 +4,7 @@ import ../src/conventions { Conventions }
 import ../src/item { Item }
 import ../src/message
 import ./customer { months }
-import ./drawing { filled, pick }
+import ./drawing { filled, phone_shapes, pick }
 
 fn expect_read_apart(first: Str, second: Str, conventions: Conventions) {
   expect message.read_items("{first} {second}", conventions)
@@ -36,5 +36,26 @@ test "a word that ends in \"day\" is like any other, unless it's a weekday" (
       expect message.read_items("{word}{after}", conventions)
         == [Item.word(word)] + message.read_items("aid{after}", conventions)[1..]
     }
+  }
+}
+
+const dates_and_times: List<Text> = [
+  "1/2/202#", "1-2-202#", "01.02.202#", "202#-03-04", "1# March", "4th March 202#", "4-Mar-202#",
+  "10-1# March", "10:3#", "9am", "10 am", "2.3# p.m.", "9-5pm", "10-4 pm", "10:00-17:3#",
+  "March 1#",
+]
+
+const prices: List<Text> = [
+  "1#.## EUR", "1##.## dollars", "1#,## €", "1,### pounds", "$1#", "EUR 1#",
+]
+
+test "a phone number leaves the count, date, time or price after it alone" (
+  shape_pick: u8,
+  seed: u64,
+  conventions: Conventions,
+) {
+  phone = filled(pick(phone_shapes + [Text("order ######")], shape_pick), seed)
+  for value in counts + dates_and_times + prices {
+    expect_read_apart("call {phone}", filled(value, seed), conventions)
   }
 }
