@@ -62,6 +62,7 @@ Digits are given the first reading below that fits.
   as in $1.239, is said as a decimal, and never rounded.
 - **A phone number** has 7 to 15 digits, and a plus, brackets, spaces, the shape 555-010-0199, or a word
   such as "call" earlier in the sentence. "Dial 911" and "ext. 15" count too. Its dashes are pauses.
+  It ends at a space if a date, a time, a price or a count such as "24 hours" or "365 days" comes next.
   If the sentence has mentioned a serial, with no such word since, it also needs a plus, a group in
   brackets, or "at" or "on" straight before it, and mustn't stand where a serial does: straight after a
   label, as a further group, or next in a list.

@@ -1,11 +1,13 @@
 // Reads and says phone numbers, such as (555) 010-0199 and +44 20 7946 0958.
 
 import ./context { Context }
+import ./neighbors
 import ./notation
 import ./prices
 import ./scanner { Scanner }
 import ./script { Line }
 import ./spelling
+import ./units
 
 // `groups` has the digits as they were grouped in writing.
 pub data Phone { has_plus: Bool, groups: List<Text> }
@@ -22,7 +24,7 @@ pub fn read_phone(edit text: Scanner, context: Context) -> Phone? {
   has_plus = text.skip("+")
   start = text.rest
   spec after_plus = text
-  groups = try read_groups(edit text)
+  groups = try read_groups(edit text, context)
   written = text.since(start)
   prove notation.is_phone(text.passed(old text), Phone { has_plus, groups }) by {
     scanner.passed_in_two(old text, after_plus, text)
@@ -67,7 +69,7 @@ fn looks_like_phone(written: Str, groups: [Text]) -> Bool {
     or groups.map(group => group.size) is [3, 3, 4] | [1, 3, 3, 4]
 }
 
-fn read_groups(edit text: Scanner) -> List<Text>? {
+fn read_groups(edit text: Scanner, context: Context) -> List<Text>? {
   claim text.follows(old text)
   claim if result is some(found) {
     has_only_digits(found)
@@ -84,7 +86,8 @@ fn read_groups(edit text: Scanner) -> List<Text>? {
 
     // The 24 of "555-0199 24 hours a day" isn't part of the number.
     if is_space and not is_after_space and digits >= local_digits { break }
-    group = text.attempt(ahead => read_next_group(edit ahead, digits)) else break
+    if is_space and not goes_on(text, digits, context) { break }
+    group = text.attempt(read_next_group) else break
     digits += group.size
     is_after_space = is_space
     groups.push(group)
@@ -93,23 +96,34 @@ fn read_groups(edit text: Scanner) -> List<Text>? {
   groups
 }
 
-fn read_next_group(edit text: Scanner, digits_so_far: Size) -> Text? {
+fn read_next_group(edit text: Scanner) -> Text? {
   claim text.follows(old text)
   claim if result is some(found) {
     spelling.is_digits(found) and notation.without_layout(text.passed(old text)) == found
   }
 
-  if not text.skip(" ") {
-    _ = text.skip("-") or text.skip(".")
-    return read_group(edit text)
-  }
+  _ = text.skip(" ") or text.skip("-") or text.skip(".")
+  read_group(edit text)
+}
 
-  // After a space, digits may begin something else, such as "9am", "10:30" or "50 dollars".
-  group = try read_group(edit text)
-  goes_on = text.is_at(c => c is '-' | '.') or text.previous() == ')'
-  if not (goes_on or text.is_at_end_of_number()) or prices.is_at_currency(text) { return none }
-  if digits_so_far >= national_digits and group.size < 3 { return none }
-  if digits_so_far + group.size > max_digits { none } else { group }
+// Returns whether the number goes on after the space that's next.
+fn goes_on(text: Scanner, digits_so_far: Size, context: Context) -> Bool {
+  var ahead = copy text
+  if not ahead.skip(" ") or is_at_other_value(ahead, context) { return false }
+  group = read_group(edit ahead) else return false
+  is_joined = ahead.is_at(c => c is '-' | '.') or ahead.previous() == ')'
+  if not (is_joined or ahead.is_at_end_of_number()) { return false }
+  if digits_so_far + group.size > max_digits { return false }
+  digits_so_far < national_digits or group.size >= 3
+}
+
+fn is_at_other_value(text: Scanner, context: Context) -> Bool {
+  // A longer group is the phone number's, as in "call 555 010 0199 working days".
+  is_count = units.count_ahead(text) is some(count) and (count.size <= 2 or count == "365")
+  var ahead = copy text
+  is_count
+    or neighbors.is_at_date_or_time(text, context)
+    or prices.read_price(edit ahead, context) is not none
 }
 
 fn read_group(edit text: Scanner) -> Text? {
