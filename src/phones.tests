@@ -87,3 +87,11 @@ test "a value after digits in spaced groups isn't taken for more of a phone numb
   expect heard("Call about order 123456 49.99 EUR")
     .ends_with("forty nine euros and ninety nine cents")
 }
+
+test "no group of a phone number is said as a quantity" {
+  expect heard("Call 1-555-010 1550")
+    == "call, one, five five five, zero one zero, one five five zero"
+  expect heard("Call +49 30 1234 56 78 today").ends_with("five six, seven eight, today")
+  expect heard("Call +49 171 234 567 89.").ends_with("five six seven, eight nine")
+  expect heard("Call (+44) 20 7946 0958").starts_with("call, plus four four, two zero")
+}
