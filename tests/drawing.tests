@@ -23,6 +23,14 @@ pub const phone_shapes: List<Text> = [
   "+#-###-###-####",
   "+###############",
   "+## (#)## #### ####",
+  "+## (#)# ## ## ## ##",
+  "+## ## #### ## ##",
+  "00## # ## ## ## ##",
+  "(+##) ## #### ####",
+  "(+#) ###-###-####",
+  "#-###-### ####",
+  "###-#### ####",
+  "####-### ###",
   "(###) ###-####",
   "# (###) ###-####",
   "###-###-####",

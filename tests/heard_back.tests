@@ -142,6 +142,23 @@ test "the phone number that's heard is the one that was written, in the same gro
   }
 }
 
+test "an international number is heard whole, however spaces group it" (
+  seed: u64,
+  gaps: u16,
+  size_pick: u8,
+  conventions: Conventions,
+) {
+  var shape = "+#"
+  for at in 0..6 + size_pick % 9 {
+    shape.add(if (gaps >> at) % 2 == 1 { " #" } else { "#" })
+  }
+
+  written = filled(shape, seed)
+  heard = listen("{written}{each("", ".", ")")}", conventions)
+  expect heard.trim_prefix("plus ").split(',').map(group => digits_heard(group)).join(" ")
+    == written[1..]
+}
+
 test "every time of day is heard as it was written" {
   conventions = Conventions { date_order: :day_first, currency: :pounds }
   for hour in 0..24 {
