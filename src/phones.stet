@@ -21,13 +21,13 @@ pub fn read_phone(edit text: Scanner, context: Context) -> Phone? {
   claim if result is not none { text.rest.size < old text.rest.size }
   claim if result is some(phone) { notation.is_phone(text.passed(old text), phone) }
 
-  has_plus = text.skip("+")
   start = text.rest
-  spec after_plus = text
-  groups = try read_groups(edit text, context)
+  (has_plus, first) = try read_first_group(edit text)
+  spec after_first = text
+  groups = read_groups(edit text, first, context)
   written = text.since(start)
   prove notation.is_phone(text.passed(old text), Phone { has_plus, groups }) by {
-    scanner.passed_in_two(old text, after_plus, text)
+    scanner.passed_in_two(old text, after_first, text)
   }
 
   digits = written.bytes.count(byte => byte.is_digit())
@@ -69,27 +69,45 @@ fn looks_like_phone(written: Str, groups: [Text]) -> Bool {
     or groups.map(group => group.size) is [3, 3, 4] | [1, 3, 3, 4]
 }
 
-fn read_groups(edit text: Scanner, context: Context) -> List<Text>? {
+// Returns whether it has a plus, which may be inside its brackets, and its digits.
+fn read_first_group(edit text: Scanner) -> (Bool, Text)? {
+  claim if result is not none { text.rest.size < old text.rest.size }
   claim text.follows(old text)
-  claim if result is some(found) {
-    has_only_digits(found)
-      and notation.without_layout(text.passed(old text)) == notation.joined(found)
+  claim if result is some((has_plus, digits)) {
+    spelling.is_digits(digits)
+      and notation.without_layout(text.passed(old text))
+        == (if has_plus { "+" } else { "" }) + digits
   }
 
-  var groups: List<Text> = [try read_group(edit text)]
-  var digits = groups[0].size, is_after_space = true
-  while digits <= max_digits {
+  if not text.skip("(+") { return (text.skip("+"), try read_group(edit text)) }
+  code = text.digits()
+  if code.is_empty() or not text.skip(")") { return none }
+  prove text.passed(old text) == "(+" + code + ")"
+  (true, code)
+}
+
+// Reads those that follow `first`, and returns them all.
+fn read_groups(edit text: Scanner, first: Str, context: Context) -> List<Text> {
+  proved require spelling.is_digits(first)
+  claim text.follows(old text) and has_only_digits(result)
+  claim first.bytes + notation.without_layout(text.passed(old text)) == notation.joined(result)
+
+  var groups: List<Text> = [first]
+  var so_far = SoFar { digits: first.size, last_size: first.size, is_after_space: true }
+  while so_far.digits <= max_digits {
     invariant text.follows(old text) and has_only_digits(groups)
-    invariant notation.without_layout(text.passed(old text)) == notation.joined(groups)
+    invariant first.bytes + notation.without_layout(text.passed(old text))
+      == notation.joined(groups)
 
     is_space = text.peek() == ' '
-
-    // The 24 of "555-0199 24 hours a day" isn't part of the number.
-    if is_space and not is_after_space and digits >= local_digits { break }
-    if is_space and not goes_on(text, digits, context) { break }
+    if is_space and not goes_on(text, so_far, context) { break }
     group = text.attempt(read_next_group) else break
-    digits += group.size
-    is_after_space = is_space
+    so_far = SoFar {
+      digits: so_far.digits + group.size,
+      last_size: group.size,
+      is_after_space: is_space,
+    }
+
     groups.push(group)
   }
 
@@ -106,15 +124,37 @@ fn read_next_group(edit text: Scanner) -> Text? {
   read_group(edit text)
 }
 
+// How many digits have been read, how many the last group had, and whether a space came before it.
+data SoFar { digits: Size, last_size: Size, is_after_space: Bool }
+
 // Returns whether the number goes on after the space that's next.
-fn goes_on(text: Scanner, digits_so_far: Size, context: Context) -> Bool {
+fn goes_on(text: Scanner, so_far: SoFar, context: Context) -> Bool {
   var ahead = copy text
   if not ahead.skip(" ") or is_at_other_value(ahead, context) { return false }
   group = read_group(edit ahead) else return false
   is_joined = ahead.is_at(c => c is '-' | '.') or ahead.previous() == ')'
-  if not (is_joined or ahead.is_at_end_of_number()) { return false }
-  if digits_so_far + group.size > max_digits { return false }
-  digits_so_far < national_digits or group.size >= 3
+  is_whole = ahead.is_at_end_of_number()
+  if not (is_joined or is_whole) { return false }
+  if group.size > max_digits - so_far.digits { return false }
+  if so_far.digits < local_digits { return true }
+
+  // "020-7946 0958" goes on, and "555-0199 312 batteries" doesn't.
+  is_short = so_far.digits < national_digits
+  if not so_far.is_after_space {
+    return is_short and is_whole and group.size >= so_far.last_size
+  }
+
+  if is_short or group.size >= 3 { return true }
+
+  // A digit or two more may count what follows, unless the number is written in pairs.
+  is_pair = group.size == 2 and so_far.last_size == 2
+  is_whole and (is_pair or not is_at_something_to_count(ahead))
+}
+
+fn is_at_something_to_count(text: Scanner) -> Bool {
+  var ahead = copy text
+  ahead.skip_spaces()
+  ahead.is_at(c => c is not '0'..='9' | '.' | ',' | ';' | '!' | '?' | ')' | '\n')
 }
 
 fn is_at_other_value(text: Scanner, context: Context) -> Bool {

@@ -31,6 +31,8 @@ test "a number after a phone number isn't taken for more of it" {
   written = each("555-010-0199", "555 010 0199")
   expect heard("Call {written} 24 hours a day") == "call, {example}, twenty four hours a day"
   expect heard("Call {written} 100 dollars") == "call, {example}, one hundred dollars"
+  expect heard("Call {written} 15 aids") == "call, {example}, fifteen aids"
+  expect heard("Call 555-0199 312 batteries").ends_with("three hundred twelve batteries")
   expect heard("Call 555-0199 7 days a week")
     == "call, five five five, zero one nine nine, seven days a week"
 }
