@@ -32,6 +32,11 @@ test "a currency between two numbers goes with the one that's the price" {
   expect heard("$5 EUR 6") == "five dollars six euros"
 }
 
+test "a currency doesn't go to a count or a date that follows it" {
+  expect heard("It was 50 EUR 3 days ago") == "it was fifty euros three days ago"
+  expect heard("It was 50 € 4 March") == "it was fifty euros the fourth of march"
+}
+
 test "after a word about money, an amount with cents is in the caller's currency" {
   expect heard("It costs 9.10") == "it costs nine dollars and ten cents"
   expect heard_in(britain, "Total: 9.10 plus tax") == "total, nine pounds and ten pence plus tax"
