@@ -59,3 +59,16 @@ test "a phone number leaves the count, date, time or price after it alone" (
     expect_read_apart("call {phone}", filled(value, seed), conventions)
   }
 }
+
+test "a price keeps its currency from the count, date or time after it" (
+  seed: u64,
+  amount_pick: u8,
+  currency_pick: u8,
+  conventions: Conventions,
+) {
+  amount = filled(pick(["#", "5#", "1,###", "1####", "1#.##"], amount_pick), seed)
+  currency = pick(["€", " €", " $", " £", " EUR", " usd", " GBP", " pounds"], currency_pick)
+  for value in counts + dates_and_times {
+    expect_read_apart("it was {amount}{currency}", filled(value, seed), conventions)
+  }
+}
