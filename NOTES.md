@@ -27,6 +27,7 @@ SPEC.md leaves these open. Each has the answer that the library gives today.
 - **Whose is the currency in "12 EUR 3"?** It goes with the number that it touches. With a space on each
   side it's the second's, unless that has no cents and the first looks like a price: it has cents, the same
   currency joined to its front, or a word such as "refunded" leading to it. "EUR 5 EUR 6" is two prices.
+  It doesn't go to a date, a time or a count, as in "50 EUR 3 days ago".
 - **Is "$1 250.00" one price?** No. A space never groups thousands, so it's "one dollar" and then a quantity.
 
 ## Rules that must always hold

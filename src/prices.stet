@@ -2,11 +2,13 @@
 
 import ./context { Context }
 import ./conventions { Currency }
+import ./neighbors
 import ./notation
 import ./numbers
 import ./numerals { Count }
 import ./scanner { Scanner }
 import ./script { Line }
+import ./units
 
 pub type Cents = Int where 0 <= it <= 99
 pub data Price { currency: Currency, whole: Count, cents: Cents }
@@ -24,8 +26,9 @@ pub fn read_price(edit text: Scanner, context: Context) -> Price? {
 
   var after = text.attempt(read_currency_after)
   is_likely_price = before is not none or cents is not none or context.expects_price()
-  if after is none and is_likely_price and not is_spaced {
-    after = text.attempt(ahead => read_currency_between(edit ahead, before))
+  if after is none and not is_spaced {
+    after =
+      text.attempt(ahead => read_currency_between(edit ahead, before, is_likely_price, context))
   }
 
   if before is some(first) and after is some(second) and first != second { return none }
@@ -92,8 +95,14 @@ fn read_currency_after(edit text: Scanner) -> Currency? {
   if ahead.is_at(c => c.is_digit()) { none } else { currency }
 }
 
-// Reads the currency of "12.50 EUR 3 days ago", unless the next number looks like a price too.
-fn read_currency_between(edit text: Scanner, before: Currency?) -> Currency? {
+// Reads a currency that has a space on each side, if the number after it can't be a price, as in
+// "50 EUR 3 days ago", or only the one before it looks like one, as in "12.50 EUR 3 times".
+fn read_currency_between(
+  edit text: Scanner,
+  before: Currency?,
+  is_likely_price: Bool,
+  context: Context,
+) -> Currency? {
   claim text.follows(old text)
   claim if result is some(found) { notation.is_currency(text.passed(old text), found) }
 
@@ -101,7 +110,11 @@ fn read_currency_between(edit text: Scanner, before: Currency?) -> Currency? {
   currency = try read_sign_or_code(edit text)
   var ahead = copy text
   if (before is some(first) and first != currency) or not ahead.skip(" ") { return none }
-  if read_amount(edit ahead) is some((_, some(_))) { none } else { currency }
+  if units.count_ahead(ahead) is not none or neighbors.is_at_date_or_time(ahead, context) {
+    return currency
+  }
+
+  if not is_likely_price or read_amount(edit ahead) is some((_, some(_))) { none } else { currency }
 }
 
 // "The total is 2.50 hours" isn't a price, and "the total is 2.50 plus tax" is.
@@ -120,10 +133,10 @@ pub fn say(price: Price) -> List<Line> {
   claim script.aside_words(result) == explanation(price)
 
   Price { currency, whole, cents } = price
-  units = say_units(whole, currency.unit, currency.name)
-  if cents == 0 { return units }
+  whole_part = say_units(whole, currency.unit, currency.name)
+  if cents == 0 { return whole_part }
   fraction = say_units(cents, currency.cent, currency.cents)
-  if whole == 0 { fraction } else { units + [Line.say("and")] + fraction }
+  if whole == 0 { fraction } else { whole_part + [Line.say("and")] + fraction }
 }
 
 fn say_units(count: Count, singular: Str, plural: Str) -> List<Line> {
