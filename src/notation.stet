@@ -12,16 +12,28 @@ import ./prices { Price }
 import ./spelling
 import ./times { Half, Time }
 
-pub spec fn without_commas(text: [u8]) -> [u8] { text.filter(byte => byte != ',') }
+pub spec fn without(text: [u8], joint: u8) -> [u8] { text.filter(byte => byte != joint) }
+
+// Says that `joint` only stands before groups of three, so that 12,50 can't be taken for 1250.
+pub spec fn is_in_thousands(text: [u8], joint: u8) -> Bool {
+  every at in 0..text.size {
+    if text[at] == joint { (text.size - at) % 4 == 0 }
+  }
+}
+
+pub spec fn is_whole(text: [u8], whole: Int, joint: u8) -> Bool {
+  opaque
+
+  without(text, joint) == signed_decimal(whole) and is_in_thousands(text, joint)
+}
 
 // Says that `text` is 1,250.05, for a `whole` of 1250 and the `places` "05".
 pub spec fn is_quantity(text: [u8], whole: Int, places: [u8]) -> Bool {
   opaque
 
-  if places.is_empty() { return without_commas(text) == signed_decimal(whole) }
+  if places.is_empty() { return is_whole(text, whole, ',') }
   (whole == 0 and text == "." + places)
-    or (text.ends_with("." + places)
-      and without_commas(text[..text.size - places.size - 1]) == signed_decimal(whole))
+    or (text.ends_with("." + places) and is_whole(text[..text.size - places.size - 1], whole, ','))
 }
 
 pub spec fn is_ordinal_ending(text: [u8]) -> Bool {

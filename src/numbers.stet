@@ -41,32 +41,49 @@ pub fn read_quantity(edit text: Scanner) -> Quantity? {
     return Quantity { whole: 0, places: text.digits() }
   }
 
-  var digits = text.digits()
-  if digits.size > 1 and digits.starts_with("0") { return none }
-  if digits.size <= 3 and digits != "0" and not digits.is_empty() {
-    while text.attempt(read_thousands) is some(group) {
-      invariant text.follows(old text) and notation.without_commas(text.passed(old text)) == digits
-      invariant spelling.is_digits(digits) and digits.size > 0 and digits[0] != '0'
-
-      digits.add(group)
-    }
-  }
-
-  whole = try Count.of(try digits.to_int())
-  prove digits == signed_decimal(whole) by { one_decimal(digits) }
-  prove notation.without_commas(text.passed(old text)) == digits
+  whole = try read_whole(edit text, ",")
   Quantity {
     whole,
     places: if text.skip_before(".", c => c.is_digit()) { text.digits() } else { "" },
   }
 }
 
-fn read_thousands(edit text: Scanner) -> Text? {
-  claim if result is some(group) {
-    old text.rest == "," + group + text.rest and spelling.is_digits(group)
+// Reads a whole number, which may have `joint` between its thousands.
+fn read_whole(edit text: Scanner, joint: Str) -> Count? {
+  proved require joint == "," or joint == " "
+  claim if result is not none { text.rest.size < old text.rest.size }
+  claim text.follows(old text)
+  claim if result is some(whole) { notation.is_whole(text.passed(old text), whole, joint[0]) }
+
+  var digits = text.digits()
+  if digits.size > 1 and digits.starts_with("0") { return none }
+  if digits.size <= 3 and digits != "0" and not digits.is_empty() {
+    loop {
+      invariant text.follows(old text)
+        and notation.without(text.passed(old text), joint[0]) == digits
+      invariant notation.is_in_thousands(text.passed(old text), joint[0])
+      invariant spelling.is_digits(digits) and digits.size > 0 and digits[0] != '0'
+
+      spec before = text.passed(old text)
+      group = text.attempt(ahead => read_thousands(edit ahead, joint)) else break
+      prove text.passed(old text) == before + [joint[0]] + group
+      proof notation.one_more_group(before, joint[0], group)
+      digits.add(group)
+    }
   }
 
-  if not text.skip(",") { return none }
+  whole = try Count.of(try digits.to_int())
+  prove digits == signed_decimal(whole) by { one_decimal(digits) }
+  prove notation.without(text.passed(old text), joint[0]) == digits
+  whole
+}
+
+fn read_thousands(edit text: Scanner, joint: Str) -> Text? {
+  claim if result is some(group) {
+    old text.rest == joint + group + text.rest and spelling.is_digits(group) and group.size == 3
+  }
+
+  if not text.skip(joint) { return none }
   group = text.digits()
   if group.size == 3 { group } else { none }
 }

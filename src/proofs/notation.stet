@@ -8,6 +8,13 @@ pub proof fn short_digits(digits: [u8], n: Int) {
   claim if digits.size == 2 { digits == zero_padded(n, 2) }
 }
 
+pub proof fn one_more_group(text: [u8], joint: u8, group: [u8]) {
+  require joint is ',' | ' ', spelling.is_digits(group), group.size == 3
+  require is_in_thousands(text, joint)
+  claim without(text + [joint] + group, joint) == without(text, joint) + group
+  claim is_in_thousands(text + [joint] + group, joint)
+}
+
 pub proof fn price_of_parts(before: [u8], amount: [u8], after: [u8], price: Price) {
   require is_currency(before, price.currency), is_currency(after, price.currency)
   require is_amount(amount, price.whole, price.cents)
