@@ -37,6 +37,17 @@ test "a currency doesn't go to a count or a date that follows it" {
   expect heard("It was 50 € 4 March") == "it was fifty euros the fourth of march"
 }
 
+test "a price with a space between its thousands is one price" {
+  expect heard("$1 250.00") == "one thousand two hundred fifty dollars"
+  expect heard("It costs 1\u{202f}250,00 €") == "it costs one thousand two hundred fifty euros"
+}
+
+test "a space parts two numbers that needn't be one price" {
+  expect heard("$5 312 batteries") == "five dollars three hundred twelve batteries"
+  expect heard("$5 100.00%") == "five dollars one hundred point zero zero percent"
+  expect heard("Item 1 250,00 €") == "item one, two hundred fifty euros"
+}
+
 test "after a word about money, an amount with cents is in the caller's currency" {
   expect heard("It costs 9.10") == "it costs nine dollars and ten cents"
   expect heard_in(britain, "Total: 9.10 plus tax") == "total, nine pounds and ten pence plus tax"
