@@ -229,6 +229,27 @@ test "a price is heard in its own currency, even with another number after it" (
   }
 }
 
+test "a price is heard whole, whatever marks its thousands and its cents" (
+  money: Money,
+  whole: Whole,
+  cents: Hundredths,
+  joint_pick: u8,
+  conventions: Conventions,
+) {
+  units = whole.with_commas().replace(",", pick(["", ",", " ", "\u{a0}", "\u{202f}"], joint_pick))
+  for point in [".", ","] {
+    amount = "{units}{point}{cents.zero_pad(2)}"
+    for (sentence, written) in [
+      ("it was _", "{money.sign}{amount}"),
+      ("call about _ today", "{money.code} {amount}"),
+      ("the fee is _", "{amount} {money.sign}"),
+    ] {
+      expect price_heard(heard_within(sentence, written, conventions), money.code)
+        == Paid { code: money.code, cents: whole * 100 + cents }
+    }
+  }
+}
+
 test "a quantity is heard with each of its places" (
   whole: Whole,
   seed: u64,
