@@ -28,7 +28,8 @@ SPEC.md leaves these open. Each has the answer that the library gives today.
   side it's the second's, unless that has no cents and the first looks like a price: it has cents, the same
   currency joined to its front, or a word such as "refunded" leading to it. "EUR 5 EUR 6" is two prices.
   It doesn't go to a date, a time or a count, as in "50 EUR 3 days ago".
-- **Is "$1 250.00" one price?** No. A space never groups thousands, so it's "one dollar" and then a quantity.
+- **Is "€1 250" one price?** No, since it can't be told from "€5 312 batteries". A space only groups thousands
+  in a price that has cents, and a currency or a word such as "costs" before it, as in "$1 250.00".
 
 ## Rules that must always hold
 1. I hear every character of my serial number once and in order, with its leading zeros.

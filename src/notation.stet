@@ -27,13 +27,15 @@ pub spec fn is_whole(text: [u8], whole: Int, joint: u8) -> Bool {
   without(text, joint) == signed_decimal(whole) and is_in_thousands(text, joint)
 }
 
-// Says that `text` is 1,250.05, for a `whole` of 1250 and the `places` "05".
-pub spec fn is_quantity(text: [u8], whole: Int, places: [u8]) -> Bool {
+// Says that `text` is 1,250.05, for a `whole` of 1250, the `places` "05" and a comma as the
+// `joint`.
+pub spec fn is_quantity(text: [u8], whole: Int, places: [u8], joint: u8) -> Bool {
   opaque
 
-  if places.is_empty() { return is_whole(text, whole, ',') }
+  if places.is_empty() { return is_whole(text, whole, joint) }
   (whole == 0 and text == "." + places)
-    or (text.ends_with("." + places) and is_whole(text[..text.size - places.size - 1], whole, ','))
+    or (text.ends_with("." + places)
+      and is_whole(text[..text.size - places.size - 1], whole, joint))
 }
 
 pub spec fn is_ordinal_ending(text: [u8]) -> Bool {
@@ -43,9 +45,9 @@ pub spec fn is_ordinal_ending(text: [u8]) -> Bool {
 
 pub spec fn is_number(text: [u8], number: Number) -> Bool {
   match number {
-    :cardinal(Quantity { whole, places }) => is_quantity(text, whole, places)
+    :cardinal(Quantity { whole, places }) => is_quantity(text, whole, places, ',')
     // The ending may be left out, as in "March 3-5".
-    :ordinal(count) => is_nth(text, signed_decimal(count)) or is_quantity(text, count, "")
+    :ordinal(count) => is_nth(text, signed_decimal(count)) or is_quantity(text, count, "", ',')
   }
 }
 
@@ -79,14 +81,19 @@ pub spec fn is_currency(text: [u8], currency: Currency) -> Bool {
     or (text.ends_with(" ") and names_currency(text[..text.size - 1], currency))
 }
 
-pub spec fn is_amount(text: [u8], whole: Int, cents: Int) -> Bool {
+// Only an amount with cents may have another `joint` than a comma.
+pub spec fn is_amount(text: [u8], whole: Int, cents: Int, joint: u8) -> Bool {
   opaque
 
   places = zero_padded(cents, 2)
-  is_quantity(text, whole, places)
-    or (cents == 0 and is_quantity(text, whole, ""))
+  is_quantity(text, whole, places, joint)
+    or (cents == 0 and is_quantity(text, whole, "", ','))
     or (text.ends_with("," + places)
-      and is_quantity(text[..text.size - places.size - 1], whole, ""))
+      and is_quantity(text[..text.size - places.size - 1], whole, "", joint))
+}
+
+pub spec fn is_amount_of(text: [u8], price: Price) -> Bool {
+  is_amount(text, price.whole, price.cents, ',') or is_amount(text, price.whole, price.cents, ' ')
 }
 
 pub spec fn is_price(text: [u8], price: Price) -> Bool {
@@ -95,7 +102,7 @@ pub spec fn is_price(text: [u8], price: Price) -> Bool {
   any from in 0..=text.size {
     any to in from..=text.size {
       is_currency(text[..from], price.currency)
-        and is_amount(text[from..to], price.whole, price.cents)
+        and is_amount_of(text[from..to], price)
         and is_currency(text[to..], price.currency)
     }
   }

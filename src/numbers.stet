@@ -19,7 +19,7 @@ pub fn read_number(edit text: Scanner, is_near_serial: Bool) -> Number? {
 
   var ahead = copy text
   digits = ahead.digits()
-  quantity = try read_quantity(edit text)
+  quantity = try read_quantity(edit text, :comma)
   is_bare = text.rest.size == ahead.rest.size
   if is_bare and digits.size <= 4 and text.skip_word([ordinal_ending(quantity.whole)]) {
     return :ordinal(quantity.whole)
@@ -29,61 +29,69 @@ pub fn read_number(edit text: Scanner, is_near_serial: Bool) -> Number? {
   :cardinal(quantity)
 }
 
-pub fn read_quantity(edit text: Scanner) -> Quantity? {
+// What may stand between a number's thousands.
+pub table Joint | mark: Str {
+  comma         | ","
+  space         | " "
+}
+
+pub fn read_quantity(edit text: Scanner, joint: Joint) -> Quantity? {
   claim if result is not none { text.rest.size < old text.rest.size }
   claim if result is some(found) { spelling.is_digits(found.places) }
   claim text.follows(old text)
   claim if result is some(found) {
-    notation.is_quantity(text.passed(old text), found.whole, found.places)
+    notation.is_quantity(text.passed(old text), found.whole, found.places, joint.mark[0])
   }
 
   if (is_after_gap(text) or text.previous() == '-') and text.skip_before(".", c => c.is_digit()) {
     return Quantity { whole: 0, places: text.digits() }
   }
 
-  whole = try read_whole(edit text, ",")
+  whole = try read_whole(edit text, joint)
   Quantity {
     whole,
     places: if text.skip_before(".", c => c.is_digit()) { text.digits() } else { "" },
   }
 }
 
-// Reads a whole number, which may have `joint` between its thousands.
-fn read_whole(edit text: Scanner, joint: Str) -> Count? {
-  proved require joint == "," or joint == " "
+fn read_whole(edit text: Scanner, joint: Joint) -> Count? {
   claim if result is not none { text.rest.size < old text.rest.size }
   claim text.follows(old text)
-  claim if result is some(whole) { notation.is_whole(text.passed(old text), whole, joint[0]) }
+  claim if result is some(whole) {
+    notation.is_whole(text.passed(old text), whole, joint.mark[0])
+  }
 
   var digits = text.digits()
   if digits.size > 1 and digits.starts_with("0") { return none }
   if digits.size <= 3 and digits != "0" and not digits.is_empty() {
     loop {
       invariant text.follows(old text)
-        and notation.without(text.passed(old text), joint[0]) == digits
-      invariant notation.is_in_thousands(text.passed(old text), joint[0])
+        and notation.without(text.passed(old text), joint.mark[0]) == digits
+      invariant notation.is_in_thousands(text.passed(old text), joint.mark[0])
       invariant spelling.is_digits(digits) and digits.size > 0 and digits[0] != '0'
 
       spec before = text.passed(old text)
       group = text.attempt(ahead => read_thousands(edit ahead, joint)) else break
-      prove text.passed(old text) == before + [joint[0]] + group
-      proof notation.one_more_group(before, joint[0], group)
+      prove text.passed(old text) == before + [joint.mark[0]] + group
+      proof notation.one_more_group(before, joint.mark[0], group)
       digits.add(group)
     }
   }
 
   whole = try Count.of(try digits.to_int())
   prove digits == signed_decimal(whole) by { one_decimal(digits) }
-  prove notation.without(text.passed(old text), joint[0]) == digits
+  prove notation.without(text.passed(old text), joint.mark[0]) == digits
   whole
 }
 
-fn read_thousands(edit text: Scanner, joint: Str) -> Text? {
+fn read_thousands(edit text: Scanner, joint: Joint) -> Text? {
   claim if result is some(group) {
-    old text.rest == joint + group + text.rest and spelling.is_digits(group) and group.size == 3
+    old text.rest == joint.mark + group + text.rest
+      and spelling.is_digits(group)
+      and group.size == 3
   }
 
-  if not text.skip(joint) { return none }
+  if not text.skip(joint.mark) { return none }
   group = text.digits()
   if group.size == 3 { group } else { none }
 }

@@ -4,7 +4,7 @@ import ./context { Context }
 import ./conventions { Currency }
 import ./neighbors
 import ./notation
-import ./numbers
+import ./numbers { Joint }
 import ./numerals { Count }
 import ./scanner { Scanner }
 import ./script { Line }
@@ -20,7 +20,9 @@ pub fn read_price(edit text: Scanner, context: Context) -> Price? {
   before = text.attempt(read_sign_or_code)
   is_spaced = before is not none and text.skip(" ")
   spec from = text
-  (whole, cents) = try read_amount(edit text)
+  may_have_spaces = before is not none or context.expects_price()
+  joint: Joint = if may_have_spaces and is_at_spaced_amount(text) { :space } else { :comma }
+  (whole, cents) = try read_amount(edit text, joint)
   spec to = text
   if text.next_word() is some("thousand" | "million" | "billion") { return none }
 
@@ -46,17 +48,23 @@ pub fn read_price(edit text: Scanner, context: Context) -> Price? {
   price
 }
 
+// Its cents show that "$1 250.00" is one amount, which "$5 312 batteries" isn't.
+fn is_at_spaced_amount(text: Scanner) -> Bool {
+  var ahead = copy text
+  read_amount(edit ahead, :space) is not none and not units.is_at_unit(ahead)
+}
+
 // The cents are none if they weren't written. They may follow a comma, as in €12,50.
-fn read_amount(edit text: Scanner) -> (Count, Cents?)? {
+fn read_amount(edit text: Scanner, joint: Joint) -> (Count, Cents?)? {
   claim text.follows(old text)
   claim if result is some((whole, cents)) {
-    notation.is_amount(text.passed(old text), whole, cents else 0)
+    notation.is_amount(text.passed(old text), whole, cents else 0, joint.mark[0])
   }
 
-  quantity = try numbers.read_quantity(edit text)
+  quantity = try numbers.read_quantity(edit text, joint)
   has_comma = quantity.places.is_empty() and text.skip_before(",", c => c.is_digit())
   places = if has_comma { text.digits() } else { quantity.places }
-  if places.is_empty() { return (quantity.whole, none) }
+  if places.is_empty() and joint is :comma { return (quantity.whole, none) }
   if places.size != 2 { return none }
   hundredths = try Cents.of(try places.to_int())
   proof notation.short_digits(places, hundredths)
@@ -114,7 +122,11 @@ fn read_currency_between(
     return currency
   }
 
-  if not is_likely_price or read_amount(edit ahead) is some((_, some(_))) { none } else { currency }
+  if not is_likely_price or read_amount(edit ahead, :comma) is some((_, some(_))) {
+    none
+  } else {
+    currency
+  }
 }
 
 // "The total is 2.50 hours" isn't a price, and "the total is 2.50 plus tax" is.
