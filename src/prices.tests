@@ -75,6 +75,10 @@ test "a minus sign is spoken, and a dash between clauses isn't" {
   expect heard("at -.5 or -4") == "at minus zero point five or minus four"
 }
 
+test "a credit keeps its minus where a serial number could have stood" {
+  expect heard("The balance for this serial number is -$50").ends_with("is minus fifty dollars")
+}
+
 test "the repeat gives the dollars and the cents digit by digit" {
   expect repeated("$15.50")
     == "fifteen dollars, that is one five, and fifty cents, that is five zero"
