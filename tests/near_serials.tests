@@ -74,6 +74,20 @@ test "nothing is taken for a phone number where a serial number belongs" (
   expect phones_in("Serial number (012) {serial}", conventions).is_empty() == not serial.has('+')
 }
 
+test "a negative price is read the same whether or not a serial was mentioned" (
+  mention_pick: u8,
+  lead_pick: u8,
+  seed: u64,
+  conventions: Conventions,
+) {
+  opening = "The balance for {pick(mentions, mention_pick)}{pick([" is ", ": ", " ", ", ", " ("], lead_pick)}"
+  for shape in ["-$1#", "-£#.##", "-€ 1#", "-1# EUR", "-1#.## dollars", "-#,##€"] {
+    price = filled(shape, seed)
+    expect message.read_items(opening + price, conventions).last_items(2)
+      == message.read_items(price, conventions)
+  }
+}
+
 const list_labels: List<Text> = [
   "Serial numbers ",
   "Serial numbers: ",
