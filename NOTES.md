@@ -71,7 +71,8 @@ Digits are given the first reading below that fits.
 - **A quantity** is below a billion. It has no leading zero, and at most four digits unless it has commas,
   or two if the sentence has mentioned a serial number. An ordinal has at most four, and its own ending.
 - **Anything else with a digit** is spelled as a serial number, and so is a lone letter other than "a" or "I".
-- A dash between prices, times, dates or weekdays, or in "3-5 days", is "to". One just before a number is "minus".
+- A dash between prices, times, dates or weekdays, or in "3-5 days", is "to". One just before a number is "minus",
+  though straight after a serial's label only if that's a price.
 - Two numbers side by side have a pause between them, unless they're one, as "twenty five" and "2 million" are.
 - A number that's written in words gets its digits in the repeat too.
 - Punctuation is a pause, and quotes are silent. The signs & % @ + # / are said by name. Any other symbol

@@ -74,10 +74,17 @@ fn read_next(edit text: Scanner, context: Context) -> List<Item> {
 fn read_mark(edit text: Scanner, context: Context) -> List<Item> {
   claim text.follows(old text) and fidelity.is_faithful_prose(text.passed(old text), result)
 
-  if context.serial is not :next and numbers.skip_minus(edit text) { return [:word("minus")] }
+  if may_be_minus(text, context) and numbers.skip_minus(edit text) { return [:word("minus")] }
 
   mark = text.next() else return []
   if prose.mark_item(mark) is some(item) { [item] } else { [] }
+}
+
+// A hyphen between a label and its serial number is punctuation, but a price always keeps its sign.
+fn may_be_minus(text: Scanner, context: Context) -> Bool {
+  var ahead = copy text
+  context.serial is not :next
+    or (ahead.skip("-") and prices.read_price(edit ahead, context) is not none)
 }
 
 // Reads a value or a range of them, unless it's only the start of something longer.
