@@ -130,3 +130,9 @@ test "outside a list of serial numbers, left and right are like any other word" 
   expect serials_in("Serial numbers 15 and 16 have left 3/4/2027") == ["15", "16"]
   expect serials_in("Serial number LEFT 15") == ["LEFT", "15"]
 }
+
+test "in a message that's written in capitals, letters that aren't a word are still spelled" {
+  expect serials_in("S/N: ZN 15") == ["ZN", "15"]
+  expect serials_in("SERIAL NUMBER 12 AB 50 IS READY") == ["12", "AB", "50"]
+  expect serials_in("SERIAL NUMBER: BTE 1550. Your aid is ready") == ["BTE", "1550"]
+}
