@@ -159,3 +159,27 @@ test "every serial in a list is spelled, and its side is said where it stands" (
   ending = pick(endings, ending_pick)
   expect spoken(text + ending, conventions) == wanted + spoken(ending, conventions)
 }
+
+fn serials_in(text: Str, conventions: Conventions) -> Text {
+  message.read_items(text, conventions)
+    .filter_map(item => if item is :serial(serial) { serial } else { none })
+    .join(" ")
+}
+
+const lettered_shapes: List<Text> = ["AB ##", "BTE ####", "## AB ##", "#### EX", "XQZT ##", "K ##"]
+
+test "a message is heard the same in capitals" (
+  shape_pick: u8,
+  seed: u64,
+  conventions: Conventions,
+) {
+  serial = filled(pick(serial_shapes + lettered_shapes, shape_pick), seed).upper_ascii()
+  others: List<Text> = [" is due", " was sent by 3/4", " due Mar 4", " has a $5 fee", " for EUR 15"]
+  for label in ["S/N: ", "Your serial number is ", "Serial numbers 0017 and "] {
+    for ending in endings + others {
+      text = label + serial + ending
+      expect spoken(text.upper_ascii(), conventions) == spoken(text, conventions)
+      expect serials_in(text, conventions).contains(serial)
+    }
+  }
+}
