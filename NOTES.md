@@ -46,7 +46,8 @@ SPEC.md leaves these open. Each has the answer that the library gives today.
 Digits are given the first reading below that fits.
 
 - **After a label** (serial, serial no., S/N, SN), anything with a digit is a serial number, even if it
-  looks like a date. So are capitals, unless the message is written in them. An "is" or a colon later
+  looks like a date. So are capitals. But if the message is written in them, or has the word "SERIAL", common
+  short words aren't, nor are four or more letters with a vowel. An "is" or a colon later
   in the clause leads to one too. A space in it is a pause, and "serial numbers" or "serials" begins a list.
   Each serial in a list may have a # or the word "number" before it.
   Words in lower case with only symbols such as * between them are prose, if 64 bytes pass with no digit.

@@ -49,7 +49,8 @@ pub fn read_announced(edit text: Scanner, context: Context) -> Text? {
   if not context.expects_serial() { return none }
   var serial = try read_joined(edit text)
   is_capitals = not serial.char_list().any(unicode.is_lower) and not is_at_apostrophe(text)
-  var is_serial = has_digit(serial) or (is_capitals and not context.is_shouted)
+  var is_serial =
+    has_digit(serial) or (is_capitals and not (context.is_shouted and may_be_word(serial)))
   while not sides.is_at_side(text, context) and text.attempt(read_symbols_and_more) is some(more) {
     if not is_serial and serial.size > max_search_for_digit { return none }
     if has_digit(more) { is_serial = true }
@@ -58,6 +59,20 @@ pub fn read_announced(edit text: Scanner, context: Context) -> Text? {
 
   if is_serial { serial } else { none }
 }
+
+// Decides for capitals, in a message whose words are written in them too.
+fn may_be_word(letters: Str) -> Bool {
+  if letters.size <= 3 { return short_words.words().has(letters) }
+  letters.bytes.any(byte => byte is 'A' | 'E' | 'I' | 'O' | 'U' | 'Y')
+}
+
+// Those that may follow a label or a serial number. One that's missing here is spelled.
+const short_words = """
+  A I AM AN AS AT BE BY DO DR IF IN IS IT MR MS MY NO OF OK ON OR SO TO UP US WE
+  AID ALL AND ANY ARE BOX BUT CAN DID DUE EXT FAX FEE FOR GOT HAD HAS ITS MRS NEW NOT NOW OUR OUT PAY
+  PER QTY REF SEE TAG TEL THE TOO USE VIA WAS YET YOU
+  JAN FEB MAR APR MAY JUN JUL AUG SEP OCT NOV DEC EUR GBP USD
+  """
 
 // Words with only symbols between them are prose if they go on for this many bytes with no digit.
 // Searching further would read "sn:x:sn:x:…" to its end again at each label.
