@@ -136,3 +136,9 @@ test "in a message that's written in capitals, letters that aren't a word are st
   expect serials_in("SERIAL NUMBER 12 AB 50 IS READY") == ["12", "AB", "50"]
   expect serials_in("SERIAL NUMBER: BTE 1550. Your aid is ready") == ["BTE", "1550"]
 }
+
+test "a label still leads to its serial numbers if it's plural or has a hyphen" {
+  expect heard("{each("Serial nos.", "Serial number(s):", "S/Ns")} 15 and 50")
+    == "serial numbers, one, five, and, five, zero"
+  expect serials_in("{each("Serial-No.", "Serial ID no.")} 1550") == ["1550"]
+}
