@@ -183,3 +183,25 @@ test "a message is heard the same in capitals" (
     }
   }
 }
+
+test "however a label is put together, just its serial numbers are spelled" (
+  shape_pick: u8,
+  seed: u64,
+  conventions: Conventions,
+) {
+  serial = filled(pick(serial_shapes, shape_pick), seed)
+  var labels: List<Text> = ["S/N", "SN", "S/No"]
+  for start in ["Serial ", "Serial-", "SERIAL ", "Serial ID "] {
+    for noun in ["number", "No", "nr", "num"] { labels.push("{start}{noun}") }
+  }
+
+  for label in labels {
+    has_dot = not label.ends_with("N") and not label.ends_with("number")
+    for gap in if has_dot { [" ", ". ", ".: "] } else { [" ", ": ", ":\n"] } {
+      expect serials_in("{label}{gap}{serial}", conventions) == serial
+      for plural in ["s", "(s)"] {
+        expect serials_in("{label}{plural}{gap}{serial} and 50", conventions) == "{serial} 50"
+      }
+    }
+  }
+}
