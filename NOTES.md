@@ -45,10 +45,11 @@ SPEC.md leaves these open. Each has the answer that the library gives today.
 ## Other rules
 Digits are given the first reading below that fits.
 
-- **After a label** (serial, serial no., S/N, SN), anything with a digit is a serial number, even if it
+- **After a label** (serial, serial no., Serial-No., S/N, S/No., SN), anything with a digit is a serial number, even if it
   looks like a date. So are capitals. But if the message is written in them, or has the word "SERIAL", common
   short words aren't, nor are four or more letters with a vowel. An "is" or a colon later
-  in the clause leads to one too. A space in it is a pause, and "serial numbers" or "serials" begins a list.
+  in the clause leads to one too. A space in it is a pause, and a plural label, such as "serial numbers", "serials",
+  "S/Ns" or "serial number(s)", begins a list.
   Each serial in a list may have a # or the word "number" before it.
   Words in lower case with only symbols such as * between them are prose, if 64 bytes pass with no digit.
 - **"Left" and "right"** don't end such a list, in any case, before or after a serial, and with or without

@@ -45,7 +45,7 @@ test "a word that only the repeat needs is reported too" {
 }
 
 test "the vocabulary says every kind of value" {
-  message = "S/N Az-0/9_1#2*3+4.5,6:7. -$1.01 £2.02 €0.01 5% @ 9:00 1:05pm 3/4/05 1-2 percent +1 555 010 0199"
+  message = "S/N Az-0/9_1#2*3+4.5,6:7. -$1.01 £2.02 €0.01 5% @ 9:00 1:05pm 3/4/05 1-2 percent +1 555 010 0199 SNs"
   expect words_to_record(message, vocabulary()) == []
 }
 

@@ -99,6 +99,11 @@ pub fn Context.hear_side(edit self, word: Str) {
   if edit @listed is some(listed) { listed.sides += 1 }
 }
 
+// Returns whether a "number" or a "no." here would finish a label.
+pub fn Context.is_in_label(self) -> Bool {
+  @serial is :next and @previous is :word("serial" | "id")
+}
+
 pub fn Context.is_in_labeled_list(self) -> Bool {
   @listed is not none and (@expects_serial() or @is_among_serials)
 }

@@ -37,7 +37,7 @@ pub spec fn stands_for(piece: [u8], items: [Item], order: DateOrder) -> Bool {
   not piece.is_empty() and match items {
     [] => is_silent(piece)
     [item] => is_written_as(item, piece, order)
-    [:word("serial"), :word("number")] => is_short_label(piece)
+    [:word("serial"), :word(noun)] => is_short_label(piece, noun)
     else => false
   }
 }
@@ -74,7 +74,8 @@ pub spec fn is_short_for(piece: [u8], word: Str) -> Bool {
     "dot" => piece == "."
     "euros" => piece == "€"
     "minus" | "to" => piece == "-"
-    "number" => piece == "#" or any short in ["no", "nr", "num"] { lowered(piece) == short }
+    "number" => piece == "#" or is_noun(piece, word)
+    "numbers" => is_noun(piece, word)
     "percent" => piece == "%"
     "plus" => piece == "+"
     "pounds" => piece == "£"
@@ -84,9 +85,29 @@ pub spec fn is_short_for(piece: [u8], word: Str) -> Bool {
   }
 }
 
-// Says that `piece` is "SN" or "S/N", in any case.
-pub spec fn is_short_label(piece: [u8]) -> Bool {
-  lowered(piece) == "sn" or any slash in 0..piece.size {
-    piece[slash] == '/' and lowered(piece[..slash]) == "s" and lowered(piece[slash + 1..]) == "n"
+// Says that `piece` is `stem`, if `noun` is "number", or its plural, if that's "numbers".
+pub spec fn is_inflected(piece: [u8], stem: [u8], noun: Str) -> Bool {
+  opaque
+
+  match noun {
+    "number" => lowered(piece) == stem
+    "numbers" => lowered(piece) == stem + "s"
+      or ((piece.ends_with("(s)") or piece.ends_with("(S)"))
+        and lowered(piece[..piece.size - 3]) == stem)
+    else => false
+  }
+}
+
+pub spec fn is_noun(piece: [u8], noun: Str) -> Bool {
+  any stem in ["number", "no", "nr", "num"] { is_inflected(piece, stem, noun) }
+}
+
+// Says that `piece` is "SN", "S/N" or "S/No", or a plural of one, in any case.
+pub spec fn is_short_label(piece: [u8], noun: Str) -> Bool {
+  is_inflected(piece, "sn", noun) or any slash in 0..piece.size {
+    piece[slash] == '/'
+      and lowered(piece[..slash]) == "s"
+      and (is_inflected(piece[slash + 1..], "n", noun)
+        or is_inflected(piece[slash + 1..], "no", noun))
   }
 }

@@ -6,6 +6,7 @@ import ./conventions { Conventions }
 import ./dates
 import ./fidelity
 import ./item { Item }
+import ./labels
 import ./numbers
 import ./phones
 import ./prices
@@ -58,7 +59,7 @@ fn read_next(edit text: Scanner, context: Context) -> List<Item> {
   claim text.follows(old text)
   claim fidelity.is_faithful(text.passed(old text), result, context.conventions.date_order)
 
-  if text.attempt(ahead => serials.read_label(edit ahead, context)) is some(words) { return words }
+  if text.attempt(ahead => labels.read_label(edit ahead, context)) is some(words) { return words }
 
   if text.attempt(ahead => serials.read_announced(edit ahead, context)) is some(serial) {
     return [:serial(serial)]

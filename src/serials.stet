@@ -3,40 +3,8 @@
 import unicode
 import ./context { Context }
 import ./fidelity
-import ./item { Item }
 import ./scanner { Scanner, is_alphanumeric }
 import ./sides
-
-// Reads a word that belongs to the label of a serial number, and returns it written out. Such a
-// word may touch the number, as in "S/N:0012" or "serial no.0012", and mustn't be spelled with it.
-pub fn read_label(edit text: Scanner, context: Context) -> List<Item>? {
-  claim if result is not none { text.rest.size < old text.rest.size }
-  claim text.follows(old text)
-  claim if result is some(words) { fidelity.is_faithful_prose(text.passed(old text), words) }
-
-  is_lower = text.is_at(unicode.is_lower)
-  var word = try text.word()
-  if word == "s" and text.skip("/") { word.add(try text.word()) }
-  if text.is_at(c => c.is_digit() or c is '-' | '/' | '_') { return none }
-
-  // Once a label is complete, letters such as SN, NO or IS are the start of the number itself.
-  is_in_label = context.previous is :word("serial")
-  match word {
-    "sn" if not context.expects_serial() or context.previous is :pause(:group) => [
-      :word("serial"),
-      :word("number"),
-    ]
-    "no" | "nr" | "num" if is_in_label => {
-      spec at_dot = text
-      _ = text.skip(".")
-      proof fidelity.read_on_in_prose(old text, [:word("number")], at_dot, [], text)
-      [:word("number")]
-    }
-    "number" | "numbers" | "id" if is_in_label => [:word(word)]
-    "is" | "are" if is_lower and context.expects_serial() => [:word(word)]
-    else => none
-  }
-}
 
 // Reads what comes straight after "serial number", even if it looks like a date or a phone number.
 pub fn read_announced(edit text: Scanner, context: Context) -> Text? {

@@ -6,7 +6,7 @@ import ./numerals { Numeral }
 import ./spelling
 
 const characters = "abcdefghijklmnopqrstuvwxyz-/.,:;?!_#*+"
-const others = "and as at in is minus number o'clock of oh percent point serial that the to"
+const others = "and as at in is minus number numbers o'clock of oh percent point serial that the to"
 
 pub fn words() -> List<Text> {
   var all = Set<Text>()

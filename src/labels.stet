@@ -1,0 +1,105 @@
+// Reads the label of a serial number, such as "S/N" or "serial nos.", and writes it out.
+
+import unicode
+import ./context { Context }
+import ./fidelity
+import ./item { Item }
+import ./scanner { Scanner }
+
+// Reads a word that belongs to a label. Such a word may touch the number, as in "S/N:0012" or
+// "serial no.0012", and mustn't be spelled with it.
+pub fn read_label(edit text: Scanner, context: Context) -> List<Item>? {
+  claim if result is not none { text.rest.size < old text.rest.size }
+  claim text.follows(old text)
+  claim if result is some(words) { fidelity.is_faithful_prose(text.passed(old text), words) }
+
+  // Once a label is complete, letters such as SN, NO or IS are the start of the number itself.
+  may_begin = not context.expects_serial() or context.previous is :pause(:group)
+  if may_begin and text.attempt(read_short_label) is some(words) { return words }
+  if context.is_in_label() and text.attempt(read_noun) is some(noun) { return [:word(noun)] }
+  [:word(try read_other_word(edit text, context))]
+}
+
+fn read_short_label(edit text: Scanner) -> List<Item>? {
+  claim if result is not none { text.rest.size < old text.rest.size }
+  claim text.follows(old text)
+  claim if result is some(found) { fidelity.is_faithful_prose(text.passed(old text), found) }
+
+  if not text.is_at(c => c is 's' | 'S') { return none }
+  (stem, noun) = try (text.attempt(read_with_slash) else read_inflected(edit text, ["sn"]))
+  if is_joined_to_more(text) { return none }
+  words: List<Item> = [:word("serial"), :word(noun)]
+  spec at_dot = text
+  if stem == "no" { _ = text.skip(".") }
+  proof fidelity.read_on_in_prose(old text, words, at_dot, [], text)
+  words
+}
+
+fn read_with_slash(edit text: Scanner) -> (Text, Text)? {
+  claim if result is not none { text.rest.size < old text.rest.size }
+  claim text.follows(old text)
+  claim if result is some((_, noun)) { fidelity.is_short_label(text.passed(old text), noun) }
+
+  if text.word() != "s" or not text.skip("/") { return none }
+  read_inflected(edit text, ["n", "no"])
+}
+
+fn read_noun(edit text: Scanner) -> Text? {
+  claim if result is not none { text.rest.size < old text.rest.size }
+  claim text.follows(old text)
+  claim if result is some(found) {
+    fidelity.is_faithful_prose(text.passed(old text), [:word(found)])
+  }
+
+  (stem, noun) = try read_inflected(edit text, ["number", "no", "nr", "num"])
+  if is_joined_to_more(text) { return none }
+  spec at_dot = text
+  if stem != "number" { _ = text.skip(".") }
+  proof fidelity.read_on_in_prose(old text, [:word(noun)], at_dot, [], text)
+  noun
+}
+
+// Reads one of the stems or its plural. Returns that stem, and "number" or "numbers".
+fn read_inflected(edit text: Scanner, stems: [Str]) -> (Text, Text)? {
+  claim if result is not none { text.rest.size < old text.rest.size }
+  claim text.follows(old text)
+  claim if result is some((found, noun)) {
+    stems.has(found) and fidelity.is_inflected(text.passed(old text), found, noun)
+  }
+
+  word = try text.word()
+  if word.strip_suffix("s") is some(stem) and stems.has(stem) { return (stem, "numbers") }
+  if not stems.has(word) { return none }
+  (word, if text.skip("(s)") or text.skip("(S)") { "numbers" } else { "number" })
+}
+
+fn read_other_word(edit text: Scanner, context: Context) -> Text? {
+  claim if result is not none { text.rest.size < old text.rest.size }
+  claim text.follows(old text)
+  claim if result is some(found) {
+    fidelity.is_faithful_prose(text.passed(old text), [:word(found)])
+  }
+
+  is_lower = text.is_at(unicode.is_lower)
+  word = try text.word()
+  spec at_hyphen = text
+  is_label = match word {
+    "serial" => text.skip("-") and is_at_noun(text)
+    "id" => context.previous is :word("serial")
+    "is" | "are" => is_lower and context.expects_serial()
+    else => false
+  }
+
+  proof fidelity.read_on_in_prose(old text, [:word(word)], at_hyphen, [], text)
+  if is_label and not is_joined_to_more(text) { word } else { none }
+}
+
+fn is_at_noun(text: Scanner) -> Bool {
+  var ahead = copy text
+  read_noun(edit ahead) is not none
+}
+
+// The SN of "SN-15" is a part of the serial number.
+fn is_joined_to_more(text: Scanner) -> Bool {
+  text.is_at(c => c.is_digit() or c is '-' | '/' | '_')
+}
