@@ -142,3 +142,7 @@ test "a label still leads to its serial numbers if it's plural or has a hyphen" 
     == "serial numbers, one, five, and, five, zero"
   expect serials_in("{each("Serial-No.", "Serial ID no.")} 1550") == ["1550"]
 }
+
+test "the \"no\" of \"no longer\" isn't short for \"number\"" {
+  expect heard("That serial no longer has a warranty") == "that serial no longer has a warranty"
+}
