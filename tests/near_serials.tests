@@ -205,3 +205,14 @@ test "however a label is put together, just its serial numbers are spelled" (
     }
   }
 }
+
+test "a phrase that begins with \"no\" is heard whole after a label" (conventions: Conventions) {
+  for label in ["serial", "serial ID", "serial number", "serials", "S/N"] {
+    for word in "longer later earlier sooner more less further matter one doubt".words() {
+      phrase = "no {word}"
+      wanted = spoken(label, conventions) + spoken(phrase, conventions)
+      expect spoken("{label} {phrase}", conventions) == wanted
+      expect spoken("{label} {phrase}".upper_ascii(), conventions) == wanted
+    }
+  }
+}
