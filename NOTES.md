@@ -51,6 +51,7 @@ Digits are given the first reading below that fits.
   in the clause leads to one too. A space in it is a pause, and a plural label, such as "serial numbers", "serials",
   "S/Ns" or "serial number(s)", begins a list.
   Each serial in a list may have a # or the word "number" before it.
+  The "no" of "serial no longer", "no later" and the like isn't part of a label.
   Words in lower case with only symbols such as * between them are prose, if 64 bytes pass with no digit.
 - **"Left" and "right"** don't end such a list, in any case, before or after a serial, and with or without
   brackets or a colon. They're spoken where they stand, and the rest is read as it would be without

@@ -52,11 +52,19 @@ fn read_noun(edit text: Scanner) -> Text? {
   }
 
   (stem, noun) = try read_inflected(edit text, ["number", "no", "nr", "num"])
-  if is_joined_to_more(text) { return none }
+  if is_joined_to_more(text) or (stem == "no" and is_at_negated_word(text)) { return none }
   spec at_dot = text
   if stem != "number" { _ = text.skip(".") }
   proof fidelity.read_on_in_prose(old text, [:word(noun)], at_dot, [], text)
   noun
+}
+
+// "That serial no longer has a warranty" mustn't lose its "no".
+fn is_at_negated_word(text: Scanner) -> Bool {
+  text.next_word() is some(
+    "longer" | "later" | "earlier" | "sooner" | "more" | "less" | "further" | "matter" | "one"
+      | "doubt"
+  )
 }
 
 // Reads one of the stems or its plural. Returns that stem, and "number" or "numbers".

@@ -37,8 +37,8 @@ fn may_be_word(letters: Str) -> Bool {
 // Those that may follow a label or a serial number. One that's missing here is spelled.
 const short_words = """
   A I AM AN AS AT BE BY DO DR IF IN IS IT MR MS MY NO OF OK ON OR SO TO UP US WE
-  AID ALL AND ANY ARE BOX BUT CAN DID DUE EXT FAX FEE FOR GOT HAD HAS ITS MRS NEW NOT NOW OUR OUT PAY
-  PER QTY REF SEE TAG TEL THE TOO USE VIA WAS YET YOU
+  AID ALL AND ANY ARE BOX BUT CAN DID DUE EXT FAX FEE FOR GOT HAD HAS ITS MRS NEW NOT NOW ONE OUR OUT
+  PAY PER QTY REF SEE TAG TEL THE TOO USE VIA WAS YET YOU
   JAN FEB MAR APR MAY JUN JUL AUG SEP OCT NOV DEC EUR GBP USD
   """
 
