@@ -146,3 +146,18 @@ test "a label still leads to its serial numbers if it's plural or has a hyphen" 
 test "the \"no\" of \"no longer\" isn't short for \"number\"" {
   expect heard("That serial no longer has a warranty") == "that serial no longer has a warranty"
 }
+
+test "a label leads to its serial number across the rest of its clause" {
+  expect serials_in("The serial numbers of your left and right aids are 15 and 50") == ["15", "50"]
+  expect serials_in("Your serial number, printed on the case, is 2027-01-15") == ["2027-01-15"]
+  expect serials_in("Your new serial number will be ZN 1550") == ["ZN", "1550"]
+}
+
+test "a label doesn't lead into another clause" {
+  opening = each(
+    "Your serial is valid and the warranty ends",
+    "The warranty for this serial is valid, ends",
+    "Your serial is valid, so the date is",
+  )
+  expect serials_in("{opening} 3/4/2027") == []
+}
