@@ -216,3 +216,31 @@ test "a phrase that begins with \"no\" is heard whole after a label" (convention
     }
   }
 }
+
+const remarks: List<Text> = [
+  "",
+  " of your aid",
+  " of your left and right aids",
+  " on the right or left aid",
+  " (on the case)",
+  ", printed on the case,",
+  ", which is on the case,",
+  " - see the box -",
+]
+
+const verbs: List<Text> = [
+  "is", "was", "is now", "is still", "will be", "should be", "reads", "begins with", "starts with",
+]
+
+test "a serial is spelled whatever describes its label, and whichever verb leads to it" (
+  shape_pick: u8,
+  seed: u64,
+  conventions: Conventions,
+) {
+  serial = filled(pick(serial_shapes, shape_pick), seed)
+  for remark in remarks {
+    for verb in verbs {
+      expect serials_in("The serial number{remark} {verb} {serial}.", conventions) == serial
+    }
+  }
+}
