@@ -47,8 +47,9 @@ Digits are given the first reading below that fits.
 
 - **After a label** (serial, serial no., Serial-No., S/N, S/No., SN), anything with a digit is a serial number, even if it
   looks like a date. So are capitals. But if the message is written in them, or has the word "SERIAL", common
-  short words aren't, nor are four or more letters with a vowel. An "is" or a colon later
-  in the clause leads to one too. A space in it is a pause, and a plural label, such as "serial numbers", "serials",
+  short words aren't, nor are four or more letters with a vowel. An "is", a "will be" or a colon later
+  in the clause leads to one too, even past "left and right" or a remark between commas.
+  A space in it is a pause, and a plural label, such as "serial numbers", "serials",
   "S/Ns" or "serial number(s)", begins a list.
   Each serial in a list may have a # or the word "number" before it.
   The "no" of "serial no longer", "no later" and the like isn't part of a label.

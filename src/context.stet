@@ -11,6 +11,8 @@ pub type Cue =
   | next
   // "The serial number of your aid _". An "is" or a colon would bring it back to `next`.
   | awaited
+  // "The serial number, printed on the case, _". Only a verb straight away would bring it back.
+  | interrupted
   // "Serial number 0012 _", which may go on with another group.
   | just_given
   // It's somewhere earlier in the sentence.
@@ -60,6 +62,7 @@ pub fn Context.hear(edit self, item: Item) {
     listed.serials += 1
   }
 
+  is_after_side = @previous is :word("left" | "right")
   @previous = item
   if item is :word(
     "call" | "phone" | "telephone" | "tel" | "dial" | "ring" | "text" | "fax" | "mobile"
@@ -80,6 +83,12 @@ pub fn Context.hear(edit self, item: Item) {
     :just_given
   } else if is_hash_in_list {
     @serial
+  } else if @serial is :awaited and item is :pause(:clause) {
+    :interrupted
+  } else if @serial is :awaited and is_after_side and item is :word("and" | "or") {
+    :awaited  // "The serial numbers of your left and right aids".
+  } else if @serial is :interrupted {
+    resume(item)
   } else {
     fade(@serial, role(item), @is_list)
   }
@@ -154,11 +163,21 @@ type Role = filler | verb | divider | other
 
 fn role(item: Item) -> Role {
   match item {
-    :word("number" | "numbers" | "id" | "in" | "with") | :pause(:group) => :filler
-    :word("is" | "are" | "was" | "were" | "reads" | "ends" | "ending" | "starts" | "starting")
+    :word("number" | "numbers" | "id" | "in" | "with" | "now" | "still") | :pause(:group) => :filler
+    :word("is" | "are" | "was" | "were" | "be" | "reads")
+      | :word("begins" | "starts" | "starting" | "ends" | "ending")
       | :pause(:colon) => :verb
     :word("and" | "or" | "but") | :pause(_) => :divider
     else => :other
+  }
+}
+
+// Not every verb will do, because of "the warranty for this serial is valid, ending 3/4/2027".
+fn resume(item: Item) -> Cue {
+  match item {
+    :word("is" | "are" | "was" | "were" | "reads" | "begins" | "starts") => :next
+    :word("will" | "should") => :awaited
+    else => :mentioned
   }
 }
 
