@@ -161,3 +161,14 @@ test "a label doesn't lead into another clause" {
   )
   expect serials_in("{opening} 3/4/2027") == []
 }
+
+test "brackets or other marks round each serial number don't end their list" {
+  list = each("(15) and (2027-01-15)", "**15** and **2027-01-15**", "\n* 15\n* 2027-01-15")
+  expect serials_in("Serial numbers {list}") == ["15", "2027-01-15"]
+  expect serials_in("Serial number = 15") == ["15"]
+}
+
+test "a bracket that isn't round a serial number still ends their list" {
+  expect serials_in("Serial numbers 15 and 50 (3/4/2027)") == ["15", "50"]
+  expect serials_in("Your aids (serial numbers 15 and 50), 3/4/2027") == ["15", "50"]
+}
