@@ -244,3 +244,24 @@ test "a serial is spelled whatever describes its label, and whichever verb leads
     }
   }
 }
+
+const wrappings: List<Text> = [
+  "_", "(_)", "[_]", "\"_\"", "*_*", "**_**", "`_`", "<_>", "«_»", "* _",
+]
+
+test "every serial in a list is spelled, whatever marks are round it" (
+  label_pick: u8,
+  aids: List<Aid>,
+  conventions: Conventions,
+) {
+  var text = pick(list_labels, label_pick), wanted = List<Text>()
+  for at, aid in aids {
+    serial = filled(pick(serial_shapes, aid.shape), aid.seed)
+    if at > 0 { text.add(pick(dividers + [Text("\n")], aid.divider)) }
+    wrapped = pick(wrappings, aid.marking).replace("_", serial)
+    text.add(pick(["_", "left _", "_ (right)"], aid.side).replace("_", wrapped))
+    wanted.push(serial)
+  }
+
+  expect serials_in("{text} ship on 1/1/2027.", conventions) == wanted.join(" ")
+}
