@@ -22,7 +22,7 @@ SPEC.md leaves these open. Each has the answer that the library gives today.
 - **Is "left" a side in "serial numbers 0017 and 0018 left 3/4/2027"?** Yes, so the date is spelled as
   one more serial. "Left on 3/4/2027" has a date.
 - **Is the 50 of "serial number 12 (50)" or "12 - 50" a further group?** No. It can't be told from a remark
-  after the serial, so it's said as "fifty". Brackets round each serial end a list in the same way.
+  after the serial, so it's said as "fifty".
 - **Is a symbol at either end of a serial, as in "serial -12-", a part of it?** No, it's the sentence's.
 - **Whose is the currency in "12 EUR 3"?** It goes with the number that it touches. With a space on each
   side it's the second's, unless that has no cents and the first looks like a price: it has cents, the same
@@ -47,11 +47,11 @@ Digits are given the first reading below that fits.
 
 - **After a label** (serial, serial no., Serial-No., S/N, S/No., SN), anything with a digit is a serial number, even if it
   looks like a date. So are capitals. But if the message is written in them, or has the word "SERIAL", common
-  short words aren't, nor are four or more letters with a vowel. An "is", a "will be" or a colon later
+  short words aren't, nor are four or more letters with a vowel. An "is", a "will be", an = or a colon later
   in the clause leads to one too, even past "left and right" or a remark between commas.
   A space in it is a pause, and a plural label, such as "serial numbers", "serials",
   "S/Ns" or "serial number(s)", begins a list.
-  Each serial in a list may have a # or the word "number" before it.
+  Each serial in a list may have a # or the word "number" before it, and brackets, stars or backticks round it.
   The "no" of "serial no longer", "no later" and the like isn't part of a label.
   Words in lower case with only symbols such as * between them are prose, if 64 bytes pass with no digit.
 - **"Left" and "right"** don't end such a list, in any case, before or after a serial, and with or without

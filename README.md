@@ -50,8 +50,8 @@ for reading a message.
   label, straight after a serial, or next in a list of them.
 - **Begin a list with "serial numbers",** and put commas or "and" between them. Each may be marked
   "left" or "right", as in "Serial numbers ZN 15 (left) and ZN 50 (right)". Other words between
-  serials may end the list, as "(left aid)" does, and so may brackets round a serial. The next one may
-  then be read as a date or a word, so give it a label of its own.
+  serials may end the list, as "(left aid)" does. The next one may then be read as a date or a word,
+  so give it a label of its own.
 - **Join a currency's sign to its amount,** and group thousands with commas. In "it was 50 EUR 3 days
   ago", the euros are taken for the 3's, and "$1 250.00" is heard as one dollar and a quantity.
 

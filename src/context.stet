@@ -19,7 +19,12 @@ pub type Cue =
   | mentioned
 
 // How many serial numbers a list has had so far, and how many times "left" or "right".
-type Listed { serials: Size = 0, sides: Size = 0 }
+type Listed {
+  serials: Size = 0,
+  sides: Size = 0,
+  // A bracket here would be round a serial. After one that had none before it, it begins a remark.
+  takes_marks: Bool = true,
+}
 
 pub type Context {
   pub readonly conventions: Conventions,
@@ -53,17 +58,6 @@ pub fn Context.hear(edit self, item: Item) {
     return
   }
 
-  if item is :word("serial") and not @expects_serial() { @listed = none }
-  if item is :word("serials") or (item is :word("numbers") and @serial is :next) {
-    @listed = Listed {}
-  }
-
-  if item is :serial(_) and @previous is not :serial(_) and edit @listed is some(listed) {
-    listed.serials += 1
-  }
-
-  is_after_side = @previous is :word("left" | "right")
-  @previous = item
   if item is :word(
     "call" | "phone" | "telephone" | "tel" | "dial" | "ring" | "text" | "fax" | "mobile"
   ) {
@@ -73,32 +67,54 @@ pub fn Context.hear(edit self, item: Item) {
 
   if item is :word("serial" | "serials") { @is_phoning_since_serial = false }
   if is_money_word(item) { @is_about_money = true }
-  if item is :word("numbers" | "serials") { @is_list = true }
 
-  // A # is heard as "number", and each serial of a list may have one.
-  is_hash_in_list = item is :word("number") and @listed is not none and @expects_serial()
-  @serial = if item is :word("serial" | "serials") {
-    :next
-  } else if item is :serial(_) and @serial is :next | :just_given {
-    :just_given
-  } else if is_hash_in_list {
-    @serial
-  } else if @serial is :awaited and item is :pause(:clause) {
-    :interrupted
-  } else if @serial is :awaited and is_after_side and item is :word("and" | "or") {
-    :awaited  // "The serial numbers of your left and right aids".
-  } else if @serial is :interrupted {
-    resume(item)
-  } else {
-    fade(@serial, role(item), @is_list)
+  @follow_list(item)
+  if not @is_list_mark(item) {
+    @serial = @cue_after(item)
+    @is_among_serials = match item {
+      :word("serial" | "serials") => true
+      :serial(_) if @expects_serial() => true
+      :serial(_) | :number(_) | :date(_) | :pause(:group) | :word("plus") => @is_among_serials
+      else => @is_among_serials and (@serial is :next or (@is_list and role(item) is :divider))
+    }
   }
 
-  @is_among_serials = match item {
-    :word("serial" | "serials") => true
-    :serial(_) if @expects_serial() => true
-    :serial(_) | :number(_) | :date(_) | :pause(:group) | :word("plus") => @is_among_serials
-    _ if is_hash_in_list => @is_among_serials
-    else => @is_among_serials and (@serial is :next or (@is_list and role(item) is :divider))
+  @previous = item
+}
+
+fn Context.follow_list(edit self, item: Item) {
+  if item is :word("numbers" | "serials") { @is_list = true }
+  if item is :word("serial") and not @expects_serial() { @listed = none }
+  if item is :word("serials") or (item is :word("numbers") and @serial is :next) {
+    @listed = Listed {}
+  }
+
+  edit listed = @listed else return
+  if role(item) is :divider { listed.takes_marks = true }
+  if item is :serial(_) and @previous is not :serial(_) {
+    listed.serials += 1
+    listed.takes_marks = is_enclosing_mark(@previous)
+  }
+}
+
+// Returns whether an item only marks a serial of a list, and so leaves the cue as it was.
+fn Context.is_list_mark(self, item: Item) -> Bool {
+  listed = @listed else return false
+
+  // A # is heard as "number".
+  @expects_serial()
+    and (item is :word("number") or (listed.takes_marks and is_enclosing_mark(item)))
+}
+
+fn Context.cue_after(self, item: Item) -> Cue {
+  match (@serial, item) {
+    (_, :word("serial" | "serials")) => :next
+    (:next | :just_given, :serial(_)) => :just_given
+    (:awaited, :pause(:clause)) => :interrupted
+    // "The serial numbers of your left and right aids".
+    (:awaited, :word("and" | "or")) if @previous is :word("left" | "right") => :awaited
+    (:interrupted, _) => resume(item)
+    else => fade(@serial, role(item), @is_list)
   }
 }
 
@@ -163,13 +179,18 @@ type Role = filler | verb | divider | other
 
 fn role(item: Item) -> Role {
   match item {
-    :word("number" | "numbers" | "id" | "in" | "with" | "now" | "still") | :pause(:group) => :filler
-    :word("is" | "are" | "was" | "were" | "be" | "reads")
+    :word("number" | "numbers" | "id" | "in" | "with" | "now" | "still") => :filler
+    _ if is_enclosing_mark(item) => :filler
+    :word("is" | "are" | "was" | "were" | "be" | "reads" | "=")
       | :word("begins" | "starts" | "starting" | "ends" | "ending")
       | :pause(:colon) => :verb
     :word("and" | "or" | "but") | :pause(_) => :divider
     else => :other
   }
+}
+
+fn is_enclosing_mark(item: Item) -> Bool {
+  item is :pause(:group) | :word("*" | "`" | "<" | ">" | "«" | "»")
 }
 
 // Not every verb will do, because of "the warranty for this serial is valid, ending 3/4/2027".

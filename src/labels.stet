@@ -14,7 +14,9 @@ pub fn read_label(edit text: Scanner, context: Context) -> List<Item>? {
   claim if result is some(words) { fidelity.is_faithful_prose(text.passed(old text), words) }
 
   // Once a label is complete, letters such as SN, NO or IS are the start of the number itself.
-  may_begin = not context.expects_serial() or context.previous is :pause(:group)
+  // But "serial number (SN):" only gives the label again.
+  is_given_again = context.previous is :pause(:group) and not text.rest.starts_with("SN ")
+  may_begin = not context.expects_serial() or is_given_again
   if may_begin and text.attempt(read_short_label) is some(words) { return words }
   if context.is_in_label() and text.attempt(read_noun) is some(noun) { return [:word(noun)] }
   [:word(try read_other_word(edit text, context))]
