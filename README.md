@@ -80,7 +80,7 @@ and chooses clips for the script. These hold for every message, from the tidied 
 
 **Playing**
 - In both versions, the clips say every word of the script, in order, and nothing else. If they
-  can't, the call fails with a list of words, none of which has a clip of its own.
+  can't, the call fails with a list of the script's words, none of which has a clip of its own.
 - Every clip that's returned is in your list.
 - In the repeat, at least a fifth of a second of silence follows each clip.
 - Every call of `prepare` comes to an end. No index or sum in the library's own code can go out of range,

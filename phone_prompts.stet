@@ -53,6 +53,14 @@ export fn prepare(message: Str, clips: [Text], conventions: Conventions) -> Prom
     not missing.is_empty() and every word in missing { catalog.is_fair(:unrecorded(word), phrases) }
   }
 
+  // And only for words that it needs.
+  claim if fails Unrecorded { words: missing } {
+    every word in missing {
+      script.words_said(script_of(message, conventions), :first).has(word)
+        or script.words_said(script_of(message, conventions), :repeat).has(word)
+    }
+  }
+
   // No message holds the line forever.
   claim terminates
 
@@ -62,6 +70,8 @@ export fn prepare(message: Str, clips: [Text], conventions: Conventions) -> Prom
   repeat = recorded.arrange(script.beats(lines, :repeat))
 
   words = unrecorded_words(first + repeat)
+  proof unrecorded_are_beats(first, phrases)
+  proof unrecorded_are_beats(repeat, phrases)
   if not words.is_empty() { fail Unrecorded { words } }
   proof clips_say_the_beats(first, phrases)
   proof clips_say_the_beats(repeat, phrases)
@@ -98,6 +108,16 @@ proof fn clips_say_the_beats(pieces: [Piece], phrases: [List<Beat>]) {
     == script.words_heard(pieces.flat_map(piece => catalog.piece_beats(piece, phrases)))
 
   if not pieces.is_empty() { clips_say_the_beats(pieces[..pieces.size - 1], phrases) }
+}
+
+proof fn unrecorded_are_beats(pieces: [Piece], phrases: [List<Beat>]) {
+  claim every piece in pieces {
+    if piece is :unrecorded(word) {
+      script.words_heard(pieces.flat_map(other => catalog.piece_beats(other, phrases))).has(word)
+    }
+  }
+
+  if not pieces.is_empty() { unrecorded_are_beats(pieces[..pieces.size - 1], phrases) }
 }
 
 fn unrecorded_words(pieces: [Piece]) -> List<Text> {
