@@ -50,3 +50,10 @@ done
 
 # A pound sign in Latin-1 ends the call, and the caller lives to report it.
 check '\0243' 2 "can't prepare the message: Where at the boundary: the host's value isn't of its type"
+
+# Output that couldn't be written isn't a success.
+for argument in --vocabulary dist/clips.txt; do
+  status=0
+  echo 15 | dist/say "$argument" > /dev/full 2> /dev/null || status=$?
+  [ "$status" = 2 ] || { echo "FAILED: say $argument exited with $status on a full disk"; exit 1; }
+done
