@@ -86,9 +86,14 @@ static void print_vocabulary(void) {
   phone_prompts_drop_TextList(&words);
 }
 
+static void finish_output(void) {
+  if (fflush(stdout) || ferror(stdout)) give_up("output");
+}
+
 int main(int argc, char **argv) {
   if (argc == 2 && !strcmp(argv[1], "--vocabulary")) {
     print_vocabulary();
+    finish_output();
     return 0;
   }
 
@@ -121,5 +126,6 @@ int main(int argc, char **argv) {
   free((void *)clips.data);
   free(message);
   free(list);
+  finish_output();
   return status;
 }
