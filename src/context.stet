@@ -22,8 +22,9 @@ pub type Cue =
 type Listed {
   serials: Size = 0,
   sides: Size = 0,
-  // A bracket here would be round a serial. After one that had none before it, it begins a remark.
-  takes_marks: Bool = true,
+  // What stood before the last serial, until a divider comes. Only its twin can close the serial,
+  // and any other mark begins a remark.
+  opening: Item? = none,
 }
 
 pub type Context {
@@ -90,26 +91,30 @@ fn Context.follow_list(edit self, item: Item) {
   }
 
   edit listed = @listed else return
-  if role(item) is :divider { listed.takes_marks = true }
+  if role(item) is :divider { listed.opening = none }
   if item is :serial(_) and @previous is not :serial(_) {
     listed.serials += 1
-    listed.takes_marks = is_enclosing_mark(@previous)
+    listed.opening = @previous
   }
 }
 
 // Returns whether an item only marks a serial of a list, and so leaves the cue as it was.
 fn Context.is_list_mark(self, item: Item) -> Bool {
   listed = @listed else return false
+  fits = match listed.opening {
+    none => true
+    some(opening) => item == closing_mark(opening) and (item is :word(_) or @previous is :serial(_))
+  }
 
   // A # is heard as "number".
-  @expects_serial()
-    and (item is :word("number") or (listed.takes_marks and is_enclosing_mark(item)))
+  @expects_serial() and (item is :word("number") or (fits and is_enclosing_mark(item)))
 }
 
 fn Context.cue_after(self, item: Item) -> Cue {
   match (@serial, item) {
     (_, :word("serial" | "serials")) => :next
     (:next | :just_given, :serial(_)) => :just_given
+    (:next, :word("now" | "still")) if role(@previous) is :verb => :next
     (:awaited, :pause(:clause)) => :interrupted
     // "The serial numbers of your left and right aids".
     (:awaited, :word("and" | "or")) if @previous is :word("left" | "right") => :awaited
@@ -179,7 +184,7 @@ type Role = filler | verb | divider | other
 
 fn role(item: Item) -> Role {
   match item {
-    :word("number" | "numbers" | "id" | "in" | "with" | "now" | "still") => :filler
+    :word("number" | "numbers" | "id" | "in" | "with") => :filler
     _ if is_enclosing_mark(item) => :filler
     :word("is" | "are" | "was" | "were" | "be" | "reads" | "=")
       | :word("begins" | "starts" | "starting" | "ends" | "ending")
@@ -191,6 +196,14 @@ fn role(item: Item) -> Role {
 
 fn is_enclosing_mark(item: Item) -> Bool {
   item is :pause(:group) | :word("*" | "`" | "<" | ">" | "«" | "»")
+}
+
+fn closing_mark(opening: Item) -> Item {
+  match opening {
+    :word("<") => :word(">")
+    :word("«") => :word("»")
+    else => opening
+  }
 }
 
 // Not every verb will do, because of "the warranty for this serial is valid, ending 3/4/2027".

@@ -169,6 +169,7 @@ test "brackets or other marks round each serial number don't end their list" {
 }
 
 test "a bracket that isn't round a serial number still ends their list" {
-  expect serials_in("Serial numbers 15 and 50 (3/4/2027)") == ["15", "50"]
+  expect serials_in("Serial numbers 15 and {each("50", "(50)", "**50**", "* 50")} (3/4/2027)")
+    == ["15", "50"]
   expect serials_in("Your aids (serial numbers 15 and 50), 3/4/2027") == ["15", "50"]
 }

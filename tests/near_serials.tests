@@ -42,7 +42,7 @@ test "a marked phone number is read the same whether or not a serial was mention
   for shape in phone_shapes {
     is_marked = shape.has('+') or shape.has('(')
     leads: List<Text> = if is_marked {
-      [" at ", " via ", " today, ", " today, or try: "]
+      [" at ", " via ", " today, ", " today, or try: ", " now "]
     } else {
       [" at ", " on ", " today ON "]
     }
