@@ -20,8 +20,7 @@ pub fn read_price(edit text: Scanner, context: Context) -> Price? {
   before = text.attempt(read_sign_or_code)
   is_spaced = before is not none and text.skip(" ")
   spec from = text
-  may_have_spaces = before is not none or context.expects_price()
-  joint: Joint = if may_have_spaces and is_at_spaced_amount(text) { :space } else { :comma }
+  joint: Joint = if is_at_spaced_amount(text, before, context) { :space } else { :comma }
   (whole, cents) = try read_amount(edit text, joint)
   spec to = text
   if text.next_word() is some("thousand" | "million" | "billion") { return none }
@@ -49,9 +48,25 @@ pub fn read_price(edit text: Scanner, context: Context) -> Price? {
 }
 
 // Its cents show that "$1 250.00" is one amount, which "$5 312 batteries" isn't.
-fn is_at_spaced_amount(text: Scanner) -> Bool {
+fn is_at_spaced_amount(text: Scanner, before: Currency?, context: Context) -> Bool {
+  if before is none and not context.expects_price() { return false }
   var ahead = copy text
-  read_amount(edit ahead, :space) is not none and not units.is_at_unit(ahead)
+  if read_amount(edit ahead, :space) is none or units.is_at_unit(ahead) { return false }
+  if before is not none or ahead.since(text.rest).has(',') { return true }
+
+  // In "pay 2 150.00 EUR bills", the 2 counts the bills.
+  _ = ahead.attempt(read_currency_after)
+  not may_have_other_unit(ahead)
+}
+
+// Returns whether this is a price although it stands where a serial number could. Straight after a
+// label it needs cents, since the EUR of "serial 1550 EUR" may be a further group.
+pub fn is_at_sure_price(text: Scanner, context: Context) -> Bool {
+  var ahead = copy text
+  (_, cents) = read_amount(edit ahead, :comma) else return false
+  ahead.peek() == ' '
+    and is_at_currency(ahead)
+    and (cents is not none or not context.is_among_serials)
 }
 
 // The cents are none if they weren't written. They may follow a comma, as in €12,50.

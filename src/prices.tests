@@ -45,6 +45,7 @@ test "a price with a space between its thousands is one price" {
 test "a space parts two numbers that needn't be one price" {
   expect heard("$5 312 batteries") == "five dollars three hundred twelve batteries"
   expect heard("$5 100.00%") == "five dollars one hundred point zero zero percent"
+  expect heard("Pay 2 150.00 EUR bills") == "pay two, one hundred fifty euros bills"
   expect heard("Item 1 250,00 €") == "item one, two hundred fifty euros"
 }
 
@@ -77,6 +78,13 @@ test "a minus sign is spoken, and a dash between clauses isn't" {
 
 test "a credit keeps its minus where a serial number could have stood" {
   expect heard("The balance for this serial number is -$50").ends_with("is minus fifty dollars")
+}
+
+test "a price with its currency last isn't spelled as a serial number" {
+  opening = "The fee for this serial number"
+  expect heard("{opening} will be 50 dollars").ends_with("be fifty dollars")
+  expect heard("{opening} is 49.10 EUR").ends_with("is forty nine euros and ten cents")
+  expect heard("Serial 50 EUR") == "serial, five, zero, letter_e, letter_u, letter_r"
 }
 
 test "the repeat gives the dollars and the cents digit by digit" {

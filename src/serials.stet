@@ -3,6 +3,7 @@
 import unicode
 import ./context { Context }
 import ./fidelity
+import ./prices
 import ./scanner { Scanner, is_alphanumeric }
 import ./sides
 
@@ -14,7 +15,7 @@ pub fn read_announced(edit text: Scanner, context: Context) -> Text? {
     fidelity.is_faithful_prose(text.passed(old text), [:serial(found)])
   }
 
-  if not context.expects_serial() { return none }
+  if not context.expects_serial() or prices.is_at_sure_price(text, context) { return none }
   var serial = try read_joined(edit text)
   is_capitals = not serial.char_list().any(unicode.is_lower) and not is_at_apostrophe(text)
   var is_serial =
