@@ -29,7 +29,22 @@ SPEC.md leaves these open. Each has the answer that the library gives today.
   currency joined to its front, or a word such as "refunded" leading to it. "EUR 5 EUR 6" is two prices.
   It doesn't go to a date, a time or a count, as in "50 EUR 3 days ago".
 - **Is "€1 250" one price?** No, since it can't be told from "€5 312 batteries". A space only groups thousands
-  in a price that has cents, and a currency or a word such as "costs" before it, as in "$1 250.00".
+  in a price that has cents, and a currency or a word such as "costs" before it, as in "$1 250.00". Even
+  then, "pay 2 150.00 EUR bills" is two bills.
+- **What do the maker's serial numbers look like?** The library assumes nothing, and a format would settle
+  most of these. Letters set apart from the digits are a word if they have no label ("your aid ZN 1550") or
+  are in lower case, and 1550 is then a quantity. "Ser. No.", "S.N." and "Model/SN" aren't labels, and a full
+  stop ends a list, as in "1. 1550".
+- **Does "serial 0012.Thank you" lack a space?** It can't be told from a serial with a dot in it, so THANK
+  is spelled with it. So is the 's of "serial 0012's battery".
+- **Is there a date in "the warranty for this serial number ends 3/4/2027"?** It stands where a serial would,
+  so by rule 1 it's spelled, as it is after "is" or "will be". "Ends on 3/4/2027" has a date.
+- **Where does "555 0199 15 aids" end?** Spaces join groups until there are ten digits, and later ones of three
+  or more digits, so the 15 is dialed. Past ten, a shorter group is left out if a word follows, unless it's
+  one of a run of pairs. A line break, two spaces or a spaced dash always ends a phone number.
+- **Is the hyphen of a line that begins "-2 domes" a bullet?** No, it's "minus", so that no credit loses its sign.
+- **Is "on 24/7" a date, and is "weighs 2.50 pounds" a price?** The first is, where the day comes first, and
+  the second always is.
 
 ## Rules that must always hold
 1. I hear every character of my serial number once and in order, with its leading zeros.
@@ -45,15 +60,18 @@ SPEC.md leaves these open. Each has the answer that the library gives today.
 ## Other rules
 Digits are given the first reading below that fits.
 
-- **After a label** (serial, serial no., Serial-No., S/N, S/No., SN), anything with a digit is a serial number, even if it
-  looks like a date. So are capitals. But if the message is written in them, or has the word "SERIAL", common
-  short words aren't, nor are four or more letters with a vowel. An "is", a "will be", an = or a colon later
-  in the clause leads to one too, even past "left and right" or a remark between commas.
-  A space in it is a pause, and a plural label, such as "serial numbers", "serials",
-  "S/Ns" or "serial number(s)", begins a list.
-  Each serial in a list may have a # or the word "number" before it, and brackets, stars or backticks round it.
-  The "no" of "serial no longer", "no later" and the like isn't part of a label.
-  Words in lower case with only symbols such as * between them are prose, if 64 bytes pass with no digit.
+- **After a label** (serial, serial no., Serial-No., S/N, S/No., SN), anything with a digit is a serial
+  number, even if it looks like a date. A space in it is a pause.
+  - An "is", a "will be", an = or a colon later in the clause leads to one too, even past "left and right"
+    or a remark between commas.
+  - An amount with a space and a currency after it is still a price, if it has cents or other words have
+    come since the label.
+  - Capitals are a serial number too. But if the message is written in them, or has the word "SERIAL",
+    common short words aren't, nor are four or more letters with a vowel.
+  - A plural label, such as "serial numbers", "serials", "S/Ns" or "serial number(s)", begins a list. Each
+    serial in it may have a # or the word "number" before it, and brackets, stars or backticks round it.
+  - The "no" of "serial no longer", "no later" and the like isn't part of a label.
+  - Words in lower case with only symbols such as * between them are prose, if 64 bytes pass with no digit.
 - **"Left" and "right"** don't end such a list, in any case, before or after a serial, and with or without
   brackets or a colon. They're spoken where they stand, and the rest is read as it would be without
   them. Joined to more, as in LEFT-12, they're part of a serial.

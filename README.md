@@ -52,8 +52,10 @@ for reading a message.
   "left" or "right", as in "Serial numbers ZN 15 (left) and ZN 50 (right)". Other words between
   serials may end the list, as "(left aid)" does. The next one may then be read as a date or a word,
   so give it a label of its own.
-- **Join a currency's sign to its amount,** and group thousands with commas. In "it was 50 EUR 3 days
-  ago", the euros are taken for the 3's, and "$1 250.00" is heard as one dollar and a quantity.
+- **Join a currency's sign to its amount,** and group thousands with commas. In "it was 50 EUR 3
+  times", the euros are taken for the 3's, and "$1 250" is heard as one dollar and a quantity.
+- **Leave a space after a serial's punctuation, and put "on" before a date that follows its label.**
+  Otherwise the next word, or the date, may be spelled.
 
 ## What's proved
 The library tidies a message's typography, reads it into items, turns those into a script of words,
@@ -66,10 +68,11 @@ and chooses clips for the script. These hold for every message, from the tidied 
   written out. Whatever is taken for a serial number is exactly the text that stands there.
 - Whatever is taken for a quantity, price, date, time or phone number is the one that's written there:
   its digits, any month or currency that's named, and a date's day and month in the caller's order.
-  It takes no other word with it. The only zeros that go are those that pad, as in 03/04 or $5.00.
+  It takes no other word with it. The only zeros that go are those that pad, as in 03/04 or $5.00, and
+  a comma in an amount only marks its thousands or its cents.
 
 **Saying**
-- Every word that was read is in the script.
+- Every word that was read is in the script, in order.
 - A serial number gets one word for each character, in order, and a phone number gets its plus and each
   of its digits. The digits and the letters A to Z get their own names. The repeat has those same
   words, with its explanations among them.
@@ -89,7 +92,9 @@ and chooses clips for the script. These hold for every message, from the tidied 
 ## What's only tested
 - That tidying the typography drops nothing visible, and how a clip's name is read.
 - Which reading is chosen: what some digits are taken for, where a serial number or a value ends, when a
-  hyphen or a dot outside one is spoken, and the currency of a price that names none.
+  hyphen or a dot outside one is spoken, and the currency of a price that names none. So a price's
+  minus is only tested, and so are an ordinal's ending and whether "no" is short for "number".
+- That a pause parts two numbers that stand side by side.
 - That mentioning a serial doesn't change a marked phone number, and that "left" and "right" don't
   end a list of serials, under each of the conventions.
 - The words for quantities, prices, dates and times, the names of symbols, and each letter's "as in".
