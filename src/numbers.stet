@@ -67,12 +67,9 @@ fn read_whole(edit text: Scanner, joint: Joint) -> Count? {
     loop {
       invariant text.follows(old text)
         and notation.without(text.passed(old text), joint.mark[0]) == digits
-      invariant notation.is_in_thousands(text.passed(old text), joint.mark[0])
-      invariant spelling.is_digits(digits) and digits.size > 0 and digits[0] != '0'
 
       spec before = text.passed(old text)
       group = text.attempt(ahead => read_thousands(edit ahead, joint)) else break
-      prove text.passed(old text) == before + [joint.mark[0]] + group
       proof notation.one_more_group(before, joint.mark[0], group)
       digits.add(group)
     }

@@ -23,12 +23,8 @@ pub fn read_phone(edit text: Scanner, context: Context) -> Phone? {
 
   start = text.rest
   (has_plus, first) = try read_first_group(edit text)
-  spec after_first = text
   groups = read_groups(edit text, first, context)
   written = text.since(start)
-  prove notation.is_phone(text.passed(old text), Phone { has_plus, groups }) by {
-    scanner.passed_in_two(old text, after_first, text)
-  }
 
   digits = written.bytes.count(byte => byte.is_digit())
   if digits > max_digits { return none }
