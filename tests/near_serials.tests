@@ -265,3 +265,30 @@ test "every serial in a list is spelled, whatever marks are round it" (
 
   expect serials_in("{text} ship on 1/1/2027.", conventions) == wanted.join(" ")
 }
+
+// The _ is a label, and the * is a serial.
+const labeled_sentences: List<Text> = [
+  "_ * is ready.",
+  "_: * and 50 ship on 3/4/2027.",
+  "Your aid (_ *) costs $50.",
+  "Model/_ *",
+  "We fixed it._ *, so call 555-010-0199.",
+  "The _ of your aid is *.",
+  "_ 0017. Also _ *",
+]
+
+test "\"Ser\" is read as \"serial\" is, whichever noun follows it" (
+  sentence_pick: u8,
+  shape_pick: u8,
+  seed: u64,
+  conventions: Conventions,
+) {
+  serial = filled(pick(serial_shapes, shape_pick), seed)
+  sentence = pick(labeled_sentences, sentence_pick).replace("*", serial)
+  for noun in ["No", "no.", "NO.", "Nos.", "number", "Numbers", "number(s)", "#"] {
+    wanted = message.read_items(sentence.replace("_", "Serial {noun}"), conventions)
+    for short in ["Ser ", "Ser. ", "Ser.", "SER. ", "SER "] {
+      expect message.read_items(sentence.replace("_", short + noun), conventions) == wanted
+    }
+  }
+}
