@@ -33,7 +33,7 @@ SPEC.md leaves these open. Each has the answer that the library gives today.
   then, "pay 2 150.00 EUR bills" is two bills.
 - **What do the maker's serial numbers look like?** The library assumes nothing, and a format would settle
   most of these. Letters set apart from the digits are a word if they have no label ("your aid ZN 1550") or
-  are in lower case, and 1550 is then a quantity. "Ser. No.", "S.N." and "Model/SN" aren't labels, and a full
+  are in lower case, and 1550 is then a quantity. "S.N." and "Model/SN" aren't labels, and a full
   stop ends a list, as in "1. 1550".
 - **Does "serial 0012.Thank you" lack a space?** It can't be told from a serial with a dot in it, so THANK
   is spelled with it. So is the 's of "serial 0012's battery".
@@ -70,6 +70,8 @@ Digits are given the first reading below that fits.
     common short words aren't, nor are four or more letters with a vowel.
   - A plural label, such as "serial numbers", "serials", "S/Ns" or "serial number(s)", begins a list. Each
     serial in it may have a # or the word "number" before it, and brackets, stars or backticks round it.
+  - "Ser" or "Ser.", in any case, is "serial" if "no", "nos", "number", "numbers" or # is next. Where a
+    serial is expected and it may be a part of that, as in "S/N SER#15" or "S/N 12 SER. No fee", it's spelled.
   - The "no" of "serial no longer", "no later" and the like isn't part of a label.
   - Words in lower case with only symbols such as * between them are prose, if 64 bytes pass with no digit.
 - **"Left" and "right"** don't end such a list, in any case, before or after a serial, and with or without

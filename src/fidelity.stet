@@ -79,6 +79,7 @@ pub spec fn is_short_for(piece: [u8], word: Str) -> Bool {
     "percent" => piece == "%"
     "plus" => piece == "+"
     "pounds" => piece == "£"
+    "serial" => lowered(piece) == "ser"
     "slash" => piece == "/"
     "underscore" => piece == "_"
     else => false

@@ -4,7 +4,8 @@ import unicode
 import ./context { Context }
 import ./fidelity
 import ./item { Item }
-import ./scanner { Scanner }
+import ./scanner { Scanner, is_alphanumeric }
+import ./serials
 
 // Reads a word that belongs to a label. Such a word may touch the number, as in "S/N:0012" or
 // "serial no.0012", and mustn't be spelled with it.
@@ -18,6 +19,7 @@ pub fn read_label(edit text: Scanner, context: Context) -> List<Item>? {
   is_given_again = context.previous is :pause(:group) and not text.rest.starts_with("SN ")
   may_begin = not context.expects_serial() or is_given_again
   if may_begin and text.attempt(read_short_label) is some(words) { return words }
+  if text.attempt(ahead => read_ser(edit ahead, context)) is some(words) { return words }
   if context.is_in_label() and text.attempt(read_noun) is some(noun) { return [:word(noun)] }
   [:word(try read_other_word(edit text, context))]
 }
@@ -44,6 +46,51 @@ fn read_with_slash(edit text: Scanner) -> (Text, Text)? {
 
   if text.word() != "s" or not text.skip("/") { return none }
   read_inflected(edit text, ["n", "no"])
+}
+
+// Reads the "Ser." of "Ser. No.", and leaves the noun to be read as it is after "serial".
+fn read_ser(edit text: Scanner, context: Context) -> List<Item>? {
+  claim if result is not none { text.rest.size < old text.rest.size }
+  claim text.follows(old text)
+  claim if result is some(found) { fidelity.is_faithful_prose(text.passed(old text), found) }
+
+  start = copy text
+  if not text.is_at(c => c is 's' | 'S') or text.word() != "ser" { return none }
+  spec at_dot = text
+  _ = text.skip(".")
+  if text.skip("-") and not is_at_noun(text) { return none }
+
+  var ahead = copy text
+  ahead.skip_blanks()
+  if not (ahead.skip("#") or ahead.skip_word(["no", "nos", "number", "numbers"])) { return none }
+  if is_part_of_serial(start, ahead, context) { return none }
+  proof fidelity.read_on_in_prose(old text, [:word("serial")], at_dot, [], text)
+  [:word("serial")]
+}
+
+pub fn is_at_ser(text: Scanner, context: Context) -> Bool {
+  var ahead = copy text
+  read_ser(edit ahead, context) is not none
+}
+
+// Where a serial number is expected, "SER#15" and "SER NO 15" may be one, and SER may be its last
+// group. But to spell the SER of "SER. NO. 15" would leave the 15 with no label.
+fn is_part_of_serial(label: Scanner, after: Scanner, context: Context) -> Bool {
+  var ahead = copy label
+  while serials.read_announced(edit ahead, context) is some(group) {
+    if serials.has_digit(group) or not leads_to_serial(after) { return true }
+    if not ahead.skip(" ") { break }
+  }
+
+  false
+}
+
+// Looks past the marks and the verb that may follow a label.
+fn leads_to_serial(text: Scanner) -> Bool {
+  var ahead = copy text
+  _ = ahead.run(c => not is_alphanumeric(c))
+  _ = ahead.skip_word(["is", "are"])
+  serials.is_at_likely_serial(ahead)
 }
 
 fn read_noun(edit text: Scanner) -> Text? {

@@ -7,3 +7,23 @@ test "\"Ser.\" is short for \"serial\"" {
   expect words("Ser. Nos. 0015 and 03-04-2027 are ready.")
     == "serial numbers zero zero one five and zero three dash zero four dash two zero two seven are ready"
 }
+
+test "\"Ser\" is a word of its own unless a label's noun is next" {
+  expect words("Ser. 15 {each("Ser nr", "Ser notes", "laser no")}").count("serial") == 0
+  expect words("Your aid SER-NO15").starts_with("your aid letter_s letter_e letter_r dash")
+}
+
+test "\"Ser. No.\" may have a hyphen or touch its serial number" {
+  expect words(each("Ser.-No. 15", "Ser-No 15", "ser.no.15", "Ser#15")) == "serial number one five"
+}
+
+test "SER is spelled where it may be a part of a serial number" {
+  serial = each("SER#15", "SER NO 15", "SER.NO.15", "12 SER NO ZN 15", "12 SER. No fee is due")
+  expect words("Serial number {serial}").contains("letter_s letter_e letter_r")
+}
+
+test "a second serial number may have a \"Ser. No.\" of its own" {
+  label = each("Ser. No.", "ser no", "SER. NO.", "SER NO.", "SER #")
+  expect words("{label} 15 {label} 50") == "serial number one five serial number five zero"
+  expect words("Serial number ({label}): 15") == "serial number serial number one five"
+}

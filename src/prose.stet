@@ -1,13 +1,15 @@
 // Reads the words and punctuation between a message's numbers.
 
 import unicode
-import ./context { is_weekday }
+import ./context { Context, is_weekday }
 import ./fidelity
 import ./item { Item }
+import ./labels
 import ./scanner { Scanner, is_alphanumeric }
 
-// Reads a word, or several that are joined up, as in "follow-up", "and/or" or "example.com".
-pub fn read_words(edit text: Scanner) -> List<Item>? {
+// Reads a word, or several that are joined up, as in "follow-up", "and/or" or "example.com". It
+// stops before a label, as in "Model/Ser. No.".
+pub fn read_words(edit text: Scanner, context: Context) -> List<Item>? {
   claim if result is not none { text.rest.size < old text.rest.size }
   claim text.follows(old text)
   claim if result is some(found) { fidelity.is_faithful_prose(text.passed(old text), found) }
@@ -40,6 +42,7 @@ pub fn read_words(edit text: Scanner) -> List<Item>? {
 
     proof fidelity.read_on_in_prose(old text, words, at_joint, items[words.size..], text)
     prove items == words + items[words.size..]
+    if labels.is_at_ser(text, context) { return items }
   }
 }
 

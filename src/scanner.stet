@@ -83,6 +83,9 @@ pub fn Scanner.skip_spaces(edit self) {
   _ = @run(c => c == ' ')
 }
 
+// Moves past spaces and line breaks.
+pub fn Scanner.skip_blanks(edit self) { _ = @run(c => c is ' ' | '\n') }
+
 // Reads a word such as "we've", in lower case.
 pub fn Scanner.word(edit self) -> Text? {
   claim if result is not none { @rest.size < old @rest.size }

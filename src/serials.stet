@@ -61,6 +61,24 @@ pub fn read_unannounced(edit text: Scanner) -> Text? {
   if has_digit(serial) or is_letter { serial } else { none }
 }
 
+// Returns whether a word with a digit is next, or a word in capitals and then one with a digit.
+pub fn is_at_likely_serial(text: Scanner) -> Bool {
+  var ahead = copy text
+  first = read_next_word(edit ahead)
+  is_capitals = not first.char_list().any(unicode.is_lower)
+  has_digit(first) or (is_capitals and has_digit(read_next_word(edit ahead)))
+}
+
+fn read_next_word(edit text: Scanner) -> Text {
+  text.skip_blanks()
+  var word = read_joined(edit text) else return ""
+  while word.size <= max_search_for_digit and not text.is_at(c => c is ',' | ';') {
+    word.add(text.attempt(read_symbols_and_more) else break)
+  }
+
+  word
+}
+
 // Reads letters and digits, with the dashes and such that join them, as in "HA-0012/B".
 fn read_joined(edit text: Scanner) -> Text? {
   claim if result is not none { text.rest.size < old text.rest.size }
@@ -92,7 +110,7 @@ fn read_symbols_and_more(edit text: Scanner) -> Text? {
   symbols + try read_joined(edit text)
 }
 
-fn has_digit(text: Str) -> Bool { text.bytes.any(byte => byte.is_digit()) }
+pub fn has_digit(text: Str) -> Bool { text.bytes.any(byte => byte.is_digit()) }
 
 // The I of "I'll" isn't a letter to be spelled.
 fn is_at_apostrophe(text: Scanner) -> Bool {

@@ -64,7 +64,7 @@ fn time_forms(time: Time) -> List<Text> {
 fn forms(item: Item) -> List<Text> {
   match item {
     :word("to" | "minus" | "dot" | "slash") if item is :word(word) => [word, ""]
-    :word("serial") => ["serial", "s"]
+    :word("serial") => ["serial", "ser", "s"]
     :word("number") => ["number", "n", "no", "nr", "num", "#"]
     :word("and") => ["and", "&"]
     :word("at") => ["at", "@"]
@@ -137,7 +137,7 @@ const cue_words: List<Text> = [
   "left", "RIGHT", "and", "call", "ext", "at", "on", "costs", "dollars", "pound", "EUR", "usd",
   "million", "the", "of", "March", "may", "May", "Sept", "dec", "st", "th", "am", "PM", "a.m",
   "days", "Monday", "fifty", "hundred", "Dr", "B", "a", "I'll", "not", "leftover", "decide", "them",
-  "european", "amplifier", "snug", "Müller", "✓",
+  "european", "amplifier", "snug", "Ser", "Ser. No", "Müller", "✓",
 ]
 
 // Returns ten messages of twelve parts, and each of their beginnings, the shortest first.
