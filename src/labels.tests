@@ -1,4 +1,4 @@
-import ./listening { heard }
+import ./listening { heard, repeated }
 
 fn words(text: Str) -> Text { heard(text).replace(",", "") }
 
@@ -26,4 +26,12 @@ test "a second serial number may have a \"Ser. No.\" of its own" {
   label = each("Ser. No.", "ser no", "SER. NO.", "SER NO.", "SER #")
   expect words("{label} 15 {label} 50") == "serial number one five serial number five zero"
   expect words("Serial number ({label}): 15") == "serial number serial number one five"
+}
+
+test "\"S.N.\" is a label before a serial number, and initials before a name" {
+  expect words("S.N. 1550") == "serial number one five five zero"
+  expect repeated("S.N. ZN 15 is ready.").replace(",", "")
+    == "serial number letter_z as in zulu letter_n as in november one five is ready"
+  expect words("Signed, S.N. Patel, 15 January 2027.")
+    == "signed letter_s letter_n patel the fifteenth of january twenty twenty seven"
 }
