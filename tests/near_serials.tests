@@ -292,3 +292,23 @@ test "\"Ser\" is read as \"serial\" is, whichever noun follows it" (
     }
   }
 }
+
+test "\"S.N.\" is read as \"S/N\" is, wherever a serial comes next" (
+  sentence_pick: u8,
+  shape_pick: u8,
+  seed: u64,
+  conventions: Conventions,
+) {
+  serial = filled(pick(serial_shapes + lettered_shapes, shape_pick), seed)
+  for gap in [" ", "  ", "\n", ":", ": ", " : ", " #", "# "] {
+    // Capitals alone may be a name.
+    if serial == "QX" and gap.is_blank() { continue }
+    sentence =
+      pick(["_ is ready.", "Your aid (_) ships 3/4/2027.", "Fixed._, 15 aids"], sentence_pick)
+    wanted = message.read_items(sentence.replace("_", "S/N{gap}{serial}"), conventions)
+    for label in ["S.N.", "S.N", "s.n."] {
+      expect message.read_items(sentence.replace("_", "{label}{gap}{serial}"), conventions)
+        == wanted
+    }
+  }
+}
