@@ -103,12 +103,20 @@ pub spec fn is_noun(piece: [u8], noun: Str) -> Bool {
   any stem in ["number", "no", "nr", "num"] { is_inflected(piece, stem, noun) }
 }
 
-// Says that `piece` is "SN", "S/N" or "S/No", or a plural of one, in any case.
+// Says that `piece` is "SN", "S/N" or "S/No", a plural of one, or "S.N", in any case.
 pub spec fn is_short_label(piece: [u8], noun: Str) -> Bool {
-  is_inflected(piece, "sn", noun) or any slash in 0..piece.size {
-    piece[slash] == '/'
-      and lowered(piece[..slash]) == "s"
-      and (is_inflected(piece[slash + 1..], "n", noun)
-        or is_inflected(piece[slash + 1..], "no", noun))
+  is_inflected(piece, "sn", noun)
+    or (noun == "number" and is_dotted_label(piece))
+    or any slash in 0..piece.size {
+      piece[slash] == '/'
+        and lowered(piece[..slash]) == "s"
+        and (is_inflected(piece[slash + 1..], "n", noun)
+          or is_inflected(piece[slash + 1..], "no", noun))
+    }
+}
+
+pub spec fn is_dotted_label(piece: [u8]) -> Bool {
+  any dot in 0..piece.size {
+    piece[dot] == '.' and lowered(piece[..dot]) == "s" and lowered(piece[dot + 1..]) == "n"
   }
 }

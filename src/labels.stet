@@ -19,6 +19,14 @@ pub fn read_label(edit text: Scanner, context: Context) -> List<Item>? {
   is_given_again = context.previous is :pause(:group) and not text.rest.starts_with("SN ")
   may_begin = not context.expects_serial() or is_given_again
   if may_begin and text.attempt(read_short_label) is some(words) { return words }
+  var past_dots = copy text
+  if read_dotted_label(edit past_dots) is some(words)
+      and (may_begin or not serials.is_at_announced(text, context)) {
+    text = past_dots
+    return words
+  }
+
+  if is_at_dot_of_spelled_label(text, context) and text.skip(".") { return [] }
   if text.attempt(ahead => read_ser(edit ahead, context)) is some(words) { return words }
   if context.is_in_label() and text.attempt(read_noun) is some(noun) { return [:word(noun)] }
   [:word(try read_other_word(edit text, context))]
@@ -46,6 +54,38 @@ fn read_with_slash(edit text: Scanner) -> (Text, Text)? {
 
   if text.word() != "s" or not text.skip("/") { return none }
   read_inflected(edit text, ["n", "no"])
+}
+
+// Reads "S.N." or "S.N", unless they're someone's initials, or the end of some such as "I.S.S.N.".
+fn read_dotted_label(edit text: Scanner) -> List<Item>? {
+  claim if result is not none { text.rest.size < old text.rest.size }
+  claim text.follows(old text)
+  claim if result is some(found) { fidelity.is_faithful_prose(text.passed(old text), found) }
+
+  if not text.is_at(c => c is 's' | 'S') or text.is_after_initial() { return none }
+  if text.word() != "s" or not text.skip(".") or text.word() != "n" { return none }
+  if is_joined_to_more(text) { return none }
+  words: List<Item> = [:word("serial"), :word("number")]
+  spec at_dot = text
+  _ = text.skip(".")
+  proof fidelity.read_on_in_prose(old text, words, at_dot, [], text)
+  if makes_initials_a_label(text) { words } else { none }
+}
+
+// "S.N." is spelled where "S/N" would be, and there too its last dot doesn't end the sentence.
+fn is_at_dot_of_spelled_label(text: Scanner, context: Context) -> Bool {
+  var ahead = copy text
+  ahead.skip(".")
+    and context.expects_serial()
+    and context.previous is :serial(serial)
+    and "/{serial}".ends_with("/S.N")
+    and makes_initials_a_label(ahead)
+}
+
+fn makes_initials_a_label(after: Scanner) -> Bool {
+  var ahead = copy after
+  ahead.skip_blanks()
+  ahead.is_at(c => c is ':' | '#') or serials.is_at_likely_serial(ahead)
 }
 
 // Reads the "Ser." of "Ser. No.", and leaves the noun to be read as it is after "serial".

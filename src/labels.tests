@@ -35,3 +35,31 @@ test "\"S.N.\" is a label before a serial number, and initials before a name" {
   expect words("Signed, S.N. Patel, 15 January 2027.")
     == "signed letter_s letter_n patel the fifteenth of january twenty twenty seven"
 }
+
+test "\"S.N.\" may touch its serial number, which may have symbols in it" {
+  expect words("S.N.15") == "serial number one five"
+  expect words("S.N. a#5") == "serial number letter_a hash five"
+}
+
+test "\"S.N.\" is initials before anything else, and at the end of longer ones" {
+  message = each(
+    "Signed, S.N.",
+    "S.N. Patel 15",
+    "S.N. PATEL, 15 January",
+    "S.N. Patel,15 January",
+    "S.N. AB CD 15",
+    "Call S.N. (555) 010-0199",
+    "S.N. is 15",
+    "I.S.S.N. 1550",
+    "S.N15",
+  )
+  expect words(message).contains("letter_s letter_n")
+}
+
+test "where a serial number is expected, \"S.N.\" is spelled, and so is what follows it" {
+  expect words("Serial number {each("S.N.", "S.N")} 15")
+    == "serial number letter_s dot letter_n one five"
+  expect words("S.N. 15 S.N. 50") == "serial number one five letter_s dot letter_n five zero"
+  expect words("s.n. 15 s.n. 50") == "serial number one five serial number five zero"
+  expect words("Serial 15 S.N. We have 50").ends_with("letter_s dot letter_n we have fifty")
+}

@@ -40,6 +40,15 @@ pub fn Scanner.previous(self) -> Char? {
   before.next_back()
 }
 
+// Returns whether a lone letter and its dot were the last that was read.
+pub fn Scanner.is_after_initial(self) -> Bool {
+  var before = @whole.first_bytes(@whole.size - @rest.size)
+  before.next_back() == '.'
+    and before.next_back() is some(letter)
+    and unicode.is_letter(letter)
+    and not (before.next_back() is some(c) and is_alphanumeric(c))
+}
+
 // Returns what has been read since `rest` was `start`.
 pub fn Scanner.since(self, start: Str) -> Text { start.first_bytes(start.size - @rest.size) }
 

@@ -29,6 +29,11 @@ pub fn read_announced(edit text: Scanner, context: Context) -> Text? {
   if is_serial { serial } else { none }
 }
 
+pub fn is_at_announced(text: Scanner, context: Context) -> Bool {
+  var ahead = copy text
+  read_announced(edit ahead, context) is not none
+}
+
 // Decides for capitals, in a message whose words are written in them too.
 fn may_be_word(letters: Str) -> Bool {
   if letters.size <= 3 { return short_words.words().has(letters) }

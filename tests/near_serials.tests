@@ -307,6 +307,8 @@ test "\"S.N.\" is read as \"S/N\" is, wherever a serial comes next" (
       pick(["_ is ready.", "Your aid (_) ships 3/4/2027.", "Fixed._, 15 aids"], sentence_pick)
     wanted = message.read_items(sentence.replace("_", "S/N{gap}{serial}"), conventions)
     for label in ["S.N.", "S.N", "s.n."] {
+      // A dot before lower case joins two words, as in "example.com", so "s/n" isn't a label there.
+      if label == "s.n." and sentence.contains("._") { continue }
       expect message.read_items(sentence.replace("_", "{label}{gap}{serial}"), conventions)
         == wanted
     }
