@@ -63,3 +63,9 @@ test "where a serial number is expected, \"S.N.\" is spelled, and so is what fol
   expect words("s.n. 15 s.n. 50") == "serial number one five serial number five zero"
   expect words("Serial 15 S.N. We have 50").ends_with("letter_s dot letter_n we have fifty")
 }
+
+test "\"SN\" is a label after a word and a slash, but not inside a labeled serial number" {
+  expect words("Model/SN 1550") == "model slash serial number one five five zero"
+  expect words("Serial AB/SN 12 is ready.")
+    == "serial letter_a letter_b slash letter_s letter_n one two is ready"
+}
