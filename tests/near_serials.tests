@@ -314,3 +314,23 @@ test "\"S.N.\" is read as \"S/N\" is, wherever a serial comes next" (
     }
   }
 }
+
+test "a label is read after a word and a slash as it is after a space" (
+  shape_pick: u8,
+  word_pick: u8,
+  seed: u64,
+  conventions: Conventions,
+) {
+  serial = filled(pick(serial_shapes + lettered_shapes, shape_pick), seed)
+  word = filled(
+    pick(["Model", "MODEL", "Make/model", "Your aid's type", "Model HA###"], word_pick),
+    seed,
+  )
+  for label in [
+    "SN ", "sn ", "S/N ", "S/N: ", "SN#", "S/No. ", "SNs ", "S.N.: ", "Ser. No. ", "SN is ",
+  ] {
+    rest = "{label}{serial} and 50 ship on 3/4/2027."
+    expect message.read_items("{word}/{rest}", conventions)
+      == message.read_items("{word} / {rest}", conventions)
+  }
+}
