@@ -33,8 +33,7 @@ SPEC.md leaves these open. Each has the answer that the library gives today.
   then, "pay 2 150.00 EUR bills" is two bills.
 - **What do the maker's serial numbers look like?** The library assumes nothing, and a format would settle
   most of these. Letters set apart from the digits are a word if they have no label ("your aid ZN 1550") or
-  are in lower case, and 1550 is then a quantity. "Model/SN" isn't a label, and a full
-  stop ends a list, as in "1. 1550".
+  are in lower case, and 1550 is then a quantity. A full stop ends a list, as in "1. 1550".
 - **Does "serial 0012.Thank you" lack a space?** It can't be told from a serial with a dot in it, so THANK
   is spelled with it. So is the 's of "serial 0012's battery".
 - **Is there a date in "the warranty for this serial number ends 3/4/2027"?** It stands where a serial would,
@@ -74,6 +73,8 @@ Digits are given the first reading below that fits.
     serial is expected and it may be a part of that, as in "S/N SER#15" or "S/N 12 SER. No fee", it's spelled.
   - "S.N." or "S.N", in any case, is read as "S/N" if a colon, a #, a word with a digit, or a word in capitals
     and then one with a digit is next, even on a new line. Otherwise it's initials, as it is in "I.S.S.N. 15".
+  - A label may follow a word and a slash, as in "Model/SN", but inside a labeled serial it's spelled. If the
+    word has a digit, a serial has to follow: "HA200/SN 1550" has a label, and "your aid 12/SN" hasn't.
   - The "no" of "serial no longer", "no later" and the like isn't part of a label.
   - Words in lower case with only symbols such as * between them are prose, if 64 bytes pass with no digit.
 - **"Left" and "right"** don't end such a list, in any case, before or after a serial, and with or without

@@ -32,6 +32,24 @@ pub fn read_label(edit text: Scanner, context: Context) -> List<Item>? {
   [:word(try read_other_word(edit text, context))]
 }
 
+pub fn is_at_short_label(text: Scanner) -> Bool {
+  var ahead = copy text
+  skip_short_label(edit ahead)
+}
+
+// Returns whether a slash and a label come next, and a serial number after them. Without that, the
+// SN of "your aid 12/SN" may be a part of one.
+pub fn is_at_slash_and_label(text: Scanner, context: Context) -> Bool {
+  var ahead = copy text
+  ahead.skip("/")
+    and (is_at_ser(ahead, context)
+      or (skip_short_label(edit ahead) and leads_to_serial(ahead, context)))
+}
+
+fn skip_short_label(edit text: Scanner) -> Bool {
+  text.attempt(read_short_label) is not none or text.attempt(read_dotted_label) is not none
+}
+
 fn read_short_label(edit text: Scanner) -> List<Item>? {
   claim if result is not none { text.rest.size < old text.rest.size }
   claim text.follows(old text)
@@ -103,6 +121,7 @@ fn read_ser(edit text: Scanner, context: Context) -> List<Item>? {
   var ahead = copy text
   ahead.skip_blanks()
   if not (ahead.skip("#") or ahead.skip_word(["no", "nos", "number", "numbers"])) { return none }
+  _ = ahead.skip(".")
   if is_part_of_serial(start, ahead, context) { return none }
   proof fidelity.read_on_in_prose(old text, [:word("serial")], at_dot, [], text)
   [:word("serial")]
@@ -117,20 +136,24 @@ pub fn is_at_ser(text: Scanner, context: Context) -> Bool {
 // group. But to spell the SER of "SER. NO. 15" would leave the 15 with no label.
 fn is_part_of_serial(label: Scanner, after: Scanner, context: Context) -> Bool {
   var ahead = copy label
-  while serials.read_announced(edit ahead, context) is some(group) {
-    if serials.has_digit(group) or not leads_to_serial(after) { return true }
-    if not ahead.skip(" ") { break }
-  }
-
-  false
+  first = serials.read_announced(edit ahead, context) else return false
+  if serials.has_digit(first) or not leads_to_serial(after, context) { return true }
+  ahead.skip(" ")
+    and serials.read_announced(edit ahead, context) is some(second)
+    and (serials.has_digit(second) or ahead.peek() == ' ')
 }
 
-// Looks past the marks and the verb that may follow a label.
-fn leads_to_serial(text: Scanner) -> Bool {
-  var ahead = copy text
-  _ = ahead.run(c => not is_alphanumeric(c))
-  _ = ahead.skip_word(["is", "are"])
-  serials.is_at_likely_serial(ahead)
+// Returns whether a label that ended here would have a serial number, past any marks and an "is".
+fn leads_to_serial(text: Scanner, context: Context) -> Bool {
+  var ahead = copy text, labeled = copy context
+  _ = ahead.run(may_follow_label)
+  if ahead.skip_word(["is", "are"]) { _ = ahead.run(may_follow_label) }
+  labeled.hear(:word("serial"))
+  serials.is_at_announced(ahead, labeled)
+}
+
+fn may_follow_label(c: Char) -> Bool {
+  not is_alphanumeric(c) and c is not '.' | ',' | ';' | '!' | '?'
 }
 
 fn read_noun(edit text: Scanner) -> Text? {

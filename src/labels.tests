@@ -69,3 +69,21 @@ test "\"SN\" is a label after a word and a slash, but not inside a labeled seria
   expect words("Serial AB/SN 12 is ready.")
     == "serial letter_a letter_b slash letter_s letter_n one two is ready"
 }
+
+test "\"SN\" after a slash is spelled wherever it may be a part of a serial number" {
+  message = each(
+    "Serial AB/SN 12",
+    "SERIAL AB/SN 12",
+    "Serial 0012 AB/SN 12",
+    "Serial numbers 15 and AB/SN 12",
+    "Your aid AB/SN12",
+  )
+  expect words(message).ends_with("slash letter_s letter_n one two")
+  expect words("Serial (800) 555/SN 0012").ends_with("slash letter_s letter_n zero zero one two")
+  expect words("Your aid 12/SN{each(" is ready", ". 15 are ready", ", 15 are ready", "")}")
+    .starts_with("your aid one two slash letter_s letter_n")
+}
+
+test "a label after a word with a digit may lead to a serial number with none" {
+  expect words("HA2/SN QX") == "letter_h letter_a two slash serial number letter_q letter_x"
+}

@@ -67,7 +67,10 @@ fn read_next(edit text: Scanner, context: Context) -> List<Item> {
   }
 
   if text.attempt(ahead => read_whole_value(edit ahead, context)) is some(items) { return items }
-  if text.attempt(serials.read_unannounced) is some(serial) { return [:serial(serial)] }
+  if text.attempt(ahead => serials.read_unannounced(edit ahead, context)) is some(serial) {
+    return [:serial(serial)]
+  }
+
   if text.attempt(ahead => prose.read_words(edit ahead, context)) is some(words) { return words }
   read_mark(edit text, context)
 }

@@ -8,7 +8,7 @@ import ./labels
 import ./scanner { Scanner, is_alphanumeric }
 
 // Reads a word, or several that are joined up, as in "follow-up", "and/or" or "example.com". It
-// stops before a label, as in "Model/Ser. No.".
+// stops before a label, as in "Model/SN".
 pub fn read_words(edit text: Scanner, context: Context) -> List<Item>? {
   claim if result is not none { text.rest.size < old text.rest.size }
   claim text.follows(old text)
@@ -43,6 +43,7 @@ pub fn read_words(edit text: Scanner, context: Context) -> List<Item>? {
     proof fidelity.read_on_in_prose(old text, words, at_joint, items[words.size..], text)
     prove items == words + items[words.size..]
     if labels.is_at_ser(text, context) { return items }
+    if text.previous() == '/' and labels.is_at_short_label(text) { return items }
   }
 }
 

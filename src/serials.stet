@@ -3,6 +3,7 @@
 import unicode
 import ./context { Context }
 import ./fidelity
+import ./labels
 import ./prices
 import ./scanner { Scanner, is_alphanumeric }
 import ./sides
@@ -36,6 +37,12 @@ pub fn is_at_announced(text: Scanner, context: Context) -> Bool {
 
 // Decides for capitals, in a message whose words are written in them too.
 fn may_be_word(letters: Str) -> Bool {
+  // "AB/SN" is no more a word than "AB" is.
+  stem = letters.trim_suffix("/SN").trim_suffix("/S/N")
+  looks_like_word(letters) and looks_like_word(stem)
+}
+
+fn looks_like_word(letters: Str) -> Bool {
   if letters.size <= 3 { return short_words.words().has(letters) }
   letters.bytes.any(byte => byte is 'A' | 'E' | 'I' | 'O' | 'U' | 'Y')
 }
@@ -54,13 +61,19 @@ const max_search_for_digit = 64
 
 // Reads anything with a digit in it, or a letter by itself. This is the last resort for digits,
 // since spelling them out can be clumsy but is never wrong.
-pub fn read_unannounced(edit text: Scanner) -> Text? {
+pub fn read_unannounced(edit text: Scanner, context: Context) -> Text? {
   claim if result is some(found) { old text.rest == found + text.rest }
   claim if result is some(found) {
     fidelity.is_faithful_prose(text.passed(old text), [:serial(found)])
   }
 
-  serial = try read_joined(edit text)
+  // The SN of "HA200/SN 1550" is a label, unless all of that is a labeled serial's further group.
+  serial = try read_joined_until(edit text, (ahead, so_far) => {
+    not context.is_among_serials
+      and labels.is_at_slash_and_label(ahead, context)
+      and has_digit(so_far)
+  })
+
   is_letter =
     serial.size == 1 and serial is not "a" | "A" | "i" | "I" and not is_at_apostrophe(text)
   if has_digit(serial) or is_letter { serial } else { none }
@@ -89,9 +102,18 @@ fn read_joined(edit text: Scanner) -> Text? {
   claim if result is not none { text.rest.size < old text.rest.size }
   claim if result is some(found) { old text.rest == found + text.rest }
 
+  read_joined_until(edit text, (_, _) => false)
+}
+
+fn read_joined_until(edit text: Scanner, ends_here: fn(Scanner, Str) -> Bool) -> Text? {
+  claim if result is not none { text.rest.size < old text.rest.size }
+  claim if result is some(found) { old text.rest == found + text.rest }
+
   var joined = text.run(is_alphanumeric)
   if joined.is_empty() { return none }
   while text.peek() is some(joint) and joint is '-' | '/' | '_' | '.' | ',' | ':' {
+    if ends_here(text, joined) { break }
+
     // Punctuation only joins digits, since a writer may leave out the space after it.
     is_after_digit = joined.bytes.last() is some('0'..='9')
     is_joined = if joint is '.' | ',' | ':' {
