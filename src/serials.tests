@@ -173,3 +173,13 @@ test "a bracket that isn't round a serial number still ends their list" {
     == ["15", "50"]
   expect serials_in("Your aids (serial numbers 15 and 50), 3/4/2027") == ["15", "50"]
 }
+
+test "a full stop between the two ears doesn't end their list" {
+  expect heard("Serial numbers: Left: 1550. Right: 03-04-2027. Ships 3/4/2027.")
+    .replace(",", "")
+    .ends_with(
+      "right zero three dash zero four dash two zero two seven ships march fourth twenty twenty seven"
+    )
+  expect heard("Serial numbers 1550 and 1551. Right now 15 aids are ahead of yours.")
+    .contains("right now fifteen aids")
+}
