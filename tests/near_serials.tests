@@ -334,3 +334,51 @@ test "a label is read after a word and a slash as it is after a space" (
       == message.read_items("{word} / {rest}", conventions)
   }
 }
+
+// Returns the items, with a full stop's pause for each semicolon's.
+fn with_longer_pauses(text: Str, conventions: Conventions) -> List<Item> {
+  message.read_items(text, conventions)
+    .map(item => if item is :pause(:clause) { Item.pause(:sentence) } else { item })
+}
+
+test "a full stop before \"Left:\" or \"Right:\" gives the words of a semicolon, and its own pause" (
+  label_pick: u8,
+  first: Aid,
+  others: List<Aid>,
+  ending_pick: u8,
+  conventions: Conventions,
+) {
+  serial = filled(pick(serial_shapes, first.shape), first.seed)
+  var text = pick(list_labels + [Text("Ser. Nos. ")], label_pick)
+    + pick(["_", "Left: _", "_ (left)", "_: left", "Left: (_)", "left \"_\""], first.marking)
+      .replace("_", serial)
+  for aid in others {
+    text.add(";{pick([" ", "  ", ""], aid.divider)}{pick(sides, aid.side)}")
+    text.add(
+      pick([": ", ":", " : "], aid.marking) + filled(pick(serial_shapes, aid.shape), aid.seed)
+    )
+  }
+
+  text.add(pick(endings, ending_pick))
+  expect message.read_items(text.replace(";", "."), conventions)
+    == with_longer_pauses(text, conventions)
+}
+
+test "each ear's serial is spelled, whatever parts it from the one before" (
+  label_pick: u8,
+  aids: List<Aid>,
+  conventions: Conventions,
+) {
+  var text = pick(list_labels, label_pick), wanted = List<Text>()
+  for at, aid in aids {
+    serial = filled(pick(serial_shapes, aid.shape), aid.seed)
+    if at > 0 {
+      text.add(pick([". ", ".\n", ".\n\n", " . ", "\n", "; ", " "], aid.divider))
+    }
+
+    text.add("{pick(sides, aid.side)}: {pick(wrappings, aid.marking).replace("_", serial)}")
+    wanted.push(serial)
+  }
+
+  expect serials_in("{text} ship on 1/1/2027. Right: 1/1/2027.", conventions) == wanted.join(" ")
+}
