@@ -33,7 +33,7 @@ SPEC.md leaves these open. Each has the answer that the library gives today.
   then, "pay 2 150.00 EUR bills" is two bills.
 - **What do the maker's serial numbers look like?** The library assumes nothing, and a format would settle
   most of these. Letters set apart from the digits are a word if they have no label ("your aid ZN 1550") or
-  are in lower case, and 1550 is then a quantity. A full stop ends a list, as in "1. 1550".
+  are in lower case, and 1550 is then a quantity. The full stop of "1. 1550" ends a list.
 - **Does "serial 0012.Thank you" lack a space?** It can't be told from a serial with a dot in it, so THANK
   is spelled with it. So is the 's of "serial 0012's battery".
 - **Is there a date in "the warranty for this serial number ends 3/4/2027"?** It stands where a serial would,
@@ -80,6 +80,9 @@ Digits are given the first reading below that fits.
 - **"Left" and "right"** don't end such a list, in any case, before or after a serial, and with or without
   brackets or a colon. They're spoken where they stand, and the rest is read as it would be without
   them. Joined to more, as in LEFT-12, they're part of a serial.
+- **A full stop** between a labeled serial and "Left:" or "Right:", in any case, gives the words that a semicolon
+  would, with a full stop's pause. The serial's own side or brackets may come before it, and a new line after
+  it. Any other full stop ends a list.
 - **A date** is 3/4/2027, 3/4/27, 2027-03-04 or one with its month's name. 3/4 alone needs a word such as
   "on", "by" or a weekday before it. A day that isn't on the calendar in the caller's order is said as
   written, and never corrected. A year of two digits isn't given a century, and one of four is from 1900 to 2099.

@@ -39,6 +39,8 @@ pub type Context {
   // No prose has come since the label or the last serial number that it led to. This outlasts the
   // cue in one that's written like "(800) 555-0199".
   pub readonly is_among_serials: Bool = false,
+  // A labeled serial came last, apart from its side and the marks round it.
+  pub readonly is_just_after_serial: Bool = false,
   // A word such as "call" is earlier in the sentence.
   pub readonly is_about_phoning: Bool = false,
   pub readonly is_phoning_since_serial: Bool = false,
@@ -78,6 +80,11 @@ pub fn Context.hear(edit self, item: Item) {
       :serial(_) | :number(_) | :date(_) | :pause(:group) | :word("plus") => @is_among_serials
       else => @is_among_serials and (@serial is :next or (@is_list and role(item) is :divider))
     }
+  }
+
+  @is_just_after_serial = match item {
+    :serial(_) => @is_among_serials
+    else => @is_just_after_serial and (is_enclosing_mark(item) or item is :word("left" | "right"))
   }
 
   @previous = item
@@ -126,6 +133,7 @@ fn Context.cue_after(self, item: Item) -> Cue {
 // A side leaves every cue as it was, so that the list goes on as it would without it.
 pub fn Context.hear_side(edit self, word: Str) {
   @previous = :word(word)
+  if @serial is :just_given { @is_just_after_serial = true }  // As in "0017 - left".
   if edit @listed is some(listed) { listed.sides += 1 }
 }
 

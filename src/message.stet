@@ -43,9 +43,14 @@ pub fn read_items(message: Str, conventions: Conventions) -> List<Item> {
       continue
     }
 
+    // The full stop of "Left: 1550. Right: 1551" keeps its pause, but ends no more than a clause.
+    is_between_ears = context.is_just_after_serial and sides.is_at_stop_before_side(text)
     next = read_next(edit text, context)
     proof fidelity.read_on(start, items, before, next, text, conventions.date_order)
-    for item in next { context.hear(item) }
+    for item in next {
+      context.hear(if is_between_ears { :pause(:clause) } else { item })
+    }
+
     items.append(next)
   }
 

@@ -183,3 +183,26 @@ test "a full stop between the two ears doesn't end their list" {
   expect heard("Serial numbers 1550 and 1551. Right now 15 aids are ahead of yours.")
     .contains("right now fifteen aids")
 }
+
+test "a full stop between the ears may follow a side, a bracketed group or a single label" {
+  expect serials_in("Serial numbers 15: left, 16: right. Left: 50") == ["15", "16", "50"]
+  expect serials_in("Serial numbers 15 {each("left.", "- left. ")}Right: 50") == ["15", "50"]
+  expect serials_in("Serial {each("1550 (left)", "**1550**")}. Right: 1551") == ["1550", "1551"]
+  expect serials_in("Serial numbers (800) 555-0199. Right: 1550") == ["800", "555-0199", "1550"]
+  expect serials_in("Serial number: Left: 1550. Right: 1551") == ["1550", "1551"]
+}
+
+test "any other full stop ends a list" {
+  opening = each(
+    "Serial numbers. Right:",
+    "Serial numbers 15 and 50 are ready. Right:",
+    "Serial numbers 15 and 50 (3/4/2027). Right:",
+    "Serial numbers 15 and 50. Right",
+    "Serial numbers 15 and 50. Rights:",
+    "Serial numbers 15 and 50. Right aid:",
+    "Serial numbers 15 and 50... Right:",
+    "Serial numbers 15 and 50! Right:",
+    "Your aid 0015. Right:",
+  )
+  expect heard("{opening} 1550").ends_with("one thousand five hundred fifty")
+}

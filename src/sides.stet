@@ -24,9 +24,19 @@ pub fn read_side(edit text: Scanner, context: Context) -> Side? {
 // Returns whether a side follows with no space before it, as in "0017:left" or "0017,right:0018".
 pub fn is_at_side(text: Scanner, context: Context) -> Bool {
   var ahead = copy text
-  context.is_in_labeled_list()
-    and not ahead.run(is_punctuation).is_empty()
-    and read_word(edit ahead) is not none
+  if not context.is_in_labeled_list() { return false }
+  is_at_stop_before_side(text)
+    or (not ahead.run(is_punctuation).is_empty() and read_word(edit ahead) is not none)
+}
+
+// Returns whether a full stop is next, and then "Left:" or "Right:".
+pub fn is_at_stop_before_side(text: Scanner) -> Bool {
+  var ahead = copy text
+  if not ahead.skip(".") { return false }
+  ahead.skip_blanks()
+  if not ahead.skip_word(["left", "right"]) { return false }
+  ahead.skip_spaces()
+  ahead.skip(":")
 }
 
 fn read_with_colon(edit text: Scanner, context: Context) -> Side? {
@@ -73,7 +83,7 @@ fn read_with_brackets(edit text: Scanner) -> Side? {
 fn read_word(edit text: Scanner) -> Text? {
   word = try text.word()
   if word is not "left" | "right" { return none }
-  if text.is_at(is_punctuation) { return word }
+  if text.is_at(is_punctuation) or is_at_stop_before_side(text) { return word }
   var ahead = copy text
   _ = ahead.symbols()
   if ahead.is_at(is_alphanumeric) { none } else { word }
@@ -109,5 +119,7 @@ fn read_mark(edit text: Scanner, marks: [Char]) -> Item? {
 }
 
 fn is_at_divider(text: Scanner) -> Bool {
-  text.is_at(c => c is ',' | ';') or text.next_word() is some("and" | "or")
+  text.is_at(c => c is ',' | ';')
+    or is_at_stop_before_side(text)
+    or text.next_word() is some("and" | "or")
 }

@@ -372,11 +372,12 @@ test "each ear's serial is spelled, whatever parts it from the one before" (
   var text = pick(list_labels, label_pick), wanted = List<Text>()
   for at, aid in aids {
     serial = filled(pick(serial_shapes, aid.shape), aid.seed)
-    if at > 0 {
-      text.add(pick([". ", ".\n", ".\n\n", " . ", "\n", "; ", " "], aid.divider))
-    }
+    divider = pick([". ", ".\n", ".\n\n", " . ", "\n", "; ", " "], aid.divider)
+    if at > 0 { text.add(divider) }
 
-    text.add("{pick(sides, aid.side)}: {pick(wrappings, aid.marking).replace("_", serial)}")
+    // With only a space before its side, a mark begins a remark, as it does in "12 (50)".
+    wrapping = if divider == " " { "_" } else { pick(wrappings, aid.marking) }
+    text.add("{pick(sides, aid.side)}: {wrapping.replace("_", serial)}")
     wanted.push(serial)
   }
 
