@@ -53,3 +53,7 @@ test "a semicolon, a question mark or an exclamation mark in a serial can be rec
   expect words_to_record("Serial 0012{each(";", "?", "!")}0013", vocabulary()) == []
   expect words_to_record("SERIaL\"9;a", vocabulary()) == []
 }
+
+test "the two letters after a price are reported if they have no recording" {
+  expect words_to_record("$15.50/{each("mo", "MO")}", vocabulary()) == ["mo"]
+}

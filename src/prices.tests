@@ -91,3 +91,12 @@ test "the repeat gives the dollars and the cents digit by digit" {
   expect repeated("$15.50")
     == "fifteen dollars, that is one five, and fifty cents, that is five zero"
 }
+
+test "a price with a slash and two letters after it is still a price" {
+  expect repeated("The plan for serial 0012 is $15.50/mo.")
+    .ends_with("is fifteen dollars, that is one five, and fifty cents, that is five zero, slash mo")
+  expect heard("The plan is 50€/mo or 50 EUR/yr.")
+    == "the plan is fifty euros slash mo or fifty euros slash yr"
+  expect heard("Serial 0012/mo is ready.").replace(",", "")
+    == "serial zero zero one two slash letter_m letter_o is ready"
+}
