@@ -349,3 +349,35 @@ test "a unit after a number in words doesn't change its digits" {
     expect digits_explained("{words}-{unit}") == digits_explained("{count}")
   }
 }
+
+const rated_prices: List<Text> = [
+  "$1#", "£ 1#.##", "€1#,##", "1#€", "1# €", "1#.## EUR", "USD 1#", "GBP1#", "1# dollars",
+  "$1# USD", "$1 ###.##", "-$1#", "costs 1#.##", "$1#-2#", "1#-2#€", "$1#-$2#", "$1.###", "EUR 1.#",
+  "$-1#",
+]
+
+const rate_sentences: List<Text> = [
+  "_",
+  "the plan is _. 1550 are left",
+  "for serial 0012 it is _, or _",
+  "(_)",
+  "call 555 0199 _",
+]
+
+test "a price is heard as it is per month, whichever two letters it's charged per" (
+  seed: u64,
+  letter_picks: (u8, u8),
+  sentence_pick: u8,
+  conventions: Conventions,
+) {
+  drawn = "{Char('a' + letter_picks.0 % 26)}{Char('a' + letter_picks.1 % 26)}"
+  sentence = pick(rate_sentences, sentence_pick)
+  for shape in rated_prices {
+    price = filled(shape, seed)
+    monthly = listen(sentence.replace("_", "{price}/month"), conventions)
+    for letters in [drawn, drawn.upper_ascii(), "sn", "ms"] {
+      expect listen(sentence.replace("_", "{price}/{letters}"), conventions)
+        == monthly.replace("month", letters.lower_ascii())
+    }
+  }
+}
