@@ -92,6 +92,8 @@ Digits are given the first reading below that fits.
 - **A price** has $, £ or €, or its code or word, on either side. With none, it needs two decimal places,
   a word such as "costs" or "fee" leading to it, and no other unit after it. Any other number of places,
   as in $1.239, is said as a decimal, and never rounded.
+  - A slash and two letters after it, in any case, are read as "/month" is. The letters are a word in lower
+    case, such as "mo", which needs a clip. "Costs 50/mo" has no price by this rule, so it's spelled.
 - **A phone number** has 7 to 15 digits, and a plus, brackets, spaces, the shape 555-010-0199, or a word
   such as "call" earlier in the sentence. "Dial 911" and "ext. 15" count too. Its dashes are pauses.
   It ends at a space if a date, a time, a price or a count such as "24 hours" or "365 days" comes next.

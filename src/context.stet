@@ -1,7 +1,7 @@
 // What the sentence so far says about the digits that come next.
 
 import unicode
-import ./conventions { Conventions }
+import ./conventions { Conventions, Currency }
 import ./item { Item }
 
 // How a cue, such as the word "serial", bears on what comes next.
@@ -45,6 +45,8 @@ pub type Context {
   pub readonly is_about_phoning: Bool = false,
   pub readonly is_phoning_since_serial: Bool = false,
   is_about_money: Bool = false,
+  // A currency came last, or with only a minus since, and wasn't read with an amount.
+  pub readonly is_after_currency: Bool = false,
   pub readonly previous: Item = :pause(:sentence),
 }
 
@@ -70,6 +72,7 @@ pub fn Context.hear(edit self, item: Item) {
 
   if item is :word("serial" | "serials") { @is_phoning_since_serial = false }
   if is_money_word(item) { @is_about_money = true }
+  if item is not :word("minus") { @is_after_currency = names_currency(item) }
 
   @follow_list(item)
   if not @is_list_mark(item) {
@@ -185,6 +188,11 @@ fn is_money_word(item: Item) -> Bool {
     "cost" | "costs" | "price" | "fee" | "total" | "balance" | "charge" | "charged" | "refund"
       | "refunded" | "pay" | "paid" | "owe"
   )
+}
+
+fn names_currency(item: Item) -> Bool {
+  item is :word(word)
+    and Currency.all.any(currency => word == currency.name or word == currency.code)
 }
 
 // What an item does between a cue and its number.

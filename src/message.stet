@@ -118,12 +118,25 @@ fn read_whole_value(edit text: Scanner, context: Context) -> List<Item>? {
     items
   })
 
-  if not text.is_at_end_of_number() { return none }
-  found = range else [value]
+  var found: List<Item> = range else [value]
+  if not text.is_at_end_of_number() {
+    if not is_price(found, context) or not prices.is_at_short_rate(text) { return none }
+    if labels.is_at_slash_and_label(text, context) { return found }
+    spec at_slash = text
+    rate = try prose.read_slash_and_word(edit text)
+    proof fidelity.read_on(old text, found, at_slash, rate, text, order)
+    found.append(rate)
+  }
+
   spec at_end = text
   _ = text.skip_before("-", unicode.is_letter)  // "15-day" has no pause in it.
   proof fidelity.read_on(old text, found, at_end, [], text, order)
   found
+}
+
+// The amount of "$1.239" or "$-5" is read as a number, after the word for its currency.
+fn is_price(values: [Item], context: Context) -> Bool {
+  values.any(value => value is :price(_) or (value is :number(_) and context.is_after_currency))
 }
 
 fn read_value(edit text: Scanner, context: Context) -> Item? {

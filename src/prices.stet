@@ -1,5 +1,6 @@
 // Reads and says prices, such as $1,250.50, 15 EUR and the end of "it costs 49.99".
 
+import unicode
 import ./context { Context }
 import ./conventions { Currency }
 import ./neighbors
@@ -67,6 +68,14 @@ pub fn is_at_sure_price(text: Scanner, context: Context) -> Bool {
   ahead.peek() == ' '
     and is_at_currency(ahead)
     and (cents is not none or not context.is_among_serials)
+}
+
+// Returns whether a slash and two letters are next, as in "$50/mo", and no digit is joined to them.
+pub fn is_at_short_rate(text: Scanner) -> Bool {
+  var ahead = copy text
+  if not ahead.skip("/") or ahead.run(unicode.is_letter).char_count() != 2 { return false }
+  _ = ahead.run(c => unicode.is_letter(c) or c is '-' | '/' | '_')
+  not ahead.is_at(c => c.is_digit())
 }
 
 // The cents are none if they weren't written. They may follow a comma, as in €12,50.

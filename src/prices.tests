@@ -100,3 +100,13 @@ test "a price with a slash and two letters after it is still a price" {
   expect heard("Serial 0012/mo is ready.").replace(",", "")
     == "serial zero zero one two slash letter_m letter_o is ready"
 }
+
+test "two letters after anything but a price are still spelled with it" {
+  opening = each("Your aid 1550", "It costs 50", "It is 9.10", "$5 for 1550", "Your aid 3/4/2027")
+  expect heard("{opening}/mo").ends_with("slash, letter_m, letter_o")
+  expect heard("$50/mo2").ends_with("five, zero, slash, letter_m, letter_o, two")
+}
+
+test "a label after a price and a slash still leads to its serial number" {
+  expect heard("$50/SN 15") == "fifty dollars slash serial number, one, five"
+}

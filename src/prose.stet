@@ -47,6 +47,17 @@ pub fn read_words(edit text: Scanner, context: Context) -> List<Item>? {
   }
 }
 
+pub fn read_slash_and_word(edit text: Scanner) -> List<Item>? {
+  claim text.follows(old text)
+  claim if result is some(found) { fidelity.is_faithful_prose(text.passed(old text), found) }
+
+  if not text.skip("/") { return none }
+  spec at_word = text
+  word = try text.word()
+  proof fidelity.read_on_in_prose(old text, [:word("slash")], at_word, [:word(word)], text)
+  [:word("slash"), :word(word)]
+}
+
 // Returns what's heard for a character that's no part of a word or a number. A symbol that isn't
 // known here is a word in itself, so that it's played if it has a recording, and else reported.
 pub fn mark_item(mark: Char) -> Item? {

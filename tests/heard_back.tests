@@ -373,6 +373,8 @@ test "a price is heard as it is per month, whichever two letters it's charged pe
   drawn = "{Char('a' + letter_picks.0 % 26)}{Char('a' + letter_picks.1 % 26)}"
   sentence = pick(rate_sentences, sentence_pick)
   for shape in rated_prices {
+    // Those digits are dialed, as a count after such a phone number is, which leaves no price.
+    if shape == "1#-2#€" and sentence.starts_with("call") { continue }
     price = filled(shape, seed)
     monthly = listen(sentence.replace("_", "{price}/month"), conventions)
     for letters in [drawn, drawn.upper_ascii(), "sn", "ms"] {

@@ -137,7 +137,7 @@ const cue_words: List<Text> = [
   "left", "RIGHT", "and", "call", "ext", "at", "on", "costs", "dollars", "pound", "EUR", "usd",
   "million", "the", "of", "March", "may", "May", "Sept", "dec", "st", "th", "am", "PM", "a.m",
   "days", "Monday", "fifty", "hundred", "Dr", "B", "a", "I'll", "not", "leftover", "decide", "them",
-  "european", "amplifier", "snug", "Ser", "Ser. No", "S.N", "Müller", "✓",
+  "european", "amplifier", "snug", "Ser", "Ser. No", "S.N", "mo", "Müller", "✓",
 ]
 
 // Returns ten messages of twelve parts, and each of their beginnings, the shortest first.
