@@ -110,3 +110,9 @@ test "two letters after anything but a price are still spelled with it" {
 test "a label after a price and a slash still leads to its serial number" {
   expect heard("$50/SN 15") == "fifty dollars slash serial number, one, five"
 }
+
+test "the p of £1.50p only names the pence" {
+  expect heard("It costs £1.50p.") == "it costs one pound and fifty pence"
+  expect repeated("It costs £1.50p.") == "it costs one pound and fifty pence, that is five zero"
+  expect heard("50p") == "five, zero, letter_p"
+}
