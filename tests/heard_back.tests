@@ -383,3 +383,25 @@ test "a price is heard as it is per month, whichever two letters it's charged pe
     }
   }
 }
+
+test "a price in pounds is heard the same with a p after its pence" (
+  whole: Whole,
+  cents: Hundredths,
+  shape_pick: u8,
+  conventions: Conventions,
+) {
+  units = pick(["£_", "£ _"], shape_pick)
+    .replace("_", whole.with_commas().replace(",", pick([",", "", " "], shape_pick)))
+  for point in [".", ","] {
+    price = "{units}{point}{cents.zero_pad(2)}"
+    for p in ["p", "P"] {
+      expect price_heard(heard_within("it was _ today", price + p, conventions), "GBP")
+        == Paid { code: "GBP", cents: whole * 100 + cents }
+    }
+
+    for sentence in ["_.", "-_", "_-_", "_/mo", "_/month", "_ GBP", "_ 3 days ago", "serial: _"] {
+      expect listen(sentence.replace("_", "{price}p"), conventions)
+        == listen(sentence.replace("_", price), conventions)
+    }
+  }
+}
