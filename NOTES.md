@@ -94,6 +94,7 @@ Digits are given the first reading below that fits.
   as in $1.239, is said as a decimal, and never rounded.
   - A slash and two letters after it, in any case, are read as "/month" is. The letters are a word in lower
     case, such as "mo", which needs a clip. "Costs 50/mo" has no price by this rule, so it's spelled.
+  - A p or P straight after £ and an amount with two places, as in "£1.50p", is silent. "50p" is spelled.
 - **A phone number** has 7 to 15 digits, and a plus, brackets, spaces, the shape 555-010-0199, or a word
   such as "call" earlier in the sentence. "Dial 911" and "ext. 15" count too. Its dashes are pauses.
   It ends at a space if a date, a time, a price or a count such as "24 hours" or "365 days" comes next.

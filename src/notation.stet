@@ -96,13 +96,25 @@ pub spec fn is_amount_of(text: [u8], price: Price) -> Bool {
   is_amount(text, price.whole, price.cents, ',') or is_amount(text, price.whole, price.cents, ' ')
 }
 
+// Says that `text` is the "1.50p" of "£1.50p".
+pub spec fn is_amount_with_pence(text: [u8], price: Price) -> Bool {
+  text.size >= 4
+    and text[text.size - 4] is '.' | ','
+    and text[text.size - 1] is 'p' | 'P'
+    and is_amount_of(text[..text.size - 1], price)
+}
+
+pub spec fn is_amount_after(before: [u8], text: [u8], price: Price) -> Bool {
+  is_amount_of(text, price) or (before.starts_with("£") and is_amount_with_pence(text, price))
+}
+
 pub spec fn is_price(text: [u8], price: Price) -> Bool {
   opaque
 
   any from in 0..=text.size {
     any to in from..=text.size {
       is_currency(text[..from], price.currency)
-        and is_amount_of(text[from..to], price)
+        and is_amount_after(text[..from], text[from..to], price)
         and is_currency(text[to..], price.currency)
     }
   }

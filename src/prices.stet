@@ -18,11 +18,13 @@ pub fn read_price(edit text: Scanner, context: Context) -> Price? {
   claim if result is not none { text.rest.size < old text.rest.size }
   claim if result is some(price) { notation.is_price(text.passed(old text), price) }
 
+  has_pound_sign = text.rest.starts_with("£")
   before = text.attempt(read_sign_or_code)
   is_spaced = before is not none and text.skip(" ")
   spec from = text
   joint: Joint = if is_at_spaced_amount(text, before, context) { :space } else { :comma }
   (whole, cents) = try read_amount(edit text, joint)
+  if has_pound_sign and cents is not none { skip_pence_sign(edit text) }
   spec to = text
   if text.next_word() is some("thousand" | "million" | "billion") { return none }
 
@@ -93,6 +95,12 @@ fn read_amount(edit text: Scanner, joint: Joint) -> (Count, Cents?)? {
   hundredths = try Cents.of(try places.to_int())
   proof notation.short_digits(places, hundredths)
   (quantity.whole, hundredths)
+}
+
+// Moves past the p of "£1.50p", but not that of "£1.50pounds".
+fn skip_pence_sign(edit text: Scanner) {
+  var ahead = copy text
+  if (ahead.skip("p") or ahead.skip("P")) and not ahead.is_at(unicode.is_letter) { text = ahead }
 }
 
 fn read_sign_or_code(edit text: Scanner) -> Currency? {

@@ -116,3 +116,10 @@ test "the p of £1.50p only names the pence" {
   expect repeated("It costs £1.50p.") == "it costs one pound and fifty pence, that is five zero"
   expect heard("50p") == "five, zero, letter_p"
 }
+
+test "any other letters after an amount are still spelled with it" {
+  expect heard(
+    each("1.50p", "$1.50p", "GBP 1.50p", "£50p", "£1.5p", "£1.500p", "£1.50pp", "£1.50p2")
+  ).contains("letter_p")
+  expect heard("£1.50pounds") == "one pound and fifty pence"
+}

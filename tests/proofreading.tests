@@ -51,6 +51,7 @@ fn price_forms(price: Price) -> List<Text> {
   Price { currency, whole, cents } = price
   signs: List<Text> = ["", currency.sign, currency.code]
   var amounts = then(whole_forms(whole), [cents.zero_pad(2)])
+  if currency is :pounds { amounts.append(then(amounts, ["p"])) }
   if cents == 0 { amounts.push("{whole}") }
   then(then(signs, amounts), signs + [Text(currency.unit), Text(currency.name)])
 }
@@ -128,7 +129,7 @@ const marks: List<Text> = [
 const numbers: List<Text> = [
   "0", "00", "1", "3", "03", "05", "10", "12", "15", "30", "50", "100", "000", "555", "0199",
   "1900", "2005", "2027", "1,050", "987654321", "3/4/2027", "2027-03-04", "10:30", "09:05",
-  "555-010-0199", "49.95", "1.05",
+  "555-010-0199", "49.95", "£1.50p", "1.05",
 ]
 
 // Those that some reader looks for, and those that only begin like them.

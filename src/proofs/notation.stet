@@ -17,7 +17,7 @@ pub proof fn one_more_group(text: [u8], joint: u8, group: [u8]) {
 
 pub proof fn price_of_parts(before: [u8], amount: [u8], after: [u8], price: Price) {
   require is_currency(before, price.currency), is_currency(after, price.currency)
-  require is_amount_of(amount, price)
+  require is_amount_after(before, amount, price)
   claim is_price(before + amount + after, price)
 
   text = before + amount + after
