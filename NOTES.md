@@ -1,7 +1,24 @@
 # Notes
 
 ## Open questions
-SPEC.md leaves these open. Each has the answer that the library gives today.
+- **Does rule 4 reach "$50/h" or "$50/MONTH"?** Only two letters, or a longer word with lower case in it, are a
+  rate. So these are spelled, as "dollars five zero slash H", which loses no digit but doesn't sound like a price.
+- **Does rule 8 reach two ears under one singular label?** "Serial number: Left: 1550. Right: 03-04-2027" isn't
+  a list, with a full stop or a semicolon, so its second serial is heard as a date.
+
+## Rules that must always hold
+1. I hear every character of my serial number once and in order, with its leading zeros, whichever label it has.
+2. In the repeat, a number like fifteen or fifty is also given digit by digit.
+3. No word is left out of what I hear. If one has no recording, the support line is told which.
+4. The price, date or phone number that I hear is the one that was written, whatever a price is charged per.
+5. The repeat tells me all that the first version did, in the same order, and more slowly.
+6. No message brings the support line down.
+7. I hear a phone number that begins with a plus, has a group in brackets or comes straight after "at" or
+   "on" the same, whether or not a serial was mentioned before it, unless it stands where a serial does.
+8. I hear every character of both my serial numbers once and in order, whichever ear each is marked for.
+
+## Decided
+SPEC.md doesn't answer these, and the owner has settled them.
 
 - **Is 03/04/2027 in March or April, and which currency is "costs 49.99" in?** A message can't say,
   so the caller does, on every call.
@@ -31,8 +48,8 @@ SPEC.md leaves these open. Each has the answer that the library gives today.
 - **Is "€1 250" one price?** No, since it can't be told from "€5 312 batteries". A space only groups thousands
   in a price that has cents, and a currency or a word such as "costs" before it, as in "$1 250.00". Even
   then, "pay 2 150.00 EUR bills" is two bills.
-- **What do the maker's serial numbers look like?** The library assumes nothing, and a format would settle
-  most of these. Letters set apart from the digits are a word if they have no label ("your aid ZN 1550") or
+- **What do the maker's serial numbers look like?** They have no fixed format, so the library assumes
+  none. Letters set apart from the digits are a word if they have no label ("your aid ZN 1550") or
   are in lower case, and 1550 is then a quantity. The full stop of "1. 1550" ends a list.
 - **Does "serial 0012.Thank you" lack a space?** It can't be told from a serial with a dot in it, so THANK
   is spelled with it. So is the 's of "serial 0012's battery".
@@ -44,17 +61,6 @@ SPEC.md leaves these open. Each has the answer that the library gives today.
 - **Is the hyphen of a line that begins "-2 domes" a bullet?** No, it's "minus", so that no credit loses its sign.
 - **Is "on 24/7" a date, and is "weighs 2.50 pounds" a price?** The first is, where the day comes first, and
   the second always is.
-
-## Rules that must always hold
-1. I hear every character of my serial number once and in order, with its leading zeros.
-2. In the repeat, a number like fifteen or fifty is also given digit by digit.
-3. No word is left out of what I hear. If one has no recording, the support line is told which.
-4. The price, date or phone number that I hear is the one that was written.
-5. The repeat tells me all that the first version did, in the same order, and more slowly.
-6. No message brings the support line down.
-7. I hear a phone number that begins with a plus, has a group in brackets or comes straight after "at" or
-   "on" the same, whether or not a serial was mentioned before it, unless it stands where a serial does.
-8. I hear every character of both my serial numbers once and in order, whichever ear each is marked for.
 
 ## Other rules
 Digits are given the first reading below that fits.
@@ -94,7 +100,8 @@ Digits are given the first reading below that fits.
   as in $1.239, is said as a decimal, and never rounded.
   - A slash and two letters after it, in any case, are read as "/month" is. The letters are a word in lower
     case, such as "mo", which needs a clip. "Costs 50/mo" has no price by this rule, so it's spelled.
-  - A p or P straight after £ and an amount with two places, as in "£1.50p", is silent. "50p" is spelled.
+  - A p or P straight after £ and an amount with two places, as in "£1.50p", is silent, even in "£9.99p.a.".
+    "50p" is spelled.
 - **A phone number** has 7 to 15 digits, and a plus, brackets, spaces, the shape 555-010-0199, or a word
   such as "call" earlier in the sentence. "Dial 911" and "ext. 15" count too. Its dashes are pauses.
   It ends at a space if a date, a time, a price or a count such as "24 hours" or "365 days" comes next.

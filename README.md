@@ -43,6 +43,10 @@ It keeps nothing between calls. A message of a megabyte takes about a second. NO
 for reading a message.
 
 ## Write a message
+- **Give each serial a label,** such as "serial number", "Ser. No.", "S/N", "S.N." or "Model/SN". In
+  "your aid ZN 1550", ZN is a word and 1550 a quantity, so write "your aid, serial ZN 1550".
+- **Join a serial's groups by a space or a bare dash.** The 50 of "serial number 12 (50)" or "12 - 50"
+  is heard as "fifty", so write "12 50" or "12-50".
 - **A bare 555-010-0199 could be a phone number or a serial.** In a sentence that has mentioned a
   serial, it's spelled as one, with "dash". To have it said as a phone number, put "at" or "on"
   straight before it, put a word such as "call" between the serial and it, or give it a sentence of
@@ -51,7 +55,18 @@ for reading a message.
 - **Begin a list with "serial numbers",** and put commas or "and" between them. Each may be marked
   "left" or "right", as in "Serial numbers ZN 15 (left) and ZN 50 (right)". Other words between
   serials may end the list, as "(left aid)" does. The next one may then be read as a date or a word,
-  so give it a label of its own.
+  so give it a label of its own. A full stop ends the list too, unless "Left:" or "Right:" is next.
+- **Don't number a list of serials.** The full stop of "1. 1550" ends it, so use commas or plain lines,
+  or label each serial, as in "1. Serial 1550".
+- **Put "on" between "left" and a date in a list.** In "serial numbers 0017 and 0018 left 3/4/2027",
+  the date is spelled as one more serial.
+- **Put a comma between a phone number and a count.** If spaces group the number, as in "call 555 0199
+  15 aids", the 15 is dialed.
+- **Leave a space after a hyphen that's a bullet.** "-2 domes" is "minus two domes".
+- **Write "around the clock" for "on 24/7",** which is a date where the day comes first.
+- **Write a weight with "lb".** "Weighs 2.50 pounds" is heard as money.
+- **Write a rate as "$50/mo", "$50/month" or "$50 per hour",** and record its word, such as "mo".
+  "$50/h" and "$50/MONTH" are spelled. So is "50p", so write "£0.50" or "50 pence".
 - **Join a currency's sign to its amount,** and group thousands with commas. In "it was 50 EUR 3
   times", the euros are taken for the 3's, and "$1 250" is heard as one dollar and a quantity.
 - **Leave a space after a serial's punctuation, and put "on" before a date that follows its label.**
@@ -68,8 +83,8 @@ and chooses clips for the script. These hold for every message, from the tidied 
   written out. Whatever is taken for a serial number is exactly the text that stands there.
 - Whatever is taken for a quantity, price, date, time or phone number is the one that's written there:
   its digits, any month or currency that's named, and a date's day and month in the caller's order.
-  It takes no other word with it. The only zeros that go are those that pad, as in 03/04 or $5.00, and
-  a comma in an amount only marks its thousands or its cents.
+  It takes no other word with it, except the p of "£1.50p". The only zeros that go are those that pad,
+  as in 03/04 or $5.00, and a comma in an amount only marks its thousands or its cents.
 
 **Saying**
 - Every word that was read is in the script, in order.
@@ -93,10 +108,12 @@ and chooses clips for the script. These hold for every message, from the tidied 
 - That tidying the typography drops nothing visible, and how a clip's name is read.
 - Which reading is chosen: what some digits are taken for, where a serial number or a value ends, when a
   hyphen or a dot outside one is spoken, and the currency of a price that names none. So a price's
-  minus is only tested, and so are an ordinal's ending and whether "no" is short for "number".
+  minus is only tested, and so are an ordinal's ending and whether "no" is short for "number",
+  "Ser" for "serial", or "S.N." for both.
+- That a label is found after a slash, and that a price per two letters is read as one per month.
 - That a pause parts two numbers that stand side by side.
 - That mentioning a serial doesn't change a marked phone number, and that "left" and "right" don't
-  end a list of serials, under each of the conventions.
+  end a list of serials, nor does a full stop before "Left:" or "Right:", under each of the conventions.
 - The words for quantities, prices, dates and times, the names of symbols, and each letter's "as in".
   The tests hear values back, and compare them with what was written.
 - Finding a number that's written in words, and that an explanation comes just after its number.

@@ -206,3 +206,11 @@ test "any other full stop ends a list" {
   )
   expect heard("{opening} 1550").ends_with("one thousand five hundred fifty")
 }
+
+test "each way round a limit that README.md gives has its serial numbers spelled" {
+  expect serials_in("Your aid, serial ZN 1550") == ["ZN", "1550"]
+  expect serials_in("1. Serial 1550\n2. Serial 1551").filter(serial => serial.size > 1)
+    == ["1550", "1551"]
+  expect serials_in("Serial numbers:\n1550\n1551") == ["1550", "1551"]
+  expect serials_in("Serial numbers 0017 and 0018 left on 3/4/2027") == ["0017", "0018"]
+}
