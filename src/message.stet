@@ -31,8 +31,9 @@ pub fn read_items(message: Str, conventions: Conventions) -> List<Item> {
   var text = Scanner(plain), context = Context(plain, conventions), items = List<Item>()
   spec start = text
   while not text.rest.is_empty() {
-    // The items so far stand for just the text that has been passed.
     invariant context.conventions == conventions and text.follows(start)
+
+    // The items so far stand for just the text that has been passed.
     invariant fidelity.is_faithful(text.passed(start), items, conventions.date_order)
 
     spec before = text
