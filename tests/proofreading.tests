@@ -67,6 +67,7 @@ fn forms(item: Item) -> List<Text> {
     :word("to" | "minus" | "dot" | "slash") if item is :word(word) => [word, ""]
     :word("serial") => ["serial", "ser", "s"]
     :word("number") => ["number", "n", "no", "nr", "num", "#"]
+    :word("numbers") => ["numbers", "ns", "nos", "nrs", "nums"]
     :word("and") => ["and", "&"]
     :word("at") => ["at", "@"]
     :word("percent") => ["percent", "%"]
@@ -119,6 +120,12 @@ test "the proofreader notices a swap, a lost zero, a lost word and a made-up one
   conventions = Conventions { date_order: :day_first, currency: :pounds }
   expect is_faithful(written, message.read_items(written, conventions))
   expect not is_faithful(written, message.read_items(read, conventions))
+}
+
+test "the proofreader knows a short label in the plural" (conventions: Conventions) {
+  for text in ["1,050 Ser. NoS.N£", "S/Ns 15", "Serial nrs. 15", "Serial nums 15"] {
+    expect is_faithful(text, message.read_items(text, conventions))
+  }
 }
 
 const marks: List<Text> = [
