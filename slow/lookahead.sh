@@ -2,7 +2,7 @@
 # Looks for a message that makes a reader look ahead to its end again and again. It repeats every
 # pattern of three fragments for 100 KB, which takes about 0.1 s, or about 10 s if that happens.
 # Run it in the package's folder, after `stet test --scripts` has built dist/say.
-# It takes about fifteen minutes.
+# It takes about twenty minutes.
 set -euf
 
 failed=0

@@ -18,7 +18,8 @@ test "\"Ser. No.\" may have a hyphen or touch its serial number" {
 }
 
 test "SER is spelled where it may be a part of a serial number" {
-  serial = each("SER#15", "SER NO 15", "SER.NO.15", "12 SER NO ZN 15", "12 SER. No fee is due")
+  serial =
+    each("SER#15", "SER#AB", "SER NO 15", "SER.NO.15", "12 SER NO ZN 15", "12 SER. No fee is due")
   expect words("Serial number {serial}").contains("letter_s letter_e letter_r")
 }
 

@@ -42,7 +42,8 @@ repeat: [call us on] 700 [five] 200 [five] 200 [five] 700 [zero] 200 [one] 200 [
 # A megabyte of a real message, and of some that make a reader look ahead, takes about a second.
 for part in 'Serial number 00B15 $115.50, 3/4/2027. Call us on 555-010-0199. ' 'sn:x:' '1 ' '1-' 'fifty ' \
   'serials (left): 1:right,(left (' 'serial x at (1) 2 ' '1--' 'S.N.x*' 'SER NO ' 'a1/SN.' \
-  'Ser. Nos. Left: 15. Right: 50. Model/S.N. 15 is £1.50p/mo. '; do
+  'Ser. Nos. Left: 15. Right: 50. Model/S.N. 15 is £1.50p/mo. ' 'SER.#' '/sn#$5/mo' \
+  "sn:$(printf '%070d' 0 | tr 0 a)/SER#"; do
   yes "$part" | tr -d '\n' | head -c 1000000 > dist/long.txt
   timeout 60 dist/say dist/clips.txt < dist/long.txt 2>&1 > /dev/null |
     sed 's/^no recording: //' | cat dist/clips.txt - > dist/all.txt
