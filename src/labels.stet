@@ -42,8 +42,7 @@ pub fn is_at_short_label(text: Scanner) -> Bool {
 pub fn is_at_slash_and_label(text: Scanner, context: Context) -> Bool {
   var ahead = copy text
   ahead.skip("/")
-    and (is_at_ser(ahead, context)
-      or (skip_short_label(edit ahead) and leads_to_serial(ahead, context)))
+    and (is_at_ser(ahead) or (skip_short_label(edit ahead) and leads_to_serial(ahead, context)))
 }
 
 fn skip_short_label(edit text: Scanner) -> Bool {
@@ -112,35 +111,43 @@ fn read_ser(edit text: Scanner, context: Context) -> List<Item>? {
   claim text.follows(old text)
   claim if result is some(found) { fidelity.is_faithful_prose(text.passed(old text), found) }
 
-  start = copy text
-  if not text.is_at(c => c is 's' | 'S') or text.word() != "ser" { return none }
+  var after = copy text
+  if not skip_ser_and_noun(edit after) or is_part_of_serial(text, after, context) { return none }
+  if text.word() != "ser" { return none }
   spec at_dot = text
   _ = text.skip(".")
-  if text.skip("-") and not is_at_noun(text) { return none }
-
-  var ahead = copy text
-  ahead.skip_blanks()
-  if not (ahead.skip("#") or ahead.skip_word(["no", "nos", "number", "numbers"])) { return none }
-  _ = ahead.skip(".")
-  if is_part_of_serial(start, ahead, context) { return none }
+  _ = text.skip("-")
   proof fidelity.read_on_in_prose(old text, [:word("serial")], at_dot, [], text)
   [:word("serial")]
 }
 
-pub fn is_at_ser(text: Scanner, context: Context) -> Bool {
+pub fn is_at_ser(text: Scanner) -> Bool {
   var ahead = copy text
-  read_ser(edit ahead, context) is not none
+  skip_ser_and_noun(edit ahead)
+}
+
+fn skip_ser_and_noun(edit text: Scanner) -> Bool {
+  if not text.rest.first_bytes(3).equals_no_case_ascii("ser") or text.word() != "ser" {
+    return false
+  }
+
+  _ = text.skip(".")
+  if text.skip("-") and not is_at_noun(text) { return false }
+  text.skip_blanks()
+  if not (text.skip("#") or text.skip_word(["no", "nos", "number", "numbers"])) { return false }
+  _ = text.skip(".")
+  true
 }
 
 // Where a serial number is expected, "SER#15" and "SER NO 15" may be one, and SER may be its last
 // group. But to spell the SER of "SER. NO. 15" would leave the 15 with no label.
 fn is_part_of_serial(label: Scanner, after: Scanner, context: Context) -> Bool {
   var ahead = copy label
-  first = serials.read_announced(edit ahead, context) else return false
-  if serials.has_digit(first) or not leads_to_serial(after, context) { return true }
+  if serials.read_announced(edit ahead, context) is none { return false }
+  if ahead.rest.size < after.rest.size or not leads_to_serial(after, context) { return true }
   ahead.skip(" ")
-    and serials.read_announced(edit ahead, context) is some(second)
-    and (serials.has_digit(second) or ahead.peek() == ' ')
+    and serials.read_announced(edit ahead, context) is not none
+    and (ahead.rest.size < after.rest.size or ahead.peek() == ' ')
 }
 
 // Returns whether a label that ended here would have a serial number, past any marks and an "is".

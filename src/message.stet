@@ -77,7 +77,7 @@ fn read_next(edit text: Scanner, context: Context) -> List<Item> {
     return [:serial(serial)]
   }
 
-  if text.attempt(ahead => prose.read_words(edit ahead, context)) is some(words) { return words }
+  if text.attempt(prose.read_words) is some(words) { return words }
   read_mark(edit text, context)
 }
 

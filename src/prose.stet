@@ -1,7 +1,7 @@
 // Reads the words and punctuation between a message's numbers.
 
 import unicode
-import ./context { Context, is_weekday }
+import ./context { is_weekday }
 import ./fidelity
 import ./item { Item }
 import ./labels
@@ -9,7 +9,7 @@ import ./scanner { Scanner, is_alphanumeric }
 
 // Reads a word, or several that are joined up, as in "follow-up", "and/or" or "example.com". It
 // stops before a label, as in "Model/SN".
-pub fn read_words(edit text: Scanner, context: Context) -> List<Item>? {
+pub fn read_words(edit text: Scanner) -> List<Item>? {
   claim if result is not none { text.rest.size < old text.rest.size }
   claim text.follows(old text)
   claim if result is some(found) { fidelity.is_faithful_prose(text.passed(old text), found) }
@@ -42,7 +42,7 @@ pub fn read_words(edit text: Scanner, context: Context) -> List<Item>? {
 
     proof fidelity.read_on_in_prose(old text, words, at_joint, items[words.size..], text)
     prove items == words + items[words.size..]
-    if labels.is_at_ser(text, context) { return items }
+    if labels.is_at_ser(text) { return items }
     if text.previous() == '/' and labels.is_at_short_label(text) { return items }
   }
 }

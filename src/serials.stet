@@ -30,8 +30,9 @@ pub fn read_announced(edit text: Scanner, context: Context) -> Text? {
   if is_serial { serial } else { none }
 }
 
+// Looks only at the start, since the caller may leave the rest unread and then ask again.
 pub fn is_at_announced(text: Scanner, context: Context) -> Bool {
-  var ahead = copy text
+  var ahead = Scanner(text.rest.first_bytes(max_search_for_digit))
   read_announced(edit ahead, context) is not none
 }
 
@@ -137,7 +138,7 @@ fn read_symbols_and_more(edit text: Scanner) -> Text? {
   symbols + try read_joined(edit text)
 }
 
-pub fn has_digit(text: Str) -> Bool { text.bytes.any(byte => byte.is_digit()) }
+fn has_digit(text: Str) -> Bool { text.bytes.any(byte => byte.is_digit()) }
 
 // The I of "I'll" isn't a letter to be spelled.
 fn is_at_apostrophe(text: Scanner) -> Bool {
