@@ -1,10 +1,8 @@
 # Notes
 
 ## Open questions
-- **Does rule 4 reach "$50/h" or "$50/MONTH"?** Only two letters, or a longer word with lower case in it, are a
-  rate. So these are spelled, as "dollars five zero slash H", which loses no digit but doesn't sound like a price.
-- **Does rule 8 reach two ears under one singular label?** "Serial number: Left: 1550. Right: 03-04-2027" isn't
-  a list, with a full stop or a semicolon, so its second serial is heard as a date.
+- **Should a filled template have a largest size?** It has none, since none was given. A long value in very many
+  slots needs the memory of the message that they'd make, so there rule 11 rests on the caller limiting its heap.
 
 ## Rules that must always hold
 1. I hear every character of my serial number once and in order, with its leading zeros, whichever label it has.
@@ -16,6 +14,9 @@
 7. I hear a phone number that begins with a plus, has a group in brackets or comes straight after "at" or
    "on" the same, whether or not a serial was mentioned before it, unless it stands where a serial does.
 8. I hear every character of both my serial numbers once and in order, whichever ear each is marked for.
+9. I hear each field as the kind and value that the support line gave, whatever stands round it.
+10. When I ask for one field again, I hear just the words that the repeat has for it, as slowly.
+11. Rules 2, 3, 5 and 6 hold for a template too, and rule 1 holds for a code as for a serial.
 
 ## Decided
 SPEC.md doesn't answer these, and the owner has settled them.
@@ -61,6 +62,11 @@ SPEC.md doesn't answer these, and the owner has settled them.
 - **Is the hyphen of a line that begins "-2 domes" a bullet?** No, it's "minus", so that no credit loses its sign.
 - **Is "on 24/7" a date, and is "weighs 2.50 pounds" a price?** The first is, where the day comes first, and
   the second always is.
+- **Does rule 4 reach "$50/h" or "$50/MONTH"?** No. Only two letters, or a longer word with lower case in it, are a
+  rate, so these are spelled, as "dollars five zero slash H". The way round is a price field: "{fee}/month".
+- **Does rule 8 reach two ears under one singular label?** No. "Serial number: Left: 1550. Right: 03-04-2027" isn't
+  a list, with a full stop or a semicolon, so its second serial is heard as a date. The way round is a code
+  field for each ear.
 
 ## Other rules
 Digits are given the first reading below that fits.
@@ -119,3 +125,19 @@ Digits are given the first reading below that fits.
   is a word, which is reported unless a clip has that symbol as its name. Abbreviations other than
   months and labels aren't written out.
 - If two clips have the same name, the first is played. A message with no words has no steps.
+
+### Templates
+README.md says what a slot is, what fits each kind of field, and what the mistakes are.
+
+- **A value** is tidied as a message is, and white space at its ends doesn't count. With nothing left, it's blank.
+- **A code's** letters may be of any alphabet. A symbol ends a run of letters and digits, so the count to four
+  starts again after it.
+- **A phone's** spaces, dashes, dots and brackets may stand anywhere, even at its ends or unpaired. A line break
+  inside it doesn't fit.
+- **A stretch** knows nothing of the fields, so the "S.N." of "S.N. {serial}" is initials, and the s of "{name}'s" is spelled.
+- **At a slot's edge,** a pause parts any two quantities, prices, dates, times or numbers in words, so that "{fee} {n}"
+  isn't "fifteen dollars fifty". There's none before a price's "minus", or before "hundred", "thousand" or "million".
+- **What a slot touches** is judged after tidying, so an en dash is a hyphen, and an invisible character parts nothing.
+  Slots may touch each other. A brace's offset is in the template as it was passed.
+- **One slot's mistakes** come in the order that README.md lists them. If it has several fields, each value is checked too.
+- **Unrecorded words** are listed for the first version, then the repeat, then each field alone.
