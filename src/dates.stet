@@ -46,6 +46,21 @@ pub fn read_date(edit text: Scanner, context: Context) -> Date? {
   if is_on_calendar(date) { date } else { none }
 }
 
+// Reads all of a field's value, which is 2027-03-04, or 2027-03 for a month.
+pub fn parse(value: Str, order: DateOrder) -> Date? {
+  var text = Scanner(value)
+  year = text.digits()
+  if year.size != 4 or not text.skip("-") { return none }
+  month = text.digits()
+  has_day = text.skip("-")
+  day = if has_day { text.digits() } else { "01" }
+  if month.size != 2 or day.size != 2 or not text.rest.is_empty() { return none }
+
+  date = try date_of(month, day, try year_of(year), order)
+  if not is_on_calendar(date) { return none }
+  if has_day { date } else { Date { ..date, day: none } }
+}
+
 fn is_on_calendar(date: Date) -> Bool {
   day = date.day else return true
   any_leap_year = 2000

@@ -1,14 +1,27 @@
 // Reads a value whose kind the caller knows, so that nothing has to be guessed from its look.
 
-import ./conventions { Conventions }
+import ./conventions { Conventions, Currency }
+import ./dates
 import ./item { Item }
 import ./message
-import ./scanner { is_alphanumeric }
+import ./numbers { Quantity }
+import ./numerals { Count }
+import ./phones
+import ./prices { Cents, Price }
+import ./scanner { Scanner, is_alphanumeric }
 import ./spoken_form
 
 pub type Kind =
   // A serial, order or tracking number, whose every character is spelled.
   | code
+  // 3 to 15 digits, such as "(+44) 20-7946".
+  | phone
+  // 2027-03-04, or 2027-03 for a month.
+  | date
+  // A quantity in plain digits, below a billion.
+  | count
+  // Such as 50, $50 or -£15.50.
+  | price
   // A message of its own.
   | text
 
@@ -22,8 +35,37 @@ pub fn read_field(field: Field, conventions: Conventions) -> List<Item>? {
   if value.is_empty() { return none }
   match field.kind {
     :code => code_groups(value).map(group => Item.serial(group))
+    :phone => [:phone(try phones.parse(value))]
+    :date => [:date(try dates.parse(value, conventions.date_order))]
+    :count => [:number(:cardinal(Quantity { whole: try parse_count(value) }))]
+    :price => {
+      price = try parse_price(value.trim_prefix("-"), conventions.currency)
+      if value.starts_with("-") { [:word("minus"), :price(price)] } else { [:price(price)] }
+    }
     :text => message.read_items(value, conventions)
   }
+}
+
+fn parse_count(digits: Str) -> Count? {
+  count = try Count.of(try digits.to_int())
+  if digits == "{count}" { count } else { none }
+}
+
+fn parse_price(value: Str, usual_currency: Currency) -> Price? {
+  var text = Scanner(value)
+  currency = text.attempt(read_sign) else usual_currency
+  whole = try parse_count(text.digits())
+  places = if text.skip(".") { text.digits() } else { "00" }
+  if places.size != 2 or not text.rest.is_empty() { return none }
+  Price { currency, whole, cents: try Cents.of(try places.to_int()) }
+}
+
+fn read_sign(edit text: Scanner) -> Currency? {
+  for currency in Currency.all {
+    if text.skip(currency.sign) { return currency }
+  }
+
+  none
 }
 
 // How many letters and digits a listener is asked to keep in mind.

@@ -44,6 +44,27 @@ pub fn read_phone(edit text: Scanner, context: Context) -> Phone? {
   Phone { has_plus, groups }
 }
 
+// Reads all of a field's value, which is known to be a phone number, so it may be as short as 911.
+pub fn parse(value: Str) -> Phone? {
+  var text = Scanner(value)
+  skip_layout(edit text)
+  has_plus = text.skip("+")
+  skip_layout(edit text)
+
+  var groups = List<Text>(), digits = 0
+  while not text.rest.is_empty() {
+    group = text.digits()
+    if group.is_empty() or group.size > max_digits - digits { return none }
+    digits += group.size
+    groups.push(group)
+    skip_layout(edit text)
+  }
+
+  if digits >= 3 { Phone { has_plus, groups } } else { none }
+}
+
+fn skip_layout(edit text: Scanner) { _ = text.run(c => c is ' ' | '-' | '.' | '(' | ')') }
+
 // Decides for digits that would be a phone number if the sentence hadn't mentioned a serial.
 fn may_be_serial(has_plus: Bool, written: Str, context: Context) -> Bool {
   if context.expects_serial() {
