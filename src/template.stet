@@ -1,0 +1,88 @@
+// Fills a template's slots from the caller's fields, or lists what's wrong with them.
+
+import ./conventions { Conventions }
+import ./fields { Field, read_field }
+import ./item { Item }
+import ./message
+import ./slots { Part }
+
+// All but the first have the slot's name.
+pub type Mistake =
+  // A brace that's no part of a slot, at this offset in bytes.
+  | stray_brace(Size)
+  // The slot touches a letter, a digit, a hyphen, $, £ or €.
+  | touching(Text)
+  | no_field(Text)
+  | several_fields(Text)
+  // The value is blank, or doesn't fit its kind.
+  | misfit(Text)
+
+// Every mistake, once, in the template's order.
+pub data Mistakes { list: List<Mistake> }
+
+pub data Filled {
+  // The items of each stretch and slot.
+  parts: List<List<Item>>,
+  // The items of each of the caller's fields. One that no slot names has none.
+  fields: List<List<Item>>,
+}
+
+pub fn fill(template: Str, given: [Field], conventions: Conventions) -> Filled fails Mistakes {
+  parts = slots.split(template)
+  sources = read_sources(parts, given, conventions)
+  list = find_mistakes(parts, sources)
+  if not list.is_empty() { fail Mistakes { list } }
+
+  Filled {
+    parts: parts.map(part => match part {
+      :stretch(text) => message.read_items(text, conventions)
+      :slot(name) => items_named(name, sources)
+      :stray_brace(_) => []
+    }),
+    fields: given.map(field => items_named(field.name, sources)),
+  }
+}
+
+// What the fields of one name give its slots. The items are none if any of the values doesn't fit.
+data Source { items: List<Item>?, is_ambiguous: Bool }
+
+// Reads just the fields that a slot names, and each only once, however many slots it fills.
+fn read_sources(parts: [Part], given: [Field], conventions: Conventions) -> Map<Text, Source> {
+  var names = Set<Text>()
+  for part in parts {
+    if part is :slot(name) { names.add(name) }
+  }
+
+  var sources = Map<Text, Source>()
+  for field in given {
+    if not names.has(field.name) { continue }
+    has_misfit = sources.get(field.name) is some(earlier) and earlier.items is none
+    sources[field.name] = Source {
+      items: if has_misfit { none } else { read_field(field, conventions) },
+      is_ambiguous: sources.has(field.name),
+    }
+  }
+
+  sources
+}
+
+fn items_named(name: Str, sources: Map<Text, Source>) -> List<Item> {
+  if sources.get(name) is some(source) and source.items is some(items) { items } else { [] }
+}
+
+fn find_mistakes(parts: [Part], sources: Map<Text, Source>) -> List<Mistake> {
+  var found = Set<Mistake>()
+  for at, part in parts {
+    if part is :stray_brace(offset) { found.add(:stray_brace(offset)) }
+    :slot(name) = part else continue
+    if slots.is_touched(parts, at) { found.add(:touching(name)) }
+    if sources.get(name) is some(source) {
+      if source.is_ambiguous { found.add(:several_fields(name)) }
+      if source.items is none { found.add(:misfit(name)) }
+    } else {
+      found.add(:no_field(name))
+    }
+  }
+
+  found.keys()
+}
