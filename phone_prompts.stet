@@ -5,10 +5,12 @@ must only panic explicitly
 
 import ./src/catalog { Catalog, Piece }
 import ./src/conventions { Conventions }
+import ./src/fields { Field }
 import ./src/item
 import ./src/message as reader
 import ./src/pacing { Step }
 import ./src/script { Beat, Line }
+import ./src/template { Mistakes, fill }
 import ./src/vocabulary as own
 
 pub data Prompts {
@@ -17,6 +19,14 @@ pub data Prompts {
   // What to play when the customer asks to hear it again. It's slower, and spells out the numbers
   // and letters that are easily confused.
   repeat: List<Step>,
+}
+
+pub data TemplatePrompts {
+  first: List<Step>,
+  repeat: List<Step>,
+  // For each of the caller's fields, in order, what to play when the customer asks for it alone.
+  // One that no slot names has no steps.
+  fields: List<List<Step>>,
 }
 
 // The words that need a recording before the message can be played, each listed once.
@@ -76,6 +86,31 @@ export fn prepare(message: Str, clips: [Text], conventions: Conventions) -> Prom
   proof clips_say_the_beats(first, phrases)
   proof clips_say_the_beats(repeat, phrases)
   Prompts { first: pacing.steps(first, :first), repeat: pacing.steps(repeat, :repeat) }
+}
+
+// Returns the steps that say `template`, with each slot such as {serial} filled by the field of
+// that name. It fails with any mistakes in those, and then if any steps need a word that no clip
+// supplies.
+export fn prepare_template(
+  template: Str,
+  fields: [Field],
+  clips: [Text],
+  conventions: Conventions,
+) -> TemplatePrompts fails Mistakes | Unrecorded {
+  filled = fill(template, fields, conventions)
+  lines = item.script_of_parts(filled.parts)
+  recorded = Catalog(clips)
+  first = recorded.arrange(script.beats(lines, :first))
+  repeat = recorded.arrange(script.beats(lines, :repeat))
+  alone = filled.fields.map(items => recorded.arrange(script.beats(item.script_of(items), :repeat)))
+
+  words = unrecorded_words(first + repeat + alone.flat_map(pieces => pieces))
+  if not words.is_empty() { fail Unrecorded { words } }
+  TemplatePrompts {
+    first: pacing.steps(first, :first),
+    repeat: pacing.steps(repeat, :repeat),
+    fields: alone.map(pieces => pacing.steps(pieces, :repeat)),
+  }
 }
 
 // Returns the words that the library may add to a message's own, for numbers, dates, prices and

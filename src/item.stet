@@ -48,6 +48,34 @@ fn run_together(first: Item, second: Item) -> Bool {
   }
 }
 
+// Joins the scripts of a template's stretches and slots, which were each read by themselves.
+pub fn script_of_parts(parts: [List<Item>]) -> List<Line> {
+  var lines = List<Line>(), is_after_number = false
+  for items in parts {
+    if is_after_number and items.first() is some(first) and begins_number(first) {
+      lines.push(:pause(:group))
+    }
+
+    lines.append(script_of(items))
+    if items.last() is some(last) { is_after_number = ends_number(last) }
+  }
+
+  lines
+}
+
+// These go further than `run_together`, since values on two sides of a slot's edge are known to be
+// two. Otherwise "{fee} {n}" could be "fifteen dollars fifty". But "{n} million" is still one.
+fn begins_number(item: Item) -> Bool {
+  is_value(item) or (numeral_of(item) is some(numeral) and numeral.value < 100)
+}
+
+fn ends_number(item: Item) -> Bool {
+  is_value(item) or item is :digits_of(_, _) or numeral_of(item) is not none
+}
+
+// A serial or a phone number has pauses of its own.
+fn is_value(item: Item) -> Bool { item is :number(_) | :price(_) | :date(_) | :time(_) }
+
 fn numeral_of(item: Item) -> Numeral? {
   if item is :word(word) { Numeral.from_word(word) } else { none }
 }
