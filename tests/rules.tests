@@ -1,13 +1,16 @@
 // Tries the rules in NOTES.md on generated messages, through the function that C calls.
 
-import ../phone_prompts { prepare, vocabulary }
+import ../phone_prompts { Unrecorded, prepare, prepare_template, vocabulary }
 import ../src/conventions { Conventions }
+import ../src/fields { Field, Kind }
 import ../src/item { Item }
 import ../src/listening { america }
 import ../src/message
 import ../src/numerals { Count }
 import ../src/pacing { Step }
 import ../src/prices { Cents }
+import ../src/template { Mistakes }
+import ./drawing { filled, phone_shapes, pick }
 
 const clips = vocabulary()
 
@@ -163,4 +166,111 @@ test "however digits are read, none is lost or made up" (
   text = joined(picks)
   expect other_digits(message.read_items(text, conventions).map(digits_in).join(""))
     == other_digits(text)
+}
+
+test "a customer who writes down what they hear gets their code, whatever stands round it" (
+  characters: List<Character>,
+  conventions: Conventions,
+) {
+  code = characters.map(character_text).join("")
+  if code.is_empty() { return }
+  given = [Field { name: "a", kind: :code, value: code }]
+  prompts = prepare_template("At \{a} percent", given, clips, conventions)
+  words = played(prompts.first)
+  expect words[1..words.size - 1].map(word => written_down(word)).join("") == code
+  expect without_spelling_words(played(prompts.repeat)) == words
+  expect without_spelling_words(played(prompts.fields[0])) == words[1..words.size - 1]
+}
+
+// The words that a template needs. One that has mistakes needs none.
+fn unrecorded_in(
+  template: Str,
+  given: [Field],
+  names: [Text],
+  conventions: Conventions,
+) -> List<Text> {
+  _ = prepare_template(template, given, names, conventions) catch e {
+    return match e {
+      Unrecorded(missing) => missing.words
+      Mistakes(_) => []
+    }
+  }
+
+  []
+}
+
+test "whatever is reported for a character of a code can be recorded" {
+  for code in 0..0x3000 {
+    c = Char.of(u32(code)) else panic("the surrogates come later")
+    given = [Field { name: "a", kind: :code, value: "{c}1{c}" }]
+    words = unrecorded_in("\{a}", given, [], america)
+    expect not words.is_empty() and unrecorded_in("\{a}", given, words, america) == []
+  }
+}
+
+test "no template or value ends the call, and recording what's reported is enough" (
+  before: Text,
+  kind: Kind,
+  value: Text,
+  after: Text,
+  conventions: Conventions,
+) {
+  (template, given) = ("{before} \{a} {after}", [Field { name: "a", kind, value }])
+  words = unrecorded_in(template, given, [], conventions)
+  expect unrecorded_in(template, given, words, conventions) == []
+}
+
+test "a template with no slots is heard as the same message is" (
+  picks: List<u8>,
+  conventions: Conventions,
+) {
+  text = joined(picks)
+  all_clips = clips + unrecorded(text, conventions)
+  as_message = prepare(text, all_clips, conventions)
+  as_template = prepare_template(text, [], all_clips, conventions)
+  expect as_template.first == as_message.first and as_template.repeat == as_message.repeat
+}
+
+// A slot's field, and the stretch before it.
+data Drawn { picks: List<u8>, kind: Kind, seed: u64 }
+
+fn drawn_field(name: Str, drawn: Drawn) -> Field {
+  shapes: List<Text> = match drawn.kind {
+    :code => ["##-##-20##", "1###", "#B ######", "-#."]
+    :phone => phone_shapes
+    :date => ["20##-11-1#", "19##-03"]
+    :count => ["#", "1#", "5#####"]
+    :price => ["#", "$1#.##", "-€5##"]
+    :text => ["fifty", "serial", "call", "1# March", "costs 1#.##"]
+  }
+
+  Field { name, kind: drawn.kind, value: filled(pick(shapes, u8(drawn.seed % 251)), drawn.seed) }
+}
+
+test "each field and stretch is heard as it is by itself, and a field alone as in the repeat" (
+  slots: [Drawn; 3],
+  conventions: Conventions,
+) {
+  given = [0, 1, 2].map(at => drawn_field("{at}", slots[at]))
+  stretches = slots.map(drawn => " {joined(drawn.picks)} ")
+  template = "{stretches[0]}\{0}{stretches[1]}\{1}{stretches[2]}\{2}"
+  names = unrecorded_in(template, given, [], conventions)
+  whole = prepare_template(template, given, names, conventions)
+
+  var first = List<Text>(), repeat = List<Text>()
+  for at, stretch in stretches {
+    before = prepare(stretch, names, conventions)
+    alone = prepare_template("\{{at}}", given, names, conventions)
+    first.append(played(before.first + alone.first, names))
+    repeat.append(played(before.repeat + alone.repeat, names))
+    expect whole.fields[at] == alone.repeat
+  }
+
+  expect played(whole.first, names) == first and played(whole.repeat, names) == repeat
+  expect has_in_order(repeat, first) and silence_ms(whole.repeat) > silence_ms(whole.first)
+}
+
+test "the vocabulary says every field but a text" (drawn: Drawn, conventions: Conventions) {
+  if drawn.kind is :text { return }
+  _ = prepare_template("\{a}", [drawn_field("a", drawn)], clips, conventions)
 }
