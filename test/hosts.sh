@@ -39,6 +39,40 @@ repeat: [it ships on] 200 [the] 200 [third] 200 [of] 200 [april] 200' --day-firs
 check 'Call us on 555-0199' 0 'first: [call us on] 350 [five] [five] [five] 350 [zero] [one] [nine] [nine] 350
 repeat: [call us on] 700 [five] 200 [five] 200 [five] 700 [zero] 200 [one] 200 [nine] 200 [nine] 700'
 
+check 'Serial number {s} is ready in {due}.' 0 'first: [serial number] 350 [zero] 150 [letter_b] 350 [is ready] [in] [march] [twenty] [twenty] [eight] 800
+repeat: [serial number] 700 [zero] 400 [letter_b] 400 [as] 200 [in] 200 [bravo] 700 [is ready] 200 [in] 200 [march] 200 [twenty] 200 [twenty] 200 [eight] 1500
+field due: [march] 200 [twenty] 200 [twenty] 200 [eight] 200
+field old:
+field s: [zero] 400 [letter_b] 400 [as] 200 [in] 200 [bravo] 700' \
+  --template --field due date 2028-03 --field old date soon --field s code 0B
+
+check '{a} {b} {c} {d}' 0 'first: [nine] [one] [one] 350 [two] [minus] [three] [euros] [is ready]
+repeat: [nine] 200 [one] 200 [one] 700 [two] 200 [minus] 200 [three] 200 [euros] 200 [is ready] 200
+field a: [nine] 200 [one] 200 [one] 700
+field b: [two] 200
+field c: [minus] 200 [three] 200 [euros] 200
+field d: [is ready] 200' \
+  --euros --template --field a phone 911 --field b count 2 --field c price -3 --field d text 'is ready'
+
+check '{a} {B} {c} {d}th {e} {c}' 3 "value doesn't fit: a
+stray brace at byte: 4
+stray brace at byte: 6
+no field: c
+slot touches its neighbor: d
+several fields: e" \
+  --template --field a date 2027-02-29 --field d count 4 --field e code 1 --field e code 2
+
+check '{a}' 3 'no field: a' --template
+check '{a}' 1 'no recording: earmold' --template --field a text earmold
+check '{a}' 1 'no recording: {
+no recording: a
+no recording: }'
+
+usage=$(dist/say 2>&1 || true)
+check '{a}' 2 "$usage" --template --field a time 10:30
+check '{a}' 2 "$usage" --template --field a count
+check '{a}' 2 "$usage" --field a count 1
+
 # A megabyte of a real message, and of some that make a reader look ahead, takes about a second.
 for part in 'Serial number 00B15 $115.50, 3/4/2027. Call us on 555-010-0199. ' 'sn:x:' '1 ' '1-' 'fifty ' \
   'serials (left): 1:right,(left (' 'serial x at (1) 2 ' '1--' 'S.N.x*' 'SER NO ' 'a1/SN.' \
@@ -50,8 +84,26 @@ for part in 'Serial number 00B15 $115.50, 3/4/2027. Call us on 555-010-0199. ' '
   timeout 60 dist/say dist/all.txt < dist/long.txt > /dev/null
 done
 
+# Usage: check_long STATUS TEMPLATE_PART [OPTION...]. It repeats the part for about a megabyte.
+check_long() {
+  wanted_status=$1 part=$2
+  shift 2
+  status=0
+  yes "$part" | head -n $((1000000 / ${#part})) | tr -d '\n' |
+    timeout 60 dist/say --template "$@" dist/clips.txt > /dev/null 2>&1 || status=$?
+  [ "$status" = "$wanted_status" ] || { printf 'FAILED: %.40s… exited with %s\n' "$part" "$status"; exit 1; }
+}
+
+check_long 0 'Serial number {s} is {fee}. ' --field s code 00B15 --field fee price 115.50
+check_long 3 '{aaaa'
+check_long 0 "{s}$(printf '%100000s' '')" --field s code "$(printf '%0100000d' 0)"
+check_long 3 '{s}' $(yes -- '--field s count 1' | head -n 20000)
+check_long 0 "$(seq -f '{%g}' 15000 | tr -d '\n')" $(seq -f '--field %g count 1' 15000)
+
 # A pound sign in Latin-1 ends the call, and the caller lives to report it.
-check '\0243' 2 "can't prepare the message: Where at the boundary: the host's value isn't of its type"
+not_utf8="can't prepare the message: Where at the boundary: the host's value isn't of its type"
+check '\0243' 2 "$not_utf8"
+check '{fee}' 2 "$not_utf8" --template --field fee price "$(printf '\2435')"
 
 # Output that couldn't be written isn't a success.
 for argument in --vocabulary dist/clips.txt; do

@@ -1,5 +1,6 @@
 // A stand-in for the support line, which prints each clip and pause in place of playing it.
-// It exits with 1 if a word has no recording, and with 2 if it couldn't prepare the message at all.
+// It exits with 1 if a word has no recording, with 2 if it couldn't prepare the message at all, and
+// with 3 if a template or its fields have mistakes.
 #include <stdio.h>
 #include <stdlib.h>
 #include <string.h>
@@ -7,7 +8,9 @@
 
 static const char usage[] =
     "usage: say [--day-first] [--pounds | --euros] CLIP_LIST < MESSAGE\n"
-    "       say --vocabulary\n";
+    "       say [--day-first] [--pounds | --euros] --template [--field NAME KIND VALUE]... CLIP_LIST < TEMPLATE\n"
+    "       say --vocabulary\n"
+    "A KIND is code, phone, date, count, price or text.\n";
 
 static void give_up(const char *what) {
   perror(what);
@@ -52,6 +55,35 @@ static void play(const char *title, phone_prompts_StepList steps, phone_prompts_
   putchar('\n');
 }
 
+static int report_stop(phone_prompts_Heap *heap) {
+  fprintf(stderr, "can't prepare the message: %s\n", phone_prompts_stopped());
+  phone_prompts_free_heap(heap);
+  return 2;
+}
+
+static void report(const char *problem, phone_prompts_Text subject) {
+  fprintf(stderr, "%s: %.*s\n", problem, (int)subject.size, subject.data);
+}
+
+static void report_unrecorded(phone_prompts_TextList words) {
+  for (size_t i = 0; i < words.size; i++) report("no recording", words.data[i]);
+}
+
+static void report_mistakes(phone_prompts_MistakeList mistakes) {
+  for (size_t i = 0; i < mistakes.size; i++) {
+    phone_prompts_Mistake mistake = mistakes.data[i];
+    switch (mistake.kind) {
+      case phone_prompts_Mistake_stray_brace:
+        fprintf(stderr, "stray brace at byte: %lld\n", (long long)mistake.stray_brace);
+        break;
+      case phone_prompts_Mistake_touching: report("slot touches its neighbor", mistake.touching); break;
+      case phone_prompts_Mistake_no_field: report("no field", mistake.no_field); break;
+      case phone_prompts_Mistake_several_fields: report("several fields", mistake.several_fields); break;
+      case phone_prompts_Mistake_misfit: report("value doesn't fit", mistake.misfit); break;
+    }
+  }
+}
+
 static int say(phone_prompts_Str message, phone_prompts_TextSlice clips,
                phone_prompts_Conventions conventions) {
   // Inside TRY, text that isn't UTF-8 or a lack of memory ends this call, and not the process.
@@ -59,25 +91,65 @@ static int say(phone_prompts_Str message, phone_prompts_TextSlice clips,
   phone_prompts_PromptsOrUnrecorded result;
   phone_prompts_TryStatus status =
       phone_prompts_TRY(&heap, result = phone_prompts_prepare(message, clips, &conventions));
-  if (status != phone_prompts_RETURNED) {
-    fprintf(stderr, "can't prepare the message: %s\n", phone_prompts_stopped());
-    phone_prompts_free_heap(&heap);
-    return 2;
-  }
+  if (status != phone_prompts_RETURNED) return report_stop(&heap);
 
   bool is_playable = result.kind == phone_prompts_PromptsOrUnrecorded_ok;
   if (is_playable) {
     play("first", result.ok.first, clips);
     play("repeat", result.ok.repeat, clips);
   } else {
-    for (size_t i = 0; i < result.failed.words.size; i++) {
-      phone_prompts_Text word = result.failed.words.data[i];
-      fprintf(stderr, "no recording: %.*s\n", (int)word.size, word.data);
-    }
+    report_unrecorded(result.failed.words);
   }
 
   phone_prompts_free_heap(&heap);  // This frees the result too.
   return is_playable ? 0 : 1;
+}
+
+static int say_template(phone_prompts_Str template, phone_prompts_FieldSlice fields,
+                        phone_prompts_TextSlice clips, phone_prompts_Conventions conventions) {
+  phone_prompts_Heap heap = {0};
+  phone_prompts_TemplatePromptsOrMistakesOrUnrecorded result;
+  phone_prompts_TryStatus status = phone_prompts_TRY(
+      &heap, result = phone_prompts_prepare_template(template, fields, clips, &conventions));
+  if (status != phone_prompts_RETURNED) return report_stop(&heap);
+
+  int exit_status = 0;
+  if (result.kind == phone_prompts_TemplatePromptsOrMistakesOrUnrecorded_ok) {
+    play("first", result.ok.first, clips);
+    play("repeat", result.ok.repeat, clips);
+    for (size_t i = 0; i < fields.size; i++) {
+      printf("field ");
+      play(fields.data[i].name.data, result.ok.fields.data[i], clips);
+    }
+  } else if (result.failed.kind == phone_prompts_MistakesOrUnrecorded_Mistakes) {
+    report_mistakes(result.failed.Mistakes.list);
+    exit_status = 3;
+  } else {
+    report_unrecorded(result.failed.Unrecorded.words);
+    exit_status = 1;
+  }
+
+  phone_prompts_free_heap(&heap);
+  return exit_status;
+}
+
+// Makes a field of the three arguments NAME KIND VALUE. Returns false if there's no such kind.
+static bool parse_field(char **arguments, phone_prompts_Field *field) {
+  static const char *const kinds[] = {
+      [phone_prompts_Kind_code] = "code",   [phone_prompts_Kind_phone] = "phone",
+      [phone_prompts_Kind_date] = "date",   [phone_prompts_Kind_count] = "count",
+      [phone_prompts_Kind_price] = "price", [phone_prompts_Kind_text] = "text",
+  };
+  for (phone_prompts_Kind kind = 0; kind < sizeof kinds / sizeof *kinds; kind++) {
+    if (strcmp(arguments[1], kinds[kind])) continue;
+    *field = (phone_prompts_Field){
+        .name = {.data = arguments[0], .size = strlen(arguments[0])},
+        .kind = kind,
+        .value = {.data = arguments[2], .size = strlen(arguments[2])},
+    };
+    return true;
+  }
+  return false;
 }
 
 static void print_vocabulary(void) {
@@ -101,15 +173,23 @@ int main(int argc, char **argv) {
       .date_order = phone_prompts_DateOrder_month_first,
       .currency = phone_prompts_Currency_dollars,
   };
-  bool is_understood = argc >= 2;
+  phone_prompts_Field *fields = calloc(argc, sizeof *fields);
+  if (!fields) give_up("fields");
+  size_t field_count = 0;
+  bool is_template = false, is_understood = argc >= 2;
   for (int i = 1; i < argc - 1; i++) {
     if (!strcmp(argv[i], "--day-first")) conventions.date_order = phone_prompts_DateOrder_day_first;
     else if (!strcmp(argv[i], "--pounds")) conventions.currency = phone_prompts_Currency_pounds;
     else if (!strcmp(argv[i], "--euros")) conventions.currency = phone_prompts_Currency_euros;
-    else is_understood = false;
+    else if (!strcmp(argv[i], "--template")) is_template = true;
+    else if (!strcmp(argv[i], "--field") && i + 3 < argc - 1) {
+      if (!parse_field(&argv[i + 1], &fields[field_count++])) is_understood = false;
+      i += 3;
+    } else is_understood = false;
   }
-  if (!is_understood) {
+  if (!is_understood || (field_count > 0 && !is_template)) {
     fputs(usage, stderr);
+    free(fields);
     return 2;
   }
 
@@ -122,7 +202,11 @@ int main(int argc, char **argv) {
   char *message = read_all(stdin, "message", &message_size);
 
   phone_prompts_TextSlice clips = split_lines(list, list_size);
-  int status = say((phone_prompts_Str){message, message_size}, clips, conventions);
+  phone_prompts_Str text = {message, message_size};
+  int status = is_template
+                   ? say_template(text, (phone_prompts_FieldSlice){fields, field_count}, clips, conventions)
+                   : say(text, clips, conventions);
+  free(fields);
   free((void *)clips.data);
   free(message);
   free(list);
