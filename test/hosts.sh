@@ -73,16 +73,31 @@ check '{a}' 2 "$usage" --template --field a time 10:30
 check '{a}' 2 "$usage" --template --field a count
 check '{a}' 2 "$usage" --field a count 1
 
+# Usage: say_megabyte PART FILE_STEM. It records the words that are reported, and has to succeed then.
+say_megabyte() {
+  yes "$1" | tr -d '\n' | head -c 1000000 > "$2.txt"
+  timeout 60 dist/say dist/clips.txt < "$2.txt" 2>&1 > /dev/null |
+    sed 's/^no recording: //' | cat dist/clips.txt - > "$2-clips.txt"
+  timeout 60 dist/say "$2-clips.txt" < "$2.txt" > /dev/null
+}
+
+running='' count=0
+finish_running() {
+  for job in $running; do wait "$job"; done
+  running='' count=0
+}
+
 # A megabyte of a real message, and of some that make a reader look ahead, takes about a second.
+# Four are tried at a time, to keep this script under a minute.
 for part in 'Serial number 00B15 $115.50, 3/4/2027. Call us on 555-010-0199. ' 'sn:x:' '1 ' '1-' 'fifty ' \
   'serials (left): 1:right,(left (' 'serial x at (1) 2 ' '1--' 'S.N.x*' 'SER NO ' 'a1/SN.' \
   'Ser. Nos. Left: 15. Right: 50. Model/S.N. 15 is £1.50p/mo. ' 'SER.#' '/sn#$5/mo' \
   "sn:$(printf '%070d' 0 | tr 0 a)/SER#"; do
-  yes "$part" | tr -d '\n' | head -c 1000000 > dist/long.txt
-  timeout 60 dist/say dist/clips.txt < dist/long.txt 2>&1 > /dev/null |
-    sed 's/^no recording: //' | cat dist/clips.txt - > dist/all.txt
-  timeout 60 dist/say dist/all.txt < dist/long.txt > /dev/null
+  say_megabyte "$part" "dist/long$count" &
+  running="$running $!" count=$((count + 1))
+  if [ "$count" = 4 ]; then finish_running; fi
 done
+finish_running
 
 # Usage: check_long STATUS TEMPLATE_PART [OPTION...]. It repeats the part for about a megabyte.
 check_long() {
