@@ -48,6 +48,10 @@ pub fn read_date(edit text: Scanner, context: Context) -> Date? {
 
 // Reads all of a field's value, which is 2027-03-04, or 2027-03 for a month.
 pub fn parse(value: Str, order: DateOrder) -> Date? {
+  claim if result is some(found) {
+    notation.is_year_first(value, found) and found.order == order
+  }
+
   var text = Scanner(value)
   year = text.digits()
   if year.size != 4 or not text.skip("-") { return none }

@@ -3,7 +3,8 @@
 part proofs/fidelity
 
 import unicode { lowered }
-import ./conventions { DateOrder }
+import ./conventions { Conventions, DateOrder }
+import ./fields { Kind }
 import ./item { Item }
 import ./notation
 import ./scanner { Scanner }
@@ -119,4 +120,33 @@ pub spec fn is_dotted_label(piece: [u8]) -> Bool {
   any dot in 0..piece.size {
     piece[dot] == '.' and lowered(piece[..dot]) == "s" and lowered(piece[dot + 1..]) == "n"
   }
+}
+
+// Says that the items are a value of this kind, and the one that's written. A text is a message, so
+// `is_faithful` says that of it.
+pub spec fn is_value_of_kind(
+  text: Str,
+  kind: Kind,
+  items: [Item],
+  conventions: Conventions,
+) -> Bool {
+  match (kind, items) {
+    (:code, _) => items.all(item => item is :serial(_))
+      and items.flat_map(item => characters_spelled(item))
+        == text.char_list().filter(c => not c.is_space())
+    (:phone, [:phone(phone)]) => notation.is_phone(text, phone)
+    (:date, [:date(date)]) =>
+      notation.is_year_first(text, date) and date.order == conventions.date_order
+    (:count, [:number(:cardinal(count))]) =>
+      text == signed_decimal(count.whole) and count.places.is_empty()
+    (:price, [:price(price)]) => notation.is_plain_price(text, price, conventions.currency)
+    (:price, [:word("minus"), :price(price)]) => text.starts_with("-")
+      and notation.is_plain_price(text.bytes[1..], price, conventions.currency)
+    (:text, _) => true
+    else => false
+  }
+}
+
+pub spec fn characters_spelled(item: Item) -> [Char] {
+  if item is :serial(serial) { serial.char_list() } else { [] }
 }

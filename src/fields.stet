@@ -2,8 +2,10 @@
 
 import ./conventions { Conventions, Currency }
 import ./dates
+import ./fidelity
 import ./item { Item }
 import ./message
+import ./notation
 import ./numbers { Quantity }
 import ./numerals { Count }
 import ./phones
@@ -30,11 +32,27 @@ pub data Field { name: Text, kind: Kind, value: Text }
 
 // Returns none if the value is blank, or doesn't fit its kind.
 pub fn read_field(field: Field, conventions: Conventions) -> List<Item>? {
+  spec written = spoken_form.plain_typography(field.value).trim()
+
+  claim if result is some(items) {
+    fidelity.is_value_of_kind(written, field.kind, items, conventions)
+  }
+
+  claim if field.kind is :text and result is some(items) {
+    items == message.read_items(written, conventions)
+  }
+
+  claim if field.kind is :code | :text { (result is none) == written.is_empty() }
+
   plain = spoken_form.plain_typography(field.value)
   value = plain.trim()
   if value.is_empty() { return none }
   match field.kind {
-    :code => code_groups(value).map(group => Item.serial(group))
+    :code => {
+      groups = code_groups(value)
+      proof fidelity.serials_of_groups(groups)
+      groups.map(group => Item.serial(group))
+    }
     :phone => [:phone(try phones.parse(value))]
     :date => [:date(try dates.parse(value, conventions.date_order))]
     :count => [:number(:cardinal(Quantity { whole: try parse_count(value) }))]
@@ -47,11 +65,15 @@ pub fn read_field(field: Field, conventions: Conventions) -> List<Item>? {
 }
 
 fn parse_count(digits: Str) -> Count? {
+  claim if result is some(count) { digits == signed_decimal(count) }
+
   count = try Count.of(try digits.to_int())
   if digits == "{count}" { count } else { none }
 }
 
 fn parse_price(value: Str, usual_currency: Currency) -> Price? {
+  claim if result is some(price) { notation.is_plain_price(value, price, usual_currency) }
+
   var text = Scanner(value)
   currency = text.attempt(read_sign) else usual_currency
   whole = try parse_count(text.digits())
@@ -61,6 +83,8 @@ fn parse_price(value: Str, usual_currency: Currency) -> Price? {
 }
 
 fn read_sign(edit text: Scanner) -> Currency? {
+  claim if result is some(found) { old text.rest == found.sign + text.rest }
+
   for currency in Currency.all {
     if text.skip(currency.sign) { return currency }
   }
@@ -73,9 +97,15 @@ const group_size = 4
 
 // Cuts a code where it has a pause. The last character of a run is never left on its own.
 fn code_groups(code: Str) -> List<Text> {
+  claim result.flat_map(group => group.char_list())
+    == code.char_list().filter(c => not c.is_space())
+
   characters = code.char_list()
   var groups = List<Text>(), group = "", run = 0
   for at, c in characters {
+    invariant groups.flat_map(done => done.char_list()) + group.char_list()
+      == characters[..at].filter(done => not done.is_space())
+
     if not c.is_space() { group.push_char(c) }
     run = if is_alphanumeric(c) { run + 1 } else { 0 }
     is_full = run == group_size and begins_with_two_alphanumerics(characters[at + 1..])

@@ -265,3 +265,25 @@ pub spec fn is_day_first(text: [u8], date: Date) -> Bool {
     }
   }
 }
+
+// Says that `text` is a field's 2027-03-04 or 2027-03.
+pub spec fn is_year_first(text: [u8], date: Date) -> Bool {
+  year = date.year else return false
+  month = signed_decimal(year) + "-" + zero_padded(Int(date.month) + 1, 2)
+  if year < 1900 { return false }
+  day = date.day else return text == month
+  text == month + "-" + zero_padded(day, 2)
+}
+
+// Says that `text` is a field's 50 or 15.50.
+pub spec fn is_plain_amount(text: [u8], price: Price) -> Bool {
+  whole = signed_decimal(price.whole)
+  text == whole + "." + zero_padded(price.cents, 2) or (price.cents == 0 and text == whole)
+}
+
+// Says that `text` is such an amount after its currency's sign, or in the caller's `usual` one.
+pub spec fn is_plain_price(text: [u8], price: Price, usual: Currency) -> Bool {
+  sign = price.currency.sign
+  (text.starts_with(sign) and is_plain_amount(text[sign.size..], price))
+    or (price.currency == usual and is_plain_amount(text, price))
+}

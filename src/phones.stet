@@ -46,6 +46,8 @@ pub fn read_phone(edit text: Scanner, context: Context) -> Phone? {
 
 // Reads all of a field's value, which is known to be a phone number, so it may be as short as 911.
 pub fn parse(value: Str) -> Phone? {
+  claim if result is some(phone) { notation.is_phone(value, phone) }
+
   var text = Scanner(value)
   skip_layout(edit text)
   has_plus = text.skip("+")
@@ -53,6 +55,12 @@ pub fn parse(value: Str) -> Phone? {
 
   var groups = List<Text>(), digits = 0
   while not text.rest.is_empty() {
+    invariant has_only_digits(groups)
+    invariant notation.without_layout(value)
+      == (if has_plus { "+" } else { "" })
+        + notation.joined(groups)
+        + notation.without_layout(text.rest)
+
     group = text.digits()
     if group.is_empty() or group.size > max_digits - digits { return none }
     digits += group.size
@@ -63,7 +71,11 @@ pub fn parse(value: Str) -> Phone? {
   if digits >= 3 { Phone { has_plus, groups } } else { none }
 }
 
-fn skip_layout(edit text: Scanner) { _ = text.run(c => c is ' ' | '-' | '.' | '(' | ')') }
+fn skip_layout(edit text: Scanner) {
+  claim notation.without_layout(text.rest) == notation.without_layout(old text.rest)
+
+  _ = text.run(c => c is ' ' | '-' | '.' | '(' | ')')
+}
 
 // Decides for digits that would be a phone number if the sentence hadn't mentioned a serial.
 fn may_be_serial(has_plus: Bool, written: Str, context: Context) -> Bool {

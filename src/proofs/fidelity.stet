@@ -100,3 +100,10 @@ proof fn prose_in_either_order(text: [u8], items: [Item], order: DateOrder) {
   about is_faithful(text, items, order)
   claim if is_faithful_prose(text, items) { is_faithful(text, items, order) }
 }
+
+pub proof fn serials_of_groups(groups: [Text]) {
+  claim groups.map(group => Item.serial(group)).flat_map(item => characters_spelled(item))
+    == groups.flat_map(group => group.char_list())
+
+  if not groups.is_empty() { serials_of_groups(groups[..groups.size - 1]) }
+}
