@@ -5,7 +5,7 @@ import ./numbers { Number }
 import ./numerals { Count, Numeral }
 import ./phones { Phone }
 import ./prices { Price }
-import ./script { Line, Pause }
+import ./script { Line, Pause, Version }
 import ./spelling
 import ./times { Time }
 
@@ -48,10 +48,23 @@ fn run_together(first: Item, second: Item) -> Bool {
   }
 }
 
+pub spec fn words_of(items: [Item], version: Version) -> [Text] {
+  script.words_said(items.flat_map(item => item.lines()), version)
+}
+
 // Joins the scripts of a template's stretches and slots, which were each read by themselves.
 pub fn script_of_parts(parts: [List<Item>]) -> List<Line> {
+  // Each part has the words that it has alone, and only pauses are added.
+  claim script.words_said(result, :first) == parts.flat_map(items => words_of(items, :first))
+  claim script.words_said(result, :repeat) == parts.flat_map(items => words_of(items, :repeat))
+
   var lines = List<Line>(), is_after_number = false
-  for items in parts {
+  for at, items in parts {
+    invariant script.words_said(lines, :first)
+      == parts[..at].flat_map(done => words_of(done, :first))
+    invariant script.words_said(lines, :repeat)
+      == parts[..at].flat_map(done => words_of(done, :repeat))
+
     if is_after_number and items.first() is some(first) and begins_number(first) {
       lines.push(:pause(:group))
     }

@@ -6,10 +6,29 @@ import ./spoken_form
 // A slot has its name, and a brace that's no part of one has its offset in bytes.
 pub type Part = stretch(Text) | slot(Text) | stray_brace(Size)
 
+// How a part is written in `template`.
+spec fn written(part: Part, template: [u8]) -> [u8] {
+  match part {
+    :stretch(text) => text
+    :slot(name) => "\{".bytes + name + "}"
+    :stray_brace(offset) => if offset < template.size { [template[offset]] } else { [] }
+  }
+}
+
 // A stretch, which may be empty, stands on each side of every slot and brace.
 pub fn split(template: Str) -> List<Part> {
+  // Nothing is lost or made up, and no slot is left in a stretch.
+  claim result.flat_map(part => written(part, template)) == template.bytes
+  claim every part in result {
+    if part is :stretch(stretch) {
+      every byte in stretch.bytes { byte is not '{' | '}' }
+    }
+  }
+
   var text = Scanner(template), parts = List<Part>()
   loop {
+    invariant parts.flat_map(part => written(part, template)) + text.rest == template.bytes
+
     parts.push(:stretch(text.run(c => c is not '{' | '}')))
     offset = template.size - text.rest.size
     if text.attempt(read_slot) is some(name) {
@@ -23,6 +42,8 @@ pub fn split(template: Str) -> List<Part> {
 }
 
 fn read_slot(edit text: Scanner) -> Text? {
+  claim if result is some(found) { old text.rest == "\{".bytes + found + "}" + text.rest }
+
   if not text.skip("\{") { return none }
   name = text.run(c => c is 'a'..='z' | '0'..='9' | '_')
   if not name.is_empty() and text.skip("}") { name } else { none }

@@ -28,6 +28,50 @@ pub data Filled {
 }
 
 pub fn fill(template: Str, given: [Field], conventions: Conventions) -> Filled fails Mistakes {
+  spec written = slots.split(template)
+
+  claim if succeeds {
+    result.parts.size == written.size and result.fields.size == given.size
+  }
+
+  claim if succeeds {
+    every part in written { part is not :stray_brace(_) }
+  }
+
+  // A stretch is read by itself, and so is a field, whatever stands round its slots.
+  claim if succeeds {
+    every at, part in written {
+      if part is :stretch(text) { result.parts[at] == message.read_items(text, conventions) }
+    }
+  }
+
+  claim if succeeds {
+    every at, field in given {
+      if written.has(:slot(field.name)) {
+        read_field(field, conventions) == result.fields[at]
+      } else {
+        result.fields[at].is_empty()
+      }
+    }
+  }
+
+  // Each slot has a field, and has just the items that the field has alone.
+  claim if succeeds {
+    every part in written {
+      if part is :slot(name) {
+        any field in given { field.name == name }
+      }
+    }
+  }
+
+  claim if succeeds {
+    every at, part in written {
+      every position, field in given {
+        if part == :slot(field.name) { result.parts[at] == result.fields[position] }
+      }
+    }
+  }
+
   parts = slots.split(template)
   sources = read_sources(parts, given, conventions)
   list = find_mistakes(parts, sources)
@@ -48,13 +92,36 @@ data Source { items: List<Item>?, is_ambiguous: Bool }
 
 // Reads just the fields that a slot names, and each only once, however many slots it fills.
 fn read_sources(parts: [Part], given: [Field], conventions: Conventions) -> Map<Text, Source> {
+  claim every name, _ in result {
+    parts.has(:slot(name)) and any field in given { field.name == name }
+  }
+
+  claim every field in given {
+    if result.get(field.name) is some(source) and not source.is_ambiguous {
+      source.items == read_field(field, conventions)
+    }
+  }
+
   var names = Set<Text>()
   for part in parts {
+    invariant every name in names { parts.has(:slot(name)) }
+
     if part is :slot(name) { names.add(name) }
   }
 
   var sources = Map<Text, Source>()
-  for field in given {
+  for at, field in given {
+    invariant every name, _ in sources {
+      names.has(name) and any done in given[..at] { done.name == name }
+    }
+
+    invariant every done in given[..at] {
+      if names.has(done.name) {
+        sources.get(done.name) is some(source)
+          and (source.is_ambiguous or source.items == read_field(done, conventions))
+      }
+    }
+
     if not names.has(field.name) { continue }
     has_misfit = sources.get(field.name) is some(earlier) and earlier.items is none
     sources[field.name] = Source {
@@ -70,9 +137,26 @@ fn items_named(name: Str, sources: Map<Text, Source>) -> List<Item> {
   if sources.get(name) is some(source) and source.items is some(items) { items } else { [] }
 }
 
+spec fn can_be_said(part: Part, sources: Map<Text, Source>) -> Bool {
+  match part {
+    :stretch(_) => true
+    :slot(name) =>
+      sources.get(name) is some(source) and not source.is_ambiguous and source.items is not none
+    :stray_brace(_) => false
+  }
+}
+
 fn find_mistakes(parts: [Part], sources: Map<Text, Source>) -> List<Mistake> {
+  claim if result.is_empty() {
+    every part in parts { can_be_said(part, sources) }
+  }
+
   var found = Set<Mistake>()
   for at, part in parts {
+    invariant if found.is_empty() {
+      every done in parts[..at] { can_be_said(done, sources) }
+    }
+
     if part is :stray_brace(offset) { found.add(:stray_brace(offset)) }
     :slot(name) = part else continue
     if slots.is_touched(parts, at) { found.add(:touching(name)) }
