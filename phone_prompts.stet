@@ -97,6 +97,43 @@ export fn prepare_template(
   clips: [Text],
   conventions: Conventions,
 ) -> TemplatePrompts fails Mistakes | Unrecorded {
+  // The clips say the words of each stretch and slot, in order, and nothing else.
+  spec phrases = clips.map(name => catalog.phrase_of(name))
+
+  claim if succeeds {
+    words_played(result.first, phrases)
+      == fill(template, fields, conventions).parts.flat_map(items => item.words_of(items, :first))
+  }
+
+  claim if succeeds {
+    words_played(result.repeat, phrases)
+      == fill(template, fields, conventions).parts.flat_map(items => item.words_of(items, :repeat))
+  }
+
+  // A field alone has just the words that the repeat has for it.
+  claim if succeeds {
+    result.fields.size == fields.size
+      and every at, items in fill(template, fields, conventions).fields {
+        words_played(result.fields[at], phrases) == item.words_of(items, :repeat)
+      }
+  }
+
+  claim if succeeds {
+    pacing.is_unhurried(result.repeat)
+      and every steps in result.fields { pacing.is_unhurried(steps) }
+  }
+
+  claim if succeeds {
+    has_only_clips_below(result.first + result.repeat, clips.size)
+      and every steps in result.fields { has_only_clips_below(steps, clips.size) }
+  }
+
+  claim if fails Unrecorded { words: missing } {
+    not missing.is_empty() and every word in missing { catalog.is_fair(:unrecorded(word), phrases) }
+  }
+
+  claim terminates
+
   filled = fill(template, fields, conventions)
   lines = item.script_of_parts(filled.parts)
   recorded = Catalog(clips)
@@ -106,6 +143,9 @@ export fn prepare_template(
 
   words = unrecorded_words(first + repeat + alone.flat_map(pieces => pieces))
   if not words.is_empty() { fail Unrecorded { words } }
+  proof clips_say_the_beats(first, phrases)
+  proof clips_say_the_beats(repeat, phrases)
+  proof each_says_its_beats(alone, phrases)
   TemplatePrompts {
     first: pacing.steps(first, :first),
     repeat: pacing.steps(repeat, :repeat),
@@ -122,6 +162,12 @@ fn script_of(message: Str, conventions: Conventions) -> List<Line> {
   claim result == item.script_of(reader.read_items(message, conventions))
 
   item.script_of(reader.read_items(message, conventions))
+}
+
+spec fn has_only_clips_below(steps: [Step], count: Int) -> Bool {
+  every step in steps {
+    if step is :clip(clip) { clip < count }
+  }
 }
 
 // The words that a listener hears, given what each clip says.
@@ -143,6 +189,20 @@ proof fn clips_say_the_beats(pieces: [Piece], phrases: [List<Beat>]) {
     == script.words_heard(pieces.flat_map(piece => catalog.piece_beats(piece, phrases)))
 
   if not pieces.is_empty() { clips_say_the_beats(pieces[..pieces.size - 1], phrases) }
+}
+
+proof fn each_says_its_beats(lists: [List<Piece>], phrases: [List<Beat>]) {
+  require every piece in lists.flat_map(pieces => pieces) { piece is not :unrecorded(_) }
+  claim every pieces in lists { not pieces.any(piece => piece is :unrecorded(_)) }
+  claim every pieces in lists {
+    words_of_clips(pacing.clips_chosen(pieces), phrases)
+      == script.words_heard(pieces.flat_map(piece => catalog.piece_beats(piece, phrases)))
+  }
+
+  if lists.last() is some(last) {
+    each_says_its_beats(lists[..lists.size - 1], phrases)
+    clips_say_the_beats(last, phrases)
+  }
 }
 
 proof fn unrecorded_are_beats(pieces: [Piece], phrases: [List<Beat>]) {
