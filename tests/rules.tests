@@ -267,6 +267,7 @@ test "each field and stretch is heard as it is by itself, and a field alone as i
   }
 
   expect played(whole.first, names) == first and played(whole.repeat, names) == repeat
+  expect names.all(name => repeat.has(name))  // Only the words that it needs were reported.
   expect has_in_order(repeat, first) and silence_ms(whole.repeat) > silence_ms(whole.first)
 }
 
