@@ -1,7 +1,8 @@
 # Phone prompts
 A library for a support line that's written in C. It turns a message into the recorded clips and
 pauses that say it, and into a slower version for repeating. It decides from the context whether
-digits are a date, a price, a phone number or a serial number.
+digits are a date, a price, a phone number or a serial number. Where you know what each value is,
+[fill a template](#fill-a-template) instead, and a customer can hear one value again by itself.
 
 | Written | First | Repeat |
 |-|-|-|
@@ -42,7 +43,53 @@ of a price that's written without one.
 It keeps nothing between calls. A message of a megabyte takes about a second. NOTES.md has the rules
 for reading a message.
 
+## Fill a template
+`phone_prompts_prepare_template(template, fields, clips, &conventions)` takes a template and a list of
+fields in place of a message. It returns `first` and `repeat`, and in `fields`, the steps that repeat
+each of yours alone, in your list's order. Unrecorded words are reported as they are for a message,
+even if only a field alone lacks them.
+
+    echo 'Serial number {serial} is ready in {wait} days.' |
+      dist/say --template --field serial code 05B --field wait count 15 dist/clips.txt
+    # first: [serial number] 350 [zero] 150 [five] 150 [letter_b] 350 [is ready] [in] [fifteen] [days] 800
+    # repeat: [serial number] 700 [zero] 400 [five] 400 [letter_b] 400 [as] 200 [in] 200 [bravo] 700 …
+    # field serial: [zero] 400 [five] 400 [letter_b] 400 [as] 200 [in] 200 [bravo] 700
+    # field wait: [fifteen] 400 [that] 200 [is] 200 [one] 200 [five] 700
+
+A field has a name, a kind and a value, which is text. Its kind alone decides how it's read.
+
+| Kind | What fits | How it's said |
+|-|-|-|
+| code | Any serial, order or tracking number | Every character is spelled. It pauses at white space, and after every fourth in a run of letters and digits, if two or more are still to come. |
+| phone | 3 to 15 digits, with an optional plus before the first. Spaces, dashes, dots and round brackets part its groups. | Digit by digit |
+| date | 2027-03-04, or 2027-03 for a month, on the calendar from 1900 to 2099 | In the caller's order |
+| count | Plain digits below a billion, with no leading zero unless it's 0 | As a quantity |
+| price | An optional minus, an optional $, £ or €, and a count, with two decimal places or none | In the caller's currency, if it has no sign |
+| text | Anything. Its braces are never slots. | As a message of its own |
+
+A slot is a field's name in braces, and the name has one or more of a to z, digits and underscores. A
+field may fill several slots. One that no slot names is ignored and has no steps, so you can pass a
+whole record, as long as all of it is UTF-8. Each stretch between slots is read as a message of its own,
+and keeps its pauses. A phrase's clip may span a slot's edge.
+
+Nothing is guessed or corrected. Before it looks for recordings, the call fails with every mistake, in the
+template's order, and say.c exits with 3. All but the first give the name, once for each sort.
+
+| Mistake | What's wrong |
+|-|-|
+| `stray_brace` | The brace at this offset in bytes is no part of a slot. |
+| `touching` | The slot touches a letter, a digit, a hyphen, $, £ or €, as in "{day}th" or "{low}-{high}". |
+| `no_field` | The slot has no field. |
+| `several_fields` | Several fields have the slot's name. |
+| `misfit` | The value is blank, or doesn't fit its kind. |
+
+Time and memory go by the size of the template once it's filled, and a megabyte can take a few seconds and
+most of a gigabyte. A long value in many slots multiplies that. If you don't bound those yourself, set the
+`limit` of the heap that you give `phone_prompts_TRY`, so that such a call ends and your process doesn't.
+
 ## Write a message
+A template's fields are a way round all that's below about values.
+
 - **Give each serial a label,** such as "serial number", "Ser. No.", "S/N", "S.N." or "Model/SN". In
   "your aid ZN 1550", ZN is a word and 1550 a quantity, so write "your aid, serial ZN 1550".
 - **Join a serial's groups by a space or a bare dash.** The 50 of "serial number 12 (50)" or "12 - 50"
@@ -56,6 +103,7 @@ for reading a message.
   "left" or "right", as in "Serial numbers ZN 15 (left) and ZN 50 (right)". Other words between
   serials may end the list, as "(left aid)" does. The next one may then be read as a date or a word,
   so give it a label of its own. A full stop ends the list too, unless "Left:" or "Right:" is next.
+  Two ears under a singular "Serial number:" aren't a list, so use the plural, or a code field for each.
 - **Don't number a list of serials.** The full stop of "1. 1550" ends it, so use commas or plain lines,
   or label each serial, as in "1. Serial 1550".
 - **Put "on" between "left" and a date in a list.** In "serial numbers 0017 and 0018 left 3/4/2027",
@@ -66,7 +114,8 @@ for reading a message.
 - **Write "around the clock" for "on 24/7",** which is a date where the day comes first.
 - **Write a weight with "lb".** "Weighs 2.50 pounds" is heard as money.
 - **Write a rate as "$50/mo", "$50/month" or "$50 per hour",** and record its word, such as "mo".
-  "$50/h" and "$50/MONTH" are spelled. So is "50p", so write "£0.50" or "50 pence".
+  "$50/h" and "$50/MONTH" are spelled, unless the price is a field, as in "{fee}/MONTH". "50p" is
+  spelled too, so write "£0.50" or "50 pence".
 - **Join a currency's sign to its amount,** and group thousands with commas. In "it was 50 EUR 3
   times", the euros are taken for the 3's, and "$1 250" is heard as one dollar and a quantity.
 - **Leave a space after a serial's punctuation, and put "on" before a date that follows its label.**
@@ -104,6 +153,20 @@ and chooses clips for the script. These hold for every message, from the tidied 
 - Every call of `prepare` comes to an end. No index or sum in the library's own code can go out of range,
   short of a count too large for memory.
 
+**Templates,** when the call succeeds
+- The template is cut into stretches and slots with nothing lost. No brace is left over, and each slot has a field.
+- Each stretch, and each text field, is read as that message would be by itself, so "Reading" holds for it.
+- Any other field is read as its kind, whatever stands round it, and as the value that was given. A code
+  keeps every character but white space, in order. A price keeps its minus, and has the caller's
+  currency if it has no sign. A date has the caller's order. "Saying" holds for all of them.
+- In both versions, the clips say the words of each stretch and slot, in order, and nothing else.
+- A field alone says just the words that the repeat has for each of its slots, and an ignored one says none.
+- Every clip is in your list. In the repeat and in a field alone, at least a fifth of a second of silence
+  follows each.
+
+Every call of `prepare_template` comes to an end too, with its indexes and sums in range. A word that it
+reports has no clip of its own.
+
 ## What's only tested
 - That tidying the typography drops nothing visible, and how a clip's name is read.
 - Which reading is chosen: what some digits are taken for, where a serial number or a value ends, when a
@@ -119,8 +182,11 @@ and chooses clips for the script. These hold for every message, from the tidied 
 - Finding a number that's written in words, and that an explanation comes just after its number.
 - That the repeat is slower than the first version, that the fewest clips are used, and that recording
   the words that were reported, or the vocabulary, is enough.
-- How long a call takes. test/hosts.sh tries messages of a megabyte, and slow/lookahead.sh searches
-  for one that takes quadratic time.
+- For a template: just which values fit their kind, what's taken for a slot, which mistakes are listed and
+  in what order, and that only the words that it needs are reported. So are its pauses: those in a code,
+  those at a slot's edge, and that a field alone has the repeat's.
+- How long a call takes. test/hosts.sh tries messages and templates of a megabyte, and
+  slow/lookahead.sh searches for a message that takes quadratic time.
 - The C caller.
 
 That the text from C is UTF-8 is checked on every call.
