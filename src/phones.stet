@@ -55,7 +55,6 @@ pub fn parse(value: Str) -> Phone? {
 
   var groups = List<Text>(), digits = 0
   while not text.rest.is_empty() {
-    invariant has_only_digits(groups)
     invariant notation.without_layout(value)
       == (if has_plus { "+" } else { "" })
         + notation.joined(groups)

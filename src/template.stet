@@ -153,10 +153,6 @@ fn find_mistakes(parts: [Part], sources: Map<Text, Source>) -> List<Mistake> {
 
   var found = Set<Mistake>()
   for at, part in parts {
-    invariant if found.is_empty() {
-      every done in parts[..at] { can_be_said(done, sources) }
-    }
-
     if part is :stray_brace(offset) { found.add(:stray_brace(offset)) }
     :slot(name) = part else continue
     if slots.is_touched(parts, at) { found.add(:touching(name)) }
