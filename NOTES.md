@@ -1,8 +1,7 @@
 # Notes
 
 ## Open questions
-- **Should a filled template have a largest size?** It has none, since none was given. A long value in very many
-  slots needs the memory of the message that they'd make, so there rule 11 rests on the caller limiting its heap.
+None.
 
 ## Rules that must always hold
 1. I hear every character of my serial number once and in order, with its leading zeros, whichever label it has.
@@ -17,6 +16,8 @@
 9. I hear each field as the kind and value that the support line gave, whatever stands round it.
 10. When I ask for one field again, I hear just the words that the repeat has for it, as slowly.
 11. Rules 2, 3, 5 and 6 hold for a template too, and rule 1 holds for a code as for a serial.
+12. When a word of my name is spelled, I hear each of its letters once and in order.
+13. The support line is told of every word that was spelled for lack of a recording, and of no other.
 
 ## Decided
 SPEC.md doesn't answer these, and the owner has settled them.
@@ -25,6 +26,7 @@ SPEC.md doesn't answer these, and the owner has settled them.
   so the caller does, on every call.
 - **Should a message with an unrecorded word be played at all?** No. The call fails and lists every
   such word, even if only the repeat needs it, so that no caller can play a message with a hole in it.
+  Only a name field's own words are spelled instead.
 - **Is the dash in a serial number a character?** Yes, and it's spoken. Upper and lower case sound alike.
 - **Which numbers are "like fifteen and fifty"?** Any that's said with thirteen to nineteen or thirty
   to ninety in it, such as 115, 52 and the 30th. Twelve and twenty aren't.
@@ -67,6 +69,8 @@ SPEC.md doesn't answer these, and the owner has settled them.
 - **Does rule 8 reach two ears under one singular label?** No. "Serial number: Left: 1550. Right: 03-04-2027" isn't
   a list, with a full stop or a semicolon, so its second serial is heard as a date. The way round is a code
   field for each ear.
+- **Should a filled template have a largest size?** No. A long value in very many slots needs the memory of the
+  message that they'd make, so there rule 11 rests on the caller limiting its heap, as README.md says.
 
 ## Other rules
 Digits are given the first reading below that fits.
@@ -134,6 +138,14 @@ README.md says what a slot is, what fits each kind of field, and what the mistak
   starts again after it.
 - **A phone's** spaces, dashes, dots and brackets may stand anywhere, even at its ends or unpaired. A line break
   inside it doesn't fit.
+- **Which words of a name are spelled** goes by the clips that can say its repeat alone, so that by rules 5 and 10
+  it's spelled alike in every slot and version. So a clip "Hello Ann" is no recording of the name Ann, nor is "Aura
+  fifteen Pro" one of "Aura 15 Pro", whose repeat has digits in the middle. A word may be played in one place
+  and spelled in another, as San is in "San Jose or San Mateo". Where phrases overlap, the words that are left
+  over are those that would be reported for a text.
+- **A name's letters** are those of the word in lower case, so İ is spelled as I, and a final Σ as ς. An accent that
+  tidying can't join to its letter is a symbol. A lone letter that a text would spell anyway, such as the J of
+  "J Aura", isn't listed as spelled. One that's a word, such as "A", is.
 - **A stretch** knows nothing of the fields, so the "S.N." of "S.N. {serial}" is initials, and the s of "{name}'s" is spelled.
 - **At a slot's edge,** a pause parts any two quantities, prices, dates, times or numbers in words, so that "{fee} {n}"
   isn't "fifteen dollars fifty". There's none before a price's "minus", or before "hundred", "thousand" or "million".
