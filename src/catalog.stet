@@ -112,6 +112,20 @@ pub fn Catalog.arrange(self, beats: [Beat]) -> List<Piece> {
   pieces
 }
 
+// Says for each word of the beats, in order, whether `arrange` leaves it unrecorded.
+pub fn Catalog.find_gaps(self, beats: [Beat]) -> List<Bool> {
+  var gaps = List<Bool>()
+  for piece in @arrange(beats) {
+    match piece {
+      :clip(clip) => gaps.grow_by(script.count_words(@phrases[clip]), false)
+      :pause(_) => {}
+      :unrecorded(_) => gaps.push(true)
+    }
+  }
+
+  gaps
+}
+
 // Chooses how to begin `beats`, given the choices for all of its shorter endings.
 fn Catalog.choose(self, beats: [Beat], later: [Choice]) -> Choice {
   require beats.size == later.size + 1

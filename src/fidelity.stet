@@ -58,7 +58,7 @@ pub spec fn is_written_as(item: Item, piece: [u8], order: DateOrder) -> Bool {
     :date(date) => notation.is_date(piece, date, order)
     :phone(phone) => notation.is_phone(piece, phone)
     :time(time) => notation.is_time(piece, time)
-    :digits_of(_, _) => false
+    :digits_of(_, _) | :spelled(_) => false
   }
 }
 

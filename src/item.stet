@@ -11,6 +11,8 @@ import ./times { Time }
 
 pub type Item =
   | word(Text)
+  // A word of a name that has no recording, and so is said by its letters.
+  | spelled(Text)
   | pause(Pause)
   | serial(Text)
   | number(Number)
@@ -121,6 +123,7 @@ pub fn Item.lines(self) -> List<Line> {
 
   match self {
     :word(word) => [:say(word)]
+    :spelled(word) => spelling.spell_word(word)
     :pause(pause) => [:pause(pause)]
     :serial(serial) => spelling.spell(serial)
     :number(number) => numbers.say(number)

@@ -1,4 +1,4 @@
-// Says a serial number one character at a time.
+// Says a serial number or a word one character at a time.
 
 import unicode
 import ./script { Line }
@@ -46,7 +46,18 @@ pub fn spell(serial: Str) -> List<Line> {
   // Apart from the asides, there's one word for each character, in order.
   claim script.words_said(result, :first) == serial.char_list().map(c => character_word(c))
 
-  [Line.pause(:group)] + serial.char_list().flat_map(spell_character) + [Line.pause(:group)]
+  spell_characters(serial.char_list())
+}
+
+// Besides its letters, a word may have apostrophes, and the dot that İ keeps in lower case.
+pub fn spell_word(word: Str) -> List<Line> {
+  spell_characters(word.char_list().filter(unicode.is_letter))
+}
+
+fn spell_characters(characters: [Char]) -> List<Line> {
+  claim script.words_said(result, :first) == characters.map(c => character_word(c))
+
+  [Line.pause(:group)] + characters.flat_map(spell_character) + [Line.pause(:group)]
 }
 
 fn spell_character(c: Char) -> List<Line> {

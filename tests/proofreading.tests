@@ -85,6 +85,7 @@ fn forms(item: Item) -> List<Text> {
     :phone(phone) => ["{if phone.has_plus { "+" } else { "" }}{phone.groups.join("")}"]
     :time(time) => time_forms(time)
     :pause(_) | :digits_of(_, _) => [""]
+    :spelled(word) => panic("a message spelled {word}")
   }
 }
 

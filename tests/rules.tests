@@ -152,7 +152,7 @@ fn digits_in(item: Item) -> Text {
     :date(date) => "{Int(date.month) + 1}{date.day else 0}{date.year else 0}"
     :phone(phone) => phone.groups.join("")
     :time(time) => "{time.hour}{time.minute}"
-    :word(_) | :pause(_) | :digits_of(_, _) => ""
+    :word(_) | :spelled(_) | :pause(_) | :digits_of(_, _) => ""
   }
 }
 
