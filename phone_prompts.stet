@@ -90,7 +90,7 @@ export fn prepare(message: Str, clips: [Text], conventions: Conventions) -> Prom
 
 // Returns the steps that say `template`, with each slot such as {serial} filled by the field of
 // that name. It fails with any mistakes in those, and then if any steps need a word that no clip
-// supplies.
+// supplies. A name's own words are spelled instead.
 export fn prepare_template(
   template: Str,
   fields: [Field],
@@ -102,18 +102,20 @@ export fn prepare_template(
 
   claim if succeeds {
     words_played(result.first, phrases)
-      == fill(template, fields, conventions).parts.flat_map(items => item.words_of(items, :first))
+      == fill(template, fields, Catalog(clips), conventions).parts
+        .flat_map(items => item.words_of(items, :first))
   }
 
   claim if succeeds {
     words_played(result.repeat, phrases)
-      == fill(template, fields, conventions).parts.flat_map(items => item.words_of(items, :repeat))
+      == fill(template, fields, Catalog(clips), conventions).parts
+        .flat_map(items => item.words_of(items, :repeat))
   }
 
   // A field alone has just the words that the repeat has for it.
   claim if succeeds {
     result.fields.size == fields.size
-      and every at, items in fill(template, fields, conventions).fields {
+      and every at, items in fill(template, fields, Catalog(clips), conventions).fields {
         words_played(result.fields[at], phrases) == item.words_of(items, :repeat)
       }
   }
@@ -134,9 +136,9 @@ export fn prepare_template(
 
   claim terminates
 
-  filled = fill(template, fields, conventions)
-  lines = item.script_of_parts(filled.parts)
   recorded = Catalog(clips)
+  filled = fill(template, fields, recorded, conventions)
+  lines = item.script_of_parts(filled.parts)
   first = recorded.arrange(script.beats(lines, :first))
   repeat = recorded.arrange(script.beats(lines, :repeat))
   alone = filled.fields.map(items => recorded.arrange(script.beats(item.script_of(items), :repeat)))

@@ -122,8 +122,8 @@ pub spec fn is_dotted_label(piece: [u8]) -> Bool {
   }
 }
 
-// Says that the items are a value of this kind, and the one that's written. A text is a message, so
-// `is_faithful` says that of it.
+// Says that the items are a value of this kind, and the one that's written. A text or a name is
+// read as a message, so `is_faithful` says that of it.
 pub spec fn is_value_of_kind(
   text: Str,
   kind: Kind,
@@ -142,7 +142,7 @@ pub spec fn is_value_of_kind(
     (:price, [:price(price)]) => notation.is_plain_price(text, price, conventions.currency)
     (:price, [:word("minus"), :price(price)]) => text.starts_with("-")
       and notation.is_plain_price(text.bytes[1..], price, conventions.currency)
-    (:text, _) => true
+    (:text | :name, _) => true
     else => false
   }
 }

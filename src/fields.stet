@@ -1,10 +1,12 @@
 // Reads a value whose kind the caller knows, so that nothing has to be guessed from its look.
 
+import ./catalog { Catalog }
 import ./conventions { Conventions, Currency }
 import ./dates
 import ./fidelity
 import ./item { Item }
 import ./message
+import ./names
 import ./notation
 import ./numbers { Quantity }
 import ./numerals { Count }
@@ -26,12 +28,14 @@ pub type Kind =
   | price
   // A message of its own.
   | text
+  // A text whose words are spelled if they have no recording.
+  | name
 
 // A slot with this `name` says the `value`, as its `kind` alone decides.
 pub data Field { name: Text, kind: Kind, value: Text }
 
 // Returns none if the value is blank, or doesn't fit its kind.
-pub fn read_field(field: Field, conventions: Conventions) -> List<Item>? {
+pub fn read_field(field: Field, recorded: Catalog, conventions: Conventions) -> List<Item>? {
   spec written = spoken_form.plain_typography(field.value).trim()
 
   claim if result is some(items) {
@@ -42,7 +46,7 @@ pub fn read_field(field: Field, conventions: Conventions) -> List<Item>? {
     items == message.read_items(written, conventions)
   }
 
-  claim if field.kind is :code | :text { (result is none) == written.is_empty() }
+  claim if field.kind is :code | :text | :name { (result is none) == written.is_empty() }
 
   plain = spoken_form.plain_typography(field.value)
   value = plain.trim()
@@ -61,6 +65,7 @@ pub fn read_field(field: Field, conventions: Conventions) -> List<Item>? {
       if value.starts_with("-") { [:word("minus"), :price(price)] } else { [:price(price)] }
     }
     :text => message.read_items(value, conventions)
+    :name => names.spell_unrecorded(message.read_items(value, conventions), recorded)
   }
 }
 

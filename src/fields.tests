@@ -2,7 +2,7 @@ import ./listening { america, britain, transcript }
 import ./script { Line, Version }
 
 fn read(kind: Kind, value: Str, conventions: Conventions = america) -> List<Item>? {
-  read_field(Field { name: "a", kind, value }, conventions)
+  read_field(Field { name: "a", kind, value }, Catalog([]), conventions)
 }
 
 // Gives the words with a | for each pause between groups, as the ticket does.

@@ -1,5 +1,6 @@
 // Fills a template's slots from the caller's fields, or lists what's wrong with them.
 
+import ./catalog { Catalog }
 import ./conventions { Conventions }
 import ./fields { Field, read_field }
 import ./item { Item }
@@ -27,7 +28,8 @@ pub data Filled {
   fields: List<List<Item>>,
 }
 
-pub fn fill(template: Str, given: [Field], conventions: Conventions) -> Filled fails Mistakes {
+pub fn fill(template: Str, given: [Field], recorded: Catalog, conventions: Conventions) -> Filled
+    fails Mistakes {
   spec written = slots.split(template)
 
   claim if succeeds {
@@ -48,7 +50,7 @@ pub fn fill(template: Str, given: [Field], conventions: Conventions) -> Filled f
   claim if succeeds {
     every at, field in given {
       if written.has(:slot(field.name)) {
-        read_field(field, conventions) == result.fields[at]
+        read_field(field, recorded, conventions) == result.fields[at]
       } else {
         result.fields[at].is_empty()
       }
@@ -73,7 +75,7 @@ pub fn fill(template: Str, given: [Field], conventions: Conventions) -> Filled f
   }
 
   parts = slots.split(template)
-  sources = read_sources(parts, given, conventions)
+  sources = read_sources(parts, given, recorded, conventions)
   list = find_mistakes(parts, sources)
   if not list.is_empty() { fail Mistakes { list } }
 
@@ -91,14 +93,19 @@ pub fn fill(template: Str, given: [Field], conventions: Conventions) -> Filled f
 data Source { items: List<Item>?, is_ambiguous: Bool }
 
 // Reads just the fields that a slot names, and each only once, however many slots it fills.
-fn read_sources(parts: [Part], given: [Field], conventions: Conventions) -> Map<Text, Source> {
+fn read_sources(
+  parts: [Part],
+  given: [Field],
+  recorded: Catalog,
+  conventions: Conventions,
+) -> Map<Text, Source> {
   claim every name, _ in result {
     parts.has(:slot(name)) and any field in given { field.name == name }
   }
 
   claim every field in given {
     if result.get(field.name) is some(source) and not source.is_ambiguous {
-      source.items == read_field(field, conventions)
+      source.items == read_field(field, recorded, conventions)
     }
   }
 
@@ -118,14 +125,14 @@ fn read_sources(parts: [Part], given: [Field], conventions: Conventions) -> Map<
     invariant every done in given[..at] {
       if names.has(done.name) {
         sources.get(done.name) is some(source)
-          and (source.is_ambiguous or source.items == read_field(done, conventions))
+          and (source.is_ambiguous or source.items == read_field(done, recorded, conventions))
       }
     }
 
     if not names.has(field.name) { continue }
     has_misfit = sources.get(field.name) is some(earlier) and earlier.items is none
     sources[field.name] = Source {
-      items: if has_misfit { none } else { read_field(field, conventions) },
+      items: if has_misfit { none } else { read_field(field, recorded, conventions) },
       is_ambiguous: sources.has(field.name),
     }
   }

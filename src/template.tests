@@ -4,13 +4,13 @@ import ./listening { america }
 fn field(name: Str, kind: Kind, value: Str) -> Field { Field { name, kind, value } }
 
 fn mistakes(template: Str, given: [Field]) -> List<Mistake> {
-  _ = fill(template, given, america) catch e { return e.list }
+  _ = fill(template, given, Catalog([]), america) catch e { return e.list }
   []
 }
 
 test "a field may fill several slots, and one that no slot names is ignored" {
   given = [field("old", :date, "soon"), field("s", :code, "07"), field("old", :text, "")]
-  expect fill("Aid \{s}, \{s}", given, america) == Filled {
+  expect fill("Aid \{s}, \{s}", given, Catalog([]), america) == Filled {
     parts: [[:word("aid")], [:serial("07")], [:pause(:clause)], [:serial("07")], []],
     fields: [[], [:serial("07")], []],
   }

@@ -242,6 +242,7 @@ fn drawn_field(name: Str, drawn: Drawn) -> Field {
     :count => ["#", "1#", "5#####"]
     :price => ["#", "$1#.##", "-€5##"]
     :text => ["fifty", "serial", "call", "1# March", "costs 1#.##"]
+    :name => ["Ng", "J O'Neil-Ray", "Aura 1#", "May"]
   }
 
   Field { name, kind: drawn.kind, value: filled(pick(shapes, u8(drawn.seed % 251)), drawn.seed) }
