@@ -8,6 +8,7 @@ import ./src/conventions { Conventions }
 import ./src/fields { Field }
 import ./src/item
 import ./src/message as reader
+import ./src/names
 import ./src/pacing { Step }
 import ./src/script { Beat, Line }
 import ./src/template { Mistakes, fill }
@@ -27,6 +28,9 @@ pub data TemplatePrompts {
   // For each of the caller's fields, in order, what to play when the customer asks for it alone.
   // One that no slot names has no steps.
   fields: List<List<Step>>,
+  // The words of names that were spelled for lack of a recording, each once, in the order first
+  // heard.
+  spelled: List<Text>,
 }
 
 // The words that need a recording before the message can be played, each listed once.
@@ -152,6 +156,7 @@ export fn prepare_template(
     first: pacing.steps(first, :first),
     repeat: pacing.steps(repeat, :repeat),
     fields: alone.map(pieces => pacing.steps(pieces, :repeat)),
+    spelled: names.spelled_words(filled.parts),
   }
 }
 

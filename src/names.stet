@@ -25,6 +25,18 @@ pub fn spell_unrecorded(items: [Item], recorded: Catalog) -> List<Item> {
   said
 }
 
+// Lists each word once, in the order that it's first heard.
+pub fn spelled_words(parts: [List<Item>]) -> List<Text> {
+  var words = Set<Text>()
+  for items in parts {
+    for item in items {
+      if item is :spelled(word) { words.add(word) }
+    }
+  }
+
+  words.keys()
+}
+
 const own_words = Set.of(vocabulary.words())
 
 // A symbol is a word too, but has no letters.

@@ -22,7 +22,7 @@ fn as_shown(clip: Str) -> Text {
   if clip.strip_prefix("letter_") is some(letter) { letter.upper_ascii() } else { Text(clip) }
 }
 
-data Heard { first: Text, repeat: Text, alone: List<Text> }
+data Heard { first: Text, repeat: Text, alone: List<Text>, spelled: List<Text> = [] }
 
 // The clips are the vocabulary and those that are added.
 fn hear(template: Str, given: [Field], added: [Text] = []) -> Heard {
@@ -32,6 +32,7 @@ fn hear(template: Str, given: [Field], added: [Text] = []) -> Heard {
     first: played(prompts.first, clips),
     repeat: played(prompts.repeat, clips),
     alone: prompts.fields.map(steps => played(steps, clips)),
+    spelled: prompts.spelled,
   }
 }
 
@@ -41,6 +42,7 @@ test "a word of a name is spelled until it's recorded" {
     first: "hello ann | N G",
     repeat: "hello ann N as in november G as in golf",
     alone: ["ann N as in november G as in golf"],
+    spelled: ["ng"],
   }
 
   expect hear("Hello \{who}.", given, ["hello", "ann", "Ng"])
@@ -49,7 +51,7 @@ test "a word of a name is spelled until it's recorded" {
 
 test "an apostrophe is silent, and a hyphen parts two words" {
   heard = hear("\{who}", [name("who", "O’NEIL-Ray")])
-  expect heard.first == "O N E I L | R A Y"
+  expect heard.first == "O N E I L | R A Y" and heard.spelled == ["o'neil", "ray"]
 }
 
 test "one clip may say several of a name's words" {
@@ -57,7 +59,7 @@ test "one clip may say several of a name's words" {
     == Heard { first: "San Jose", repeat: "San Jose", alone: ["San Jose"] }
 
   heard = hear("\{town}", [name("town", "San Mateo")], ["San Jose"])
-  expect heard.first == "S A N | M A T E O"
+  expect heard.first == "S A N | M A T E O" and heard.spelled == ["san", "mateo"]
 }
 
 test "a name's numbers and lone letters are read as a text's are" {
@@ -65,6 +67,7 @@ test "a name's numbers and lone letters are read as a text's are" {
     ("\{aid} for \{who} and \{who}", [name("who", "J Aura"), name("aid", "Aura 15")])
   heard = hear(template, given, ["for"])
   expect heard.first == "A U R A | fifteen for | J | A U R A | and | J | A U R A"
+  expect heard.spelled == ["aura"]
   expect heard.alone[1].ends_with("A as in alpha fifteen that is one five")
 
   clips = vocabulary().filter(word => word != "fifteen") + [Text("for")]
@@ -75,7 +78,7 @@ test "a letter's name that has no recording is reported" {
   given = [name("who", each("José", "JOSE\u{301}"))]
   expect hear("Hello \{who}", given) fails Unrecorded { words: ["hello", "letter_é"] }
   heard = hear("Hello \{who}", given, ["hello", "letter_é"])
-  expect heard.first == "hello | J O S é"
+  expect heard.first == "hello | J O S é" and heard.spelled == ["josé"]
 }
 
 test "a word of the vocabulary or a symbol that has no recording is reported" {
@@ -104,6 +107,7 @@ test "a name that no slot names is ignored" {
     first: [:clip(0)],
     repeat: [:clip(0), :pause_ms(200)],
     fields: [[:clip(0), :pause_ms(200)], []],
+    spelled: [],
   }
 }
 
@@ -123,10 +127,21 @@ test "a phrase may span a slot's edge, but only if the name can be played alone 
     first: "hello | N G",
     repeat: "hello N as in november G as in golf",
     alone: ["N as in november G as in golf"],
+    spelled: ["ng"],
   }
 }
 
 test "a word that the repeat has to spell is spelled in the first version too" {
   heard = hear("\{aid}", [name("aid", "Aura 15 Pro")], ["Aura fifteen Pro", "Aura"])
-  expect heard.first == "Aura fifteen | P R O"
+  expect heard.first == "Aura fifteen | P R O" and heard.spelled == ["pro"]
+}
+
+test "spelled words are listed in the order that they're heard, and not in the fields' order" {
+  given = [name("a", "Ng Lee"), name("b", "Wu NG"), name("ignored", "Ray")]
+  expect hear("\{b}, \{a}, \{b}", given).spelled == ["wu", "ng", "lee"]
+}
+
+test "a lone letter is only listed if a text would have it as a word" {
+  heard = hear("\{a}", [name("a", "J A B7")])
+  expect heard.first == "J | A | B seven" and heard.spelled == ["a"]
 }

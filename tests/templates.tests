@@ -121,6 +121,7 @@ test "a phrase may span a slot's edge, and a word that only the field lacks is r
     first: [:clip(0)],
     repeat: [Step.clip(0)] + explanation,
     fields: [[Step.clip(4)] + explanation],
+    spelled: [],
   }
 }
 
