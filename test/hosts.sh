@@ -54,6 +54,14 @@ field c: [minus] 200 [three] 200 [euros] 200
 field d: [is ready] 200' \
   --euros --template --field a phone 911 --field b count 2 --field c price -3 --field d text 'is ready'
 
+check '{who} is ready' 0 'first: [letter_n] 150 [letter_g] 350 [letter_w] 150 [letter_u] 350 [is ready]
+repeat: [letter_n] 400 [as] 200 [in] 200 [november] 700 [letter_g] 400 [as] 200 [in] 200 [golf] 700 [letter_w] 400 [as] 200 [in] 200 [whiskey] 700 [letter_u] 400 [as] 200 [in] 200 [uniform] 700 [is ready] 200
+field who: [letter_n] 400 [as] 200 [in] 200 [november] 700 [letter_g] 400 [as] 200 [in] 200 [golf] 700 [letter_w] 400 [as] 200 [in] 200 [whiskey] 700 [letter_u] 400 [as] 200 [in] 200 [uniform] 700
+spelled: ng
+spelled: wu' --template --field who name 'Ng Wu'
+
+check '{who}' 1 'no recording: letter_é' --template --field who name José
+
 check '{a} {B} {c} {d}th {e} {c}' 3 "value doesn't fit: a
 stray brace at byte: 4
 stray brace at byte: 6
@@ -112,6 +120,7 @@ check_long() {
 check_long 0 'Serial number {s} is {fee}. ' --field s code 00B15 --field fee price 115.50
 check_long 3 '{aaaa'
 check_long 0 "{s}$(printf '%100000s' '')" --field s code "$(printf '%0100000d' 0)"
+check_long 0 "{s}$(printf '%100000s' '')" --field s name "$(seq 15000 | tr '0-9\n' 'a-j ')"
 check_long 3 '{s}' $(yes -- '--field s count 1' | head -n 20000)
 check_long 0 "$(seq -f '{%g}' 15000 | tr -d '\n')" $(seq -f '--field %g count 1' 15000)
 

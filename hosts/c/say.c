@@ -10,7 +10,7 @@ static const char usage[] =
     "usage: say [--day-first] [--pounds | --euros] CLIP_LIST < MESSAGE\n"
     "       say [--day-first] [--pounds | --euros] --template [--field NAME KIND VALUE]... CLIP_LIST < TEMPLATE\n"
     "       say --vocabulary\n"
-    "A KIND is code, phone, date, count, price or text.\n";
+    "A KIND is code, phone, date, count, price, text or name.\n";
 
 static void give_up(const char *what) {
   perror(what);
@@ -121,6 +121,10 @@ static int say_template(phone_prompts_Str template, phone_prompts_FieldSlice fie
       printf("field ");
       play(fields.data[i].name.data, result.ok.fields.data[i], clips);
     }
+    for (size_t i = 0; i < result.ok.spelled.size; i++) {
+      phone_prompts_Text word = result.ok.spelled.data[i];
+      printf("spelled: %.*s\n", (int)word.size, word.data);
+    }
   } else if (result.failed.kind == phone_prompts_MistakesOrUnrecorded_Mistakes) {
     report_mistakes(result.failed.Mistakes.list);
     exit_status = 3;
@@ -139,6 +143,7 @@ static bool parse_field(char **arguments, phone_prompts_Field *field) {
       [phone_prompts_Kind_code] = "code",   [phone_prompts_Kind_phone] = "phone",
       [phone_prompts_Kind_date] = "date",   [phone_prompts_Kind_count] = "count",
       [phone_prompts_Kind_price] = "price", [phone_prompts_Kind_text] = "text",
+      [phone_prompts_Kind_name] = "name",
   };
   for (phone_prompts_Kind kind = 0; kind < sizeof kinds / sizeof *kinds; kind++) {
     if (strcmp(arguments[1], kinds[kind])) continue;
