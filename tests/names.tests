@@ -5,6 +5,7 @@ import ../src/fields { Field }
 import ../src/listening { america }
 import ../src/pacing { Step }
 import ../src/template { Mistakes }
+import ./drawing { pick }
 
 fn name(slot: Str, value: Str) -> Field { Field { name: slot, kind: :name, value } }
 
@@ -144,4 +145,90 @@ test "spelled words are listed in the order that they're heard, and not in the f
 test "a lone letter is only listed if a text would have it as a word" {
   heard = hear("\{a}", [name("a", "J A B7")])
   expect heard.first == "J | A | B seven" and heard.spelled == ["a"]
+}
+
+// None of these is in the vocabulary.
+const surnames: List<Text> = ["Ng", "San", "O'Neil", "FEATHERSTONE"]
+
+fn surname(choice: u8) -> Text { pick(surnames, choice) }
+
+// A customer follows the steps along the words of their name, and notes those that are spelled.
+fn follow(steps: [Step], clips: [Text], words: [Text]) -> List<(Int, Text)> {
+  heard = steps
+    .filter_map(step => if step is :clip(clip) { clips[clip] } else { none })
+    .flat_map(clip => clip.lower_ascii().words().map(word => Text(word)))
+  var spelled = List<(Int, Text)>(), next = 0
+  for at, word in words {
+    if heard[next] == word {
+      next += 1
+      continue
+    }
+
+    spelled.push((at, word))
+    for letter in word.replace("'", "").char_list() {
+      expect heard[next] == "letter_{letter}"
+      next += if heard.get(next + 1) == "as" { 4 } else { 1 }
+    }
+  }
+
+  expect next == heard.size
+  spelled
+}
+
+test "whatever is recorded, each word is played or spelled in full, and just the spelled are listed" (
+  first: u8,
+  more: List<u8>,
+  phrases: List<List<u8>>,
+) {
+  value = ([first] + more).map(surname).join(" ")
+  words = value.lower_ascii().words().map(word => Text(word))
+  added = phrases.map(phrase => phrase.first_items(3).map(surname).join(" "))
+  clips = vocabulary() + added
+  prompts = prepare_template("\{a} \{a}", [name("a", value)], clips, america)
+
+  spelled = follow(prompts.fields[0], clips, words)
+  twice = spelled + spelled.map(((at, word)) => (at + words.size, Text(word)))
+  expect follow(prompts.first, clips, words + words) == twice
+  expect follow(prompts.repeat, clips, words + words) == twice
+  expect prompts.spelled == Set.of(spelled.map(((_, word)) => Text(word))).keys()
+  expect not added.any(clip => prompts.spelled.has(clip.lower_ascii()))
+}
+
+fn unrecorded(given: Field, clips: [Text]) -> List<Text> {
+  _ = prepare_template("\{a}", [given], clips, america) catch Unrecorded(e) { return e.words }
+  []
+}
+
+const fragments: List<Text> = [
+  " ", " ", " ", "-", "'", ". ", ", ", "/", "&", "Ng", "San", "Jose", "May", "A", "J", "15", "2",
+  "fifty", "$1.50", "SN ", "3/4/2027",
+]
+
+test "a name spells just the words that a text would lack, and is that text once they're recorded" (
+  picks: List<u8>,
+  phrases: List<List<u8>>,
+) {
+  as_name = name("a", "{picks.map(choice => pick(fragments, choice)).join("")}.")
+  as_text = Field { ..as_name, kind: :text }
+
+  // A symbol in a serial, such as the & of "SN Ng&15", needs a recording in a name too.
+  clips = vocabulary()
+    + ["&", "$", "'", "Jose fifteen Ng", "two San"].map(clip => Text(clip))
+    + phrases.map(phrase => phrase.first_items(2).map(choice => pick(fragments, choice)).join(" "))
+
+  lacking = unrecorded(as_text, clips)
+  expect prepare_template("\{a}", [as_name], clips, america).spelled.sorted() == lacking.sorted()
+  expect prepare_template("\{a}", [as_name], clips + lacking, america)
+    == prepare_template("\{a}", [as_text], clips + lacking, america)
+}
+
+test "whatever is reported or listed for a character of a name can be recorded" {
+  for code in 0..0x3000 {
+    c = Char.of(u32(code)) else panic("the surrogates come later")
+    given = name("a", "Ng{c}Ng")
+    clips = unrecorded(given, [])
+    spelled = prepare_template("\{a}", [given], clips, america).spelled
+    expect spelled.is_empty() == c.is_digit()  // With a digit, it's a serial.
+    expect prepare_template("\{a}", [given], clips + spelled, america).spelled == []
+  }
 }
