@@ -124,6 +124,28 @@ export fn prepare_template(
       }
   }
 
+  // The list has every word that's spelled, once, and no other.
+  claim if succeeds {
+    every items in fill(template, fields, Catalog(clips), conventions).parts {
+      every item in items {
+        if item is :spelled(word) { result.spelled.has(word) }
+      }
+    }
+  }
+
+  claim if succeeds {
+    every word in result.spelled {
+      result.spelled.count(other => other == word) == 1
+        and fill(template, fields, Catalog(clips), conventions).parts
+          .any(items => items.has(:spelled(word)))
+    }
+  }
+
+  // Nobody is asked to record a word twice, and no symbol or word of the vocabulary is spelled.
+  claim if succeeds {
+    every word in result.spelled { names.may_be_listed(word, phrases) }
+  }
+
   claim if succeeds {
     pacing.is_unhurried(result.repeat)
       and every steps in result.fields { pacing.is_unhurried(steps) }

@@ -112,10 +112,25 @@ pub fn Catalog.arrange(self, beats: [Beat]) -> List<Piece> {
   pieces
 }
 
+spec fn are_fair_gaps(gaps: [Bool], words: [Text], phrases: [List<Beat>]) -> Bool {
+  gaps.size == words.size and every at, word in words {
+    if gaps[at] { is_fair(:unrecorded(word), phrases) }
+  }
+}
+
 // Says for each word of the beats, in order, whether `arrange` leaves it unrecorded.
 pub fn Catalog.find_gaps(self, beats: [Beat]) -> List<Bool> {
+  claim are_fair_gaps(result, script.words_heard(beats), @phrases)
+
+  pieces = @arrange(beats)
   var gaps = List<Bool>()
-  for piece in @arrange(beats) {
+  for at, piece in pieces {
+    invariant are_fair_gaps(
+      gaps,
+      script.words_heard(pieces[..at].flat_map(done => piece_beats(done, @phrases))),
+      @phrases,
+    )
+
     match piece {
       :clip(clip) => gaps.grow_by(script.count_words(@phrases[clip]), false)
       :pause(_) => {}

@@ -46,6 +46,15 @@ pub fn read_field(field: Field, recorded: Catalog, conventions: Conventions) -> 
     items == message.read_items(written, conventions)
   }
 
+  claim if field.kind is :name and result is some(items) {
+    names.is_said_as_name(message.read_items(written, conventions), items, recorded.phrases)
+  }
+
+  claim if result is some(items) { names.spells_only_unrecorded(items, recorded.phrases) }
+  claim if field.kind is not :name and result is some(items) {
+    every item in items { item is not :spelled(_) }
+  }
+
   claim if field.kind is :code | :text | :name { (result is none) == written.is_empty() }
 
   plain = spoken_form.plain_typography(field.value)

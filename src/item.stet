@@ -97,6 +97,10 @@ fn numeral_of(item: Item) -> Numeral? {
 
 pub fn Item.lines(self) -> List<Line> {
   claim if self is :word(word) { script.words_said(result, :first) == [word] }
+  claim if self is :spelled(word) {
+    script.words_said(result, :first) == spelling.letter_names(word)
+  }
+
   claim if self is :phone(phone) and phones.has_only_digits(phone.groups) {
     script.words_said(result, :first) == phones.words_to_dial(phone)
   }

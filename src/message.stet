@@ -27,6 +27,8 @@ pub fn read_items(message: Str, conventions: Conventions) -> List<Item> {
     conventions.date_order,
   )
 
+  claim every item in result { item is not :spelled(_) }
+
   plain = spoken_form.plain_typography(message)
   var text = Scanner(plain), context = Context(plain, conventions), items = List<Item>()
   spec start = text

@@ -42,7 +42,11 @@ pub spec fn words_heard(heard: [Beat]) -> [Text] {
   heard.flat_map(beat => if beat is :word(word) { [word] } else { [] })
 }
 
-pub fn count_words(heard: [Beat]) -> Size { heard.count(beat => beat is :word(_)) }
+pub fn count_words(heard: [Beat]) -> Size {
+  claim result == words_heard(heard).size
+
+  heard.count(beat => beat is :word(_))
+}
 
 pub fn beats(lines: [Line], version: Version) -> List<Beat> {
   claim words_heard(result) == words_said(lines, version)

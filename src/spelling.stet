@@ -49,8 +49,14 @@ pub fn spell(serial: Str) -> List<Line> {
   spell_characters(serial.char_list())
 }
 
+pub spec fn letter_names(word: Str) -> [Text] {
+  word.char_list().filter(c => unicode.is_letter(c)).map(c => character_word(c))
+}
+
 // Besides its letters, a word may have apostrophes, and the dot that İ keeps in lower case.
 pub fn spell_word(word: Str) -> List<Line> {
+  claim script.words_said(result, :first) == letter_names(word)
+
   spell_characters(word.char_list().filter(unicode.is_letter))
 }
 

@@ -5,6 +5,7 @@ import ./conventions { Conventions }
 import ./fields { Field, read_field }
 import ./item { Item }
 import ./message
+import ./names
 import ./slots { Part }
 
 // All but the first have the slot's name.
@@ -72,6 +73,10 @@ pub fn fill(template: Str, given: [Field], recorded: Catalog, conventions: Conve
         if part == :slot(field.name) { result.parts[at] == result.fields[position] }
       }
     }
+  }
+
+  claim if succeeds {
+    every items in result.parts { names.spells_only_unrecorded(items, recorded.phrases) }
   }
 
   parts = slots.split(template)

@@ -82,13 +82,13 @@ pub proof fn read_range(
 pub proof fn only_written_items(text: [u8], items: [Item], order: DateOrder) {
   require is_faithful(text, items, order)
   decreases text.size
-  claim every item in items { item is not :digits_of(_, _) }
+  claim every item in items { item is not :digits_of(_, _) | :spelled(_) }
 
   prove every cut in 0..text.size {
     every count in 0..=items.size {
       if is_faithful(text[..cut], items[..count], order)
           and stands_for(text[cut..], items[count..], order) {
-        items.all(item => item is not :digits_of(_, _))
+        items.all(item => item is not :digits_of(_, _) | :spelled(_))
       }
     }
   } by {
