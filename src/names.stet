@@ -78,7 +78,6 @@ pub fn spelled_words(parts: [List<Item>]) -> List<Text> {
     invariant every done in parts[..part] { are_listed(done, words) }
 
     for at, item in items {
-      invariant every done in parts[..part] { are_listed(done, words) }
       invariant are_listed(items[..at], words)
 
       if item is :spelled(word) { words.add(word) }
