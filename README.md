@@ -47,7 +47,7 @@ for reading a message.
 `phone_prompts_prepare_template(template, fields, clips, &conventions)` takes a template and a list of
 fields in place of a message. It returns `first` and `repeat`, and in `fields`, the steps that repeat
 each of yours alone, in your list's order. Unrecorded words are reported as they are for a message,
-even if only a field alone lacks them.
+even if only a field alone lacks them, unless they're [spelled as a name's](#spell-a-name).
 
     echo 'Serial number {serial} is ready in {wait} days.' |
       dist/say --template --field serial code 05B --field wait count 15 dist/clips.txt
@@ -66,6 +66,7 @@ A field has a name, a kind and a value, which is text. Its kind alone decides ho
 | count | Plain digits below a billion, with no leading zero unless it's 0 | As a quantity |
 | price | An optional minus, an optional $, £ or €, and a count, with two decimal places or none | In the caller's currency, if it has no sign |
 | text | Anything. Its braces are never slots. | As a message of its own |
+| name | Anything, as for a text | As a text, but a word that has no recording is spelled |
 
 A slot is a field's name in braces, and the name has one or more of a to z, digits and underscores. A
 field may fill several slots. One that no slot names is ignored and has no steps, so you can pass a
@@ -84,8 +85,26 @@ template's order, and say.c exits with 3. All but the first give the name, once 
 | `misfit` | The value is blank, or doesn't fit its kind. |
 
 Time and memory go by the size of the template once it's filled, and a megabyte can take a few seconds and
-most of a gigabyte. A long value in many slots multiplies that. If you don't bound those yourself, set the
+over a gigabyte. A long value in many slots multiplies that. If you don't bound those yourself, set the
 `limit` of the heap that you give `phone_prompts_TRY`, so that such a call ends and your process doesn't.
+
+## Spell a name
+You can't record every customer, clinic and town in advance, so pass those as fields of the kind `name`. A
+word of one that has no recording is spelled, and the call goes on. The result's `spelled` lists those
+words for you to record later, in lower case, each once and in the order that they're first heard.
+
+    echo 'Your hearing aid is ready, {who}.' | dist/say --template --field who name Ng dist/clips.txt
+    # first: [Your hearing aid] [is ready] 450 [letter_n] 150 [letter_g] 800
+    # repeat: [Your hearing aid] 200 [is ready] 900 [letter_n] 400 [as] 200 [in] 200 [november] 700 …
+    # field who: [letter_n] 400 [as] 200 [in] 200 [november] 700 [letter_g] 400 [as] 200 [in] 200 [golf] 700
+    # spelled: ng
+
+- **A spelled word sounds as a serial's letters do,** with no pause after every fourth. Its apostrophes are silent.
+- **One clip may say several of a name's words,** as "San Jose" does. But a clip that takes in the words
+  round it, such as "Hello Ann", doesn't keep it from being spelled, since a field may be heard alone.
+- **A word of the vocabulary, a symbol and a letter's name are never spelled.** If one has no recording, the
+  call fails and reports it. The vocabulary only has the letters A to Z, so record others that your
+  customers' names have, such as `letter_é` for José.
 
 ## Write a message
 A template's fields are a way round all that's below about values.
@@ -156,9 +175,13 @@ and chooses clips for the script. These hold for every message, from the tidied 
 **Templates,** when the call succeeds
 - The template is cut into stretches and slots with nothing lost. No brace is left over, and each slot has a field.
 - Each stretch, and each text field, is read as that message would be by itself, so "Reading" holds for it.
+  So is a name, except that some of its words may be spelled where they stand. Nothing else is spelled that way.
 - Any other field is read as its kind, whatever stands round it, and as the value that was given. A code
   keeps every character but white space, in order. A price keeps its minus, and has the caller's
   currency if it has no sign. A date has the caller's order. "Saying" holds for all of them.
+- A spelled word gets one word for each letter of its lower case, in order, and A to Z get their own names.
+- `spelled` has every word that was spelled, once, and no other. None of them has a clip of its own, is in
+  the vocabulary or is a symbol.
 - In both versions, the clips say the words of each stretch and slot, in order, and nothing else.
 - A field alone says just the words that the repeat has for each of its slots, and an ignored one says none.
 - Every clip is in your list. In the repeat and in a field alone, at least a fifth of a second of silence
@@ -185,6 +208,8 @@ reports has no clip of its own.
 - For a template: just which values fit their kind, what's taken for a slot, which mistakes are listed and
   in what order, and that only the words that it needs are reported. So are its pauses: those in a code,
   those at a slot's edge, and that a field alone has the repeat's.
+- For a name: that a word is spelled whenever it has to be, so that the call goes on, and that it's
+  played where a phrase says it. So are a spelled word's pauses, and the order of `spelled`.
 - How long a call takes. test/hosts.sh tries messages and templates of a megabyte, and
   slow/lookahead.sh searches for a message that takes quadratic time.
 - The C caller.
