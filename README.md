@@ -144,8 +144,14 @@ A template's fields are a way round all that's below about values.
 The library tidies a message's typography, reads it into items, turns those into a script of words,
 and chooses clips for the script. These hold for every message, from the tidied text on.
 
+Two gaps run through all of them, so it isn't proved that a customer hears the value that you wrote.
+- **What a message's digits are taken for, and where a value begins and ends,** is only tested. That
+  includes whether a hyphen is a minus. A template's field has a kind, which settles all of this unless
+  it's a text or a name.
+- **The words that say a quantity, price, date or time** are only tested, in a field too.
+
 **Reading** (src/fidelity.stet and src/notation.stet say just what this means)
-- All of the text is accounted for, in order, and no item is made up. Outside a value or the label S/N,
+- All of the text is read, in order, and nothing is made up. Outside a value or a label such as S/N,
   only spaces, quotes, hyphens and dots can be passed over, and only punctuation can become a pause.
 - A word is kept as it's written, in lower case, unless it's one of a few signs and labels that are
   written out. Whatever is taken for a serial number is exactly the text that stands there.
@@ -159,14 +165,14 @@ and chooses clips for the script. These hold for every message, from the tidied 
 - A serial number gets one word for each character, in order, and a phone number gets its plus and each
   of its digits. The digits and the letters A to Z get their own names. The repeat has those same
   words, with its explanations among them.
-- The number words chosen for a whole number add up to that number.
+- The words chosen for a whole number add up to that number. That they reach the script is only tested.
 - The repeat adds "that is" and the very digits of each number like fifteen or fifty, in a quantity's
   whole part, an ordinal, a price's units and cents, a date's day and year, and a time. That includes
   15,000. It adds no other words to those.
 
 **Playing**
-- In both versions, the clips say every word of the script, in order, and nothing else. If they
-  can't, the call fails with a list of the script's words, none of which has a clip of its own.
+- In both versions, the clips say every word of the script, in order, and nothing else.
+- A call that fails lists only words that are in the script and have no clip of their own.
 - Every clip that's returned is in your list.
 - In the repeat, at least a fifth of a second of silence follows each clip.
 - Every call of `prepare` comes to an end. No index or sum in the library's own code can go out of range,
@@ -175,13 +181,13 @@ and chooses clips for the script. These hold for every message, from the tidied 
 **Templates,** when the call succeeds
 - The template is cut into stretches and slots with nothing lost. No brace is left over, and each slot has a field.
 - Each stretch, and each text field, is read as that message would be by itself, so "Reading" holds for it.
-  So is a name, except that some of its words may be spelled where they stand. Nothing else is spelled that way.
+- A name is read as a text is, except that its words may be spelled for lack of a recording. No other words are.
 - Any other field is read as its kind, whatever stands round it, and as the value that was given. A code
   keeps every character but white space, in order. A price keeps its minus, and has the caller's
   currency if it has no sign. A date has the caller's order. "Saying" holds for all of them.
-- A spelled word gets one word for each letter of its lower case, in order, and A to Z get their own names.
-- `spelled` has every word that was spelled, once, and no other. None of them has a clip of its own, is in
-  the vocabulary or is a symbol.
+- A spelled word gets each of its letters once and in order, and A to Z get their own names.
+- `spelled` has every word that was spelled for lack of a recording, once, and no other. None of them has a
+  clip of its own, is in the vocabulary or is a symbol.
 - In both versions, the clips say the words of each stretch and slot, in order, and nothing else.
 - A field alone says just the words that the repeat has for each of its slots, and an ignored one says none.
 - Every clip is in your list. In the repeat and in a field alone, at least a fifth of a second of silence
@@ -209,7 +215,8 @@ reports has no clip of its own.
   in what order, and that only the words that it needs are reported. So are its pauses: those in a code,
   those at a slot's edge, and that a field alone has the repeat's.
 - For a name: that a word is spelled whenever it has to be, so that the call goes on, and that it's
-  played where a phrase says it. So are a spelled word's pauses, and the order of `spelled`.
+  played where a phrase says it. So are a spelled word's pauses, and the order of `spelled`. So is which
+  parts of a name are words: one that's taken for a serial, such as "Paris-15", is spelled and isn't listed.
 - How long a call takes. test/hosts.sh tries messages and templates of a megabyte, and
   slow/lookahead.sh searches for a message that takes quadratic time.
 - The C caller.
