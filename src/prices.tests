@@ -123,3 +123,24 @@ test "any other letters after an amount are still spelled with it" {
   ).contains("letter_p")
   expect heard("£1.50pounds") == "one pound and fifty pence"
 }
+
+test "a credit keeps its minus before a code, and after quotes, stars or a comma" {
+  (written, units) = each(
+    ("-EUR 15.50", "fifteen euros"),
+    ("−GBP 15.50", "fifteen pounds"),
+    ("-US$15.50", "us fifteen dollars"),
+    ("'-$15.50'", "fifteen dollars"),
+  )
+  expect heard("Your balance is {written}.").starts_with("your balance is minus {units} and fifty")
+  expect repeated("Your balance is {written}.").starts_with("your balance is minus {units}, that")
+  expect heard("**-$15.50**") == "* * minus fifteen dollars and fifty cents * *"
+  expect heard("Your balances are $20.00,-$15.50.")
+    == "your balances are twenty dollars, minus fifteen dollars and fifty cents"
+  expect repeated("Your balances are $20.00,-$15.50.").contains("dollars, minus fifteen dollars")
+}
+
+test "a range, a joining hyphen and a dash have no minus" {
+  expect heard("It costs EUR 50-EUR 60.") == "it costs fifty euros to sixty euros"
+  expect heard(each("Repair - $50.", "Repair-$50.")) == "repair, fifty dollars"
+  expect heard("Your bill—$15.50—is due.") == "your bill, fifteen dollars and fifty cents, is due"
+}
