@@ -1,7 +1,9 @@
 # Notes
 
 ## Open questions
-None.
+- **Is "serial number is -EUR 15" a credit or a serial?** Rules 1 and 14 clash there. It's a credit if it has
+  cents, or a word such as "balance" leads to it. Otherwise rule 1 wins, so it's spelled and has no "minus".
+  A credit that's joined to a labeled serial, as in "serial 0012,-$15.50", is spelled with it, dash and all.
 
 ## Rules that must always hold
 1. I hear every character of my serial number once and in order, with its leading zeros, whichever label it has.
@@ -18,6 +20,7 @@ None.
 11. Rules 2, 3, 5 and 6 hold for a template too, and rule 1 holds for a code as for a serial.
 12. When a word of my name is spelled, I hear each of its letters once and in order.
 13. The support line is told of every word that was spelled for lack of a recording, and of no other.
+14. If my price is written with a minus on its front, I hear "minus".
 
 ## Decided
 SPEC.md doesn't answer these, and the owner has settled them.
@@ -123,6 +126,9 @@ Digits are given the first reading below that fits.
 - **Anything else with a digit** is spelled as a serial number, and so is a lone letter other than "a" or "I".
 - A dash between prices, times, dates or weekdays, or in "3-5 days", is "to". One just before a number is "minus",
   though straight after a serial's label only if that's a price.
+- A hyphen on the front of a price is "minus", whether a sign, a code, a digit or letters such as the US of "US$5"
+  come first. That's so after any quote, star or comma, even in `**Repair**-$50`. It isn't if it's joined to a
+  word, a number or a price before it, or follows a closing bracket, a %, a single dot or another hyphen.
 - Two numbers side by side have a pause between them, unless they're one, as "twenty five" and "2 million" are.
 - A number that's written in words gets its digits in the repeat too.
 - Punctuation is a pause, and quotes are silent. The signs & % @ + # / are said by name. Any other symbol

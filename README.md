@@ -129,7 +129,8 @@ A template's fields are a way round all that's below about values.
   the date is spelled as one more serial.
 - **Put a comma between a phone number and a count.** If spaces group the number, as in "call 555 0199
   15 aids", the 15 is dialed.
-- **Leave a space after a hyphen that's a bullet.** "-2 domes" is "minus two domes".
+- **Leave a space after a hyphen that's a bullet.** "-2 domes" is "minus two domes", and
+  "-EUR 15" is a credit.
 - **Write "around the clock" for "on 24/7",** which is a date where the day comes first.
 - **Write a weight with "lb".** "Weighs 2.50 pounds" is heard as money.
 - **Write a rate as "$50/mo", "$50/month" or "$50 per hour",** and record its word, such as "mo".

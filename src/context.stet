@@ -44,7 +44,7 @@ pub type Context {
   // A word such as "call" is earlier in the sentence.
   pub readonly is_about_phoning: Bool = false,
   pub readonly is_phoning_since_serial: Bool = false,
-  is_about_money: Bool = false,
+  pub readonly is_about_money: Bool = false,
   // A currency came last, or with only a minus since, and wasn't read with an amount.
   pub readonly is_after_currency: Bool = false,
   pub readonly previous: Item = :pause(:sentence),
@@ -138,6 +138,13 @@ pub fn Context.hear_side(edit self, word: Str) {
   @previous = :word(word)
   if @serial is :just_given { @is_just_after_serial = true }  // As in "0017 - left".
   if edit @listed is some(listed) { listed.sides += 1 }
+}
+
+// Returns the context for what follows a dash that's next.
+pub fn Context.past_dash(self) -> Context {
+  var later = copy self
+  later.hear(:pause(:clause))
+  later
 }
 
 // Returns whether a "number" or a "no." here would finish a label.

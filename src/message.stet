@@ -3,6 +3,7 @@
 import unicode
 import ./context { Context }
 import ./conventions { Conventions }
+import ./credits
 import ./dates
 import ./fidelity
 import ./item { Item }
@@ -80,14 +81,30 @@ fn read_next(edit text: Scanner, context: Context) -> List<Item> {
   }
 
   if text.attempt(prose.read_words) is some(words) { return words }
-  read_mark(edit text, context)
+  if may_be_minus(text, context) and numbers.skip_minus(edit text) { return [:word("minus")] }
+  if text.attempt(ahead => read_credit(edit ahead, context)) is some(items) { return items }
+  read_mark(edit text)
+}
+
+// Reads a price's minus, and its amount with it, so that a word such as "fee" still leads to that.
+fn read_credit(edit text: Scanner, context: Context) -> List<Item>? {
+  claim if result is not none { text.rest.size < old text.rest.size }
+  claim if result is some(items) {
+    text.follows(old text)
+      and fidelity.is_faithful(text.passed(old text), items, context.conventions.date_order)
+  }
+
+  if not credits.is_at_minus(text, context) or not text.skip("-") { return none }
+  spec at_price = text
+  value = text.attempt(ahead => read_whole_value(edit ahead, context.past_dash())) else []
+  spec order = context.conventions.date_order
+  proof fidelity.read_on(old text, [:word("minus")], at_price, value, text, order)
+  [Item.word("minus")] + value
 }
 
 // Reads one character that's no part of a word or a value.
-fn read_mark(edit text: Scanner, context: Context) -> List<Item> {
+fn read_mark(edit text: Scanner) -> List<Item> {
   claim text.follows(old text) and fidelity.is_faithful_prose(text.passed(old text), result)
-
-  if may_be_minus(text, context) and numbers.skip_minus(edit text) { return [:word("minus")] }
 
   mark = text.next() else return []
   if prose.mark_item(mark) is some(item) { [item] } else { [] }

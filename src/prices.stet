@@ -26,7 +26,7 @@ pub fn read_price(edit text: Scanner, context: Context) -> Price? {
   (whole, cents) = try read_amount(edit text, joint)
   if has_pound_sign and cents is not none { skip_pence_sign(edit text) }
   spec to = text
-  if text.next_word() is some("thousand" | "million" | "billion") { return none }
+  if is_at_scale(text) { return none }
 
   var after = text.attempt(read_currency_after)
   is_likely_price = before is not none or cents is not none or context.expects_price()
@@ -70,6 +70,48 @@ pub fn is_at_sure_price(text: Scanner, context: Context) -> Bool {
   ahead.peek() == ' '
     and is_at_currency(ahead)
     and (cents is not none or not context.is_among_serials)
+}
+
+pub data PriceAhead { has_cents: Bool }
+
+// Finds what a reader would call a price, even if it's to be said in parts, as "US$5", "$1.239" and
+// "2 million euros" are.
+pub fn price_ahead(text: Scanner, context: Context) -> PriceAhead? {
+  var ahead = copy text
+  skip_country(edit ahead)
+  has_currency_before = ahead.attempt(read_sign_or_code) is not none
+  if has_currency_before { ahead.skip_spaces() }
+  if not Scanner(ahead.rest.trim_prefix(".")).is_at(c => c.is_digit()) { return none }
+
+  amount = ahead.attempt(spaced => read_amount(edit spaced, :space))
+    else ahead.attempt(plain => read_amount(edit plain, :comma))
+  if amount is none { _ = ahead.run(c => c.is_digit() or c is ',' | '.') }
+  has_cents = amount is some((_, some(_)))
+  if is_at_scale(ahead) {
+    ahead.skip_spaces()
+    _ = ahead.word()
+  }
+
+  var whole = copy text
+  is_price = has_currency_before
+    or is_at_currency(ahead)
+    or (has_cents and context.is_about_money and not units.is_at_unit(ahead))
+    or read_price(edit whole, context) is not none
+  if is_price { PriceAhead { has_cents } } else { none }
+}
+
+// Moves past the letters that say whose sign comes next, as in "CA$" or "U.S. $".
+fn skip_country(edit text: Scanner) {
+  var ahead = copy text
+  letters = ahead.run(c => unicode.is_letter(c) or c == '.').replace(".", "")
+  is_us = letters.lower_ascii() is "us" | "usd"
+  if is_us { ahead.skip_spaces() }
+  is_country = is_us or (1 <= letters.size <= 3 and letters == letters.upper_ascii())
+  if is_country and ahead.is_at(c => c is '$' | '£' | '€') { text = ahead }
+}
+
+fn is_at_scale(text: Scanner) -> Bool {
+  text.next_word() is some("thousand" | "million" | "billion")
 }
 
 // Returns whether a slash and two letters are next, as in "$50/mo", and no digit is joined to them.

@@ -144,3 +144,26 @@ test "a range, a joining hyphen and a dash have no minus" {
   expect heard(each("Repair - $50.", "Repair-$50.")) == "repair, fifty dollars"
   expect heard("Your bill—$15.50—is due.") == "your bill, fifteen dollars and fifty cents, is due"
 }
+
+test "a credit keeps its minus where its price is said in parts" {
+  price = each("EUR 1.5 million", "2 million euros", "U.S. $5", "EUR 50/h", "50 EUR 3 days ago")
+  expect heard("'-{price}'").starts_with("minus")
+}
+
+test "a word about money still leads to a credit in quotes" {
+  expect heard("Your balance is '-1 250.00 EUR'")
+    == "your balance is minus one thousand two hundred fifty euros"
+  expect heard("Your balance is '-15,50'")
+    == "your balance is minus fifteen dollars and fifty cents"
+}
+
+test "a hyphen after a quote or before a word is no minus without a price" {
+  expect not heard(each("'-2 domes'", "-Fee $50", "-Europe 15", "-EUR only", "It is 50,-€."))
+    .contains("minus")
+}
+
+test "a serial number that looks like a price is still spelled after a hyphen" {
+  expect heard("Serial number -EUR 1550")
+    == "serial number, letter_e, letter_u, letter_r, one, five, five, zero"
+  expect heard("Serial number -EUR 15.50") == "serial number minus fifteen euros and fifty cents"
+}

@@ -35,14 +35,17 @@ pub fn Scanner.peek(self) -> Char? {
   ahead.next_char()
 }
 
+// Returns all that has been read.
+pub fn Scanner.before(self) -> Str { @whole.first_bytes(@whole.size - @rest.size) }
+
 pub fn Scanner.previous(self) -> Char? {
-  var before = @whole.first_bytes(@whole.size - @rest.size)
+  var before = @before()
   before.next_back()
 }
 
 // Returns whether a lone letter and its dot were the last that was read.
 pub fn Scanner.is_after_initial(self) -> Bool {
-  var before = @whole.first_bytes(@whole.size - @rest.size)
+  var before = @before()
   before.next_back() == '.'
     and before.next_back() is some(letter)
     and unicode.is_letter(letter)
