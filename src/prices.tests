@@ -1,3 +1,4 @@
+import ./conventions { Conventions }
 import ./listening { heard, heard_in, repeated, britain }
 
 expect heard("$1,250.05") == "one thousand two hundred fifty dollars and five cents"
@@ -166,4 +167,29 @@ test "a serial number that looks like a price is still spelled after a hyphen" {
   expect heard("Serial number -EUR 1550")
     == "serial number, letter_e, letter_u, letter_r, one, five, five, zero"
   expect heard("Serial number -EUR 15.50") == "serial number minus fifteen euros and fifty cents"
+}
+
+test "a price with no currency is a plain decimal if the message names another than the caller's" {
+  expect heard("Price (EUR): 49{each(".", ",")}99") == "price, eur, forty nine point nine nine"
+  expect repeated("Price (EUR): 49,99")
+    == "price, eur, forty nine, that is four nine, point nine nine"
+  expect heard("Price (EUR): 1 250.00")
+    == "price, eur, one thousand two hundred fifty point zero zero"
+  expect heard(
+    each(
+      "The fee in euros is 49.99.",
+      "Total (£): 49.99",
+      "The price is 49.99 (GBP).",
+      "Prices are in pounds. The fee is 49.99.",
+    )
+  )
+    .trim_suffix(", gbp")
+    .ends_with("forty nine point nine nine")
+}
+
+test "a price keeps its own currency, and the caller's if no other is named" {
+  expect heard("The fee is €45, and the total is 49.99.")
+    == "the fee is forty five euros, and the total is forty nine point nine nine"
+  expect heard_in(Conventions { ..britain, currency: :euros }, "Price (EUR): 49.99")
+    == "price, eur, forty nine euros and ninety nine cents"
 }
