@@ -21,6 +21,7 @@
 12. When a word of my name is spelled, I hear each of its letters once and in order.
 13. The support line is told of every word that was spelled for lack of a recording, and of no other.
 14. If my price is written with a minus on its front, I hear "minus".
+15. I never hear a price in the caller's currency by default when the message names another.
 
 ## Decided
 SPEC.md doesn't answer these, and the owner has settled them.
@@ -111,6 +112,9 @@ Digits are given the first reading below that fits.
 - **A price** has $, £ or €, or its code or word, on either side. With none, it needs two decimal places,
   a word such as "costs" or "fee" leading to it, and no other unit after it. Any other number of places,
   as in $1.239, is said as a decimal, and never rounded.
+  - With none, it's in the caller's currency, unless the message names another anywhere. Then it's said as a
+    decimal with two places. Any sign names one, and so does a code or a word in any case, with no letter joined
+    to it, even in "the pound key" or the serial "EUR15".
   - A slash and two letters after it, in any case, are read as "/month" is. The letters are a word in lower
     case, such as "mo", which needs a clip. "Costs 50/mo" has no price by this rule, so it's spelled.
   - A p or P straight after £ and an amount with two places, as in "£1.50p", is silent, even in "£9.99p.a.".

@@ -31,7 +31,8 @@ test/hosts.sh builds that caller and tests it.
 `phone_prompts_prepare(message, clips, &conventions)` returns two lists of steps, `first` and
 `repeat`. A step is a position in your list of clips, or a pause. If any word has no recording, it
 returns those words instead. The conventions say whether 3/4 is in March or April, and the currency
-of a price that's written without one.
+of a price that's written without one. If the message names another currency anywhere, as "Price (EUR):
+49.99" does to a caller in dollars, such a price is said as a plain decimal.
 
 - **Name each clip by what it says,** which may be a word or a phrase. Case, hyphens and full
   stops don't matter. The fewest clips are used, but a phrase isn't played across a pause.

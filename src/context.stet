@@ -31,6 +31,8 @@ pub type Context {
   pub readonly conventions: Conventions,
   // In a message that's written in capitals, they don't mark a word as a serial number.
   pub readonly is_shouted: Bool,
+  // That of a price that has none of its own. It's the caller's, unless the message names another.
+  pub readonly default_currency: Currency?,
   pub readonly serial: Cue = :absent,
   // After "serial numbers", a comma or an "and" leads to another.
   is_list: Bool = false,
@@ -54,12 +56,40 @@ pub fn Context.new(message: Str, conventions: Conventions) -> Context {
   Context {
     conventions,
     is_shouted: message.contains("SERIAL") or not message.char_list().any(unicode.is_lower),
+    default_currency: if names_other_currency(message, conventions.currency) {
+      none
+    } else {
+      conventions.currency
+    },
   }
+}
+
+fn names_other_currency(message: Str, usual: Currency) -> Bool {
+  others = Currency.all.filter(currency => currency != usual)
+  var word = ""
+  for c in "{message} ".chars {
+    if unicode.is_letter(c) {
+      word.push_char(c.lower_ascii())
+    } else if not word.is_empty() {
+      if others.any(other => word == other.code or word == other.unit or word == other.name) {
+        return true
+      }
+
+      word.clear()
+    }
+  }
+
+  others.any(other => message.contains(other.sign))
 }
 
 pub fn Context.hear(edit self, item: Item) {
   if item is :pause(:sentence) {
-    self = Context { conventions: @conventions, is_shouted: @is_shouted }
+    self = Context {
+      conventions: @conventions,
+      is_shouted: @is_shouted,
+      default_currency: @default_currency,
+    }
+
     return
   }
 

@@ -12,6 +12,7 @@ pub type DateOrder = month_first | day_first
 pub data Conventions {
   // Whether 03/04/2027 is March 4th or the 3rd of April.
   date_order: DateOrder,
-  // The currency of a price that's written without one, as in "it costs 49.99".
+  // The currency of a price that's written without one, as in "it costs 49.99", unless its
+  // message names another.
   currency: Currency,
 }

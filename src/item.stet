@@ -43,7 +43,7 @@ pub fn script_of(items: [Item]) -> List<Line> {
 // With no pause, "100 $15" is heard as $115. But "twenty five" and "2 million" are each one number.
 fn run_together(first: Item, second: Item) -> Bool {
   is_in_words = first is :digits_of(_, _) or numeral_of(first) is not none
-  is_in_digits = first is :number(_) | :date(_) | :time(_)
+  is_in_digits = first is :number(_) | :date(_) | :time(_) | :price(Price { currency: none, .. })
   match second {
     :number(_) | :price(_) | :time(_) => is_in_digits or is_in_words
     else => is_in_digits and numeral_of(second) is some(numeral) and numeral.value < 100

@@ -73,8 +73,9 @@ pub spec fn names_currency(text: [u8], currency: Currency) -> Bool {
   text == currency.sign or word == currency.code or word == currency.unit or word == currency.name
 }
 
-// Says that `text` may stand beside an amount in this currency.
-pub spec fn is_currency(text: [u8], currency: Currency) -> Bool {
+// Says that `text` may stand beside an amount in this currency. Nothing may, if it has none.
+pub spec fn is_currency(text: [u8], given: Currency?) -> Bool {
+  currency = given else return text.is_empty()
   text.is_empty()
     or names_currency(text, currency)
     or (text.starts_with(" ") and names_currency(text[1..], currency))
@@ -283,7 +284,7 @@ pub spec fn is_plain_amount(text: [u8], price: Price) -> Bool {
 
 // Says that `text` is such an amount after its currency's sign, or in the caller's `usual` one.
 pub spec fn is_plain_price(text: [u8], price: Price, usual: Currency) -> Bool {
-  sign = price.currency.sign
+  sign = price.currency?.sign else return false
   (text.starts_with(sign) and is_plain_amount(text[sign.size..], price))
     or (price.currency == usual and is_plain_amount(text, price))
 }

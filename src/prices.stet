@@ -5,14 +5,16 @@ import ./context { Context }
 import ./conventions { Currency }
 import ./neighbors
 import ./notation
-import ./numbers { Joint }
+import ./numbers { Joint, Quantity }
 import ./numerals { Count }
 import ./scanner { Scanner }
 import ./script { Line }
 import ./units
 
 pub type Cents = Int where 0 <= it <= 99
-pub data Price { currency: Currency, whole: Count, cents: Cents }
+
+// One with no currency is said as a plain decimal.
+pub data Price { currency: Currency?, whole: Count, cents: Cents }
 
 pub fn read_price(edit text: Scanner, context: Context) -> Price? {
   claim if result is not none { text.rest.size < old text.rest.size }
@@ -42,7 +44,7 @@ pub fn read_price(edit text: Scanner, context: Context) -> Price? {
     return none
   }
 
-  price = Price { currency: currency else context.conventions.currency, whole, cents: cents else 0 }
+  price = Price { currency: currency else context.default_currency, whole, cents: cents else 0 }
   prove notation.is_price(text.passed(old text), price) by {
     notation.price_of_parts(from.passed(old text), to.passed(from), text.passed(to), price)
   }
@@ -212,13 +214,16 @@ fn may_have_other_unit(text: Scanner) -> Bool {
 }
 
 pub spec fn explanation(price: Price) -> [Text] {
+  if price.currency is none { return numerals.explanation(price.whole) }
   numerals.explanation(price.whole) + numerals.explanation(price.cents)
 }
 
 pub fn say(price: Price) -> List<Line> {
   claim script.aside_words(result) == explanation(price)
 
-  Price { currency, whole, cents } = price
+  Price { whole, cents, .. } = price
+  currency =
+    price.currency else return numbers.say(:cardinal(Quantity { whole, places: cents.zero_pad(2) }))
   whole_part = say_units(whole, currency.unit, currency.name)
   if cents == 0 { return whole_part }
   fraction = say_units(cents, currency.cent, currency.cents)

@@ -193,3 +193,8 @@ test "a price keeps its own currency, and the caller's if no other is named" {
   expect heard_in(Conventions { ..britain, currency: :euros }, "Price (EUR): 49.99")
     == "price, eur, forty nine euros and ninety nine cents"
 }
+
+test "a pause parts a price that's said as a decimal from the number after it" {
+  expect heard("In euros it costs 49.99 15 times")
+    == "in euros it costs forty nine point nine nine, fifteen times"
+}

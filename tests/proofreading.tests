@@ -48,9 +48,10 @@ fn date_forms(date: Date) -> List<Text> {
 }
 
 fn price_forms(price: Price) -> List<Text> {
-  Price { currency, whole, cents } = price
-  signs: List<Text> = ["", currency.sign, currency.code]
+  Price { whole, cents, .. } = price
   var amounts = then(whole_forms(whole), [cents.zero_pad(2)])
+  currency = price.currency else return amounts
+  signs: List<Text> = ["", currency.sign, currency.code]
   if currency is :pounds { amounts.append(then(amounts, ["p"])) }
   if cents == 0 { amounts.push("{whole}") }
   then(then(signs, amounts), signs + [Text(currency.unit), Text(currency.name)])

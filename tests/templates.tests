@@ -200,3 +200,9 @@ test "a pause parts a field from a number in the template, unless they're one" {
   expect hear("twenty \{n} 5 \{n} five", given).grouped == "twenty | two | five | two | five"
   expect hear("\{n} million", given).grouped == "two million"
 }
+
+test "another currency only bears on its own stretch or text, and never on a price field" {
+  given = [field("fee", :price, "1.10"), field("note", :text, "GBP total 3.10")]
+  expect hear("In euros it costs 2.10 or \{fee}, \{note}, and costs 4.10", given).first
+    == "in euros it costs two point one zero or one dollar and ten cents gbp total three point one zero and costs four dollars and ten cents"
+}
