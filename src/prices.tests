@@ -198,3 +198,10 @@ test "a pause parts a price that's said as a decimal from the number after it" {
   expect heard("In euros it costs 49.99 15 times")
     == "in euros it costs forty nine point nine nine, fifteen times"
 }
+
+test "a tab parts two amounts, where a space would group their thousands" {
+  expect heard("Total\t2\t150.00 EUR") == "total two, one hundred fifty euros"
+  expect heard("Left aid\t$50\t150.00")
+    == "left aid fifty dollars, one hundred fifty point zero zero"
+  expect heard("It costs $1 250.00.") == "it costs one thousand two hundred fifty dollars"
+}
