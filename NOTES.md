@@ -134,6 +134,8 @@ Digits are given the first reading below that fits.
   come first. That's so after any quote, star or comma, even in `**Repair**-$50`. It isn't if it's joined to a
   word, a number or a price before it, or follows a closing bracket, a %, a single dot or another hyphen.
 - Two numbers side by side have a pause between them, unless they're one, as "twenty five" and "2 million" are.
+- A tab never groups thousands, and a pause parts the amounts on either side of one. A currency between two numbers,
+  with a tab on one side and a space on the other, stays in its own column. In all else a tab is a space.
 - A number that's written in words gets its digits in the repeat too.
 - Punctuation is a pause, and quotes are silent. The signs & % @ + # / are said by name. Any other symbol
   is a word, which is reported unless a clip has that symbol as its name. Abbreviations other than

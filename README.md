@@ -154,7 +154,8 @@ Two gaps run through all of them, so it isn't proved that a customer hears the v
 
 **Reading** (src/fidelity.stet and src/notation.stet say just what this means)
 - All of the text is read, in order, and nothing is made up. Outside a value or a label such as S/N,
-  only spaces, quotes, hyphens and dots can be passed over, and only punctuation can become a pause.
+  only spaces, quotes, hyphens and dots can be passed over, and only punctuation can become a pause,
+  or a space the pause between two columns.
 - A word is kept as it's written, in lower case, unless it's one of a few signs and labels that are
   written out. Whatever is taken for a serial number is exactly the text that stands there.
 - Whatever is taken for a quantity, price, date, time or phone number is the one that's written there:

@@ -3,6 +3,7 @@
 import unicode
 import ./conventions { Conventions, Currency }
 import ./item { Item }
+import ./numerals { Numeral }
 
 // How a cue, such as the word "serial", bears on what comes next.
 pub type Cue =
@@ -49,6 +50,8 @@ pub type Context {
   pub readonly is_about_money: Bool = false,
   // A currency came last, or with only a minus since, and wasn't read with an amount.
   pub readonly is_after_currency: Bool = false,
+  // An amount came last, apart from its currency, its percent or its rate.
+  pub readonly is_after_amount: Bool = false,
   pub readonly previous: Item = :pause(:sentence),
 }
 
@@ -83,6 +86,7 @@ fn names_other_currency(message: Str, usual: Currency) -> Bool {
 }
 
 pub fn Context.hear(edit self, item: Item) {
+  if item is :pause(:column) { return }  // To every cue, a tab is just a space.
   if item is :pause(:sentence) {
     self = Context {
       conventions: @conventions,
@@ -103,6 +107,12 @@ pub fn Context.hear(edit self, item: Item) {
   if item is :word("serial" | "serials") { @is_phoning_since_serial = false }
   if is_money_word(item) { @is_about_money = true }
   if item is not :word("minus") { @is_after_currency = names_currency(item) }
+  @is_after_amount = match item {
+    :number(_) | :price(_) => true
+    :word(word) if Numeral.from_word(word) is not none => true
+    :word("percent" | "slash") => @is_after_amount
+    else => @is_after_amount and (names_currency(item) or @previous is :word("slash"))
+  }
 
   @follow_list(item)
   if not @is_list_mark(item) {

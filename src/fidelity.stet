@@ -51,6 +51,7 @@ pub spec fn is_silent(piece: [u8]) -> Bool {
 pub spec fn is_written_as(item: Item, piece: [u8], order: DateOrder) -> Bool {
   match item {
     :word(word) => word == lowered(piece) or is_short_for(piece, word)
+    :pause(:column) => piece == " "  // Tidying makes a tab a space.
     :pause(_) => any mark in punctuation { piece == mark }
     :serial(serial) => serial == piece
     :number(number) => notation.is_number(piece, number)

@@ -37,17 +37,18 @@ pub data Field { name: Text, kind: Kind, value: Text }
 // Returns none if the value is blank, or doesn't fit its kind.
 pub fn read_field(field: Field, recorded: Catalog, conventions: Conventions) -> List<Item>? {
   spec written = spoken_form.plain_typography(field.value).trim()
+  spec as_message = spoken_form.plain_but_for_tabs(field.value).trim()
 
   claim if result is some(items) {
     fidelity.is_value_of_kind(written, field.kind, items, conventions)
   }
 
   claim if field.kind is :text and result is some(items) {
-    items == message.read_items(written, conventions)
+    items == message.read_items(as_message, conventions)
   }
 
   claim if field.kind is :name and result is some(items) {
-    names.is_said_as_name(message.read_items(written, conventions), items, recorded.phrases)
+    names.is_said_as_name(message.read_items(as_message, conventions), items, recorded.phrases)
   }
 
   claim if result is some(items) { names.spells_only_unrecorded(items, recorded.phrases) }
@@ -57,7 +58,8 @@ pub fn read_field(field: Field, recorded: Catalog, conventions: Conventions) -> 
 
   claim if field.kind is :code | :text | :name { (result is none) == written.is_empty() }
 
-  plain = spoken_form.plain_typography(field.value)
+  tabbed = spoken_form.plain_but_for_tabs(field.value)
+  plain = spoken_form.without_tabs(tabbed)
   value = plain.trim()
   if value.is_empty() { return none }
   match field.kind {
@@ -73,8 +75,8 @@ pub fn read_field(field: Field, recorded: Catalog, conventions: Conventions) -> 
       price = try parse_price(value.trim_prefix("-"), conventions.currency)
       if value.starts_with("-") { [:word("minus"), :price(price)] } else { [:price(price)] }
     }
-    :text => message.read_items(value, conventions)
-    :name => names.spell_unrecorded(message.read_items(value, conventions), recorded)
+    :text => message.read_items(tabbed.trim(), conventions)
+    :name => names.spell_unrecorded(message.read_items(tabbed.trim(), conventions), recorded)
   }
 }
 

@@ -1,6 +1,7 @@
 // Splits a message into items, and decides from the context what its digits are.
 
 import unicode
+import ./columns
 import ./context { Context }
 import ./conventions { Conventions }
 import ./credits
@@ -30,8 +31,11 @@ pub fn read_items(message: Str, conventions: Conventions) -> List<Item> {
 
   claim every item in result { item is not :spelled(_) }
 
-  plain = spoken_form.plain_typography(message)
-  var text = Scanner(plain), context = Context(plain, conventions), items = List<Item>()
+  tabbed = spoken_form.plain_but_for_tabs(message)
+  plain = spoken_form.without_tabs(tabbed)
+  var text = Scanner.with_tabs(plain, tabbed)
+  var context = Context(plain, conventions)
+  var items = List<Item>()
   spec start = text
   while not text.rest.is_empty() {
     invariant context.conventions == conventions and text.follows(start)
@@ -69,6 +73,7 @@ fn read_next(edit text: Scanner, context: Context) -> List<Item> {
   claim text.follows(old text)
   claim fidelity.is_faithful(text.passed(old text), result, context.conventions.date_order)
 
+  if text.attempt(ahead => columns.read_gap(edit ahead, context)) is some(gap) { return gap }
   if text.attempt(ahead => labels.read_label(edit ahead, context)) is some(words) { return words }
 
   if text.attempt(ahead => serials.read_announced(edit ahead, context)) is some(serial) {

@@ -88,7 +88,7 @@ fn read_thousands(edit text: Scanner, joint: Joint) -> Text? {
       and group.size == 3
   }
 
-  if not text.skip(joint.mark) { return none }
+  if text.is_at_tab() or not text.skip(joint.mark) { return none }
   group = text.digits()
   if group.size == 3 { group } else { none }
 }
@@ -101,7 +101,7 @@ pub fn skip_minus(edit text: Scanner) -> Bool {
 
 // Straight after a word, a hyphen or a dot is punctuation, and doesn't begin a number.
 fn is_after_gap(text: Scanner) -> Bool {
-  text.previous() is none | some(' ' | '\n' | '(' | '[' | '"' | ':' | '=' | '$' | '£' | '€')
+  text.previous() is none | some(' ' | '\t' | '\n' | '(' | '[' | '"' | ':' | '=' | '$' | '£' | '€')
 }
 
 fn ordinal_ending(count: Count) -> Str {

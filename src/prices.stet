@@ -190,12 +190,18 @@ fn read_currency_between(
   claim text.follows(old text)
   claim if result is some(found) { notation.is_currency(text.passed(old text), found) }
 
+  has_tab_before = text.is_at_tab()
   if not text.skip(" ") { return none }
   currency = try read_sign_or_code(edit text)
   var ahead = copy text
   if (before is some(first) and first != currency) or not ahead.skip(" ") { return none }
   if units.count_ahead(ahead) is not none or neighbors.is_at_date_or_time(ahead, context) {
     return currency
+  }
+
+  // A tab on one side leaves the currency in the other side's column.
+  if has_tab_before != text.is_at_tab() {
+    return if has_tab_before { none } else { currency }
   }
 
   if not is_likely_price or read_amount(edit ahead, :comma) is some((_, some(_))) {

@@ -3,9 +3,15 @@
 import unicode
 import ./spelling
 
+// `whole` may have a tab where `rest` has a space, so a reader only tells them apart if it asks.
 pub type Scanner { whole: Str, pub readonly rest: Str }
 
 pub fn Scanner.new(text: Str) -> Scanner { Scanner { whole: text, rest: text } }
+
+// Reads `text`, which is `tabbed` with a space for each tab.
+pub fn Scanner.with_tabs(text: Str, tabbed: Str) -> Scanner {
+  Scanner { whole: tabbed, rest: text }
+}
 
 // The text that lies between `start` and here. It's empty unless the scanner has moved forward.
 pub spec fn Scanner.passed(self, start: Scanner) -> [u8] {
@@ -65,6 +71,9 @@ pub fn Scanner.next(edit self) -> Char? {
 pub fn Scanner.is_at(self, is_wanted: fn(Char) -> Bool) -> Bool {
   @peek() is some(c) and is_wanted(c)
 }
+
+// Returns whether the space that's next was written as a tab.
+pub fn Scanner.is_at_tab(self) -> Bool { @whole.get(@whole.size - @rest.size) == '\t' }
 
 // Moves past `prefix` if it's next, and returns whether it was.
 pub fn Scanner.skip(edit self, prefix: Str) -> Bool {

@@ -5,6 +5,7 @@
 pub table Pause | first_ms: Int | repeat_ms: Int {
   character     | 150           | 400
   group         | 350           | 700
+  column        | 350           | 700
   colon         | 450           | 900
   clause        | 450           | 900
   sentence      | 800           | 1500

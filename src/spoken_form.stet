@@ -4,7 +4,11 @@
 import unicode
 
 // Replaces typographic spaces, hyphens and apostrophes by plain ones, and drops what's invisible.
-pub fn plain_typography(text: Str) -> Text {
+pub fn plain_typography(text: Str) -> Text { without_tabs(plain_but_for_tabs(text)) }
+
+pub fn without_tabs(text: Str) -> Text { text.replace("\t", " ") }
+
+pub fn plain_but_for_tabs(text: Str) -> Text {
   var plain = ""
   for c in text.chars {
     if not unicode.is_default_ignorable(c) { plain.push_char(plain_character(c)) }
@@ -16,6 +20,7 @@ pub fn plain_typography(text: Str) -> Text {
 fn plain_character(c: Char) -> Char {
   match c {
     '\n' | '\u{2028}' | '\u{2029}' => '\n'
+    '\t' => '\t'
     '‐' | '‑' | '‒' | '–' | '−' => '-'
     '‘' | '’' => '\''
     '“' | '”' => '"'

@@ -1,0 +1,32 @@
+// Parts two amounts that have a tab between them, as in a table's row.
+
+import ./context { Context }
+import ./fidelity
+import ./item { Item }
+import ./numerals { Numeral }
+import ./prices
+import ./scanner { Scanner }
+
+// Reads the white space from a tab on, if an amount came before it.
+pub fn read_gap(edit text: Scanner, context: Context) -> List<Item>? {
+  claim if result is not none { text.rest.size < old text.rest.size }
+  claim text.follows(old text)
+  claim if result is some(found) { fidelity.is_faithful_prose(text.passed(old text), found) }
+
+  if not context.is_after_amount or not text.is_at_tab() or not text.skip(" ") { return none }
+  spec past_tab = text
+  text.skip_spaces()
+  items: List<Item> = if is_at_amount(text, context) { [:pause(:column)] } else { [] }
+  proof fidelity.read_on_in_prose(old text, items, past_tab, [], text)
+  items
+}
+
+fn is_at_amount(text: Scanner, context: Context) -> Bool {
+  var ahead = copy text
+  _ = ahead.run(c => c is '"' | '\'' | '-')
+  if Scanner(ahead.rest.trim_prefix(".")).is_at(c => c.is_digit()) { return true }
+  if prices.price_ahead(ahead, context) is not none { return true }
+
+  // "2 million" is one amount.
+  ahead.word() is some(word) and Numeral.from_word(word) is some(numeral) and numeral.value < 100
+}
