@@ -205,3 +205,15 @@ test "a tab parts two amounts, where a space would group their thousands" {
     == "left aid fifty dollars, one hundred fifty point zero zero"
   expect heard("It costs $1 250.00.") == "it costs one thousand two hundred fifty dollars"
 }
+
+test "a word about money doesn't lead to a time on another line or in another clause" {
+  expect heard("Fee: $50\nTime: 10.30") == "fee, fifty dollars, time, ten point three zero"
+  expect heard("There is no charge, and your appointment has moved to 10.30.")
+    .ends_with("moved to ten point three zero")
+}
+
+test "a word about money leads to the start of the next line, and past a plain comma or \"and\"" {
+  opening =
+    each("Fee:\n", "The fee for parts and labor is ", "The fee for the repair, with tax, is ")
+  expect heard("{opening}49.99.").ends_with("forty nine dollars and ninety nine cents")
+}
