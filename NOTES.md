@@ -112,6 +112,9 @@ Digits are given the first reading below that fits.
 - **A price** has $, £ or €, or its code or word, on either side. With none, it needs two decimal places,
   a word such as "costs" or "fee" leading to it, and no other unit after it. Any other number of places,
   as in $1.239, is said as a decimal, and never rounded.
+  - Such a word leads no further than its sentence, nor past a comma with "and", "but" or "so" next. On a later
+    line it only leads to an amount that begins the very next one. Spaces and quotes may come first, but not a
+    bullet or a bracket.
   - With none, it's in the caller's currency, unless the message names another anywhere. Then it's said as a
     decimal with two places. Any sign names one, and so does a code or a word in any case, with no letter joined
     to it, even in "the pound key" or the serial "EUR15".

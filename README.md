@@ -133,6 +133,9 @@ A template's fields are a way round all that's below about values.
 - **Leave a space after a hyphen that's a bullet.** "-2 domes" is "minus two domes", and
   "-EUR 15" is a credit.
 - **Write "around the clock" for "on 24/7",** which is a date where the day comes first.
+- **Write a time as "10:30", and give a version its own sentence.** After a word such as "fee" or "charge", a
+  number with two places may be taken for a price, as it is in "Charge your aids and update to 2.15". Such a
+  word doesn't lead past ", and", ", but" or ", so", nor to a later line, unless the amount begins the very next.
 - **Write a weight with "lb".** "Weighs 2.50 pounds" is heard as money.
 - **Write a rate as "$50/mo", "$50/month" or "$50 per hour",** and record its word, such as "mo".
   "$50/h" and "$50/MONTH" are spelled, unless the price is a field, as in "{fee}/MONTH". "50p" is

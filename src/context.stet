@@ -19,6 +19,9 @@ pub type Cue =
   // It's somewhere earlier in the sentence.
   | mentioned
 
+// How far a word such as "fee" leads.
+type Reach = nowhere | rest_of_line | next_item
+
 // How many serial numbers a list has had so far, and how many times "left" or "right".
 type Listed {
   serials: Size = 0,
@@ -47,7 +50,7 @@ pub type Context {
   // A word such as "call" is earlier in the sentence.
   pub readonly is_about_phoning: Bool = false,
   pub readonly is_phoning_since_serial: Bool = false,
-  pub readonly is_about_money: Bool = false,
+  money: Reach = :nowhere,
   // A currency came last, or with only a minus since, and wasn't read with an amount.
   pub readonly is_after_currency: Bool = false,
   // An amount came last, apart from its currency, its percent or its rate.
@@ -105,7 +108,8 @@ pub fn Context.hear(edit self, item: Item) {
   }
 
   if item is :word("serial" | "serials") { @is_phoning_since_serial = false }
-  if is_money_word(item) { @is_about_money = true }
+  if @money is :next_item { @money = :nowhere }
+  if is_money_word(item) { @money = :rest_of_line }
   if item is not :word("minus") { @is_after_currency = names_currency(item) }
   @is_after_amount = match item {
     :number(_) | :price(_) => true
@@ -180,10 +184,18 @@ pub fn Context.hear_side(edit self, word: Str) {
   if edit @listed is some(listed) { listed.sides += 1 }
 }
 
-// Returns the context for what follows a dash that's next.
+// A word such as "fee" only leads to the very start of the next line.
+pub fn Context.begin_line(edit self) {
+  if @money is :rest_of_line { @money = :next_item }
+}
+
+pub fn Context.begin_clause(edit self) { @money = :nowhere }
+
+// Returns the context for what follows a dash that's next, and may be a part of it.
 pub fn Context.past_dash(self) -> Context {
   var later = copy self
   later.hear(:pause(:clause))
+  later.money = @money
   later
 }
 
@@ -223,11 +235,13 @@ pub fn is_weekday(word: Str) -> Bool {
   word is "monday" | "tuesday" | "wednesday" | "thursday" | "friday" | "saturday" | "sunday"
 }
 
+pub fn Context.is_about_money(self) -> Bool { @money is not :nowhere }
+
 // Returns whether an amount here would finish a phrase such as "the fee for the repair is".
 pub fn Context.expects_price(self) -> Bool {
   leads_to_amount =
     @previous is :pause(_) | :word("is" | "was" | "be" | "of" | "to" | "you" | "only" | "about")
-  is_money_word(@previous) or (@is_about_money and leads_to_amount)
+  is_money_word(@previous) or (@is_about_money() and leads_to_amount)
 }
 
 fn is_money_word(item: Item) -> Bool {

@@ -59,6 +59,11 @@ pub fn read_items(message: Str, conventions: Conventions) -> List<Item> {
       context.hear(if is_between_ears { :pause(:clause) } else { item })
     }
 
+    if text.previous() == '\n' { context.begin_line() }
+    if text.previous() == ',' and text.next_word() is some("and" | "but" | "so") {
+      context.begin_clause()
+    }
+
     items.append(next)
   }
 

@@ -97,7 +97,7 @@ pub fn price_ahead(text: Scanner, context: Context) -> PriceAhead? {
   var whole = copy text
   is_price = has_currency_before
     or is_at_currency(ahead)
-    or (has_cents and context.is_about_money and not units.is_at_unit(ahead))
+    or (has_cents and context.is_about_money() and not units.is_at_unit(ahead))
     or read_price(edit whole, context) is not none
   if is_price { PriceAhead { has_cents } } else { none }
 }

@@ -216,4 +216,6 @@ test "a word about money leads to the start of the next line, and past a plain c
   opening =
     each("Fee:\n", "The fee for parts and labor is ", "The fee for the repair, with tax, is ")
   expect heard("{opening}49.99.").ends_with("forty nine dollars and ninety nine cents")
+  expect heard("{opening}'-49.99'").ends_with("minus forty nine dollars and ninety nine cents")
+  expect heard("Charge your aids and update to 2.15").ends_with("two dollars and fifteen cents")
 }
