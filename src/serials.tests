@@ -214,3 +214,20 @@ test "each way round a limit that README.md gives has its serial numbers spelled
   expect serials_in("Serial numbers:\n1550\n1551") == ["1550", "1551"]
   expect serials_in("Serial numbers 0017 and 0018 left on 3/4/2027") == ["0017", "0018"]
 }
+
+test "the full stop of an initial or of \"St.\" doesn't part a label from its serial number" {
+  expect heard("The serial number for Ann B. Lee is 1550.")
+    == "the serial number for ann, letter_b, lee is, one, five, five, zero"
+  expect heard("The serial number for J. Lee is ZN 1550.")
+    .ends_with("lee is, letter_z, letter_n, one, five, five, zero")
+  expect heard("The serial number for the aid at St. Mary's is 10-12-2015.")
+    .replace(",", "")
+    .ends_with("is one zero dash one two dash two zero one five")
+}
+
+test "a full stop ends a label's sentence after its serial number, or after any other word" {
+  expect heard("Serial number 1550 B. Your appointment is 3/4/2027.")
+    .ends_with("march fourth, twenty twenty seven")
+  expect heard("The serial number is on the box. The total is 1550.")
+    .ends_with("one thousand five hundred fifty")
+}
