@@ -22,6 +22,7 @@
 13. The support line is told of every word that was spelled for lack of a recording, and of no other.
 14. If my price is written with a minus on its front, I hear "minus".
 15. I never hear a price in the caller's currency by default when the message names another.
+16. I hear every character of my serial number once and in order, even if my initials follow its label.
 
 ## Decided
 SPEC.md doesn't answer these, and the owner has settled them.
@@ -103,6 +104,12 @@ Digits are given the first reading below that fits.
 - **A full stop** between a labeled serial and "Left:" or "Right:", in any case, gives the words that a semicolon
   would, with a full stop's pause. The serial's own side or brackets may come before it, and a new line after
   it. Any other full stop ends a list.
+- **The full stop of a lone capital,** or of "St.", "Prof.", "Jr." or "Sr." in any case, doesn't part a label from the
+  serial that it waits for. It keeps its pause, and ends the reach of a word such as "fee".
+  - A comma straight before the initial or title, as in "Lee, Jr.", doesn't part them either.
+  - Where the capital may be the serial, as in "serial number J.", or "and" or a comma has ended the label's clause,
+    only the rest of a name may come between the stop and a verb such as "is", a colon or a digit. Otherwise
+    the stop ends the sentence.
 - **A date** is 3/4/2027, 3/4/27, 2027-03-04 or one with its month's name. 3/4 alone needs a word such as
   "on", "by" or a weekday before it. A day that isn't on the calendar in the caller's order is said as
   written, and never corrected. A year of two digits isn't given a century, and one of four is from 1900 to 2099.

@@ -112,6 +112,9 @@ A template's fields are a way round all that's below about values.
 
 - **Give each serial a label,** such as "serial number", "Ser. No.", "S/N", "S.N." or "Model/SN". In
   "your aid ZN 1550", ZN is a word and 1550 a quantity, so write "your aid, serial ZN 1550".
+- **Don't end a sentence with a lone capital, "St.", "Prof.", "Jr." or "Sr." while a label waits for its serial.**
+  That full stop is taken for a name's, as in "The serial number for Ann B. Lee is 1550", so the next sentence
+  goes on from the label. In "The serial number is on side B. The total is 1550", the total is spelled.
 - **Join a serial's groups by a space or a bare dash.** The 50 of "serial number 12 (50)" or "12 - 50"
   is heard as "fifty", so write "12 50" or "12-50".
 - **A bare 555-010-0199 could be a phone number or a serial.** In a sentence that has mentioned a

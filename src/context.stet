@@ -38,6 +38,10 @@ pub type Context {
   // That of a price that has none of its own. It's the caller's, unless the message names another.
   pub readonly default_currency: Currency?,
   pub readonly serial: Cue = :absent,
+  // What `serial` would be if the last item turned out to be an initial or a title.
+  pub readonly serial_past_name: Cue = :absent,
+  // No serial has come since the label, unless it's one letter.
+  lacks_serial: Bool = false,
   // After "serial numbers", a comma or an "and" leads to another.
   is_list: Bool = false,
   // This is none unless a plural label began the list, though "numbers" anywhere sets `is_list`.
@@ -107,7 +111,11 @@ pub fn Context.hear(edit self, item: Item) {
     @is_phoning_since_serial = true
   }
 
-  if item is :word("serial" | "serials") { @is_phoning_since_serial = false }
+  if item is :word("serial" | "serials") {
+    @is_phoning_since_serial = false
+    @lacks_serial = true
+  }
+
   if @money is :next_item { @money = :nowhere }
   if is_money_word(item) { @money = :rest_of_line }
   if item is not :word("minus") { @is_after_currency = names_currency(item) }
@@ -117,6 +125,14 @@ pub fn Context.hear(edit self, item: Item) {
     :word("percent" | "slash") => @is_after_amount
     else => @is_after_amount and (names_currency(item) or @previous is :word("slash"))
   }
+
+  @serial_past_name = match @serial {
+    :next | :awaited | :interrupted => :awaited
+    :mentioned if @lacks_serial => :mentioned
+    else => :absent
+  }
+
+  if item is :serial(serial) and serial.bytes is not ['A'..='Z'] { @lacks_serial = false }
 
   @follow_list(item)
   if not @is_list_mark(item) {
@@ -174,6 +190,21 @@ fn Context.cue_after(self, item: Item) -> Cue {
     (:awaited, :word("and" | "or")) if @previous is :word("left" | "right") => :awaited
     (:interrupted, _) => resume(item)
     else => fade(@serial, role(item), @is_list)
+  }
+}
+
+// The full stop of a name ends the sentence for every cue but the label's.
+pub fn Context.hear_stop_in_name(edit self) {
+  var next = copy self
+  next.hear(:pause(:sentence))
+  self = Context {
+    ..next,
+    serial: @serial_past_name,
+    lacks_serial: true,
+    is_list: @is_list,
+    // An initial isn't one of its serials.
+    listed: @listed.map(listed => Listed { sides: listed.sides }),
+    is_phoning_since_serial: @is_phoning_since_serial,
   }
 }
 

@@ -7,6 +7,7 @@ import ./conventions { Conventions }
 import ./credits
 import ./dates
 import ./fidelity
+import ./initials
 import ./item { Item }
 import ./labels
 import ./numbers
@@ -51,24 +52,37 @@ pub fn read_items(message: Str, conventions: Conventions) -> List<Item> {
       continue
     }
 
-    // The full stop of "Left: 1550. Right: 1551" keeps its pause, but ends no more than a clause.
-    is_between_ears = context.is_just_after_serial and sides.is_at_stop_before_side(text)
+    at_next = copy text
     next = read_next(edit text, context)
     proof fidelity.read_on(start, items, before, next, text, conventions.date_order)
-    for item in next {
-      context.hear(if is_between_ears { :pause(:clause) } else { item })
-    }
-
-    if text.previous() == '\n' { context.begin_line() }
-    if text.previous() == ',' and text.next_word() is some("and" | "but" | "so") {
-      context.begin_clause()
-    }
-
+    hear(edit context, next, at_next)
     items.append(next)
   }
 
   proof fidelity.only_written_items(plain, items, conventions.date_order)
   worded_numbers.with_digits(items)
+}
+
+// Marks that have the same pause may end different cues, so this also looks at the text that
+// `items` were read from.
+fn hear(edit context: Context, items: [Item], text: Scanner) {
+  claim context.conventions == old context.conventions
+
+  if context.is_just_after_serial and sides.is_at_stop_before_side(text) {
+    // The full stop of "Left: 1550. Right: 1551" ends no more than a clause.
+    context.hear(:pause(:clause))
+  } else if items is [:pause(:sentence)] and initials.is_at_stop(text, context) {
+    context.hear_stop_in_name()
+  } else {
+    for item in items { context.hear(item) }
+  }
+
+  var ahead = copy text
+  if ahead.skip("\n") {
+    context.begin_line()
+  } else if ahead.skip(",") and ahead.next_word() is some("and" | "but" | "so") {
+    context.begin_clause()
+  }
 }
 
 // The first reading that fits is taken, so they go from the surest to the most general. Any

@@ -231,3 +231,21 @@ test "a full stop ends a label's sentence after its serial number, or after any 
   expect heard("The serial number is on the box. The total is 1550.")
     .ends_with("one thousand five hundred fifty")
 }
+
+test "initials don't lose a serial number that comes after its label's clause" {
+  name = each("Mr. and Mrs. J. Lee", "Lee, Ann B.", "Al and J. P. Lee-Ray")
+  expect serials_in("The serial number for {name} is 1550.").last() == "1550"
+}
+
+test "a full stop that may be an initial's is taken for one, as README.md warns" {
+  expect serials_in("The serial number is on side B. The total is 1550.") == ["B", "1550"]
+}
+
+test "an initial's full stop still ends what a word about money leads to" {
+  expect heard("The fee for the serial of Ann B. Lee went to 10.30")
+    .ends_with("ten point three zero")
+}
+
+test "a word such as \"call\" still marks a phone number past an initial" {
+  expect not heard("Have your serial ready and call Ann B. Lee: 555-010-0199").contains("dash")
+}

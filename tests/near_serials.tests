@@ -448,6 +448,7 @@ const ended_sentences: List<Text> = [
   "Serial number 1550 B.",
   "Serial number 1550 is for Ann B.",
   "Serial numbers 15 and 50 are at Main St.",
+  "Serial number B.",
   "The serial number starts with B.",
   "The serial number is on the box.",
   "The serial number is on side b.",
