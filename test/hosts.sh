@@ -100,7 +100,8 @@ finish_running() {
 for part in 'Serial number 00B15 $115.50, 3/4/2027. Call us on 555-010-0199. ' 'sn:x:' '1 ' '1-' 'fifty ' \
   'serials (left): 1:right,(left (' 'serial x at (1) 2 ' '1--' 'S.N.x*' 'SER NO ' 'a1/SN.' \
   'Ser. Nos. Left: 15. Right: 50. Model/S.N. 15 is £1.50p/mo. ' 'SER.#' '/sn#$5/mo' \
-  "sn:$(printf '%070d' 0 | tr 0 a)/SER#"; do
+  "sn:$(printf '%070d' 0 | tr 0 a)/SER#" \
+  "$(printf "Total (EUR)\t2\t150.00\t'-US\$5', and the serial for Ann B. Lee is 15. ")" 'serial x and B. Lee, '; do
   say_megabyte "$part" "dist/long$count" &
   running="$running $!" count=$((count + 1))
   if [ "$count" = 4 ]; then finish_running; fi
