@@ -2,7 +2,7 @@
 
 ## Open questions
 - **Is "serial number is -EUR 15" a credit or a serial?** Rules 1 and 14 clash there. It's a credit if it has
-  cents, or a word such as "balance" leads to it. Otherwise rule 1 wins, so it's spelled and has no "minus".
+  cents, or a word such as "balance" came earlier. Otherwise rule 1 wins, so it's spelled and has no "minus".
   A credit that's joined to a labeled serial, as in "serial 0012,-$15.50", is spelled with it, dash and all.
 
 ## Rules that must always hold
@@ -170,7 +170,8 @@ README.md says what a slot is, what fits each kind of field, and what the mistak
   "J Aura", isn't listed as spelled. One that's a word, such as "A", is.
 - **A stretch** knows nothing of the fields, so the "S.N." of "S.N. {serial}" is initials, and the s of "{name}'s" is spelled.
 - **At a slot's edge,** a pause parts any two quantities, prices, dates, times or numbers in words, so that "{fee} {n}"
-  isn't "fifteen dollars fifty". There's none before a price's "minus", or before "hundred", "thousand" or "million".
+  isn't "fifteen dollars fifty". There's none before a price's "minus", or before "hundred", "thousand" or "million",
+  even after a tab.
 - **What a slot touches** is judged after tidying, so an en dash is a hyphen, and an invisible character parts nothing.
   Slots may touch each other. A brace's offset is in the template as it was passed.
 - **One slot's mistakes** come in the order that README.md lists them. If it has several fields, each value is checked too.

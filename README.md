@@ -133,8 +133,7 @@ A template's fields are a way round all that's below about values.
   the date is spelled as one more serial.
 - **Put a comma between a phone number and a count.** If spaces group the number, as in "call 555 0199
   15 aids", the 15 is dialed.
-- **Leave a space after a hyphen that's a bullet.** "-2 domes" is "minus two domes", and
-  "-EUR 15" is a credit.
+- **Leave a space after a hyphen that's a bullet.** "-2 domes" is "minus two domes", and "-EUR 15" is a credit.
 - **Write "around the clock" for "on 24/7",** which is a date where the day comes first.
 - **Write a time as "10:30", and give a version its own sentence.** After a word such as "fee" or "charge", a
   number with two places may be taken for a price, as it is in "Charge your aids and update to 2.15". Such a
@@ -145,6 +144,8 @@ A template's fields are a way round all that's below about values.
   spelled too, so write "£0.50" or "50 pence".
 - **Join a currency's sign to its amount,** and group thousands with commas. In "it was 50 EUR 3
   times", the euros are taken for the 3's, and "$1 250" is heard as one dollar and a quantity.
+- **Put a tab between columns.** A space may group thousands, so "Total 2 150.00 EUR" is one price. Columns of
+  bare digits, seven or more in all, may still be heard as a phone number.
 - **Leave a space after a serial's punctuation, and put "on" before a date that follows its label.**
   Otherwise the next word, or the date, may be spelled.
 
@@ -177,7 +178,7 @@ Two gaps run through all of them, so it isn't proved that a customer hears the v
 - The words chosen for a whole number add up to that number. That they reach the script is only tested.
 - The repeat adds "that is" and the very digits of each number like fifteen or fifty, in a quantity's
   whole part, an ordinal, a price's units and cents, a date's day and year, and a time. That includes
-  15,000. It adds no other words to those.
+  15,000. A price that's said as a decimal counts as a quantity. It adds no other words to those.
 
 **Playing**
 - In both versions, the clips say every word of the script, in order, and nothing else.
@@ -212,7 +213,10 @@ reports has no clip of its own.
   minus is only tested, and so are an ordinal's ending and whether "no" is short for "number",
   "Ser" for "serial", or "S.N." for both.
 - That a label is found after a slash, and that a price per two letters is read as one per month.
-- That a pause parts two numbers that stand side by side.
+- That a pause parts two numbers that stand side by side, or two amounts with a tab between them, and that a
+  tab never groups thousands.
+- That a price isn't given the caller's currency if the message names another, how far a word such as "fee"
+  leads, and that a label keeps its serial past an initial or a title.
 - That mentioning a serial doesn't change a marked phone number, and that "left" and "right" don't
   end a list of serials, nor does a full stop before "Left:" or "Right:", under each of the conventions.
 - The words for quantities, prices, dates and times, the names of symbols, and each letter's "as in".
