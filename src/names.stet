@@ -77,9 +77,7 @@ pub fn spelled_words(parts: [List<Item>]) -> List<Text> {
   for part, items in parts {
     invariant every done in parts[..part] { are_listed(done, words) }
 
-    for at, item in items {
-      invariant are_listed(items[..at], words)
-
+    for item in items {
       if item is :spelled(word) { words.add(word) }
     }
   }
