@@ -2,6 +2,7 @@
 
 import unicode
 import ./conventions { Conventions, Currency }
+import ./cues/verbs
 import ./item { Item }
 import ./numerals { Numeral }
 
@@ -294,9 +295,8 @@ fn role(item: Item) -> Role {
   match item {
     :word("number" | "numbers" | "id" | "in" | "with") => :filler
     _ if is_enclosing_mark(item) => :filler
-    :word("is" | "are" | "was" | "were" | "be" | "reads" | "=")
-      | :word("begins" | "starts" | "starting" | "ends" | "ending")
-      | :pause(:colon) => :verb
+    :word("=") | :pause(:colon) => :verb
+    :word(word) if verbs.leads(word, :in_clause) => :verb
     :word("and" | "or" | "but") | :pause(_) => :divider
     else => :other
   }
@@ -314,12 +314,12 @@ fn closing_mark(opening: Item) -> Item {
   }
 }
 
-// Not every verb will do, because of "the warranty for this serial is valid, ending 3/4/2027".
 fn resume(item: Item) -> Cue {
-  match item {
-    :word("is" | "are" | "was" | "were" | "reads" | "begins" | "starts") => :next
-    :word("will" | "should") => :awaited
-    else => :mentioned
+  :word(word) = item else return :mentioned
+  match verbs.lead(word, :after_remark) {
+    :now => :next
+    :later => :awaited
+    :not_at_all => :mentioned
   }
 }
 

@@ -2,6 +2,7 @@
 
 import unicode
 import ./context { Context }
+import ./cues/verbs
 import ./scanner { Scanner }
 
 // Returns whether such a stop is next, as in "the serial number for Ann B. Lee is 1550".
@@ -39,7 +40,7 @@ fn name_leads_to_value(text: Scanner) -> Bool {
     if ahead.is_at(c => c.is_digit() or c is ':' | '.') { return true }
     is_name = ahead.is_at(unicode.is_upper)
     word = ahead.word() else return false
-    if word is "is" | "are" | "was" | "were" | "will" | "reads" { return true }
+    if verbs.leads(word, :after_name) { return true }
     if not is_name { return false }
   }
 }

@@ -2,6 +2,7 @@
 
 import unicode
 import ./context { Context }
+import ./cues/verbs
 import ./fidelity
 import ./item { Item }
 import ./scanner { Scanner, is_alphanumeric }
@@ -154,7 +155,11 @@ fn is_part_of_serial(label: Scanner, after: Scanner, context: Context) -> Bool {
 fn leads_to_serial(text: Scanner, context: Context) -> Bool {
   var ahead = copy text, labeled = copy context
   _ = ahead.run(may_follow_label)
-  if ahead.skip_word(["is", "are"]) { _ = ahead.run(may_follow_label) }
+  if ahead.next_word() is some(word) and verbs.leads(word, :in_label) {
+    _ = ahead.word()
+    _ = ahead.run(may_follow_label)
+  }
+
   labeled.hear(:word("serial"))
   serials.is_at_announced(ahead, labeled)
 }
@@ -213,8 +218,7 @@ fn read_other_word(edit text: Scanner, context: Context) -> Text? {
   is_label = match word {
     "serial" => text.skip("-") and is_at_noun(text)
     "id" => context.previous is :word("serial")
-    "is" | "are" => is_lower and context.expects_serial()
-    else => false
+    else => is_lower and context.expects_serial() and verbs.leads(word, :in_label)
   }
 
   proof fidelity.read_on_in_prose(old text, [:word(word)], at_hyphen, [], text)
