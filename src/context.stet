@@ -2,35 +2,12 @@
 
 import unicode
 import ./conventions { Conventions, Currency }
-import ./cues/verbs
+import ./cues/serial { SerialCue }
 import ./item { Item }
 import ./numerals { Numeral }
 
-// How a cue, such as the word "serial", bears on what comes next.
-pub type Cue =
-  | absent
-  // "Serial number: _"
-  | next
-  // "The serial number of your aid _". An "is" or a colon would bring it back to `next`.
-  | awaited
-  // "The serial number, printed on the case, _". Only a verb straight away would bring it back.
-  | interrupted
-  // "Serial number 0012 _", which may go on with another group.
-  | just_given
-  // It's somewhere earlier in the sentence.
-  | mentioned
-
 // How far a word such as "fee" leads.
 type Reach = nowhere | rest_of_line | next_item
-
-// How many serial numbers a list has had so far, and how many times "left" or "right".
-type Listed {
-  serials: Size = 0,
-  sides: Size = 0,
-  // What stood before the last serial, until a divider comes. Only its twin can close the serial,
-  // and any other mark begins a remark.
-  opening: Item? = none,
-}
 
 pub type Context {
   pub readonly conventions: Conventions,
@@ -38,20 +15,7 @@ pub type Context {
   pub readonly is_shouted: Bool,
   // That of a price that has none of its own. It's the caller's, unless the message names another.
   pub readonly default_currency: Currency?,
-  pub readonly serial: Cue = :absent,
-  // What `serial` would be if the last item turned out to be an initial or a title.
-  pub readonly serial_past_name: Cue = :absent,
-  // No serial has come since the label, unless it's one letter.
-  lacks_serial: Bool = false,
-  // After "serial numbers", a comma or an "and" leads to another.
-  is_list: Bool = false,
-  // This is none unless a plural label began the list, though "numbers" anywhere sets `is_list`.
-  listed: Listed? = none,
-  // No prose has come since the label or the last serial number that it led to. This outlasts the
-  // cue in one that's written like "(800) 555-0199".
-  pub readonly is_among_serials: Bool = false,
-  // A labeled serial came last, apart from its side and the marks round it.
-  pub readonly is_just_after_serial: Bool = false,
+  pub readonly serial: SerialCue = SerialCue(),
   // A word such as "call" is earlier in the sentence.
   pub readonly is_about_phoning: Bool = false,
   pub readonly is_phoning_since_serial: Bool = false,
@@ -112,10 +76,7 @@ pub fn Context.hear(edit self, item: Item) {
     @is_phoning_since_serial = true
   }
 
-  if item is :word("serial" | "serials") {
-    @is_phoning_since_serial = false
-    @lacks_serial = true
-  }
+  if item is :word("serial" | "serials") { @is_phoning_since_serial = false }
 
   if @money is :next_item { @money = :nowhere }
   if is_money_word(item) { @money = :rest_of_line }
@@ -127,71 +88,8 @@ pub fn Context.hear(edit self, item: Item) {
     else => @is_after_amount and (names_currency(item) or @previous is :word("slash"))
   }
 
-  @serial_past_name = match @serial {
-    :next | :awaited | :interrupted => :awaited
-    :mentioned if @lacks_serial => :mentioned
-    else => :absent
-  }
-
-  if item is :serial(serial) and serial.bytes is not ['A'..='Z'] { @lacks_serial = false }
-
-  @follow_list(item)
-  if not @is_list_mark(item) {
-    @serial = @cue_after(item)
-    @is_among_serials = match item {
-      :word("serial" | "serials") => true
-      :serial(_) if @expects_serial() => true
-      :serial(_) | :number(_) | :date(_) | :pause(:group) | :word("plus") => @is_among_serials
-      else => @is_among_serials and (@serial is :next or (@is_list and role(item) is :divider))
-    }
-  }
-
-  @is_just_after_serial = match item {
-    :serial(_) => @is_among_serials
-    else => @is_just_after_serial and (is_enclosing_mark(item) or item is :word("left" | "right"))
-  }
-
+  @serial = @serial.after(item, @previous)
   @previous = item
-}
-
-fn Context.follow_list(edit self, item: Item) {
-  if item is :word("numbers" | "serials") { @is_list = true }
-  if item is :word("serial") and not @expects_serial() { @listed = none }
-  if item is :word("serials") or (item is :word("numbers") and @serial is :next) {
-    @listed = Listed {}
-  }
-
-  edit listed = @listed else return
-  if role(item) is :divider { listed.opening = none }
-  if item is :serial(_) and @previous is not :serial(_) {
-    listed.serials += 1
-    listed.opening = @previous
-  }
-}
-
-// Returns whether an item only marks a serial of a list, and so leaves the cue as it was.
-fn Context.is_list_mark(self, item: Item) -> Bool {
-  listed = @listed else return false
-  fits = match listed.opening {
-    none => true
-    some(opening) => item == closing_mark(opening) and (item is :word(_) or @previous is :serial(_))
-  }
-
-  // A # is heard as "number".
-  @expects_serial() and (item is :word("number") or (fits and is_enclosing_mark(item)))
-}
-
-fn Context.cue_after(self, item: Item) -> Cue {
-  match (@serial, item) {
-    (_, :word("serial" | "serials")) => :next
-    (:next | :just_given, :serial(_)) => :just_given
-    (:next, :word("now" | "still")) if role(@previous) is :verb => :next
-    (:awaited, :pause(:clause)) => :interrupted
-    // "The serial numbers of your left and right aids".
-    (:awaited, :word("and" | "or")) if @previous is :word("left" | "right") => :awaited
-    (:interrupted, _) => resume(item)
-    else => fade(@serial, role(item), @is_list)
-  }
 }
 
 // The full stop of a name ends the sentence for every cue but the label's.
@@ -200,11 +98,7 @@ pub fn Context.hear_stop_in_name(edit self) {
   next.hear(:pause(:sentence))
   self = Context {
     ..next,
-    serial: @serial_past_name,
-    lacks_serial: true,
-    is_list: @is_list,
-    // An initial isn't one of its serials.
-    listed: @listed.map(listed => Listed { sides: listed.sides }),
+    serial: @serial.after_stop_in_name(),
     is_phoning_since_serial: @is_phoning_since_serial,
   }
 }
@@ -212,8 +106,7 @@ pub fn Context.hear_stop_in_name(edit self) {
 // A side leaves every cue as it was, so that the list goes on as it would without it.
 pub fn Context.hear_side(edit self, word: Str) {
   @previous = :word(word)
-  if @serial is :just_given { @is_just_after_serial = true }  // As in "0017 - left".
-  if edit @listed is some(listed) { listed.sides += 1 }
+  @serial = @serial.after_side()
 }
 
 // A word such as "fee" only leads to the very start of the next line.
@@ -230,26 +123,6 @@ pub fn Context.past_dash(self) -> Context {
   later.money = @money
   later
 }
-
-// Returns whether a "number" or a "no." here would finish a label.
-pub fn Context.is_in_label(self) -> Bool {
-  @serial is :next and @previous is :word("serial" | "id")
-}
-
-pub fn Context.is_in_labeled_list(self) -> Bool {
-  @listed is not none and (@expects_serial() or @is_among_serials)
-}
-
-// Returns whether a side here would be for the serial just given, and that could be the list's
-// last.
-pub fn Context.awaits_last_side(self) -> Bool {
-  @previous is :serial(_)
-    and @listed is some(listed)
-    and listed.serials >= 2
-    and listed.sides < listed.serials
-}
-
-pub fn Context.expects_serial(self) -> Bool { @serial is :next | :just_given }
 
 // Returns whether a few digits here would be dialed. "Call 911" is, and "call 15 minutes early"
 // isn't.
@@ -286,50 +159,4 @@ fn is_money_word(item: Item) -> Bool {
 fn names_currency(item: Item) -> Bool {
   item is :word(word)
     and Currency.all.any(currency => word == currency.name or word == currency.code)
-}
-
-// What an item does between a cue and its number.
-type Role = filler | verb | divider | other
-
-fn role(item: Item) -> Role {
-  match item {
-    :word("number" | "numbers" | "id" | "in" | "with") => :filler
-    _ if is_enclosing_mark(item) => :filler
-    :word("=") | :pause(:colon) => :verb
-    :word(word) if verbs.leads(word, :in_clause) => :verb
-    :word("and" | "or" | "but") | :pause(_) => :divider
-    else => :other
-  }
-}
-
-fn is_enclosing_mark(item: Item) -> Bool {
-  item is :pause(:group) | :word("*" | "`" | "<" | ">" | "«" | "»")
-}
-
-fn closing_mark(opening: Item) -> Item {
-  match opening {
-    :word("<") => :word(">")
-    :word("«") => :word("»")
-    else => opening
-  }
-}
-
-fn resume(item: Item) -> Cue {
-  :word(word) = item else return :mentioned
-  match verbs.lead(word, :after_remark) {
-    :now => :next
-    :later => :awaited
-    :not_at_all => :mentioned
-  }
-}
-
-table fade(cue: Cue, role: Role, is_list: Bool) -> Cue {
-  :absent     | _        | _    => :absent
-  :next       | :other   | _    => :awaited
-  :next       | _        | _    => :next
-  :awaited    | :verb    | _    => :next
-  :awaited    | :divider | _    => :mentioned
-  :awaited    | _        | _    => :awaited
-  :just_given | :divider | true => :just_given
-  _           | _        | _    => :mentioned
 }

@@ -8,7 +8,8 @@ import ./scanner { Scanner }
 // Returns whether such a stop is next, as in "the serial number for Ann B. Lee is 1550".
 pub fn is_at_stop(text: Scanner, context: Context) -> Bool {
   var ahead = copy text
-  if context.serial_past_name is :absent or not ahead.skip(".") { return false }
+  past_name = context.serial.waiting.stage_past_name()
+  if past_name is :absent or not ahead.skip(".") { return false }
   written = match context.previous {
     :word(letters) | :serial(letters) => letters
     else => return false
@@ -19,7 +20,7 @@ pub fn is_at_stop(text: Scanner, context: Context) -> Bool {
     or (unicode.is_letter(last) and is_title(written))
 
   // The B of "serial number B." may be the serial, and a later clause may be about something else.
-  is_doubtful = context.serial is :just_given or context.serial_past_name is :mentioned
+  is_doubtful = context.serial.stage is :just_given or past_name is :mentioned
   is_short and (not is_doubtful or name_leads_to_value(ahead))
 }
 

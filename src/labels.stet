@@ -18,7 +18,7 @@ pub fn read_label(edit text: Scanner, context: Context) -> List<Item>? {
   // Once a label is complete, letters such as SN, NO or IS are the start of the number itself.
   // But "serial number (SN):" only gives the label again.
   is_given_again = context.previous is :pause(:group) and not text.rest.starts_with("SN ")
-  may_begin = not context.expects_serial() or is_given_again
+  may_begin = not context.serial.is_expected() or is_given_again
   if may_begin and text.attempt(read_short_label) is some(words) { return words }
   var past_dots = copy text
   if read_dotted_label(edit past_dots) is some(words)
@@ -29,8 +29,13 @@ pub fn read_label(edit text: Scanner, context: Context) -> List<Item>? {
 
   if is_at_dot_of_spelled_label(text, context) and text.skip(".") { return [] }
   if text.attempt(ahead => read_ser(edit ahead, context)) is some(words) { return words }
-  if context.is_in_label() and text.attempt(read_noun) is some(noun) { return [:word(noun)] }
+  if is_in_label(context) and text.attempt(read_noun) is some(noun) { return [:word(noun)] }
   [:word(try read_other_word(edit text, context))]
+}
+
+// Returns whether a "number" or a "no." here would finish a label.
+fn is_in_label(context: Context) -> Bool {
+  context.serial.stage is :next and context.previous is :word("serial" | "id")
 }
 
 pub fn is_at_short_label(text: Scanner) -> Bool {
@@ -94,7 +99,7 @@ fn read_dotted_label(edit text: Scanner) -> List<Item>? {
 fn is_at_dot_of_spelled_label(text: Scanner, context: Context) -> Bool {
   var ahead = copy text
   ahead.skip(".")
-    and context.expects_serial()
+    and context.serial.is_expected()
     and context.previous is :serial(serial)
     and "/{serial}".ends_with("/S.N")
     and makes_initials_a_label(ahead)
@@ -218,7 +223,7 @@ fn read_other_word(edit text: Scanner, context: Context) -> Text? {
   is_label = match word {
     "serial" => text.skip("-") and is_at_noun(text)
     "id" => context.previous is :word("serial")
-    else => is_lower and context.expects_serial() and verbs.leads(word, :in_label)
+    else => is_lower and context.serial.is_expected() and verbs.leads(word, :in_label)
   }
 
   proof fidelity.read_on_in_prose(old text, [:word(word)], at_hyphen, [], text)

@@ -68,7 +68,7 @@ pub fn read_items(message: Str, conventions: Conventions) -> List<Item> {
 fn hear(edit context: Context, items: [Item], text: Scanner) {
   claim context.conventions == old context.conventions
 
-  if context.is_just_after_serial and sides.is_at_stop_before_side(text) {
+  if context.serial.is_just_after_serial and sides.is_at_stop_before_side(text) {
     // The full stop of "Left: 1550. Right: 1551" ends no more than a clause.
     context.hear(:pause(:clause))
   } else if items is [:pause(:sentence)] and initials.is_at_stop(text, context) {
@@ -137,7 +137,7 @@ fn read_mark(edit text: Scanner) -> List<Item> {
 // A hyphen between a label and its serial number is punctuation, but a price always keeps its sign.
 fn may_be_minus(text: Scanner, context: Context) -> Bool {
   var ahead = copy text
-  context.serial is not :next
+  context.serial.stage is not :next
     or (ahead.skip("-") and prices.read_price(edit ahead, context) is not none)
 }
 
@@ -203,5 +203,5 @@ fn read_value(edit text: Scanner, context: Context) -> Item? {
     return :phone(phone)
   }
 
-  :number(try numbers.read_number(edit text, context.serial is not :absent))
+  :number(try numbers.read_number(edit text, context.serial.stage is not :absent))
 }

@@ -37,7 +37,7 @@ pub fn read_phone(edit text: Scanner, context: Context) -> Phone? {
   if not is_phone { return none }
 
   // These digits may be another serial number, whose dashes have to be spoken.
-  if context.serial is not :absent and not context.is_phoning_since_serial {
+  if context.serial.stage is not :absent and not context.is_phoning_since_serial {
     if not text.is_at_end_of_number() or may_be_serial(has_plus, written, context) { return none }
   }
 
@@ -78,11 +78,11 @@ fn skip_layout(edit text: Scanner) {
 
 // Decides for digits that would be a phone number if the sentence hadn't mentioned a serial.
 fn may_be_serial(has_plus: Bool, written: Str, context: Context) -> Bool {
-  if context.expects_serial() {
+  if context.serial.is_expected() {
     // An "is" or a colon further on may lead to either, as in "quote your serial to us: +44 20 …".
     // With no dash or dot to lose, every character is heard whichever it is.
-    context.is_among_serials or not has_plus or written.has('-') or written.has('.')
-  } else if context.is_among_serials {
+    context.serial.is_among_serials or not has_plus or written.has('-') or written.has('.')
+  } else if context.serial.is_among_serials {
     // In "serial 0012 (+44 20 7946 0958)", the bracket sets it apart from the serial's groups.
     not (has_plus and context.previous is :pause(:group))
   } else {

@@ -71,7 +71,7 @@ pub fn is_at_sure_price(text: Scanner, context: Context) -> Bool {
   (_, cents) = read_amount(edit ahead, :comma) else return false
   ahead.peek() == ' '
     and is_at_currency(ahead)
-    and (cents is not none or not context.is_among_serials)
+    and (cents is not none or not context.serial.is_among_serials)
 }
 
 pub data PriceAhead { has_cents: Bool }

@@ -16,7 +16,7 @@ pub fn read_announced(edit text: Scanner, context: Context) -> Text? {
     fidelity.is_faithful_prose(text.passed(old text), [:serial(found)])
   }
 
-  if not context.expects_serial() or prices.is_at_sure_price(text, context) { return none }
+  if not context.serial.is_expected() or prices.is_at_sure_price(text, context) { return none }
   var serial = try read_joined(edit text)
   is_capitals = not serial.char_list().any(unicode.is_lower) and not is_at_apostrophe(text)
   var is_serial =
@@ -70,7 +70,7 @@ pub fn read_unannounced(edit text: Scanner, context: Context) -> Text? {
 
   // The SN of "HA200/SN 1550" is a label, unless all of that is a labeled serial's further group.
   serial = try read_joined_until(edit text, (ahead, so_far) => {
-    not context.is_among_serials
+    not context.serial.is_among_serials
       and labels.is_at_slash_and_label(ahead, context)
       and has_digit(so_far)
   })

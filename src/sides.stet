@@ -17,14 +17,14 @@ pub fn read_side(edit text: Scanner, context: Context) -> Side? {
 
   claim if result is not none { text.rest.size < old text.rest.size }
 
-  if not context.is_in_labeled_list() { return none }
+  if not context.serial.is_in_labeled_list() { return none }
   text.attempt(ahead => read_with_colon(edit ahead, context)) else read_with_brackets(edit text)
 }
 
 // Returns whether a side follows with no space before it, as in "0017:left" or "0017,right:0018".
 pub fn is_at_side(text: Scanner, context: Context) -> Bool {
   var ahead = copy text
-  if not context.is_in_labeled_list() { return false }
+  if not context.serial.is_in_labeled_list() { return false }
   is_at_stop_before_side(text)
     or (not ahead.run(is_punctuation).is_empty() and read_word(edit ahead) is not none)
 }
@@ -53,7 +53,8 @@ fn read_with_colon(edit text: Scanner, context: Context) -> Side? {
   proof fidelity.read_on_in_prose(old text, before, from, side.items, to)
 
   // In "0017 (left) and 0018 (right): 1-15-2027", the colon is the sentence's, and ends the list.
-  if context.awaits_last_side() and not is_at_divider(text) { return none }
+  may_be_last = context.previous is :serial(_) and context.serial.listing.awaits_last_side()
+  if may_be_last and not is_at_divider(text) { return none }
   Side { word: side.word, items: before + side.items + after }
 }
 
