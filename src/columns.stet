@@ -13,7 +13,7 @@ pub fn read_gap(edit text: Scanner, context: Context) -> List<Item>? {
   claim text.follows(old text)
   claim if result is some(found) { fidelity.is_faithful_prose(text.passed(old text), found) }
 
-  if not context.is_after_amount or not text.is_at_tab() or not text.skip(" ") { return none }
+  if not context.amount.has_ended or not text.is_at_tab() or not text.skip(" ") { return none }
   spec past_tab = text
   text.skip_spaces()
   items: List<Item> = if is_at_amount(text, context) { [:pause(:column)] } else { [] }

@@ -1,105 +1,45 @@
-// What the sentence so far says about the digits that come next.
+// What the sentence so far says about the digits that come next. Each cue is in cues/, and none
+// depends on another.
 
-import unicode
-import ./conventions { Conventions, Currency }
+import ./cues/amount { AmountCue }
+import ./cues/money { MoneyCue }
+import ./cues/phoning { PhoningCue }
 import ./cues/serial { SerialCue }
 import ./item { Item }
-import ./numerals { Numeral }
+import ./setting { Setting }
 
-// How far a word such as "fee" leads.
-type Reach = nowhere | rest_of_line | next_item
-
+// A full stop resets all but the setting.
 pub type Context {
-  pub readonly conventions: Conventions,
-  // In a message that's written in capitals, they don't mark a word as a serial number.
-  pub readonly is_shouted: Bool,
-  // That of a price that has none of its own. It's the caller's, unless the message names another.
-  pub readonly default_currency: Currency?,
+  pub readonly setting: Setting,
   pub readonly serial: SerialCue = SerialCue(),
-  // A word such as "call" is earlier in the sentence.
-  pub readonly is_about_phoning: Bool = false,
-  pub readonly is_phoning_since_serial: Bool = false,
-  money: Reach = :nowhere,
-  // A currency came last, or with only a minus since, and wasn't read with an amount.
-  pub readonly is_after_currency: Bool = false,
-  // An amount came last, apart from its currency, its percent or its rate.
-  pub readonly is_after_amount: Bool = false,
+  pub readonly phoning: PhoningCue = PhoningCue {},
+  pub readonly money: MoneyCue = :nowhere,
+  pub readonly amount: AmountCue = AmountCue {},
   pub readonly previous: Item = :pause(:sentence),
 }
 
-pub fn Context.new(message: Str, conventions: Conventions) -> Context {
-  Context {
-    conventions,
-    is_shouted: message.contains("SERIAL") or not message.char_list().any(unicode.is_lower),
-    default_currency: if names_other_currency(message, conventions.currency) {
-      none
-    } else {
-      conventions.currency
-    },
-  }
-}
-
-fn names_other_currency(message: Str, usual: Currency) -> Bool {
-  others = Currency.all.filter(currency => currency != usual)
-  var word = ""
-  for c in "{message} ".chars {
-    if unicode.is_letter(c) {
-      word.push_char(c.lower_ascii())
-    } else if not word.is_empty() {
-      if others.any(other => word == other.code or word == other.unit or word == other.name) {
-        return true
-      }
-
-      word.clear()
-    }
-  }
-
-  others.any(other => message.contains(other.sign))
-}
+pub fn Context.new(setting: Setting) -> Context { Context { setting } }
 
 pub fn Context.hear(edit self, item: Item) {
-  if item is :pause(:column) { return }  // To every cue, a tab is just a space.
-  if item is :pause(:sentence) {
-    self = Context {
-      conventions: @conventions,
-      is_shouted: @is_shouted,
-      default_currency: @default_currency,
+  match item {
+    :pause(:column) => {}  // To every cue, a tab is just a space.
+    :pause(:sentence) => self = Context(@setting)
+    else => {
+      @serial = @serial.after(item, @previous)
+      @phoning = @phoning.after(item)
+      @money = @money.after(item)
+      @amount = @amount.after(item, @previous)
+      @previous = item
     }
-
-    return
   }
-
-  if item is :word(
-    "call" | "phone" | "telephone" | "tel" | "dial" | "ring" | "text" | "fax" | "mobile"
-  ) {
-    @is_about_phoning = true
-    @is_phoning_since_serial = true
-  }
-
-  if item is :word("serial" | "serials") { @is_phoning_since_serial = false }
-
-  if @money is :next_item { @money = :nowhere }
-  if is_money_word(item) { @money = :rest_of_line }
-  if item is not :word("minus") { @is_after_currency = names_currency(item) }
-  @is_after_amount = match item {
-    :number(_) | :price(_) => true
-    :word(word) if Numeral.from_word(word) is not none => true
-    :word("percent" | "slash") => @is_after_amount
-    else => @is_after_amount and (names_currency(item) or @previous is :word("slash"))
-  }
-
-  @serial = @serial.after(item, @previous)
-  @previous = item
 }
 
 // The full stop of a name ends the sentence for every cue but the label's.
 pub fn Context.hear_stop_in_name(edit self) {
-  var next = copy self
-  next.hear(:pause(:sentence))
   self = Context {
-    ..next,
+    setting: @setting,
     serial: @serial.after_stop_in_name(),
-    is_phoning_since_serial: @is_phoning_since_serial,
+    phoning: @phoning.after_stop_in_name(),
   }
 }
 
@@ -140,23 +80,4 @@ pub fn is_weekday(word: Str) -> Bool {
   word is "monday" | "tuesday" | "wednesday" | "thursday" | "friday" | "saturday" | "sunday"
 }
 
-pub fn Context.is_about_money(self) -> Bool { @money is not :nowhere }
-
-// Returns whether an amount here would finish a phrase such as "the fee for the repair is".
-pub fn Context.expects_price(self) -> Bool {
-  leads_to_amount =
-    @previous is :pause(_) | :word("is" | "was" | "be" | "of" | "to" | "you" | "only" | "about")
-  is_money_word(@previous) or (@is_about_money() and leads_to_amount)
-}
-
-fn is_money_word(item: Item) -> Bool {
-  item is :word(
-    "cost" | "costs" | "price" | "fee" | "total" | "balance" | "charge" | "charged" | "refund"
-      | "refunded" | "pay" | "paid" | "owe"
-  )
-}
-
-fn names_currency(item: Item) -> Bool {
-  item is :word(word)
-    and Currency.all.any(currency => word == currency.name or word == currency.code)
-}
+pub fn Context.expects_price(self) -> Bool { @money.expects_price(@previous) }

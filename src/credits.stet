@@ -12,7 +12,7 @@ pub fn is_at_minus(text: Scanner, context: Context) -> Bool {
 
   // "Serial number -EUR 1550" has nothing to show that it isn't a serial.
   price.has_cents
-    or context.is_about_money()
+    or context.money.is_in_reach()
     or not serials.is_at_announced(ahead, context.past_dash())
 }
 

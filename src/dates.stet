@@ -37,7 +37,7 @@ pub data Date { month: Month, day: Day?, year: Year?, order: DateOrder }
 pub fn read_date(edit text: Scanner, context: Context) -> Date? {
   claim if result is not none { text.rest.size < old text.rest.size }
   claim if result is some(found) {
-    notation.is_date(text.passed(old text), found, context.conventions.date_order)
+    notation.is_date(text.passed(old text), found, context.setting.date_order)
   }
 
   date = try (text.attempt(ahead => read_digits(edit ahead, context))
@@ -74,7 +74,7 @@ fn is_on_calendar(date: Date) -> Bool {
 fn read_digits(edit text: Scanner, context: Context) -> Date? {
   claim if result is some(found) {
     notation.is_date_in_digits(text.passed(old text), found)
-      and found.order == context.conventions.date_order
+      and found.order == context.setting.date_order
   }
 
   first = text.digits()
@@ -86,7 +86,7 @@ fn read_digits(edit text: Scanner, context: Context) -> Date? {
   spec passed = text.passed(old text)
   prove passed == first.bytes + [mark] + second + if third.is_empty() { [] } else { [mark] + third }
 
-  order = context.conventions.date_order
+  order = context.setting.date_order
   if first.size == 4 {
     date = try date_of(second, third, try year_of(first), order)
     proof notation.date_of_digits(passed, date, second, third, mark)

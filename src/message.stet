@@ -17,6 +17,7 @@ import ./prose
 import ./ranges
 import ./scanner { Scanner }
 import ./serials
+import ./setting { Setting }
 import ./sides
 import ./spoken_form
 import ./times
@@ -35,11 +36,11 @@ pub fn read_items(message: Str, conventions: Conventions) -> List<Item> {
   tabbed = spoken_form.plain_but_for_tabs(message)
   plain = spoken_form.without_tabs(tabbed)
   var text = Scanner.with_tabs(plain, tabbed)
-  var context = Context(plain, conventions)
+  var context = Context(Setting(plain, conventions))
   var items = List<Item>()
   spec start = text
   while not text.rest.is_empty() {
-    invariant context.conventions == conventions and text.follows(start)
+    invariant context.setting.date_order == conventions.date_order and text.follows(start)
 
     // The items so far stand for just the text that has been passed.
     invariant fidelity.is_faithful(text.passed(start), items, conventions.date_order)
@@ -66,7 +67,7 @@ pub fn read_items(message: Str, conventions: Conventions) -> List<Item> {
 // Marks that have the same pause may end different cues, so this also looks at the text that
 // `items` were read from.
 fn hear(edit context: Context, items: [Item], text: Scanner) {
-  claim context.conventions == old context.conventions
+  claim context.setting == old context.setting
 
   if context.serial.is_just_after_serial and sides.is_at_stop_before_side(text) {
     // The full stop of "Left: 1550. Right: 1551" ends no more than a clause.
@@ -90,7 +91,7 @@ fn hear(edit context: Context, items: [Item], text: Scanner) {
 fn read_next(edit text: Scanner, context: Context) -> List<Item> {
   claim (old text.rest).is_empty() or text.rest.size < old text.rest.size
   claim text.follows(old text)
-  claim fidelity.is_faithful(text.passed(old text), result, context.conventions.date_order)
+  claim fidelity.is_faithful(text.passed(old text), result, context.setting.date_order)
 
   if text.attempt(ahead => columns.read_gap(edit ahead, context)) is some(gap) { return gap }
   if text.attempt(ahead => labels.read_label(edit ahead, context)) is some(words) { return words }
@@ -115,13 +116,13 @@ fn read_credit(edit text: Scanner, context: Context) -> List<Item>? {
   claim if result is not none { text.rest.size < old text.rest.size }
   claim if result is some(items) {
     text.follows(old text)
-      and fidelity.is_faithful(text.passed(old text), items, context.conventions.date_order)
+      and fidelity.is_faithful(text.passed(old text), items, context.setting.date_order)
   }
 
   if not credits.is_at_minus(text, context) or not text.skip("-") { return none }
   spec at_price = text
   value = text.attempt(ahead => read_whole_value(edit ahead, context.past_dash())) else []
-  spec order = context.conventions.date_order
+  spec order = context.setting.date_order
   proof fidelity.read_on(old text, [:word("minus")], at_price, value, text, order)
   [Item.word("minus")] + value
 }
@@ -146,10 +147,10 @@ fn read_whole_value(edit text: Scanner, context: Context) -> List<Item>? {
   claim if result is not none { text.rest.size < old text.rest.size }
   claim if result is some(items) {
     text.follows(old text)
-      and fidelity.is_faithful(text.passed(old text), items, context.conventions.date_order)
+      and fidelity.is_faithful(text.passed(old text), items, context.setting.date_order)
   }
 
-  spec order = context.conventions.date_order
+  spec order = context.setting.date_order
   start = text.rest
   value = try read_value(edit text, context)
   spec at_dash = text
@@ -180,14 +181,14 @@ fn read_whole_value(edit text: Scanner, context: Context) -> List<Item>? {
 
 // The amount of "$1.239" or "$-5" is read as a number, after the word for its currency.
 fn is_price(values: [Item], context: Context) -> Bool {
-  values.any(value => value is :price(_) or (value is :number(_) and context.is_after_currency))
+  values.any(value => value is :price(_) or (value is :number(_) and context.amount.has_begun))
 }
 
 fn read_value(edit text: Scanner, context: Context) -> Item? {
   claim if result is not none { text.rest.size < old text.rest.size }
   claim if result is some(item) {
     text.follows(old text)
-      and fidelity.is_written_as(item, text.passed(old text), context.conventions.date_order)
+      and fidelity.is_written_as(item, text.passed(old text), context.setting.date_order)
   }
 
   if text.attempt(ahead => dates.read_date(edit ahead, context)) is some(date) {

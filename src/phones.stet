@@ -31,13 +31,13 @@ pub fn read_phone(edit text: Scanner, context: Context) -> Phone? {
   is_phone = if digits < local_digits {
     not has_plus and written.size == digits and context.expects_short_phone(digits)
   } else {
-    has_plus or context.is_about_phoning or looks_like_phone(written, groups)
+    has_plus or context.phoning.is_mentioned or looks_like_phone(written, groups)
   }
 
   if not is_phone { return none }
 
   // These digits may be another serial number, whose dashes have to be spoken.
-  if context.serial.stage is not :absent and not context.is_phoning_since_serial {
+  if context.serial.stage is not :absent and not context.phoning.is_since_label {
     if not text.is_at_end_of_number() or may_be_serial(has_plus, written, context) { return none }
   }
 

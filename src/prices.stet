@@ -44,7 +44,12 @@ pub fn read_price(edit text: Scanner, context: Context) -> Price? {
     return none
   }
 
-  price = Price { currency: currency else context.default_currency, whole, cents: cents else 0 }
+  price = Price {
+    currency: currency else context.setting.default_currency,
+    whole,
+    cents: cents else 0,
+  }
+
   prove notation.is_price(text.passed(old text), price) by {
     notation.price_of_parts(from.passed(old text), to.passed(from), text.passed(to), price)
   }
@@ -97,7 +102,7 @@ pub fn price_ahead(text: Scanner, context: Context) -> PriceAhead? {
   var whole = copy text
   is_price = has_currency_before
     or is_at_currency(ahead)
-    or (has_cents and context.is_about_money() and not units.is_at_unit(ahead))
+    or (has_cents and context.money.is_in_reach() and not units.is_at_unit(ahead))
     or read_price(edit whole, context) is not none
   if is_price { PriceAhead { has_cents } } else { none }
 }

@@ -20,7 +20,7 @@ pub fn read_announced(edit text: Scanner, context: Context) -> Text? {
   var serial = try read_joined(edit text)
   is_capitals = not serial.char_list().any(unicode.is_lower) and not is_at_apostrophe(text)
   var is_serial =
-    has_digit(serial) or (is_capitals and not (context.is_shouted and may_be_word(serial)))
+    has_digit(serial) or (is_capitals and not (context.setting.is_shouted and may_be_word(serial)))
   while not sides.is_at_side(text, context) and text.attempt(read_symbols_and_more) is some(more) {
     if not is_serial and serial.size > max_search_for_digit { return none }
     if has_digit(more) { is_serial = true }
