@@ -2,6 +2,7 @@
 // depends on another.
 
 import ./cues/amount { AmountCue }
+import ./cues/mark { Mark }
 import ./cues/money { MoneyCue }
 import ./cues/phoning { PhoningCue }
 import ./cues/serial { SerialCue }
@@ -34,33 +35,25 @@ pub fn Context.hear(edit self, item: Item) {
   }
 }
 
-// The full stop of a name ends the sentence for every cue but the label's.
-pub fn Context.hear_stop_in_name(edit self) {
-  self = Context {
-    setting: @setting,
-    serial: @serial.after_stop_in_name(),
-    phoning: @phoning.after_stop_in_name(),
-  }
+// Such a mark is heard in place of its pause.
+pub fn Context.hear_mark(edit self, mark: Mark) {
+  @serial = @serial.after_mark(mark, @previous)
+  @phoning = @phoning.after_mark(mark)
+  @money = @money.after_mark(mark)
+  @amount = @amount.after(:pause(mark.pause), @previous)
+  @previous = :pause(mark.pause)
 }
 
-// A side leaves every cue as it was, so that the list goes on as it would without it.
+// A list's side is nothing to the other cues.
 pub fn Context.hear_side(edit self, word: Str) {
-  @previous = :word(word)
   @serial = @serial.after_side()
+  @previous = :word(word)
 }
 
-// A word such as "fee" only leads to the very start of the next line.
-pub fn Context.begin_line(edit self) {
-  if @money is :rest_of_line { @money = :next_item }
-}
-
-pub fn Context.begin_clause(edit self) { @money = :nowhere }
-
-// Returns the context for what follows a dash that's next, and may be a part of it.
-pub fn Context.past_dash(self) -> Context {
+// Returns the context for a price whose minus is next.
+pub fn Context.past_minus(self) -> Context {
   var later = copy self
-  later.hear(:pause(:clause))
-  later.money = @money
+  later.hear_mark(:minus)
   later
 }
 

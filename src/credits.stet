@@ -13,7 +13,7 @@ pub fn is_at_minus(text: Scanner, context: Context) -> Bool {
   // "Serial number -EUR 1550" has nothing to show that it isn't a serial.
   price.has_cents
     or context.money.is_in_reach()
-    or not serials.is_at_announced(ahead, context.past_dash())
+    or not serials.is_at_announced(ahead, context.past_minus())
 }
 
 // Decides for a hyphen such as that of "Repair-$50", "Misc.-$50", "50€-EUR 60" or "Repair--$50".

@@ -5,6 +5,7 @@ import ./columns
 import ./context { Context }
 import ./conventions { Conventions }
 import ./credits
+import ./cues/mark { Mark }
 import ./dates
 import ./fidelity
 import ./initials
@@ -56,7 +57,12 @@ pub fn read_items(message: Str, conventions: Conventions) -> List<Item> {
     at_next = copy text
     next = read_next(edit text, context)
     proof fidelity.read_on(start, items, before, next, text, conventions.date_order)
-    hear(edit context, next, at_next)
+    if find_mark(next, at_next, context) is some(mark) {
+      context.hear_mark(mark)
+    } else {
+      for item in next { context.hear(item) }
+    }
+
     items.append(next)
   }
 
@@ -64,26 +70,21 @@ pub fn read_items(message: Str, conventions: Conventions) -> List<Item> {
   worded_numbers.with_digits(items)
 }
 
-// Marks that have the same pause may end different cues, so this also looks at the text that
-// `items` were read from.
-fn hear(edit context: Context, items: [Item], text: Scanner) {
-  claim context.setting == old context.setting
-
+// Marks that have the same pause may end different cues, so this looks at the text that `items`
+// were read from.
+fn find_mark(items: [Item], text: Scanner, context: Context) -> Mark? {
   if context.serial.is_just_after_serial and sides.is_at_stop_before_side(text) {
-    // The full stop of "Left: 1550. Right: 1551" ends no more than a clause.
-    context.hear(:pause(:clause))
-  } else if items is [:pause(:sentence)] and initials.is_at_stop(text, context) {
-    context.hear_stop_in_name()
-  } else {
-    for item in items { context.hear(item) }
+    return :stop_before_side
   }
 
+  if items is [:pause(:sentence)] and initials.is_at_stop(text, context) { return :stop_in_name }
   var ahead = copy text
-  if ahead.skip("\n") {
-    context.begin_line()
-  } else if ahead.skip(",") and ahead.next_word() is some("and" | "but" | "so") {
-    context.begin_clause()
+  if ahead.skip("\n") { return :line_break }
+  if ahead.skip(",") and ahead.next_word() is some("and" | "but" | "so") {
+    return :comma_before_clause
   }
+
+  none
 }
 
 // The first reading that fits is taken, so they go from the surest to the most general. Any
@@ -108,7 +109,7 @@ fn read_next(edit text: Scanner, context: Context) -> List<Item> {
   if text.attempt(prose.read_words) is some(words) { return words }
   if may_be_minus(text, context) and numbers.skip_minus(edit text) { return [:word("minus")] }
   if text.attempt(ahead => read_credit(edit ahead, context)) is some(items) { return items }
-  read_mark(edit text)
+  read_character(edit text)
 }
 
 // Reads a price's minus, and its amount with it, so that a word such as "fee" still leads to that.
@@ -121,14 +122,14 @@ fn read_credit(edit text: Scanner, context: Context) -> List<Item>? {
 
   if not credits.is_at_minus(text, context) or not text.skip("-") { return none }
   spec at_price = text
-  value = text.attempt(ahead => read_whole_value(edit ahead, context.past_dash())) else []
+  value = text.attempt(ahead => read_whole_value(edit ahead, context.past_minus())) else []
   spec order = context.setting.date_order
   proof fidelity.read_on(old text, [:word("minus")], at_price, value, text, order)
   [Item.word("minus")] + value
 }
 
 // Reads one character that's no part of a word or a value.
-fn read_mark(edit text: Scanner) -> List<Item> {
+fn read_character(edit text: Scanner) -> List<Item> {
   claim text.follows(old text) and fidelity.is_faithful_prose(text.passed(old text), result)
 
   mark = text.next() else return []

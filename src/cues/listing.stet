@@ -47,8 +47,8 @@ pub fn Listing.after_stop_in_name(self) -> Listing {
   if self is :labeled(list) { :labeled(Progress { sides: list.sides }) } else { self }
 }
 
-// Returns whether an item would only mark one of the list's serials, as a # or a bracket does.
-pub fn Listing.is_mark(self, item: Item, previous: Item) -> Bool {
+// Returns whether an item would only decorate one of the list's serials, as a # or a bracket does.
+pub fn Listing.is_decoration(self, item: Item, previous: Item) -> Bool {
   :labeled(list) = self else return false
   if item is :word("number") { return true }  // That's how a # is heard.
   if not is_enclosing_mark(item) { return false }

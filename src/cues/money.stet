@@ -1,6 +1,7 @@
 // What a word such as "fee" says about the digits that come later in its sentence.
 
 import ../item { Item }
+import ./mark { Mark }
 
 // How far the word still leads.
 pub type MoneyCue = nowhere | rest_of_line | next_item
@@ -16,6 +17,16 @@ pub fn MoneyCue.expects_price(self, previous: Item) -> Bool {
 
 pub fn MoneyCue.after(self, item: Item) -> MoneyCue {
   if is_money_word(item) or self is :rest_of_line { :rest_of_line } else { :nowhere }
+}
+
+pub fn MoneyCue.after_mark(self, mark: Mark) -> MoneyCue {
+  match mark {
+    // It only leads to the very start of the next line.
+    :line_break => if self is :rest_of_line { :next_item } else { :nowhere }
+    :comma_before_clause | :stop_in_name => :nowhere
+    :minus => self  // It's a part of the next item.
+    :stop_before_side => @after(:pause(mark.pause))
+  }
 }
 
 fn is_money_word(item: Item) -> Bool {

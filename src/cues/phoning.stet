@@ -1,6 +1,7 @@
 // What a word such as "call" says about the digits that come later in its sentence.
 
 import ../item { Item }
+import ./mark { Mark }
 import ./roles { is_label }
 
 pub data PhoningCue {
@@ -21,6 +22,6 @@ pub fn PhoningCue.after(self, item: Item) -> PhoningCue {
 }
 
 // A label outlasts the full stop of a name, so which of the two came last does too.
-pub fn PhoningCue.after_stop_in_name(self) -> PhoningCue {
-  PhoningCue { ..self, is_mentioned: false }
+pub fn PhoningCue.after_mark(self, mark: Mark) -> PhoningCue {
+  if mark is :stop_in_name { PhoningCue { ..self, is_mentioned: false } } else { self }
 }

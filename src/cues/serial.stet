@@ -2,6 +2,7 @@
 
 import ../item { Item }
 import ./listing { Listing }
+import ./mark { Mark }
 import ./roles { is_enclosing_mark, is_label, is_side, role }
 import ./stage { Stage }
 import ./waiting { Waiting }
@@ -26,10 +27,10 @@ pub fn SerialCue.is_in_labeled_list(self) -> Bool {
 }
 
 pub fn SerialCue.after(take self, item: Item, previous: Item) -> SerialCue {
-  // A list goes on as it would without the marks round its serials.
-  is_mark = @is_expected() and @listing.is_mark(item, previous)
-  stage = if is_mark { @stage } else { @stage.after(item, previous, @listing.is_plural()) }
-  is_among_serials = if is_mark { @is_among_serials } else { @is_among_after(item, stage) }
+  // A list goes on as it would without the # or the brackets round its serials.
+  is_decoration = @is_expected() and @listing.is_decoration(item, previous)
+  stage = if is_decoration { @stage } else { @stage.after(item, previous, @listing.is_plural()) }
+  is_among_serials = if is_decoration { @is_among_serials } else { @is_among_after(item, stage) }
   SerialCue {
     stage,
     listing: @listing.after(item, previous, @stage),
@@ -63,7 +64,8 @@ pub fn SerialCue.after_side(take self) -> SerialCue {
   }
 }
 
-pub fn SerialCue.after_stop_in_name(self) -> SerialCue {
+pub fn SerialCue.after_mark(take self, mark: Mark, previous: Item) -> SerialCue {
+  if mark is not :stop_in_name { return @after(:pause(mark.pause), previous) }
   SerialCue {
     stage: @waiting.stage_past_name(),
     listing: @listing.after_stop_in_name(),
