@@ -7,6 +7,10 @@ pub table Currency | sign: Str | code: Str | unit: Str | cent: Str | cents: Str 
   euros            | "€"       | "eur"     | "euro"    | "cent"    | "cents"
 }
 
+const signs: List<Char> = Currency.all.flat_map(currency => currency.sign.char_list())
+
+pub fn is_currency_sign(c: Char) -> Bool { signs.has(c) }
+
 pub type DateOrder = month_first | day_first
 
 pub data Conventions {

@@ -1,6 +1,7 @@
 // Finds the minus on the front of a price, since without it a credit is heard as a debt.
 
 import ./context { Context }
+import ./conventions { is_currency_sign }
 import ./prices
 import ./scanner { Scanner, is_alphanumeric }
 import ./serials
@@ -21,5 +22,5 @@ fn joins_what_came_before(text: Scanner) -> Bool {
   var before = text.before()
   last = before.next_back() else return false
   if last == '.' { return before.next_back() != '.' }  // A row of dots leads up to an amount.
-  is_alphanumeric(last) or last is '-' | ')' | ']' | '%' | '$' | '£' | '€'
+  is_alphanumeric(last) or is_currency_sign(last) or last is '-' | ')' | ']' | '%'
 }

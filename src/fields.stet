@@ -91,21 +91,11 @@ fn parse_price(value: Str, usual_currency: Currency) -> Price? {
   claim if result is some(price) { notation.is_plain_price(value, price, usual_currency) }
 
   var text = Scanner(value)
-  currency = text.attempt(read_sign) else usual_currency
+  currency = text.attempt(prices.read_sign) else usual_currency
   whole = try parse_count(text.digits())
   places = if text.skip(".") { text.digits() } else { "00" }
   if places.size != 2 or not text.rest.is_empty() { return none }
   Price { currency, whole, cents: try Cents.of(try places.to_int()) }
-}
-
-fn read_sign(edit text: Scanner) -> Currency? {
-  claim if result is some(found) { old text.rest == found.sign + text.rest }
-
-  for currency in Currency.all {
-    if text.skip(currency.sign) { return currency }
-  }
-
-  none
 }
 
 // How many letters and digits a listener is asked to keep in mind.

@@ -1,5 +1,6 @@
 // Reads and says the numbers that are just quantities, such as 15, 1,500, 2.5 and 3rd.
 
+import ./conventions { is_currency_sign }
 import ./notation
 import ./numerals { Count }
 import ./scanner { Scanner }
@@ -96,12 +97,13 @@ fn read_thousands(edit text: Scanner, joint: Joint) -> Text? {
 // Moves past a hyphen that's a minus sign, and returns whether it did.
 pub fn skip_minus(edit text: Scanner) -> Bool {
   if not is_after_gap(text) or text.rest.starts_with("-..") { return false }
-  text.skip_before("-", c => c.is_digit() or c is '.' | '$' | '£' | '€')
+  text.skip_before("-", c => c.is_digit() or c == '.' or is_currency_sign(c))
 }
 
 // Straight after a word, a hyphen or a dot is punctuation, and doesn't begin a number.
 fn is_after_gap(text: Scanner) -> Bool {
-  text.previous() is none | some(' ' | '\t' | '\n' | '(' | '[' | '"' | ':' | '=' | '$' | '£' | '€')
+  last = text.previous() else return true
+  last is ' ' | '\t' | '\n' | '(' | '[' | '"' | ':' | '=' or is_currency_sign(last)
 }
 
 fn ordinal_ending(count: Count) -> Str {

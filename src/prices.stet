@@ -2,7 +2,7 @@
 
 import unicode
 import ./context { Context }
-import ./conventions { Currency }
+import ./conventions { Currency, is_currency_sign }
 import ./neighbors
 import ./notation
 import ./numbers { Joint, Quantity }
@@ -114,7 +114,7 @@ fn skip_country(edit text: Scanner) {
   is_us = letters.lower_ascii() is "us" | "usd"
   if is_us { ahead.skip_spaces() }
   is_country = is_us or (1 <= letters.size <= 3 and letters == letters.upper_ascii())
-  if is_country and ahead.is_at(c => c is '$' | '£' | '€') { text = ahead }
+  if is_country and ahead.is_at(is_currency_sign) { text = ahead }
 }
 
 fn is_at_scale(text: Scanner) -> Bool {
@@ -152,12 +152,23 @@ fn skip_pence_sign(edit text: Scanner) {
   if (ahead.skip("p") or ahead.skip("P")) and not ahead.is_at(unicode.is_letter) { text = ahead }
 }
 
+pub fn read_sign(edit text: Scanner) -> Currency? {
+  claim if result is some(found) { old text.rest == found.sign + text.rest }
+
+  for currency in Currency.all {
+    if text.skip(currency.sign) { return currency }
+  }
+
+  none
+}
+
 fn read_sign_or_code(edit text: Scanner) -> Currency? {
   claim text.follows(old text)
   claim if result is some(found) { notation.names_currency(text.passed(old text), found) }
 
+  if text.attempt(read_sign) is some(currency) { return currency }
   for currency in Currency.all {
-    if text.skip(currency.sign) or text.skip_word([currency.code]) { return currency }
+    if text.skip_word([currency.code]) { return currency }
   }
 
   none

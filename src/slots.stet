@@ -1,5 +1,6 @@
 // Finds the slots of a template, such as {serial}.
 
+import ./conventions { is_currency_sign }
 import ./scanner { Scanner, is_alphanumeric }
 import ./spoken_form
 
@@ -61,5 +62,5 @@ fn plain_text(part: Part?) -> Text {
 }
 
 fn is_joining(neighbor: Char?) -> Bool {
-  neighbor is some(c) and (is_alphanumeric(c) or c is '-' | '$' | '£' | '€')
+  neighbor is some(c) and (is_alphanumeric(c) or c == '-' or is_currency_sign(c))
 }
