@@ -4,13 +4,13 @@ import unicode
 import ./columns
 import ./context { Context }
 import ./conventions { Conventions }
-import ./credits
 import ./cues/mark { Mark }
 import ./dates
 import ./fidelity
 import ./initials
 import ./item { Item }
 import ./labels
+import ./minus
 import ./numbers
 import ./phones
 import ./prices
@@ -107,20 +107,21 @@ fn read_next(edit text: Scanner, context: Context) -> List<Item> {
   }
 
   if text.attempt(prose.read_words) is some(words) { return words }
-  if may_be_minus(text, context) and numbers.skip_minus(edit text) { return [:word("minus")] }
-  if text.attempt(ahead => read_credit(edit ahead, context)) is some(items) { return items }
+  if text.attempt(ahead => read_minus(edit ahead, context)) is some(items) { return items }
   read_character(edit text)
 }
 
-// Reads a price's minus, and its amount with it, so that a word such as "fee" still leads to that.
-fn read_credit(edit text: Scanner, context: Context) -> List<Item>? {
+// Reads a minus, and the price after it if the two are read together.
+fn read_minus(edit text: Scanner, context: Context) -> List<Item>? {
   claim if result is not none { text.rest.size < old text.rest.size }
   claim if result is some(items) {
     text.follows(old text)
       and fidelity.is_faithful(text.passed(old text), items, context.setting.date_order)
   }
 
-  if not credits.is_at_minus(text, context) or not text.skip("-") { return none }
+  found = try minus.find(text, context)
+  if not text.skip("-") { return none }
+  if found is :of_number { return [:word("minus")] }
   spec at_price = text
   value = text.attempt(ahead => read_whole_value(edit ahead, context.past_minus())) else []
   spec order = context.setting.date_order
@@ -134,13 +135,6 @@ fn read_character(edit text: Scanner) -> List<Item> {
 
   mark = text.next() else return []
   if prose.mark_item(mark) is some(item) { [item] } else { [] }
-}
-
-// A hyphen between a label and its serial number is punctuation, but a price always keeps its sign.
-fn may_be_minus(text: Scanner, context: Context) -> Bool {
-  var ahead = copy text
-  context.serial.stage is not :next
-    or (ahead.skip("-") and prices.read_price(edit ahead, context) is not none)
 }
 
 // Reads a value or a range of them, unless it's only the start of something longer.

@@ -1,6 +1,6 @@
 // Reads and says the numbers that are just quantities, such as 15, 1,500, 2.5 and 3rd.
 
-import ./conventions { is_currency_sign }
+import ./borders
 import ./notation
 import ./numerals { Count }
 import ./scanner { Scanner }
@@ -44,7 +44,7 @@ pub fn read_quantity(edit text: Scanner, joint: Joint) -> Quantity? {
     notation.is_quantity(text.passed(old text), found.whole, found.places, joint.mark[0])
   }
 
-  if (is_after_gap(text) or text.previous() == '-') and text.skip_before(".", c => c.is_digit()) {
+  if may_begin_with_point(text) and text.skip_before(".", c => c.is_digit()) {
     return Quantity { whole: 0, places: text.digits() }
   }
 
@@ -94,16 +94,9 @@ fn read_thousands(edit text: Scanner, joint: Joint) -> Text? {
   if group.size == 3 { group } else { none }
 }
 
-// Moves past a hyphen that's a minus sign, and returns whether it did.
-pub fn skip_minus(edit text: Scanner) -> Bool {
-  if not is_after_gap(text) or text.rest.starts_with("-..") { return false }
-  text.skip_before("-", c => c.is_digit() or c == '.' or is_currency_sign(c))
-}
-
-// Straight after a word, a hyphen or a dot is punctuation, and doesn't begin a number.
-fn is_after_gap(text: Scanner) -> Bool {
-  last = text.previous() else return true
-  last is ' ' | '\t' | '\n' | '(' | '[' | '"' | ':' | '=' or is_currency_sign(last)
+// Returns whether a point here would begin a number, as that of ".5" or "-.5" does.
+fn may_begin_with_point(text: Scanner) -> Bool {
+  text.rest.starts_with(".") and (borders.before(text).may_begin_number() or text.previous() == '-')
 }
 
 fn ordinal_ending(count: Count) -> Str {

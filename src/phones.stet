@@ -188,10 +188,7 @@ fn is_at_something_to_count(text: Scanner) -> Bool {
 fn is_at_other_value(text: Scanner, context: Context) -> Bool {
   // A longer group is the phone number's, as in "call 555 010 0199 working days".
   is_count = units.count_ahead(text) is some(count) and (count.size <= 2 or count == "365")
-  var ahead = copy text
-  is_count
-    or neighbors.is_at_date_or_time(text, context)
-    or prices.read_price(edit ahead, context) is not none
+  is_count or neighbors.is_at_date_or_time(text, context) or prices.is_at_price(text, context)
 }
 
 fn read_group(edit text: Scanner) -> Text? {

@@ -57,6 +57,11 @@ pub fn read_price(edit text: Scanner, context: Context) -> Price? {
   price
 }
 
+pub fn is_at_price(text: Scanner, context: Context) -> Bool {
+  var ahead = copy text
+  read_price(edit ahead, context) is not none
+}
+
 // Its cents show that "$1 250.00" is one amount, which "$5 312 batteries" isn't.
 fn is_at_spaced_amount(text: Scanner, before: Currency?, context: Context) -> Bool {
   if before is none and not context.expects_price() { return false }
@@ -99,11 +104,10 @@ pub fn price_ahead(text: Scanner, context: Context) -> PriceAhead? {
     _ = ahead.word()
   }
 
-  var whole = copy text
   is_price = has_currency_before
     or is_at_currency(ahead)
     or (has_cents and context.money.is_in_reach() and not units.is_at_unit(ahead))
-    or read_price(edit whole, context) is not none
+    or is_at_price(text, context)
   if is_price { PriceAhead { has_cents } } else { none }
 }
 
