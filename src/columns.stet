@@ -3,8 +3,8 @@
 import ./context { Context }
 import ./fidelity
 import ./item { Item }
+import ./money_clues
 import ./numerals { Numeral }
-import ./prices
 import ./scanner { Scanner }
 
 // Reads the white space from a tab on, if an amount came before it.
@@ -16,16 +16,15 @@ pub fn read_gap(edit text: Scanner, context: Context) -> List<Item>? {
   if not context.amount.has_ended or not text.is_at_tab() or not text.skip(" ") { return none }
   spec past_tab = text
   text.skip_spaces()
-  items: List<Item> = if is_at_amount(text, context) { [:pause(:column)] } else { [] }
+  items: List<Item> = if is_at_amount(text) { [:pause(:column)] } else { [] }
   proof fidelity.read_on_in_prose(old text, items, past_tab, [], text)
   items
 }
 
-fn is_at_amount(text: Scanner, context: Context) -> Bool {
+fn is_at_amount(text: Scanner) -> Bool {
   var ahead = copy text
   _ = ahead.run(c => c is '"' | '\'' | '-')
-  if Scanner(ahead.rest.trim_prefix(".")).is_at(c => c.is_digit()) { return true }
-  if prices.price_ahead(ahead, context) is not none { return true }
+  if ahead.is_at_decimal() or money_clues.is_at_currency_and_digits(ahead) { return true }
 
   // "2 million" is one amount.
   ahead.word() is some(word) and Numeral.from_word(word) is some(numeral) and numeral.value < 100

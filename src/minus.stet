@@ -3,6 +3,7 @@
 import ./borders
 import ./context { Context }
 import ./conventions { is_currency_sign }
+import ./money_clues
 import ./prices
 import ./scanner { Scanner }
 import ./serials
@@ -33,10 +34,13 @@ fn is_at_number(text: Scanner, context: Context) -> Bool {
 }
 
 fn is_at_credit(text: Scanner, context: Context) -> Bool {
-  price = prices.price_ahead(text, context) else return false
+  is_money = money_clues.is_at_currency_and_digits(text)
+    or money_clues.is_at_digits_of_money(text, context)
+    or prices.is_at_price(text, context)
+  if not is_money { return false }
 
   // "Serial number -EUR 1550" has nothing to show that it isn't a serial.
-  price.has_cents
+  money_clues.has_cents(text)
     or context.money.is_in_reach()
     or not serials.is_at_announced(text, context.past_minus())
 }

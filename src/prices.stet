@@ -2,7 +2,7 @@
 
 import unicode
 import ./context { Context }
-import ./conventions { Currency, is_currency_sign }
+import ./conventions { Currency }
 import ./neighbors
 import ./notation
 import ./numbers { Joint, Quantity }
@@ -84,44 +84,7 @@ pub fn is_at_sure_price(text: Scanner, context: Context) -> Bool {
     and (cents is not none or not context.serial.is_among_serials)
 }
 
-pub data PriceAhead { has_cents: Bool }
-
-// Finds what a reader would call a price, even if it's to be said in parts, as "US$5", "$1.239" and
-// "2 million euros" are.
-pub fn price_ahead(text: Scanner, context: Context) -> PriceAhead? {
-  var ahead = copy text
-  skip_country(edit ahead)
-  has_currency_before = ahead.attempt(read_sign_or_code) is not none
-  if has_currency_before { ahead.skip_spaces() }
-  if not Scanner(ahead.rest.trim_prefix(".")).is_at(c => c.is_digit()) { return none }
-
-  amount = ahead.attempt(spaced => read_amount(edit spaced, :space))
-    else ahead.attempt(plain => read_amount(edit plain, :comma))
-  if amount is none { _ = ahead.run(c => c.is_digit() or c is ',' | '.') }
-  has_cents = amount is some((_, some(_)))
-  if is_at_scale(ahead) {
-    ahead.skip_spaces()
-    _ = ahead.word()
-  }
-
-  is_price = has_currency_before
-    or is_at_currency(ahead)
-    or (has_cents and context.money.is_in_reach() and not units.is_at_unit(ahead))
-    or is_at_price(text, context)
-  if is_price { PriceAhead { has_cents } } else { none }
-}
-
-// Moves past the letters that say whose sign comes next, as in "CA$" or "U.S. $".
-fn skip_country(edit text: Scanner) {
-  var ahead = copy text
-  letters = ahead.run(c => unicode.is_letter(c) or c == '.').replace(".", "")
-  is_us = letters.lower_ascii() is "us" | "usd"
-  if is_us { ahead.skip_spaces() }
-  is_country = is_us or (1 <= letters.size <= 3 and letters == letters.upper_ascii())
-  if is_country and ahead.is_at(is_currency_sign) { text = ahead }
-}
-
-fn is_at_scale(text: Scanner) -> Bool {
+pub fn is_at_scale(text: Scanner) -> Bool {
   text.next_word() is some("thousand" | "million" | "billion")
 }
 
@@ -134,7 +97,7 @@ pub fn is_at_short_rate(text: Scanner) -> Bool {
 }
 
 // The cents are none if they weren't written. They may follow a comma, as in €12,50.
-fn read_amount(edit text: Scanner, joint: Joint) -> (Count, Cents?)? {
+pub fn read_amount(edit text: Scanner, joint: Joint) -> (Count, Cents?)? {
   claim text.follows(old text)
   claim if result is some((whole, cents)) {
     notation.is_amount(text.passed(old text), whole, cents else 0, joint.mark[0])
@@ -166,7 +129,7 @@ pub fn read_sign(edit text: Scanner) -> Currency? {
   none
 }
 
-fn read_sign_or_code(edit text: Scanner) -> Currency? {
+pub fn read_sign_or_code(edit text: Scanner) -> Currency? {
   claim text.follows(old text)
   claim if result is some(found) { notation.names_currency(text.passed(old text), found) }
 

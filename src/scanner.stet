@@ -72,6 +72,9 @@ pub fn Scanner.is_at(self, is_wanted: fn(Char) -> Bool) -> Bool {
   @peek() is some(c) and is_wanted(c)
 }
 
+// Returns whether a digit is next, or a point and then a digit.
+pub fn Scanner.is_at_decimal(self) -> Bool { @rest.trim_prefix(".").get(0) is some('0'..='9') }
+
 // Returns whether the space that's next was written as a tab.
 pub fn Scanner.is_at_tab(self) -> Bool { @whole.get(@whole.size - @rest.size) == '\t' }
 
