@@ -4,8 +4,8 @@ import ./context { Context }
 import ./fidelity
 import ./item { Item }
 import ./money_clues
-import ./numerals { Numeral }
 import ./scanner { Scanner }
+import ./spacing { Shape }
 
 // Reads the white space from a tab on, if an amount came before it.
 pub fn read_gap(edit text: Scanner, context: Context) -> List<Item>? {
@@ -16,16 +16,18 @@ pub fn read_gap(edit text: Scanner, context: Context) -> List<Item>? {
   if not context.amount.has_ended or not text.is_at_tab() or not text.skip(" ") { return none }
   spec past_tab = text
   text.skip_spaces()
-  items: List<Item> = if is_at_amount(text) { [:pause(:column)] } else { [] }
+  is_parted = spacing.begins_number(shape_ahead(text), :tab)
+  items: List<Item> = if is_parted { [:pause(:column)] } else { [] }
   proof fidelity.read_on_in_prose(old text, items, past_tab, [], text)
   items
 }
 
-fn is_at_amount(text: Scanner) -> Bool {
+// The pause stands for the tab, so it's chosen before the next item is read. That's why any digits
+// count, even a serial's, and why it looks past a minus, which a slot's edge doesn't.
+fn shape_ahead(text: Scanner) -> Shape {
   var ahead = copy text
   _ = ahead.run(c => c is '"' | '\'' | '-')
-  if ahead.is_at_decimal() or money_clues.is_at_currency_and_digits(ahead) { return true }
-
-  // "2 million" is one amount.
-  ahead.word() is some(word) and Numeral.from_word(word) is some(numeral) and numeral.value < 100
+  if ahead.is_at_decimal() { return :digits }
+  if money_clues.is_at_currency_and_digits(ahead) { return :price }
+  if ahead.word() is some(word) { spacing.shape_of_word(word) } else { :other }
 }

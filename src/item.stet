@@ -6,6 +6,7 @@ import ./numerals { Count, Numeral }
 import ./phones { Phone }
 import ./prices { Price }
 import ./script { Line, Pause, Version }
+import ./spacing { Shape, needs_pause, shape_of }
 import ./spelling
 import ./times { Time }
 
@@ -31,23 +32,15 @@ pub fn script_of(items: [Item]) -> List<Line> {
   claim script.words_said(result, :first) == script.words_said(own, :first)
   claim script.words_said(result, :repeat) == script.words_said(own, :repeat)
 
-  var lines = List<Line>()
-  for at, item in items {
-    if at > 0 and run_together(items[at - 1], item) { lines.push(:pause(:group)) }
+  var lines = List<Line>(), previous = Shape.other
+  for item in items {
+    shape = shape_of(item)
+    if needs_pause(previous, :space, shape) { lines.push(:pause(:group)) }
     lines.append(item.lines())
+    previous = shape
   }
 
   lines
-}
-
-// With no pause, "100 $15" is heard as $115. But "twenty five" and "2 million" are each one number.
-fn run_together(first: Item, second: Item) -> Bool {
-  is_in_words = first is :digits_of(_, _) or numeral_of(first) is not none
-  is_in_digits = first is :number(_) | :date(_) | :time(_) | :price(Price { currency: none, .. })
-  match second {
-    :number(_) | :price(_) | :time(_) => is_in_digits or is_in_words
-    else => is_in_digits and numeral_of(second) is some(numeral) and numeral.value < 100
-  }
 }
 
 pub spec fn words_of(items: [Item], version: Version) -> [Text] {
@@ -60,39 +53,22 @@ pub fn script_of_parts(parts: [List<Item>]) -> List<Line> {
   claim script.words_said(result, :first) == parts.flat_map(items => words_of(items, :first))
   claim script.words_said(result, :repeat) == parts.flat_map(items => words_of(items, :repeat))
 
-  var lines = List<Line>(), is_after_number = false
+  var lines = List<Line>(), previous = Shape.other
   for at, items in parts {
     invariant script.words_said(lines, :first)
       == parts[..at].flat_map(done => words_of(done, :first))
     invariant script.words_said(lines, :repeat)
       == parts[..at].flat_map(done => words_of(done, :repeat))
 
-    if is_after_number and items.first() is some(first) and begins_number(first) {
+    if items.first() is some(first) and needs_pause(previous, :slot_edge, shape_of(first)) {
       lines.push(:pause(:group))
     }
 
     lines.append(script_of(items))
-    if items.last() is some(last) { is_after_number = ends_number(last) }
+    if items.last() is some(last) { previous = shape_of(last) }
   }
 
   lines
-}
-
-// These go further than `run_together`, since values on two sides of a slot's edge are known to be
-// two. Otherwise "{fee} {n}" could be "fifteen dollars fifty". But "{n} million" is still one.
-fn begins_number(item: Item) -> Bool {
-  is_value(item) or (numeral_of(item) is some(numeral) and numeral.value < 100)
-}
-
-fn ends_number(item: Item) -> Bool {
-  is_value(item) or item is :digits_of(_, _) or numeral_of(item) is not none
-}
-
-// A serial or a phone number has pauses of its own.
-fn is_value(item: Item) -> Bool { item is :number(_) | :price(_) | :date(_) | :time(_) }
-
-fn numeral_of(item: Item) -> Numeral? {
-  if item is :word(word) { Numeral.from_word(word) } else { none }
 }
 
 pub fn Item.lines(self) -> List<Line> {
