@@ -16,7 +16,7 @@ pub fn range(from: Item, to: Item, written: Str, after: Scanner) -> List<Item>? 
     (:date(_), :number(day)) if names_month => (from, try as_day(day))
     (:number(day), :date(_)) if names_month => (try as_day(day), to)
     (:number(:cardinal(low)), :number(:cardinal(high)))
-      if low.whole < high.whole <= 100 and is_at_unit(after) => (from, to)
+      if low.whole < high.whole <= 100 and units.is_at_unit_of_range(after) => (from, to)
     else => return none
   }
 
@@ -29,8 +29,4 @@ fn as_day(number: Number) -> Item? {
       :number(:ordinal(day))
     else => none
   }
-}
-
-fn is_at_unit(text: Scanner) -> Bool {
-  units.is_at_unit(text) or text.next_word() is some("business" | "working")
 }

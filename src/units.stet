@@ -2,12 +2,19 @@
 
 import ./scanner { Scanner }
 
+// Of the units that "business" or "working" may begin, only days count.
 pub fn is_at_unit(text: Scanner) -> Bool {
   var ahead = copy text
   ahead.skip_spaces()
   if ahead.skip_word(["business", "working"]) { return ahead.next_word() == "days" }
   ahead.skip("%")
     or ahead.skip_word(["minutes", "hours", "days", "weeks", "months", "years", "percent"])
+}
+
+// Two small, rising numbers already look like a range, so any word may follow "business" or
+// "working", as in "3-5 working weeks".
+pub fn is_at_unit_of_range(text: Scanner) -> Bool {
+  is_at_unit(text) or text.next_word() is some("business" | "working")
 }
 
 // Returns the first digits of a count such as "24 hours" or "3-5 days", if one is next.
