@@ -15,7 +15,7 @@ pub type Border =
 
 pub fn before(text: Scanner) -> Border {
   match text.previous() else ' ' {
-    ' ' | '\t' | '\n' | '(' | '[' | '"' | ':' | '=' => :gap
+    ' ' | '\n' | '(' | '[' | '"' | ':' | '=' => :gap
     '-' | ')' | ']' | '%' => :joined
     '.' => if text.before().ends_with("..") { :other_mark } else { :joined }
     last if is_currency_sign(last) => :currency_sign

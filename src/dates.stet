@@ -52,7 +52,7 @@ pub fn parse(value: Str, order: DateOrder) -> Date? {
     notation.is_year_first(value, found) and found.order == order
   }
 
-  var text = Scanner(value)
+  var text = Scanner.verbatim(value)
   year = text.digits()
   if year.size != 4 or not text.skip("-") { return none }
   month = text.digits()

@@ -13,7 +13,7 @@ import ./numerals { Count }
 import ./phones
 import ./prices { Cents, Price }
 import ./scanner { Scanner, is_alphanumeric }
-import ./spoken_form
+import ./spoken_form { Tidied }
 
 pub type Kind =
   // A serial, order or tracking number, whose every character is spelled.
@@ -37,18 +37,18 @@ pub data Field { name: Text, kind: Kind, value: Text }
 // Returns none if the value is blank, or doesn't fit its kind.
 pub fn read_field(field: Field, recorded: Catalog, conventions: Conventions) -> List<Item>? {
   spec written = spoken_form.plain_typography(field.value).trim()
-  spec as_message = spoken_form.plain_but_for_tabs(field.value).trim()
+  spec as_message = Tidied(field.value).trim()
 
   claim if result is some(items) {
     fidelity.is_value_of_kind(written, field.kind, items, conventions)
   }
 
   claim if field.kind is :text and result is some(items) {
-    items == message.read_items(as_message, conventions)
+    items == message.read_tidied(as_message, conventions)
   }
 
   claim if field.kind is :name and result is some(items) {
-    names.is_said_as_name(message.read_items(as_message, conventions), items, recorded.phrases)
+    names.is_said_as_name(message.read_tidied(as_message, conventions), items, recorded.phrases)
   }
 
   claim if result is some(items) { names.spells_only_unrecorded(items, recorded.phrases) }
@@ -58,9 +58,8 @@ pub fn read_field(field: Field, recorded: Catalog, conventions: Conventions) -> 
 
   claim if field.kind is :code | :text | :name { (result is none) == written.is_empty() }
 
-  tabbed = spoken_form.plain_but_for_tabs(field.value)
-  plain = spoken_form.without_tabs(tabbed)
-  value = plain.trim()
+  tidied = Tidied(field.value).trim()
+  value = tidied.text
   if value.is_empty() { return none }
   match field.kind {
     :code => {
@@ -75,8 +74,8 @@ pub fn read_field(field: Field, recorded: Catalog, conventions: Conventions) -> 
       price = try parse_price(value.trim_prefix("-"), conventions.currency)
       if value.starts_with("-") { [:word("minus"), :price(price)] } else { [:price(price)] }
     }
-    :text => message.read_items(tabbed.trim(), conventions)
-    :name => names.spell_unrecorded(message.read_items(tabbed.trim(), conventions), recorded)
+    :text => message.read_tidied(tidied, conventions)
+    :name => names.spell_unrecorded(message.read_tidied(tidied, conventions), recorded)
   }
 }
 
@@ -90,7 +89,7 @@ fn parse_count(digits: Str) -> Count? {
 fn parse_price(value: Str, usual_currency: Currency) -> Price? {
   claim if result is some(price) { notation.is_plain_price(value, price, usual_currency) }
 
-  var text = Scanner(value)
+  var text = Scanner.verbatim(value)
   currency = text.attempt(prices.read_sign) else usual_currency
   whole = try parse_count(text.digits())
   places = if text.skip(".") { text.digits() } else { "00" }

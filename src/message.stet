@@ -20,7 +20,7 @@ import ./scanner { Scanner }
 import ./serials
 import ./setting { Setting }
 import ./sides
-import ./spoken_form
+import ./spoken_form { Tidied }
 import ./times
 import ./worded_numbers
 
@@ -33,11 +33,21 @@ pub fn read_items(message: Str, conventions: Conventions) -> List<Item> {
   )
 
   claim every item in result { item is not :spelled(_) }
+  claim result == read_tidied(Tidied(message), conventions)
 
-  tabbed = spoken_form.plain_but_for_tabs(message)
-  plain = spoken_form.without_tabs(tabbed)
-  var text = Scanner.with_tabs(plain, tabbed)
-  var context = Context(Setting(plain, conventions))
+  read_tidied(Tidied(message), conventions)
+}
+
+pub fn read_tidied(message: Tidied, conventions: Conventions) -> List<Item> {
+  claim fidelity.is_faithful(
+    message.text,
+    worded_numbers.without_digits(result),
+    conventions.date_order,
+  )
+  claim every item in result { item is not :spelled(_) }
+
+  var text = Scanner(message)
+  var context = Context(Setting(message.text, conventions))
   var items = List<Item>()
   spec start = text
   while not text.rest.is_empty() {
@@ -66,7 +76,7 @@ pub fn read_items(message: Str, conventions: Conventions) -> List<Item> {
     items.append(next)
   }
 
-  proof fidelity.only_written_items(plain, items, conventions.date_order)
+  proof fidelity.only_written_items(message.text, items, conventions.date_order)
   worded_numbers.with_digits(items)
 }
 

@@ -48,7 +48,7 @@ pub fn read_phone(edit text: Scanner, context: Context) -> Phone? {
 pub fn parse(value: Str) -> Phone? {
   claim if result is some(phone) { notation.is_phone(value, phone) }
 
-  var text = Scanner(value)
+  var text = Scanner.verbatim(value)
   skip_layout(edit text)
   has_plus = text.skip("+")
   skip_layout(edit text)

@@ -2,16 +2,27 @@
 
 import unicode
 import ./spelling
+import ./spoken_form { Tidied }
 
-// `whole` may have a tab where `rest` has a space, so a reader only tells them apart if it asks.
-pub type Scanner { whole: Str, pub readonly rest: Str }
+// `rest` is the end of `whole`. Where a message had a tab, both have a space, and only `is_at_tab`
+// looks at `with_tabs`. To look ahead, copy the scanner, since `rest` alone has neither the tabs
+// nor what came before it.
+pub type Scanner { whole: Str, pub readonly rest: Str, with_tabs: Str }
 
-pub fn Scanner.new(text: Str) -> Scanner { Scanner { whole: text, rest: text } }
-
-// Reads `text`, which is `tabbed` with a space for each tab.
-pub fn Scanner.with_tabs(text: Str, tabbed: Str) -> Scanner {
-  Scanner { whole: tabbed, rest: text }
+pub fn Scanner.new(message: Tidied) -> Scanner {
+  Scanner { whole: message.text, rest: message.text, with_tabs: message.with_tabs }
 }
+
+// For a template or a field's value, which has no columns.
+pub fn Scanner.verbatim(text: Str) -> Scanner { Scanner { whole: text, rest: text, with_tabs: "" } }
+
+// Returns a scanner at the same place, whose text ends after at most `size` more bytes.
+pub fn Scanner.within(self, size: Size) -> Scanner {
+  rest = @rest.first_bytes(size)
+  Scanner { ..self, whole: @whole.first_bytes(@position() + rest.size), rest }
+}
+
+fn Scanner.position(self) -> Int { @whole.size - @rest.size }
 
 // The text that lies between `start` and here. It's empty unless the scanner has moved forward.
 pub spec fn Scanner.passed(self, start: Scanner) -> [u8] {
@@ -42,7 +53,7 @@ pub fn Scanner.peek(self) -> Char? {
 }
 
 // Returns all that has been read.
-pub fn Scanner.before(self) -> Str { @whole.first_bytes(@whole.size - @rest.size) }
+pub fn Scanner.before(self) -> Str { @whole.first_bytes(@position()) }
 
 pub fn Scanner.previous(self) -> Char? {
   var before = @before()
@@ -76,7 +87,7 @@ pub fn Scanner.is_at(self, is_wanted: fn(Char) -> Bool) -> Bool {
 pub fn Scanner.is_at_decimal(self) -> Bool { @rest.trim_prefix(".").get(0) is some('0'..='9') }
 
 // Returns whether the space that's next was written as a tab.
-pub fn Scanner.is_at_tab(self) -> Bool { @whole.get(@whole.size - @rest.size) == '\t' }
+pub fn Scanner.is_at_tab(self) -> Bool { @with_tabs.get(@position()) == '\t' }
 
 // Moves past `prefix` if it's next, and returns whether it was.
 pub fn Scanner.skip(edit self, prefix: Str) -> Bool {
@@ -87,7 +98,7 @@ pub fn Scanner.skip(edit self, prefix: Str) -> Bool {
 // Moves past `joint` if a character that's wanted follows it, and returns whether it did.
 pub fn Scanner.skip_before(edit self, joint: Str, is_wanted: fn(Char) -> Bool) -> Bool {
   after = @rest.strip_prefix(joint) else return false
-  if not Scanner(after).is_at(is_wanted) { return false }
+  if not Scanner { ..self, rest: after }.is_at(is_wanted) { return false }
   @rest = after
   true
 }

@@ -1,7 +1,10 @@
 // What's to be said, before any recording is chosen. One script gives both versions of a message,
 // so the repeat can add to the first version but can't differ from it.
 
-// The pauses, from shortest to longest, with their milliseconds in each version.
+// The pauses, from shortest to longest, with their milliseconds in each version. Two that sound
+// alike are still read differently. A `column` stands for a tab, which every cue ignores, but a
+// `group` may be a bracket. And a `colon` may lead to a serial, where a `clause` ends the way to
+// one.
 pub table Pause | first_ms: Int | repeat_ms: Int {
   character     | 150           | 400
   group         | 350           | 700

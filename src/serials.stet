@@ -32,7 +32,7 @@ pub fn read_announced(edit text: Scanner, context: Context) -> Text? {
 
 // Looks only at the start, since the caller may leave the rest unread and then ask again.
 pub fn is_at_announced(text: Scanner, context: Context) -> Bool {
-  var ahead = Scanner(text.rest.first_bytes(max_search_for_digit))
+  var ahead = text.within(max_search_for_digit)
   read_announced(edit ahead, context) is not none
 }
 

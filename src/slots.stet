@@ -26,7 +26,7 @@ pub fn split(template: Str) -> List<Part> {
     }
   }
 
-  var text = Scanner(template), parts = List<Part>()
+  var text = Scanner.verbatim(template), parts = List<Part>()
   loop {
     invariant parts.flat_map(part => written(part, template)) + text.rest == template.bytes
 

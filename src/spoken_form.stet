@@ -6,9 +6,26 @@ import unicode
 // Replaces typographic spaces, hyphens and apostrophes by plain ones, and drops what's invisible.
 pub fn plain_typography(text: Str) -> Text { without_tabs(plain_but_for_tabs(text)) }
 
-pub fn without_tabs(text: Str) -> Text { text.replace("\t", " ") }
+// A text in plain typography, which remembers which of its spaces were tabs. A tab is a space to
+// nearly every rule, so it's simplest for the few that care to ask.
+pub type Tidied { pub readonly text: Text, pub readonly with_tabs: Text }
 
-pub fn plain_but_for_tabs(text: Str) -> Text {
+pub fn Tidied.new(written: Str) -> Tidied {
+  claim result.text == plain_typography(written)
+
+  with_tabs = plain_but_for_tabs(written)
+  Tidied { text: without_tabs(with_tabs), with_tabs }
+}
+
+pub fn Tidied.trim(self) -> Tidied {
+  claim result.text == @text.trim()
+
+  Tidied { text: @text.trim(), with_tabs: @with_tabs.trim() }
+}
+
+fn without_tabs(text: Str) -> Text { text.replace("\t", " ") }
+
+fn plain_but_for_tabs(text: Str) -> Text {
   var plain = ""
   for c in text.chars {
     if not unicode.is_default_ignorable(c) { plain.push_char(plain_character(c)) }

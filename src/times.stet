@@ -53,9 +53,7 @@ fn read_half(edit text: Scanner) -> Half? {
   spec at_ending = text
 
   // The last dot of "a.m." is left if it also ends the sentence.
-  if not Scanner(text.rest.trim_prefix(".").trim_start()).is_at(unicode.is_upper) {
-    _ = text.skip(".")
-  }
+  if not is_at_end_of_sentence(text) { _ = text.skip(".") }
 
   dotted = try Half.from_name("{word}m")
   prove notation.names_half(text.passed(start), dotted) by {
@@ -70,6 +68,13 @@ fn read_half(edit text: Scanner) -> Half? {
   }
 
   dotted
+}
+
+fn is_at_end_of_sentence(text: Scanner) -> Bool {
+  var ahead = copy text
+  _ = ahead.skip(".")
+  ahead.skip_blanks()
+  ahead.is_at(unicode.is_upper)
 }
 
 pub spec fn explanation(time: Time) -> [Text] {
