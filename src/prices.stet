@@ -134,11 +134,8 @@ pub fn read_sign_or_code(edit text: Scanner) -> Currency? {
   claim if result is some(found) { notation.names_currency(text.passed(old text), found) }
 
   if text.attempt(read_sign) is some(currency) { return currency }
-  for currency in Currency.all {
-    if text.skip_word([currency.code]) { return currency }
-  }
-
-  none
+  word = try text.word()
+  Currency.all.first_where(currency => currency.code == word)
 }
 
 pub fn is_at_currency(text: Scanner) -> Bool {
