@@ -33,6 +33,8 @@ pub fn read_items(message: Str, conventions: Conventions) -> List<Item> {
   )
 
   claim every item in result { item is not :spelled(_) }
+
+  // This joins the claims of `read_field` about a text to those about a message.
   claim result == read_tidied(Tidied(message), conventions)
 
   read_tidied(Tidied(message), conventions)

@@ -30,16 +30,26 @@ pub fn Listing.after(take self, item: Item, previous: Item, stage: Stage) -> Lis
     (_, :word("numbers")) if stage is :next => :labeled(Progress {})
     (:singular, :word("numbers")) => :plural
     (:labeled(_), :word("serial")) if not stage.expects_serial() => :plural
-    (:labeled(list), :serial(_)) if previous is not :serial(_) =>
-      :labeled(Progress { serials: list.serials + 1, sides: list.sides, opening: previous })
-    (:labeled(list), _) if role(item) is :divider =>
-      :labeled(Progress { serials: list.serials, sides: list.sides })
+    (:labeled(list), _) => :labeled(list.after(item, previous))
     else => self
   }
 }
 
+fn Progress.after(take self, item: Item, previous: Item) -> Progress {
+  var list = self
+  if role(item) is :divider { list.opening = none }
+  if item is :serial(_) and previous is not :serial(_) {
+    list.serials += 1
+    list.opening = previous
+  }
+
+  list
+}
+
 pub fn Listing.after_side(take self) -> Listing {
-  if self is :labeled(list) { :labeled(Progress { ..list, sides: list.sides + 1 }) } else { self }
+  var listing = self
+  if edit listing is :labeled(list) { list.sides += 1 }
+  listing
 }
 
 // An initial isn't one of the list's serials.
