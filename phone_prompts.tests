@@ -1,4 +1,5 @@
 import ./src/listening { america }
+import ./tests/calling { unrecorded }
 
 test "the repeat has the same clips, with longer pauses" {
   prompts = prepare("Your hearing aid is ready.", ["ready", "is", "Your hearing aid"], america)
@@ -21,14 +22,9 @@ test "each word with no recording is reported once, in order" {
   }
 }
 
-fn words_to_record(message: Str, clips: [Text]) -> List<Text> {
-  _ = prepare(message, clips, america) catch e { return e.words }
-  []
-}
-
 test "recording the words that were reported is always enough" (message: Text) {
-  words = words_to_record(message, [])
-  expect words_to_record(message, words) == []
+  words = unrecorded(message, [])
+  expect unrecorded(message, words) == []
 }
 
 test "whatever is reported for a character can be recorded, wherever the character stands" {
@@ -36,24 +32,24 @@ test "whatever is reported for a character can be recorded, wherever the charact
   for code in 0..0x3000 {
     c = Char.of(u32(code)) else panic("the surrogates come later")
     message = place.replace("_", "{c}")
-    expect words_to_record(message, words_to_record(message, [])) == []
+    expect unrecorded(message, unrecorded(message, [])) == []
   }
 }
 
 test "a word that only the repeat needs is reported too" {
-  expect words_to_record("50", ["fifty", "that is", "five"]) == ["zero"]
+  expect unrecorded("50", ["fifty", "that is", "five"]) == ["zero"]
 }
 
 test "the vocabulary says every kind of value" {
   message = "S/N Az-0/9_1#2*3+4.5,6:7. -$1.01 £2.02 €0.01 5% @ 9:00 1:05pm 3/4/05 1-2 percent +1 555 010 0199 SNs"
-  expect words_to_record(message, vocabulary()) == []
+  expect unrecorded(message, vocabulary()) == []
 }
 
 test "a semicolon, a question mark or an exclamation mark in a serial can be recorded" {
-  expect words_to_record("Serial 0012{each(";", "?", "!")}0013", vocabulary()) == []
-  expect words_to_record("SERIaL\"9;a", vocabulary()) == []
+  expect unrecorded("Serial 0012{each(";", "?", "!")}0013", vocabulary()) == []
+  expect unrecorded("SERIaL\"9;a", vocabulary()) == []
 }
 
 test "the two letters after a price are reported if they have no recording" {
-  expect words_to_record("$15.50/{each("mo", "MO")}", vocabulary()) == ["mo"]
+  expect unrecorded("$15.50/{each("mo", "MO")}", vocabulary()) == ["mo"]
 }

@@ -4,11 +4,11 @@
 import ../phone_prompts { prepare }
 import ../src/conventions { Conventions }
 import ../src/script { Version }
+import ./calling { unrecorded }
 
 // Returns the words that are played, with a comma for each pause of the first version.
 pub fn listen(text: Str, conventions: Conventions, version: Version = :first) -> Text {
-  var clips = List<Text>()
-  _ = prepare(text, [], conventions) catch e { clips = e.words }
+  clips = unrecorded(text, [], conventions)
   prompts = prepare(text, clips, conventions)
 
   var heard = ""

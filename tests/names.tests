@@ -5,68 +5,46 @@ import ../src/fields { Field }
 import ../src/listening { america }
 import ../src/pacing { Step }
 import ../src/template { Mistakes }
+import ./calling { Heard, hear, played, unrecorded_in_template }
 import ./drawing { pick }
 
 fn name(slot: Str, value: Str) -> Field { Field { name: slot, kind: :name, value } }
 
-// Gives a letter's name as a capital, and a | for a pause as long as a space in a serial gives.
-fn played(steps: [Step], clips: [Text]) -> Text {
-  heard = steps.filter_map(step => match step {
-    :clip(clip) => as_shown(clips[clip])
-    :pause_ms(ms) => if ms == 350 { Text("|") } else { none }
-  })
-
-  heard.join(" ").trim_suffix(" |")
-}
-
-fn as_shown(clip: Str) -> Text {
-  if clip.strip_prefix("letter_") is some(letter) { letter.upper_ascii() } else { Text(clip) }
-}
-
-data Heard { first: Text, repeat: Text, alone: List<Text>, spelled: List<Text> = [] }
-
 // The clips are the vocabulary and those that are added.
-fn hear(template: Str, given: [Field], added: [Text] = []) -> Heard {
-  clips = vocabulary() + added
-  prompts = prepare_template(template, given, clips, america)
-  Heard {
-    first: played(prompts.first, clips),
-    repeat: played(prompts.repeat, clips),
-    alone: prompts.fields.map(steps => played(steps, clips)),
-    spelled: prompts.spelled,
-  }
+fn hear_with(template: Str, given: [Field], added: [Text] = []) -> Heard {
+  hear(template, given, vocabulary() + added)
 }
 
 test "a word of a name is spelled until it's recorded" {
   given = [name("who", "Ann Ng")]
-  expect hear("Hello \{who}.", given, ["hello", "ann"]) == Heard {
+  expect hear_with("Hello \{who}.", given, ["hello", "ann"]) == Heard {
     first: "hello ann | N G",
     repeat: "hello ann N as in november G as in golf",
     alone: ["ann N as in november G as in golf"],
     spelled: ["ng"],
   }
 
-  expect hear("Hello \{who}.", given, ["hello", "ann", "Ng"])
+  expect hear_with("Hello \{who}.", given, ["hello", "ann", "Ng"])
     == Heard { first: "hello ann Ng", repeat: "hello ann Ng", alone: ["ann Ng"] }
 }
 
 test "an apostrophe is silent, and a hyphen parts two words" {
-  heard = hear("\{who}", [name("who", "O’NEIL-Ray")])
+  heard = hear_with("\{who}", [name("who", "O’NEIL-Ray")])
   expect heard.first == "O N E I L | R A Y" and heard.spelled == ["o'neil", "ray"]
 }
 
 test "one clip may say several of a name's words" {
-  expect hear("\{town}", [name("town", "San Jose")], ["San Jose"])
+  expect hear_with("\{town}", [name("town", "San Jose")], ["San Jose"])
     == Heard { first: "San Jose", repeat: "San Jose", alone: ["San Jose"] }
 
-  heard = hear("\{town}", [name("town", "San Mateo")], ["San Jose"])
+  heard = hear_with("\{town}", [name("town", "San Mateo")], ["San Jose"])
   expect heard.first == "S A N | M A T E O" and heard.spelled == ["san", "mateo"]
 }
 
 test "a name's numbers and lone letters are read as a text's are" {
   (template, given) =
     ("\{aid} for \{who} and \{who}", [name("who", "J Aura"), name("aid", "Aura 15")])
-  heard = hear(template, given, ["for"])
+  heard = hear_with(template, given, ["for"])
   expect heard.first == "A U R A | fifteen for | J | A U R A | and | J | A U R A"
   expect heard.spelled == ["aura"]
   expect heard.alone[1].ends_with("A as in alpha fifteen that is one five")
@@ -77,8 +55,8 @@ test "a name's numbers and lone letters are read as a text's are" {
 
 test "a letter's name that has no recording is reported" {
   given = [name("who", each("José", "JOSE\u{301}"))]
-  expect hear("Hello \{who}", given) fails Unrecorded { words: ["hello", "letter_é"] }
-  heard = hear("Hello \{who}", given, ["hello", "letter_é"])
+  expect hear_with("Hello \{who}", given) fails Unrecorded { words: ["hello", "letter_é"] }
+  heard = hear_with("Hello \{who}", given, ["hello", "letter_é"])
   expect heard.first == "hello | J O S é" and heard.spelled == ["josé"]
 }
 
@@ -94,12 +72,13 @@ test "a word of the vocabulary or a symbol that has no recording is reported" {
 
 test "a text or a stretch isn't spelled, even where a name has the same word" {
   (a, b) = (name("a", "Ng"), Field { name: "b", kind: :text, value: "Ng" })
-  expect hear(each("\{a} \{b}", "\{a} Ng"), [a, b]) fails Unrecorded { words: ["ng"] }
-  expect hear("\{a} \{b}", [a, Field { name: "b", kind: :count, value: "2" }]).first == "N G | two"
+  expect hear_with(each("\{a} \{b}", "\{a} Ng"), [a, b]) fails Unrecorded { words: ["ng"] }
+  expect hear_with("\{a} \{b}", [a, Field { name: "b", kind: :count, value: "2" }]).first
+    == "N G | two"
 }
 
 test "a name of only spaces doesn't fit" {
-  expect hear("\{a}", [name("a", "  ")]) fails Mistakes { list: [:misfit("a")] }
+  expect hear_with("\{a}", [name("a", "  ")]) fails Mistakes { list: [:misfit("a")] }
 }
 
 test "a name that no slot names is ignored" {
@@ -121,10 +100,10 @@ test "a spelled word has a serial's pauses, and none after every fourth letter" 
 
 test "a phrase may span a slot's edge, but only if the name can be played alone too" {
   given = [name("who", "Ng")]
-  expect hear("Hello \{who}", given, ["Hello Ng", "Ng"])
+  expect hear_with("Hello \{who}", given, ["Hello Ng", "Ng"])
     == Heard { first: "Hello Ng", repeat: "Hello Ng", alone: ["Ng"] }
 
-  expect hear("Hello \{who}", given, ["Hello Ng", "hello"]) == Heard {
+  expect hear_with("Hello \{who}", given, ["Hello Ng", "hello"]) == Heard {
     first: "hello | N G",
     repeat: "hello N as in november G as in golf",
     alone: ["N as in november G as in golf"],
@@ -133,17 +112,17 @@ test "a phrase may span a slot's edge, but only if the name can be played alone 
 }
 
 test "a word that the repeat has to spell is spelled in the first version too" {
-  heard = hear("\{aid}", [name("aid", "Aura 15 Pro")], ["Aura fifteen Pro", "Aura"])
+  heard = hear_with("\{aid}", [name("aid", "Aura 15 Pro")], ["Aura fifteen Pro", "Aura"])
   expect heard.first == "Aura fifteen | P R O" and heard.spelled == ["pro"]
 }
 
 test "spelled words are listed in the order that they're heard, and not in the fields' order" {
   given = [name("a", "Ng Lee"), name("b", "Wu NG"), name("ignored", "Ray")]
-  expect hear("\{b}, \{a}, \{b}", given).spelled == ["wu", "ng", "lee"]
+  expect hear_with("\{b}, \{a}, \{b}", given).spelled == ["wu", "ng", "lee"]
 }
 
 test "a lone letter is only listed if a text would have it as a word" {
-  heard = hear("\{a}", [name("a", "J A B7")])
+  heard = hear_with("\{a}", [name("a", "J A B7")])
   expect heard.first == "J | A | B seven" and heard.spelled == ["a"]
 }
 
@@ -154,9 +133,7 @@ fn surname(choice: u8) -> Text { pick(surnames, choice) }
 
 // A customer follows the steps along the words of their name, and notes those that are spelled.
 fn follow(steps: [Step], clips: [Text], words: [Text]) -> List<(Int, Text)> {
-  heard = steps
-    .filter_map(step => if step is :clip(clip) { clips[clip] } else { none })
-    .flat_map(clip => clip.lower_ascii().words().map(word => Text(word)))
+  heard = played(steps, clips).flat_map(clip => clip.lower_ascii().words().map(word => Text(word)))
   var spelled = List<(Int, Text)>(), next = 0
   for at, word in words {
     if heard[next] == word {
@@ -194,11 +171,6 @@ test "whatever is recorded, each word is played or spelled in full, and just the
   expect not added.any(clip => prompts.spelled.has(clip.lower_ascii()))
 }
 
-fn unrecorded(given: Field, clips: [Text]) -> List<Text> {
-  _ = prepare_template("\{a}", [given], clips, america) catch Unrecorded(e) { return e.words }
-  []
-}
-
 const fragments: List<Text> = [
   " ", " ", " ", "-", "'", ". ", ", ", "/", "&", "Ng", "San", "Jose", "May", "A", "J", "15", "2",
   "fifty", "$1.50", "SN ", "3/4/2027",
@@ -216,7 +188,7 @@ test "a name spells just the words that a text would lack, and is that text once
     + ["&", "$", "'", "Jose fifteen Ng", "two San"].map(clip => Text(clip))
     + phrases.map(phrase => phrase.first_items(2).map(choice => pick(fragments, choice)).join(" "))
 
-  lacking = unrecorded(as_text, clips)
+  lacking = unrecorded_in_template("\{a}", [as_text], clips)
   expect prepare_template("\{a}", [as_name], clips, america).spelled.sorted() == lacking.sorted()
   expect prepare_template("\{a}", [as_name], clips + lacking, america)
     == prepare_template("\{a}", [as_text], clips + lacking, america)
@@ -226,7 +198,7 @@ test "whatever is reported or listed for a character of a name can be recorded" 
   for code in 0..0x3000 {
     c = Char.of(u32(code)) else panic("the surrogates come later")
     given = name("a", "Ng{c}Ng")
-    clips = unrecorded(given, [])
+    clips = unrecorded_in_template("\{a}", [given], [])
     spelled = prepare_template("\{a}", [given], clips, america).spelled
     expect spelled.is_empty() == c.is_digit()  // With a digit, it's a serial.
     expect prepare_template("\{a}", [given], clips + spelled, america).spelled == []

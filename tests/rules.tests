@@ -1,6 +1,6 @@
 // Tries the rules in NOTES.md on generated messages, through the function that C calls.
 
-import ../phone_prompts { Unrecorded, prepare, prepare_template, vocabulary }
+import ../phone_prompts { prepare, prepare_template, vocabulary }
 import ../src/conventions { Conventions }
 import ../src/fields { Field, Kind }
 import ../src/item { Item }
@@ -10,13 +10,10 @@ import ../src/numerals { Count }
 import ../src/pacing { Step }
 import ../src/prices { Cents }
 import ../src/template { Mistakes }
+import ./calling { played, unrecorded, unrecorded_in_template }
 import ./drawing { filled, phone_shapes, pick }
 
 const clips = vocabulary()
-
-fn played(steps: [Step], names: [Text] = clips) -> List<Text> {
-  steps.filter_map(step => if step is :clip(clip) { names[clip] } else { none })
-}
 
 fn silence_ms(steps: [Step]) -> Int {
   steps.sum(step => if step is :pause_ms(ms) { ms } else { 0 })
@@ -64,8 +61,8 @@ test "a customer who writes down what they hear gets their serial number" (
   serial = characters.map(character_text).join("").trim_chars(ascii_set("-/.")).upper_ascii()
   if serial.is_empty() { return }
   prompts = prepare("Serial number {serial}.", clips, conventions)
-  expect played(prompts.first)[2..].map(word => written_down(word)).join("") == serial
-  expect without_spelling_words(played(prompts.repeat)) == played(prompts.first)
+  expect played(prompts.first, clips)[2..].map(word => written_down(word)).join("") == serial
+  expect without_spelling_words(played(prompts.repeat, clips)) == played(prompts.first, clips)
 }
 
 const small_words = "zero one two three four five six seven eight nine ten eleven twelve thirteen fourteen fifteen sixteen seventeen eighteen nineteen"
@@ -95,7 +92,7 @@ test "the price that's heard is the one that was written" (
   has_commas: Bool,
 ) {
   written = "${if has_commas { whole.with_commas() } else { "{whole}" }}.{cents.zero_pad(2)}"
-  expect cents_heard(played(prepare(written, clips, america).first)) == whole * 100 + cents
+  expect cents_heard(played(prepare(written, clips, america).first, clips)) == whole * 100 + cents
 }
 
 // Random text seldom looks like a value, so messages are made by joining these.
@@ -108,17 +105,12 @@ const fragments: List<Text> = [
 
 fn joined(picks: [u8]) -> Text { picks.map(pick => fragments[pick % fragments.size]).join("") }
 
-fn unrecorded(text: Str, conventions: Conventions) -> List<Text> {
-  _ = prepare(text, clips, conventions) catch e { return e.words }
-  []
-}
-
 test "with the vocabulary recorded, only a message's own words can be missing" (
   picks: List<u8>,
   conventions: Conventions,
 ) {
   text = joined(picks)
-  for word in unrecorded(text, conventions) {
+  for word in unrecorded(text, clips, conventions) {
     expect text.lower_ascii().contains(word) and not word.bytes.any(byte => byte.is_digit())
   }
 }
@@ -137,7 +129,7 @@ test "the repeat has all of the first version, and is slower" (
   conventions: Conventions,
 ) {
   text = joined(picks)
-  all_clips = clips + unrecorded(text, conventions)
+  all_clips = clips + unrecorded(text, clips, conventions)
   prompts = prepare(text, all_clips, conventions)
   expect has_in_order(played(prompts.repeat, all_clips), played(prompts.first, all_clips))
   expect prompts.first.is_empty() or silence_ms(prompts.repeat) > silence_ms(prompts.first)
@@ -176,35 +168,18 @@ test "a customer who writes down what they hear gets their code, whatever stands
   if code.is_empty() { return }
   given = [Field { name: "a", kind: :code, value: code }]
   prompts = prepare_template("At \{a} percent", given, clips, conventions)
-  words = played(prompts.first)
+  words = played(prompts.first, clips)
   expect words[1..words.size - 1].map(word => written_down(word)).join("") == code
-  expect without_spelling_words(played(prompts.repeat)) == words
-  expect without_spelling_words(played(prompts.fields[0])) == words[1..words.size - 1]
-}
-
-// The words that a template needs. One that has mistakes needs none.
-fn unrecorded_in(
-  template: Str,
-  given: [Field],
-  names: [Text],
-  conventions: Conventions,
-) -> List<Text> {
-  _ = prepare_template(template, given, names, conventions) catch e {
-    return match e {
-      Unrecorded(missing) => missing.words
-      Mistakes(_) => []
-    }
-  }
-
-  []
+  expect without_spelling_words(played(prompts.repeat, clips)) == words
+  expect without_spelling_words(played(prompts.fields[0], clips)) == words[1..words.size - 1]
 }
 
 test "whatever is reported for a character of a code can be recorded" {
   for code in 0..0x3000 {
     c = Char.of(u32(code)) else panic("the surrogates come later")
     given = [Field { name: "a", kind: :code, value: "{c}1{c}" }]
-    words = unrecorded_in("\{a}", given, [], america)
-    expect not words.is_empty() and unrecorded_in("\{a}", given, words, america) == []
+    words = unrecorded_in_template("\{a}", given, [], america)
+    expect not words.is_empty() and unrecorded_in_template("\{a}", given, words, america) == []
   }
 }
 
@@ -216,8 +191,8 @@ test "no template or value ends the call, and recording what's reported is enoug
   conventions: Conventions,
 ) {
   (template, given) = ("{before} \{a} {after}", [Field { name: "a", kind, value }])
-  words = unrecorded_in(template, given, [], conventions)
-  expect unrecorded_in(template, given, words, conventions) == []
+  words = unrecorded_in_template(template, given, [], conventions) catch Mistakes(_) { return }
+  expect unrecorded_in_template(template, given, words, conventions) == []
 }
 
 test "a template with no slots is heard as the same message is" (
@@ -225,7 +200,7 @@ test "a template with no slots is heard as the same message is" (
   conventions: Conventions,
 ) {
   text = joined(picks)
-  all_clips = clips + unrecorded(text, conventions)
+  all_clips = clips + unrecorded(text, clips, conventions)
   as_message = prepare(text, all_clips, conventions)
   as_template = prepare_template(text, [], all_clips, conventions)
   expect as_template.first == as_message.first and as_template.repeat == as_message.repeat
@@ -255,7 +230,7 @@ test "each field and stretch is heard as it is by itself, and a field alone as i
   given = [0, 1, 2].map(at => drawn_field("{at}", slots[at]))
   stretches = slots.map(drawn => " {joined(drawn.picks)} ")
   template = "{stretches[0]}\{0}{stretches[1]}\{1}{stretches[2]}\{2}"
-  names = unrecorded_in(template, given, [], conventions)
+  names = unrecorded_in_template(template, given, [], conventions)
   whole = prepare_template(template, given, names, conventions)
 
   var first = List<Text>(), repeat = List<Text>()

@@ -6,40 +6,13 @@ import ../src/fields { Field, Kind }
 import ../src/listening { america, britain }
 import ../src/pacing { Step }
 import ../src/template { Mistakes }
+import ./calling { Heard, hear, played, unrecorded_in_template }
 
 fn field(name: Str, kind: Kind, value: Str) -> Field { Field { name, kind, value } }
 
-fn unrecorded(
-  template: Str,
-  given: [Field],
-  clips: [Text],
-  conventions: Conventions = america,
-) -> List<Text> {
-  _ = prepare_template(template, given, clips, conventions) catch Unrecorded(e) { return e.words }
-  []
-}
-
-// Gives the clips' names, with a | between two that `pause_ms` parts.
-fn played(steps: [Step], clips: [Text], pause_ms: Int? = none) -> Text {
-  names = steps.filter_map(step => match step {
-    :clip(clip) => clips[clip]
-    :pause_ms(ms) => if ms == pause_ms { Text("|") } else { none }
-  })
-
-  names.join(" ").trim_suffix(" |")
-}
-
-data Heard { first: Text, grouped: Text, alone: List<Text> }
-
 // Records each word that's needed, and listens.
-fn hear(template: Str, given: [Field], conventions: Conventions = america) -> Heard {
-  clips = unrecorded(template, given, [], conventions)
-  prompts = prepare_template(template, given, clips, conventions)
-  Heard {
-    first: played(prompts.first, clips),
-    grouped: played(prompts.first, clips, 350),
-    alone: prompts.fields.map(steps => played(steps, clips)),
-  }
+fn hear_all(template: Str, given: [Field], conventions: Conventions = america) -> Heard {
+  hear(template, given, unrecorded_in_template(template, given, [], conventions), conventions)
 }
 
 test "a code is spelled whatever it looks like, and a date can be repeated alone" {
@@ -49,11 +22,11 @@ test "a code is spelled whatever it looks like, and a date can be repeated alone
     field("card", :code, "1550"),
     field("due", :date, "2027-03-15"),
   ]
-  heard = hear(template, given)
-  expect heard.first
+  heard = hear_all(template, given)
+  expect heard.without_pauses()
     == "order number zero three dash zero four dash two zero two seven for card ending one five five zero ships on march fifteenth twenty twenty seven"
   expect heard.alone[2] == "march fifteenth that is one five twenty twenty seven"
-  expect hear(template, given, britain).alone[2]
+  expect hear_all(template, given, britain).alone[2]
     == "the fifteenth that is one five of march twenty twenty seven"
 }
 
@@ -63,49 +36,51 @@ test "a code's pauses are as long as a space in a serial gives" {
 }
 
 test "a code that's repeated alone has its letters spelled out" {
-  expect hear("\{a}", [field("a", :code, "15B")]).alone == ["one five letter_b as in bravo"]
+  expect hear_all("\{a}", [field("a", :code, "15B")]).alone == ["one five B as in bravo"]
 }
 
 test "a label has no bearing on the fields after it" {
   template = "Serial number \{tel} \{n} \{fee}/mo until \{end}"
   (tel, end) = (field("tel", :phone, "(+44) 20-7946"), field("end", :date, "2028-03"))
-  expect hear(template, [
+  expect hear_all(template, [
     tel,
     field("n", :count, "12500"),
     field("fee", :price, "-£15.50"),
     end,
-  ]).grouped
+  ]).first
     == "serial number | plus four four | two zero | seven nine four six | twelve thousand five hundred minus fifteen pounds and fifty pence slash mo until march twenty twenty eight"
 
-  heard = hear(template, [tel, field("n", :count, "100"), field("fee", :price, "50"), end])
-  expect heard.grouped.contains("one hundred | fifty dollars")
+  heard = hear_all(template, [tel, field("n", :count, "100"), field("fee", :price, "50"), end])
+  expect heard.first.contains("one hundred | fifty dollars")
   expect heard.alone[2] == "fifty dollars that is five zero"
 }
 
 test "a field in two slots is repeated once, and an ignored one has no steps" {
   given = [field("s", :code, "07"), field("old", :date, "soon")]
   template = "S/N \{s} ships in 100 days. Again, \{s}."
-  heard = hear(template, given)
-  expect heard.first == "serial number zero seven ships in one hundred days again zero seven"
+  heard = hear_all(template, given)
+  expect heard.without_pauses()
+    == "serial number zero seven ships in one hundred days again zero seven"
   expect heard.alone[0] == "zero seven"
-  expect prepare_template(template, given, unrecorded(template, given, []), america).fields[1] == []
+  clips = unrecorded_in_template(template, given, [])
+  expect prepare_template(template, given, clips, america).fields[1] == []
 }
 
 test "braces in a text are never slots" {
   given = [field("who", :text, "\{s} 15"), field("s", :code, "07")]
   var clips = vocabulary() + [Text("ready")]
-  expect unrecorded("Serial \{who} is ready", given, clips) == ["\{", "}"]
+  expect unrecorded_in_template("Serial \{who} is ready", given, clips) == ["\{", "}"]
 
   clips.extend(["\{", "}"])
   prompts = prepare_template("Serial \{who} is ready", given, clips, america)
-  expect played(prompts.first, clips) == "serial \{ letter_s } fifteen is ready"
+  expect played(prompts.first, clips).join(" ") == "serial \{ letter_s } fifteen is ready"
   expect prompts.fields[1] == []
 }
 
 test "a phrase may span a slot's edge, and a word that only the field lacks is reported" {
   given = [field("n", :count, "15")]
   var clips: List<Text> = ["ready in fifteen", "that is", "one", "five"]
-  expect unrecorded("Ready in \{n}", given, clips) == ["fifteen"]
+  expect unrecorded_in_template("Ready in \{n}", given, clips) == ["fifteen"]
 
   clips.push("fifteen")
   explanation: List<Step> = [
@@ -191,18 +166,19 @@ const numbers: List<Field> = [
 test "a pause parts any two numbers that meet at a slot's edge" {
   (a, b) = (Field { ..each(numbers), name: "a" }, Field { ..each(numbers), name: "b" })
   given = [a, b, field("quote", :text, "\"")]
-  expect hear(each("\{a} \{b}", "\{a}\{b}", "\{a} \{quote} \{b}"), given).grouped
-    == "{hear("\{a}", given).grouped} | {hear("\{b}", given).grouped}"
+  expect hear_all(each("\{a} \{b}", "\{a}\{b}", "\{a} \{quote} \{b}"), given).first
+    == "{hear_all("\{a}", given).first} | {hear_all("\{b}", given).first}"
 }
 
 test "a pause parts a field from a number in the template, unless they're one" {
   given = [field("n", :count, "2")]
-  expect hear("twenty \{n} 5 \{n} five", given).grouped == "twenty | two | five | two | five"
-  expect hear("\{n} million", given).grouped == "two million"
+  expect hear_all("twenty \{n} 5 \{n} five", given).first == "twenty | two | five | two | five"
+  expect hear_all("\{n} million", given).first == "two million"
 }
 
 test "another currency only bears on its own stretch or text, and never on a price field" {
   given = [field("fee", :price, "1.10"), field("note", :text, "GBP total 3.10")]
-  expect hear("In euros it costs 2.10 or \{fee}, \{note}, and costs 4.10", given).first
+  expect hear_all("In euros it costs 2.10 or \{fee}, \{note}, and costs 4.10", given)
+      .without_pauses()
     == "in euros it costs two point one zero or one dollar and ten cents gbp total three point one zero and costs four dollars and ten cents"
 }
