@@ -75,3 +75,36 @@ pub fn digits_heard(words: Str) -> Text {
   expect digits.all(digit => digit < 10)
   digits.map(digit => "{digit}").join("")
 }
+
+// What the customer writes down on hearing one character of a serial number.
+pub fn written_down(word: Str) -> Text {
+  if word.strip_prefix("letter_") is some(letter) { return letter.upper_ascii() }
+  match word {
+    "dash" => "-"
+    "slash" => "/"
+    "dot" => "."
+    else => "{small_words.words().list()[..10].find(word) else panic("{word} isn't a character")}"
+  }
+}
+
+pub data Paid { code: Text, cents: Int }
+
+// Cents alone don't tell dollars from euros, so then the customer takes them for `likely_code`.
+pub fn price_heard(heard: Str, likely_code: Str) -> Paid {
+  var paid = Paid { code: likely_code, cents: 0 }
+  for part in heard.split_text(" and ") {
+    (number, unit) = part.cut_last(' ')
+    expect number.words().all(word => as_cardinal(word) == word)  // "Fifth dollars" is no price.
+    count = number_heard(number)
+    match (unit else "", count == 1) {
+      ("dollar", true) | ("dollars", false) => paid = Paid { code: "USD", cents: count * 100 }
+      ("pound", true) | ("pounds", false) => paid = Paid { code: "GBP", cents: count * 100 }
+      ("euro", true) | ("euros", false) => paid = Paid { code: "EUR", cents: count * 100 }
+      ("penny", true) | ("pence", false) if paid.code == "GBP" => paid.cents += count
+      ("cent", true) | ("cents", false) if paid.code != "GBP" => paid.cents += count
+      else => panic("{heard} isn't a price")
+    }
+  }
+
+  paid
+}

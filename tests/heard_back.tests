@@ -3,7 +3,7 @@
 import time
 import ../src/conventions { Conventions }
 import ../src/listening { america, repeated }
-import ./customer { digits_heard, listen, months, number_heard }
+import ./customer { Paid, digits_heard, listen, months, number_heard, price_heard }
 import ./drawing { filled, phone_shapes, pick }
 
 // Returns what's heard where the sentence has a _. Its other words have to be heard as written.
@@ -171,27 +171,6 @@ test "every time of day is heard as it was written" {
       expect heard.has("oh") == (1 <= minute <= 9)
     }
   }
-}
-
-data Paid { code: Text, cents: Int }
-
-// Cents alone don't tell dollars from euros, so then the customer takes them for `likely_code`.
-fn price_heard(heard: Str, likely_code: Str) -> Paid {
-  var paid = Paid { code: likely_code, cents: 0 }
-  for part in heard.split_text(" and ") {
-    (number, unit) = part.cut_last(' ')
-    count = number_heard(number)
-    match (unit else "", count == 1) {
-      ("dollar", true) | ("dollars", false) => paid = Paid { code: "USD", cents: count * 100 }
-      ("pound", true) | ("pounds", false) => paid = Paid { code: "GBP", cents: count * 100 }
-      ("euro", true) | ("euros", false) => paid = Paid { code: "EUR", cents: count * 100 }
-      ("penny", true) | ("pence", false) if paid.code == "GBP" => paid.cents += count
-      ("cent", true) | ("cents", false) if paid.code != "GBP" => paid.cents += count
-      else => panic("{heard} isn't a price")
-    }
-  }
-
-  paid
 }
 
 table Money | sign: Str | code: Str {

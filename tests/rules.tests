@@ -11,19 +11,13 @@ import ../src/pacing { Step }
 import ../src/prices { Cents }
 import ../src/template { Mistakes }
 import ./calling { played, unrecorded, unrecorded_in_template }
+import ./customer { Paid, price_heard, written_down }
 import ./drawing { filled, phone_shapes, pick }
 
 const clips = vocabulary()
 
 fn silence_ms(steps: [Step]) -> Int {
   steps.sum(step => if step is :pause_ms(ms) { ms } else { 0 })
-}
-
-// What a customer would write down on hearing a word. This doesn't use the library's tables.
-fn written_down(word: Str) -> Text {
-  if word.strip_prefix("letter_") is some(letter) { return letter.upper_ascii() }
-  names = "zero one two three four five six seven eight nine dash slash dot".words().list()
-  "{Char("0123456789-/."[names.find(word) else panic("{word} isn't a character")])}"
 }
 
 fn without_spelling_words(words: [Text]) -> List<Text> {
@@ -65,34 +59,14 @@ test "a customer who writes down what they hear gets their serial number" (
   expect without_spelling_words(played(prompts.repeat, clips)) == played(prompts.first, clips)
 }
 
-const small_words = "zero one two three four five six seven eight nine ten eleven twelve thirteen fourteen fifteen sixteen seventeen eighteen nineteen"
-const tens_words = "twenty thirty forty fifty sixty seventy eighty ninety"
-
-fn cents_heard(words: [Text]) -> Int {
-  var cents = 0, total = 0, group = 0
-  for word in words {
-    match word {
-      "and" => {}
-      "hundred" => group *= 100
-      "thousand" => (total, group) = (total + group * 1000, 0)
-      "million" => (total, group) = (total + group * 1_000_000, 0)
-      "dollar" | "dollars" => (cents, total, group) = (cents + (total + group) * 100, 0, 0)
-      "cent" | "cents" => (cents, group) = (cents + group, 0)
-      else => group += small_words.words().list().find(word)
-        else (20 + 10 * (tens_words.words().list().find(word) else panic("{word}?")))
-    }
-  }
-
-  cents
-}
-
 test "the price that's heard is the one that was written" (
   whole: Count,
   cents: Cents,
   has_commas: Bool,
 ) {
   written = "${if has_commas { whole.with_commas() } else { "{whole}" }}.{cents.zero_pad(2)}"
-  expect cents_heard(played(prepare(written, clips, america).first, clips)) == whole * 100 + cents
+  heard = played(prepare(written, clips, america).first, clips).join(" ")
+  expect price_heard(heard, "USD") == Paid { code: "USD", cents: whole * 100 + cents }
 }
 
 // Random text seldom looks like a value, so messages are made by joining these.
