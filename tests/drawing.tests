@@ -39,4 +39,8 @@ pub const phone_shapes: List<Text> = [
   "##### ######",
   "###-####",
   "##########",
+  "+###########",
+  "+# (###) ###-####",
+  "(###)###-####",
+  "#-###-###-####",
 ]

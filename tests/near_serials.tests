@@ -4,7 +4,7 @@
 import ../src/conventions { Conventions }
 import ../src/item { Item }
 import ../src/message
-import ./drawing { filled, pick }
+import ./drawing { filled, phone_shapes, pick }
 
 // The _ is where a serial is mentioned.
 const openings: List<Text> = [
@@ -21,12 +21,6 @@ const mentions: List<Text> = [
   "serial (800) 555-0198",
   "serial numbers 0017 and 0018",
   "serial numbers 0017 (left) and 0018 (right)",
-]
-
-const phone_shapes: List<Text> = [
-  "+## ## #### ####", "+#-###-###-####", "+###########", "+# (###) ###-####", "(###) ###-####",
-  "(###)###-####", "# (###) ###-####", "###-###-####", "#-###-###-####",
-  "###.###.####", "### #### ####", "###-####", "##########",
 ]
 
 fn phones_in(text: Str, conventions: Conventions) -> List<Item> {
