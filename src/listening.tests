@@ -1,7 +1,8 @@
-// Helpers that give what a listener hears as one line, with a comma for each run of pauses.
+// Helpers that give what a listener hears, as items or as one line with a comma for each run of
+// pauses.
 
 import ./conventions { Conventions }
-import ./item
+import ./item { Item }
 import ./message
 import ./script { Line, Version }
 
@@ -35,3 +36,13 @@ pub fn heard_in(conventions: Conventions, text: Str) -> Text {
 
 pub fn heard(text: Str) -> Text { heard_in(america, text) }
 pub fn repeated(text: Str) -> Text { transcript(lines_of(text, america), :repeat) }
+
+// The items that aren't pauses.
+pub fn spoken(text: Str, conventions: Conventions) -> List<Item> {
+  message.read_items(text, conventions).filter(item => item is not :pause(_))
+}
+
+pub fn serials_in(text: Str, conventions: Conventions = america) -> List<Text> {
+  message.read_items(text, conventions)
+    .filter_map(item => if item is :serial(serial) { serial } else { none })
+}

@@ -1,10 +1,4 @@
-import ./listening { america, heard, repeated }
-import ./message
-
-fn serials_in(text: Str) -> List<Text> {
-  message.read_items(text, america)
-    .filter_map(item => if item is :serial(serial) { serial } else { none })
-}
+import ./listening { heard, repeated, serials_in }
 
 test "every character is spoken, with the leading zeros and the dash" {
   expect heard("Serial 00B-7 is ready") == "serial, zero, zero, letter_b, dash, seven, is ready"

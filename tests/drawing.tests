@@ -44,3 +44,23 @@ pub const phone_shapes: List<Text> = [
   "(###)###-####",
   "#-###-###-####",
 ]
+
+pub const serial_shapes: List<Text> = [
+  "##", "####", "ZN ######", "SN ##", "QX", "202#-11-1#", "###-###-####", "4#.##", "LEFT-##",
+  "right#", "1#/11/202#", "11/1#/202#",
+]
+
+pub const lettered_shapes: List<Text> = [
+  "AB ##", "BTE ####", "## AB ##", "#### EX", "XQZT ##", "K ##",
+]
+
+// What may follow the last serial number of a sentence.
+pub const serial_endings: List<Text> = [
+  ".",
+  " are ready.",
+  " ship on 1-15-2027 for $50.",
+  " ship on 15-1-2027 for £50.",
+  " cost 49.99 on 3/4.",
+  ": 1-15-2027.",
+  ": 15-1-2027.",
+]
