@@ -64,3 +64,13 @@ pub const serial_endings: List<Text> = [
   ": 1-15-2027.",
   ": 15-1-2027.",
 ]
+
+// Random text seldom looks like a value, so messages are made by joining these.
+const fragments: List<Text> = [
+  " ", " ", " ", " ", "-", "-", "/", ".", ",", ":", "(", ")", "+", "#", "%", "\n", "$", "€", "0",
+  "00", "1", "3", "03", "12", "15", "50", "555", "000", "0199", "2027", "987654321", "3/4/2027",
+  "10:30", "555-010-0199", "49.95", "B", "3rd ", " am ", " serial ", " numbers ", " is ", " call ",
+  " costs ", " on ", " days ", " dollars ", " fifty ", " hundred ",
+]
+
+pub fn joined(picks: [u8]) -> Text { picks.map(choice => pick(fragments, choice)).join("") }

@@ -10,7 +10,7 @@ import ../src/message
 import ../src/prices { Price }
 import ../src/times { Time }
 import ./customer { listen, months, word_value }
-import ./drawing { pick }
+import ./drawing { joined, pick }
 
 // Leaves out the case, and the marks that may be silent, a pause or a part of a value's layout.
 fn bare(text: Str) -> Text {
@@ -77,6 +77,7 @@ fn forms(item: Item) -> List<Text> {
     :word("dollars") => ["dollars", "$"]
     :word("pounds") => ["pounds", "£"]
     :word("euros") => ["euros", "€"]
+    :word(word) if word.bytes.any(byte => byte.is_digit()) => []  // Digits are always a value.
     :word(written) | :serial(written) => [bare(written)]
     :number(:cardinal(quantity)) if quantity.places.is_empty() => ["{quantity.whole}"]
     :number(:cardinal(quantity)) => then(whole_forms(quantity.whole), [quantity.places])
@@ -163,8 +164,12 @@ fn messages(seed: u64) -> List<Text> {
   all
 }
 
-test "no letter, digit or symbol is lost, moved or made up" (seed: u64, conventions: Conventions) {
-  for text in messages(seed) {
+test "no letter, digit or symbol is lost, moved or made up" (
+  seed: u64,
+  picks: List<u8>,
+  conventions: Conventions,
+) {
+  for text in messages(seed) + [joined(picks)] {
     expect is_faithful(text, message.read_items(text, conventions))
   }
 }

@@ -12,7 +12,7 @@ import ../src/prices { Cents }
 import ../src/template { Mistakes }
 import ./calling { played, unrecorded, unrecorded_in_template }
 import ./customer { Paid, price_heard, written_down }
-import ./drawing { filled, phone_shapes, pick }
+import ./drawing { filled, joined, phone_shapes, pick }
 
 const clips = vocabulary()
 
@@ -68,16 +68,6 @@ test "the price that's heard is the one that was written" (
   heard = played(prepare(written, clips, america).first, clips).join(" ")
   expect price_heard(heard, "USD") == Paid { code: "USD", cents: whole * 100 + cents }
 }
-
-// Random text seldom looks like a value, so messages are made by joining these.
-const fragments: List<Text> = [
-  " ", " ", " ", " ", "-", "-", "/", ".", ",", ":", "(", ")", "+", "#", "%", "\n", "$", "€", "0",
-  "00", "1", "3", "03", "12", "15", "50", "555", "000", "0199", "2027", "987654321", "3/4/2027",
-  "10:30", "555-010-0199", "49.95", "B", "3rd ", " am ", " serial ", " numbers ", " is ", " call ",
-  " costs ", " on ", " days ", " dollars ", " fifty ", " hundred ",
-]
-
-fn joined(picks: [u8]) -> Text { picks.map(pick => fragments[pick % fragments.size]).join("") }
 
 test "with the vocabulary recorded, only a message's own words can be missing" (
   picks: List<u8>,
