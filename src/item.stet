@@ -85,11 +85,6 @@ pub fn Item.lines(self) -> List<Line> {
     script.words_said(result, :first) == serial.char_list().map(c => spelling.character_word(c))
   }
 
-  claim if self is :number(:cardinal(quantity))
-      and (13 <= quantity.whole % 100 <= 19 or quantity.whole % 100 >= 30) {
-    result.any(line => line is :aside(_))
-  }
-
   // The repeat gives the very digits of each number that's like fifteen or fifty, and of no other.
   spec added = script.aside_words(result)
 

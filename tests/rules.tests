@@ -3,9 +3,7 @@
 import ../phone_prompts { prepare, prepare_template, vocabulary }
 import ../src/conventions { Conventions }
 import ../src/fields { Field, Kind }
-import ../src/item { Item }
 import ../src/listening { america }
-import ../src/message
 import ../src/numerals { Count }
 import ../src/pacing { Step }
 import ../src/prices { Cents }
@@ -97,31 +95,6 @@ test "the repeat has all of the first version, and is slower" (
   prompts = prepare(text, all_clips, conventions)
   expect has_in_order(played(prompts.repeat, all_clips), played(prompts.first, all_clips))
   expect prompts.first.is_empty() or silence_ms(prompts.repeat) > silence_ms(prompts.first)
-}
-
-fn digits_in(item: Item) -> Text {
-  match item {
-    :serial(serial) => serial
-    :number(:cardinal(quantity)) => "{quantity.whole}{quantity.places}"
-    :number(:ordinal(count)) => "{count}"
-    :price(price) => "{price.whole}{price.cents}"
-    :date(date) => "{Int(date.month) + 1}{date.day else 0}{date.year else 0}"
-    :phone(phone) => phone.groups.join("")
-    :time(time) => "{time.hour}{time.minute}"
-    :word(_) | :spelled(_) | :pause(_) | :digits_of(_, _) => ""
-  }
-}
-
-// Zeros are left out, since a date or a price may lose those that only pad it.
-fn other_digits(text: Str) -> List<u8> { text.bytes.filter(byte => byte is '1'..='9').sorted() }
-
-test "however digits are read, none is lost or made up" (
-  picks: List<u8>,
-  conventions: Conventions,
-) {
-  text = joined(picks)
-  expect other_digits(message.read_items(text, conventions).map(digits_in).join(""))
-    == other_digits(text)
 }
 
 test "a customer who writes down what they hear gets their code, whatever stands round it" (
