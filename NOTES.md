@@ -1,8 +1,8 @@
 # Notes
 
 ## Rules that must always hold
-These are in a customer's words, and hold for a template as for a message. README.md's known limits are
-the ways of writing that they don't reach.
+These are in a customer's words, and hold for a template as for a message. README.md's known limits say
+where the program still falls short of them.
 
 1. I hear every character of each of my serial numbers and codes once and in order, with its leading zeros,
    whichever label it has, whichever ear it's marked for, and even if my initials follow its label.
@@ -20,7 +20,9 @@ the ways of writing that they don't reach.
 10. When a word of my name is spelled, I hear each of its letters once and in order. The support line is told
     of every word that was spelled for lack of a recording, and of no other.
 
-Where rules 1 and 4 clash, a serial's characters come first.
+Where rules 1 and 4 clash, a serial's characters come first. Rule 1 doesn't reach two ears under a singular
+label, nor does rule 4 reach "$50/h" or "$50/MONTH". A filled template has no largest size, so for a huge one
+rule 6 rests on the caller limiting its heap.
 
 ## Other rules
 Digits are given the first of these readings that fits: a labeled serial, a date, a time, a price, a phone
@@ -124,7 +126,7 @@ than "a" or "I".
   months and labels aren't written out.
 - **Every letter** counts as easily confused, so the repeat gives each of A to Z a word, as in "B as in bravo".
 - **A word with no recording** fails the call even if only the repeat needs it.
-- **If two clips have the same name,** the first is played. A message with no words has no steps.
+- **A message with no words** has no steps.
 
 ### Templates
 README.md says what a slot is, what fits each kind of field, and what the mistakes are.
